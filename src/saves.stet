@@ -7,9 +7,19 @@ pub type Time = Int
 // A save's position in `Saves.all`.
 pub type SaveId = Size
 
+// Only a usable save is restarted from or listed. A suspect has failed, but the fault may yet turn
+// out to be the model's or the machine's. The texts say what went wrong.
+pub type Standing = usable | suspect(Text) | abandoned(Text)
+
+table severity(standing: Standing) -> Int {
+  :usable       => 0
+  :suspect(_)   => 1
+  :abandoned(_) => 2
+}
+
 // A save holds the model's state at `to`, and its output since `from`. One with no parent descends
 // from the start of the simulation.
-pub data Save { parent: SaveId?, from: Time, to: Time }
+pub data Save { parent: SaveId?, from: Time, to: Time, standing: Standing = :usable }
 
 pub type Saves { pub readonly start: Time, pub readonly all: List<Save> = [] }
   // Each save begins where its parent ends, and covers some time.
@@ -17,6 +27,17 @@ pub type Saves { pub readonly start: Time, pub readonly all: List<Save> = [] }
     save.from < save.to and match save.parent {
       some(parent) => parent < id and save.from == @all[parent].to
       none => save.from == @start
+    }
+  }
+  // What befalls a save befalls its whole branch.
+  claim every save in @all {
+    if save.parent is some(parent) { severity(@all[parent].standing) <= severity(save.standing) }
+  }
+  // No save is forgotten or rewritten, and one that's abandoned stays so.
+  claim every method {
+    @start == old @start and @all.size >= old @all.size and every id, was in old @all {
+      @all[id] == Save { ..was, standing: @all[id].standing }
+        and if was.standing is :abandoned(_) { @all[id].standing is :abandoned(_) }
     }
   }
 
@@ -28,26 +49,93 @@ pub fn Saves.time_at(self, point: SaveId?) -> Time {
 }
 
 pub fn Saves.add(edit self, parent: SaveId?, time: Time) -> SaveId {
-  require if parent is some(id) { id < @all.size }
+  require if parent is some(id) { id < @all.size and @all[id].standing is :usable }
   require @time_at(parent) < time
   claim result == old @all.size and @all.size == result + 1
   claim @all[..result] == old @all
   claim @all[result].parent == parent and @all[result].to == time
+  claim @all[result].standing is :usable
 
   from = @time_at(parent)
   @all.push(Save { parent, from, to: time })
   @all.size - 1
 }
 
-// The save to restart from, which is the one that's furthest in simulated time. It's none if the
-// model has to begin at the start.
+// Whether `id` is `root`, or descends from it.
+spec fn is_in_branch(all: [Save], root: Int, id: Int) -> Bool {
+  decreases max(id, 0)
+
+  if id == root { return true }
+  0 <= id < all.size
+    and all[id].parent is some(parent)
+    and parent < id
+    and is_in_branch(all, root, parent)
+}
+
+// Gives `standing` to a save and to all that descend from it, unless theirs is as bad already.
+pub fn Saves.demote(edit self, root: SaveId, standing: Standing) {
+  require root < @all.size
+  claim @all.size == old @all.size
+  claim every id, was in old @all {
+    if is_in_branch(old @all, root, id) and severity(was.standing) < severity(standing) {
+      @all[id].standing == standing
+    } else {
+      @all[id].standing == was.standing
+    }
+  }
+
+  // A parent comes before its children, so one pass finds the whole branch.
+  var in_branch = List<Bool>()
+  for id in 0..@all.size {
+    invariant in_branch.size == id and @all.size == old @all.size and @start == old @start
+    invariant every at in 0..id { in_branch[at] == is_in_branch(old @all, root, at) }
+    invariant every at, was in old @all {
+      if at < id and in_branch[at] and severity(was.standing) < severity(standing) {
+        @all[at] == Save { ..was, standing }
+      } else {
+        @all[at] == was
+      }
+    }
+
+    is_in = id == root or (@all[id].parent is some(parent) and in_branch[parent])
+    in_branch.push(is_in)
+    if is_in and severity(@all[id].standing) < severity(standing) { @all[id].standing = standing }
+  }
+}
+
+pub fn Saves.abandon_suspects(edit self) {
+  claim @all.size == old @all.size
+  claim every id, was in old @all {
+    @all[id].standing == if was.standing is :suspect(why) { :abandoned(why) } else { was.standing }
+  }
+
+  for edit save in @all {
+    if save.standing is :suspect(why) { save.standing = :abandoned(why) }
+  }
+}
+
+pub fn Saves.clear_suspects(edit self) {
+  claim @all.size == old @all.size
+  claim every id, was in old @all {
+    @all[id].standing == if was.standing is :suspect(_) { :usable } else { was.standing }
+  }
+
+  for edit save in @all {
+    if save.standing is :suspect(_) { save.standing = :usable }
+  }
+}
+
+// The save to restart from, which is the usable one that's furthest in simulated time. It's none if
+// the model has to begin at the start.
 pub fn Saves.best(self) -> SaveId? {
-  claim if result is some(id) { id < @all.size }
-  claim every save in @all { result is some(id) and save.to <= @all[id].to }
+  claim if result is some(id) { id < @all.size and @all[id].standing is :usable }
+  claim every save in @all {
+    if save.standing is :usable { result is some(id) and save.to <= @all[id].to }
+  }
 
   var best: SaveId? = none
   for id, save in @all {
-    if best is none or @time_at(best) <= save.to { best = id }
+    if save.standing is :usable and (best is none or @time_at(best) <= save.to) { best = id }
   }
 
   best
@@ -58,7 +146,7 @@ pub fn Saves.position(self) -> Time { @time_at(@best()) }
 
 // The saves whose output makes up the history from the start to `position`, oldest first.
 pub fn Saves.history(self) -> List<SaveId> {
-  claim every id in result { id < @all.size }
+  claim every id in result { id < @all.size and @all[id].standing is :usable }
   claim result.last() == @best()
 
   // There's no gap and no overlap.
@@ -71,8 +159,8 @@ pub fn Saves.history(self) -> List<SaveId> {
 
   var line = List<SaveId>(), next = @best()
   while next is some(id) {
-    invariant if next is some(at) { at < @all.size }
-    invariant every at in line { at < @all.size }
+    invariant if next is some(at) { at < @all.size and @all[at].standing is :usable }
+    invariant every at in line { at < @all.size and @all[at].standing is :usable }
     invariant if line.is_empty() {
       next == @best()
     } else {

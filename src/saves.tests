@@ -18,3 +18,36 @@ test "of two saves at the same time, the newer is chosen" {
   newer = saves.add(none, 10)
   expect saves.best() == newer
 }
+
+// Saves 0, 1 and 2 are one line, at times 10, 20 and 30. Save 3 branches off save 0, at time 15.
+fn forked() -> Saves {
+  var saves = Saves.new(0)
+  first = saves.add(none, 10)
+  _ = saves.add(saves.add(first, 20), 30)
+  _ = saves.add(first, 15)
+  saves
+}
+
+test "abandoning a save abandons its descendants, and no others" {
+  var saves = forked()
+  saves.demote(1, :abandoned("bad"))
+  expect saves.all.map(save => save.standing is :usable) == [true, false, false, true]
+  expect saves.history() == [0, 3]
+}
+
+test "a suspect is passed over until it's cleared" {
+  var saves = forked()
+  saves.demote(0, :suspect("crashed"))
+  expect saves.best() is none and saves.history() == []
+  saves.clear_suspects()
+  expect saves.history() == [0, 1, 2]
+}
+
+test "clearing the suspects brings back nothing that was abandoned" {
+  var saves = forked()
+  saves.demote(2, :suspect("crashed"))
+  saves.abandon_suspects()
+  saves.demote(0, :suspect("missing"))
+  saves.clear_suspects()
+  expect saves.all[2].standing == :abandoned("crashed") and saves.history() == [0, 1]
+}
