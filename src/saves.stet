@@ -1,5 +1,6 @@
 // The family tree of a run's saves: which descends from which, which to restart from, and which of
 // them make up the simulated history. It knows nothing about files or processes.
+import json { Json }
 
 // Simulated time, in whatever unit the model counts.
 pub type Time = Int
@@ -40,6 +41,8 @@ pub type Saves { pub readonly start: Time, pub readonly all: List<Save> = [] }
         and if was.standing is :abandoned(_) { @all[id].standing is :abandoned(_) }
     }
   }
+
+pub Saves is Json
 
 pub fn Saves.new(start: Time) -> Saves { Saves { start } }
 

@@ -1,4 +1,5 @@
 // The record of a run's slots, and the rule that ends a chain that's getting nowhere.
+import json { Json }
 import ./saves { Time }
 
 pub table Progress | label: Str {
@@ -28,6 +29,8 @@ pub type Slots {
   claim 0 <= @stalls <= @max_stalls
   // No slot runs once the chain has ended.
   claim if @open is not none { @stalls < @max_stalls }
+
+pub Slots is Json
 
 pub fn Slots.new(start: Time, max_stalls: MaxStalls) -> Slots {
   Slots { max_stalls, furthest: start }

@@ -1,0 +1,50 @@
+// The ledger is all that the wrapper remembers between slots. It's one file in the run's folder,
+// and is replaced whole, so a reader needs no lock and a kill can't tear it.
+import io
+import json { Json }
+import ./saves { Saves, Time }
+import ./slots { MaxStalls, Slots }
+
+pub data Ledger { until: Time, saves: Saves, slots: Slots }
+
+pub Ledger is Json { is_saved = true }
+
+pub fn Ledger.new(from: Time, until: Time, max_stalls: MaxStalls) -> Ledger {
+  Ledger { until, saves: Saves.new(from), slots: Slots.new(from, max_stalls) }
+}
+
+pub type Phase = finished | unfinished | given_up
+
+pub fn Ledger.phase(self) -> Phase {
+  if @saves.position() >= @until {
+    :finished
+  } else if @slots.has_given_up() {
+    :given_up
+  } else {
+    :unfinished
+  }
+}
+
+// A command can't be carried out. The message is for the operator.
+pub data Refused { message: Text }
+
+fn ledger_file(dir: Path) -> Path { "{dir}/ledger.json" }
+
+pub fn create(dir: Path, ledger: Ledger) {
+  io.make_folders(dir)
+  io.save_new(ledger_file(dir), encode(ledger)) catch io.Error { reason: :exists, .. } {
+    fail Refused { message: "{dir.display()} already holds a run" }
+  }
+}
+
+pub fn load(dir: Path) -> Ledger {
+  bytes = io.read(ledger_file(dir)) catch io.Error { reason: :missing, .. } {
+    fail Refused { message: "{dir.display()} holds no run: begin one with `longrun init`" }
+  }
+
+  json.decode_saved<Ledger>(bytes) catch e {
+    fail Refused { message: "{ledger_file(dir).display()} is damaged: {e}" }
+  }
+}
+
+fn encode(ledger: Ledger) -> Text { json.pretty(json.encode(ledger)) + "\n" }

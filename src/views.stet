@@ -1,0 +1,17 @@
+// What the operator reads about a run.
+import ./ledger { Ledger }
+
+// One line on where the run stands.
+pub fn summary(ledger: Ledger) -> Text {
+  position = ledger.saves.position()
+  match ledger.phase() {
+    :finished => "finished at time {position}"
+    :unfinished => "at time {position} of {ledger.until}, and needs another slot"
+    :given_up => {
+      stalls = ledger.slots.stalls.with_noun("slot", "slots")
+      "gave up at time {position} of {ledger.until}, after {stalls} without progress"
+    }
+  }
+}
+
+pub fn status(ledger: Ledger) -> Text { "{summary(ledger)}\n" }
