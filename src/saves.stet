@@ -1,6 +1,7 @@
 // The family tree of a run's saves: which descends from which, which to restart from, and which of
-// them make up the simulated history. It knows nothing about files or processes.
+// them make up the simulated history. It touches no file or process.
 import json { Json }
+import ./seals { Seal }
 
 // Simulated time, in whatever unit the model counts.
 pub type Time = Int
@@ -20,7 +21,9 @@ table severity(standing: Standing) -> Int {
 
 // A save holds the model's state at `to`, and its output since `from`. One with no parent descends
 // from the start of the simulation.
-pub data Save { parent: SaveId?, from: Time, to: Time, standing: Standing = :usable }
+pub data Save { parent: SaveId?, from: Time, to: Time, files: Files, standing: Standing = :usable }
+
+pub data Files { restart: Seal, output: Seal }
 
 pub type Saves { pub readonly start: Time, pub readonly all: List<Save> = [] }
   // Each save begins where its parent ends, and covers some time.
@@ -51,16 +54,16 @@ pub fn Saves.time_at(self, point: SaveId?) -> Time {
   if point is some(id) { @all[id].to } else { @start }
 }
 
-pub fn Saves.add(edit self, parent: SaveId?, time: Time) -> SaveId {
+pub fn Saves.add(edit self, parent: SaveId?, time: Time, files: Files) -> SaveId {
   require if parent is some(id) { id < @all.size and @all[id].standing is :usable }
   require @time_at(parent) < time
   claim result == old @all.size and @all.size == result + 1
   claim @all[..result] == old @all
   claim @all[result].parent == parent and @all[result].to == time
-  claim @all[result].standing is :usable
+  claim @all[result].files == files and @all[result].standing is :usable
 
   from = @time_at(parent)
-  @all.push(Save { parent, from, to: time })
+  @all.push(Save { parent, from, to: time, files })
   @all.size - 1
 }
 

@@ -1,3 +1,8 @@
+fn Saves.add_at(edit self, parent: SaveId?, time: Time) -> SaveId {
+  file = Seal { name: "file", size: 0, checksum: "" }
+  @add(parent, time, Files { restart: file, output: file })
+}
+
 test "a new run begins at the start, and has no history" {
   saves = Saves.new(-5)
   expect saves.best() is none and saves.position() == -5 and saves.history() == []
@@ -5,26 +10,26 @@ test "a new run begins at the start, and has no history" {
 
 test "the history follows descent, and not times that happen to meet" {
   var saves = Saves.new(0)
-  first = saves.add(none, 10)
-  twin = saves.add(none, 10)
-  tip = saves.add(first, 30)
-  _ = saves.add(twin, 20)
+  first = saves.add_at(none, 10)
+  twin = saves.add_at(none, 10)
+  tip = saves.add_at(first, 30)
+  _ = saves.add_at(twin, 20)
   expect saves.history() == [first, tip] and saves.position() == 30
 }
 
 test "of two saves at the same time, the newer is chosen" {
   var saves = Saves.new(0)
-  _ = saves.add(none, 10)
-  newer = saves.add(none, 10)
+  _ = saves.add_at(none, 10)
+  newer = saves.add_at(none, 10)
   expect saves.best() == newer
 }
 
 // Saves 0, 1 and 2 are one line, at times 10, 20 and 30. Save 3 branches off save 0, at time 15.
 fn forked() -> Saves {
   var saves = Saves.new(0)
-  first = saves.add(none, 10)
-  _ = saves.add(saves.add(first, 20), 30)
-  _ = saves.add(first, 15)
+  first = saves.add_at(none, 10)
+  _ = saves.add_at(saves.add_at(first, 20), 30)
+  _ = saves.add_at(first, 15)
   saves
 }
 

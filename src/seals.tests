@@ -1,0 +1,42 @@
+import file_details
+import system { FakeDisk }
+
+with Fs, Disk, FileInfo, FileControl = FakeDisk.new()
+
+fn sealed_file() -> Seal {
+  io.make_folders("r/1")
+  io.save("r/1/restart", "depth 42", durable: false)
+  seal("r", "1/restart")
+}
+
+test "a sealed file outlasts a power cut" {
+  sealed = sealed_file()
+  Disk.restart(each(0..10))
+  expect sealed.flaw("r", :contents) is none
+}
+
+test "a file that's cut short or removed is noticed at any depth" {
+  sealed = sealed_file()
+  depth = each(Depth.all)
+  io.save("r/1/restart", "depth 4")
+  expect sealed.flaw("r", depth) == "r/1/restart: it has changed since it was saved"
+  io.remove("r/1/restart")
+  expect sealed.flaw("r", depth) == "r/1/restart: no such file or folder"
+}
+
+test "a changed byte is noticed by reading the contents" {
+  sealed = sealed_file()
+  io.save("r/1/restart", "depth 43")
+  expect sealed.flaw("r", :size) is none and sealed.flaw("r", :contents) is not none
+}
+
+test "only a plain file can be sealed" {
+  _ = sealed_file()
+  file_details.make_symlink("restart", "r/1/link")
+  expect seal("r", each("1", "1/link")) fails io.Error { reason: :not_file, .. }
+  expect seal("r", "1/other") fails io.Error { reason: :missing, .. }
+}
+
+test "a name can't leave the run's folder" {
+  expect Name.of(each("", "/etc/passwd", "a/../../b", "a/", ".", "a\0")) is none
+}
