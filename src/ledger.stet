@@ -5,7 +5,8 @@ import json { Json }
 import ./saves { Saves, Time }
 import ./slots { MaxStalls, Slots }
 
-pub data Ledger { until: Time, saves: Saves, slots: Slots }
+// `attempts` is the number of the latest start of the model.
+pub data Ledger { until: Time, saves: Saves, slots: Slots, attempts: Size = 0 }
 
 pub Ledger is Json { is_saved = true }
 
@@ -46,5 +47,22 @@ pub fn load(dir: Path) -> Ledger {
     fail Refused { message: "{ledger_file(dir).display()} is damaged: {e}" }
   }
 }
+
+// A run that this process alone may change, for as long as it keeps this value.
+pub type Run { pub readonly dir: Path, pub ledger: Ledger, lock: io.Lock }
+
+pub fn open(dir: Path) -> Run {
+  _ = load(dir)  // A mistyped folder shouldn't get a lock file.
+
+  // This locks a file, since a lock on a folder may not reach other machines. The system releases
+  // it however this process ends.
+  lock = io.lock("{dir}/lock", 0s) catch io.Error { reason: :busy, .. } {
+    fail Refused { message: "another longrun is working on {dir.display()}" }
+  }
+
+  Run { dir, ledger: load(dir), lock }
+}
+
+pub fn Run.commit(self) { io.save(ledger_file(@dir), encode(@ledger)) }
 
 fn encode(ledger: Ledger) -> Text { json.pretty(json.encode(ledger)) + "\n" }

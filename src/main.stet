@@ -2,16 +2,18 @@
 // commands, and what the model has to do.
 import cli
 import io
-import system
 import ./ledger { Ledger, Refused }
+import ./model { Model }
 import ./saves { Time }
 import ./slots { MaxStalls }
 import ./views
+import ./work
 
 // Carries a long simulation across short slots of machine time.
 type Longrun =
-  | init(dir: cli.File, Plan)  // begin a run in a folder
-  | status(dir: cli.File)      // show the run's slots and saves
+  | init(dir: cli.File, Plan)                                      // begin a run in a folder
+  | run(dir: cli.File, model: cli.Setting, arguments: List<Text>)  // use one slot
+  | status(dir: cli.File)                                          // show the run's slots and saves
 
 data Plan {
   from: Time = 0,             // the simulated time at which the model starts
@@ -22,10 +24,24 @@ data Plan {
 Longrun is cli.Cli
 Plan is cli.Cli { from as "--from TIME", until as "--until TIME" }
 
+table exit_code(phase: ledger.Phase) -> u8 {
+  :finished   => 0
+  :given_up   => 3
+  :unfinished => 75  // This is EX_TEMPFAIL, which asks to be run again.
+}
+
+fn run_slot(dir: Path, model: Model) -> u8 {
+  var run = ledger.open(dir)
+  work.use_slot(edit run, model)
+  views.say(views.summary(run.ledger))
+  exit_code(run.ledger.phase())
+}
+
 fn carry_out(command: Longrun) -> u8 {
   match command {
     :init(dir, plan) =>
       ledger.create(dir.path(), Ledger.new(plan.from, plan.until, plan.max_stalls))
+    :run(dir, program, arguments) => return run_slot(dir.path(), Model { program, arguments })
     :status(dir) => io.write_stdout(views.status(ledger.load(dir.path())))
   }
 
@@ -40,6 +56,7 @@ fn main() -> u8 {
       io.Error(error) => error.unquoted()
     }
 
-    io.report(1, "longrun: {system.unquoted_line(message)}")
+    views.say(message)
+    1
   }
 }

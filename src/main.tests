@@ -1,11 +1,28 @@
 // These tests run the real main on a simulated machine.
 import server/scenarios {
-  CommandResult, check_all_or_nothing, check_concurrent, read_file, run_command, write_file,
+  CommandResult, check_all_or_nothing, check_concurrent, read_file, run_command, start_command,
+  wait, write_file,
 }
+import ./fake_model
 
 with scenarios
 
-fn with_tool(scene: fn()) { scenarios.run(main, autostart: false, scene) }
+fn with_tool(scene: fn()) {
+  scenarios.run(main, autostart: false, other_programs: fake_model.play, scene)
+}
+
+// Plays a scene in which the folder r has a new run, from time 0 to 30.
+fn with_run(scene: fn()) {
+  with_tool(() => {
+    expect run_command("init r --until 30").exit_code == 0
+    scene()
+    expect read_file(fake_model.torn_marker) is none
+  })
+}
+
+fn slot(quirks: Str = "") -> CommandResult { run_command("run r -- model {quirks}") }
+
+fn first_status_line() -> Text { run_command("status r").stdout.cut('\n').0 }
 
 fn refusal(message: Str) -> CommandResult {
   CommandResult { exit_code: 1, stderr: "longrun: {message}\n" }
@@ -44,4 +61,55 @@ test "of two inits at once, one wins" {
 
 test "whatever fails, init happens completely or not at all" {
   with_tool(() => check_all_or_nothing("init r --until 5", reads: ["status r"]))
+}
+
+test "a model that ends within one slot finishes the run" {
+  with_run(() => {
+    expect slot() == CommandResult {
+      stderr: """
+        longrun: running the model from the start, at time 0
+        longrun: save 0 is at time 10
+        longrun: save 1 is at time 20
+        longrun: save 2 is at time 30
+        longrun: the model exited with code 0 (see attempts/1.log)
+        longrun: finished at time 30
+
+        """,
+    }
+
+    expect slot() == CommandResult { stderr: "longrun: finished at time 30\n" }
+  })
+}
+
+test "the next slot carries on from the last save" {
+  with_run(() => {
+    expect slot("--crash-at 25").exit_code == 75
+    expect first_status_line() == "at time 20 of 30, and needs another slot"
+    result = slot()
+    expect result.exit_code == 0 and result.stderr.contains("from save 1, at time 20")
+  })
+}
+
+test "a report that can't be trusted stops the model, and keeps the saves before it" {
+  with_run(() => {
+    (line, explanation) = each(
+      ("saved 15 ghost out", "attempts/1/ghost: no such file or folder"),
+      ("saved 5 a b", "went back from time 10 to 5"),
+      ("all is well", "makes no sense: all is well"),
+    )
+    result = slot("--say '{line}'")
+    expect result.exit_code == 75 and result.stderr.contains(explanation)
+    wait(1h)
+    expect read_file("r/attempts/1/out-20") is none
+    expect first_status_line() == "at time 10 of 30, and needs another slot"
+  })
+}
+
+test "a second wrapper is turned away while one is running" {
+  with_run(() => {
+    first = start_command("run r -- model")
+    wait(1m)
+    expect slot() == refusal("another longrun is working on r")
+    expect first.wait_for_exit(1h) == 0
+  })
 }

@@ -1,5 +1,9 @@
 // What the operator reads about a run.
+import system
 import ./ledger { Ledger }
+
+// Writes one line to standard error.
+pub fn say(message: Str) { Log.line("longrun: {system.unquoted_line(message)}") }
 
 // One line on where the run stands.
 pub fn summary(ledger: Ledger) -> Text {

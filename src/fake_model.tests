@@ -1,0 +1,84 @@
+// A model for the scenes, which takes a minute for each step of simulated time. Each step's output
+// is a line with its time and the attempt that computed it. A restart file holds all the lines that
+// led up to it, so a test can tell whether some segments really are one history.
+import cli
+import io
+import tasks
+
+data Quirks {
+  every: Int = 10,  // how many steps there are between its own saves
+  crash_at: Int?,   // it crashes on reaching this time
+  say: Text?,       // it adds this line to its report after its first save
+}
+
+Quirks is cli.Cli
+
+// The model makes this file if it's ever given a restart file that's incomplete.
+pub const torn_marker: Literal = "loaded-a-torn-file"
+
+type State { time: Int, history: Text, unsaved: Text = "" }
+
+fn variable(name: Literal) -> Setting { Env.get(name) else panic("the wrapper sets it") }
+fn number(name: Literal) -> Int { variable(name).to_int() else panic("it's a number") }
+
+fn report(line: Str) {
+  io.open_to_write("{variable("LONGRUN_REPORT")}", durable: false).add("{line}\n")
+}
+
+// Like most models, it writes in place, slowly, and syncs nothing.
+fn write_slowly(name: Str, text: Str) {
+  file = io.open_to_write("{variable("LONGRUN_FOLDER")}/{name}", durable: false)
+  file.resize(0)
+  file.add(text[..text.size / 2])
+  _ = tasks.sleep(1s)
+  file.add(text[text.size / 2..])
+}
+
+fn load() -> State? {
+  restart = variable("LONGRUN_RESTART")
+  if restart.is_empty() { return State { time: number("LONGRUN_FROM"), history: "" } }
+  text = io.read_text("{restart}")
+  history = text.strip_suffix("end") else {
+    io.save("./{torn_marker}", "")
+    return none
+  }
+
+  time = history.lines().last()?.cut(' ').0.to_int() else panic("each line begins with a time")
+  State { time, history }
+}
+
+fn State.step(edit self) {
+  @time += 1
+  line = "{@time} {variable("LONGRUN_FOLDER").cut_last('/').1 else ""}\n"
+  @history += line
+  @unsaved += line
+}
+
+fn State.save(edit self) {
+  write_slowly("out-{@time}", @unsaved)
+  write_slowly("restart-{@time}", @history + "end")
+  report("saved {@time} restart-{@time} out-{@time}")
+  @unsaved = ""
+}
+
+fn simulate_flood(quirks: Quirks) -> u8 {
+  var state = load() else return 9
+  report("loaded {state.time}")
+  until = number("LONGRUN_UNTIL")
+  while state.time < until {
+    _ = tasks.sleep(1m)
+    state.step()
+    if state.time == quirks.crash_at { return 8 }
+    if state.time % quirks.every == 0 or state.time == until {
+      state.save()
+      if quirks.say is some(line) { report(line) }
+    }
+  }
+
+  0
+}
+
+pub fn play(_program: Str) -> u8 {
+  quirks = cli.read<Quirks>("model") catch e { panic("{e}") }
+  simulate_flood(quirks) catch e { io.report(1, "{e}") }
+}

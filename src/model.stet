@@ -1,0 +1,43 @@
+// Starts the model's process, and says how it ended.
+import cli
+import exec
+import ./saves { Time }
+
+pub data Model { program: cli.Setting, arguments: List<Text> }
+
+// What the model is told. The paths are absolute, since it may change its working folder. `restart`
+// is empty if it has to begin at the start.
+pub data Briefing { restart: Text, from: Time, until: Time, folder: Text, report: Text }
+
+pub data CannotStart { reason: Text }
+
+pub fn Model.start(self, briefing: Briefing, log: Path) -> exec.Child {
+  options = exec.Start {
+    output: :file(log, :append),
+    error: :same_as_output,
+    // Whatever the model starts dies with it, and with this program, even if it has detached.
+    group: :tree(0s),
+    env: [
+      exec.Variable { name: "LONGRUN_RESTART", value: briefing.restart },
+      exec.Variable { name: "LONGRUN_FROM", value: "{briefing.from}" },
+      exec.Variable { name: "LONGRUN_UNTIL", value: "{briefing.until}" },
+      exec.Variable { name: "LONGRUN_FOLDER", value: briefing.folder },
+      exec.Variable { name: "LONGRUN_REPORT", value: briefing.report },
+    ],
+  }
+
+  match exec.start(exec.any_program(@program.setting(), @arguments), options) {
+    :started(child) => child
+    :not_runnable => fail CannotStart { reason: "{@program.text()}: it isn't a program" }
+    :failed(cause) => fail CannotStart { reason: "{@program.text()}: {cause}" }
+  }
+}
+
+// Completes a sentence that begins "the model".
+pub fn describe(exit: exec.StopResult) -> Text {
+  match exit {
+    :exited(code) => "exited with code {code}"
+    :killed(signal) => "was killed by signal {signal}"
+    :gone | :timed_out => "wasn't seen to end"
+  }
+}

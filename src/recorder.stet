@@ -1,0 +1,58 @@
+// Follows the report of a running model, and enters each save in the ledger.
+import io
+import ./ledger { Run }
+import ./reports { Announced, Breach, Reader }
+import ./saves { Files, SaveId }
+import ./seals { Name, Seal }
+import ./views
+
+// The model broke its side of the bargain, or reported a file that can't be sealed.
+pub data BadReport { explanation: Text }
+
+pub type Recorder {
+  report: Path,
+  folder: Text,  // where the model writes, below the run's folder
+  reader: Reader,
+  bytes_read: Size = 0,
+  tip: SaveId?,  // the parent of the next save
+}
+
+pub fn Recorder.new(run: Run, restart: SaveId?, report: Path, folder: Str) -> Recorder {
+  Recorder { report, folder, reader: Reader.new(run.ledger.saves.time_at(restart)), tip: restart }
+}
+
+pub fn Recorder.has_loaded(self) -> Bool { @reader.has_loaded }
+
+// Acts on the lines that have been added to the report since the last call.
+pub fn Recorder.catch_up(edit self, edit run: Run) {
+  // The file is opened afresh each time, which is what makes NFS show another machine's writes.
+  added = io.open(@report).reader(at: @bytes_read).read_all()
+  whole = reports.whole_lines(added)
+  @bytes_read += whole.size
+  for line in whole.split('\n') {
+    if line.trim().is_empty() { continue }
+    event = @reader.read(line) catch breach { fail BadReport { explanation: breach.explanation() } }
+    match event {
+      :saved(save) => @record(edit run, save)
+      :loaded | :nothing_new => {}
+    }
+  }
+}
+
+fn Recorder.record(edit self, edit run: Run, save: Announced) {
+  files = Files { restart: @seal(run, save.restart), output: @seal(run, save.output) }
+  id = run.ledger.saves.add(@tip, save.time, files)
+  run.commit()
+  @tip = id
+  views.say("save {id} is at time {save.time}")
+}
+
+fn Recorder.seal(self, run: Run, file: reports.FileName) -> Seal {
+  seals.seal(run.dir, @name_of(file)) catch e {
+    fail BadReport { explanation: "the model reported a save that can't be kept: {e.unquoted()}" }
+  }
+}
+
+fn Recorder.name_of(self, file: Str) -> Name {
+  Name.of("{@folder}/{file}") else panic("a FileName is one plain name")
+}
