@@ -3,6 +3,7 @@
 import exec
 import io
 import tasks
+import ./deadline { Deadline }
 import ./ledger { Run }
 import ./model { Briefing, Model }
 import ./recorder { BadReport, Recorder }
@@ -15,7 +16,11 @@ const poll_interval = 500ms
 pub type Ending =
   | cannot_start(reason: Text)
   | bad_report(explanation: Text)
-  | ended(exec.StopResult)
+  | ended(exec.StopResult)  // It ended by itself, with time to spare.
+  | stopped(Stop)
+
+// What happened when time was up.
+pub type Stop = still_loading | obeyed(exec.StopResult) | too_slow
 
 pub data Outcome { has_loaded: Bool, ending: Ending, log: Text }
 
@@ -25,13 +30,24 @@ pub fn Outcome.explanation(self) -> Text {
     :bad_report(explanation) => explanation
     :ended(exit) if @has_loaded => "the model {model.describe(exit)}"
     :ended(exit) => "the model {model.describe(exit)} while loading"
+    :stopped(:still_loading) => "time was up before the model reported that it had loaded"
+    :stopped(:obeyed(exit)) => "time was up, and the model {model.describe(exit)}"
+    :stopped(:too_slow) => "the model was asked to save and exit, took too long, and was killed"
   }
 
   "{what} (see {@log})"
 }
 
+// What the task that reads the report tells the one that watches the clock.
+shared port Loading = LoadingState { finish, is_over }
+
+type LoadingState { is_finished: Bool = false }
+
+fn LoadingState.finish(edit self) { @is_finished = true }
+fn LoadingState.is_over(self) -> Bool { @is_finished }
+
 // Runs the model from a save, or from the start, and records the saves that it makes.
-pub fn make(edit run: Run, the_model: Model, restart: SaveId?) -> Outcome {
+pub fn make(edit run: Run, the_model: Model, restart: SaveId?, limit: Deadline) -> Outcome {
   number = claim_number(edit run)
   folder = "attempts/{number}"
   log = "{folder}.log"
@@ -59,12 +75,20 @@ pub fn make(edit run: Run, the_model: Model, restart: SaveId?) -> Outcome {
   }
 
   var record = Recorder.new(run, restart, report, folder)
-  ending = follow(edit run, edit record, child) catch BadReport(bad) {
-    _ = exec.stop(child, :kill, 0s)
-    Ending.bad_report(bad.explanation)
+
+  // Sealing a large save takes a while, so the clock is watched by a task of its own.
+  (bad_report, ending) = with Loading = LoadingState {} {
+    tasks.all(
+      () => follow(edit run, edit record, child),
+      () => keep_time(child, the_model.save_signal, limit),
+    )
   }
 
-  Outcome { has_loaded: record.has_loaded(), ending, log }
+  Outcome {
+    has_loaded: record.has_loaded(),
+    ending: if bad_report is some(explanation) { :bad_report(explanation) } else { ending },
+    log,
+  }
 }
 
 // A folder can be ahead of the ledger, if that was restored from a backup.
@@ -75,13 +99,43 @@ fn claim_number(edit run: Run) -> Size {
   run.ledger.attempts
 }
 
-fn follow(edit run: Run, edit record: Recorder, child: exec.Child) -> Ending {
+// Records saves until the model ends. If its report goes wrong, this kills it, and says why.
+fn follow(edit run: Run, edit record: Recorder, child: exec.Child) -> Text? {
   loop {
     // The report is read after this wait, so the last read has all that the model wrote.
     has_ended = ends_within(child, poll_interval)
-    record.catch_up(edit run)
-    if has_ended { return :ended(exec.wait_for_end(child)) }
+    record.catch_up(edit run) catch BadReport(bad) {
+      kill(child)
+      return bad.explanation
+    }
+
+    if record.has_loaded() { Loading.finish() }
+    if has_ended { return none }
   }
+}
+
+// Waits for the model to end, and sees to it that it does so in time.
+fn keep_time(child: exec.Child, signal: model.SaveSignal, limit: Deadline) -> Ending {
+  (_, is_time_up) = tasks.race(() => ends_within(child, forever), () => limit.comes_within(forever))
+  if not is_time_up { return :ended(exec.wait_for_end(child)) }
+
+  // A model that's still loading has nothing to save, and may not be ready for the signal.
+  if not Loading.is_over() {
+    kill(child)
+    return :stopped(:still_loading)
+  }
+
+  // Only the command itself gets the signal. A launcher passes it on, as mpirun and srun do.
+  _ = Exec.signal(child, signal.kind, false)
+  if ends_within(child, limit.time_to_save()) { return :stopped(:obeyed(exec.wait_for_end(child))) }
+  kill(child)
+  :stopped(:too_slow)
+}
+
+// The signal fails only if the model has just ended.
+fn kill(child: exec.Child) {
+  _ = Exec.signal(child, :kill, true)
+  _ = ends_within(child, forever)
 }
 
 fn ends_within(child: exec.Child, time: Duration) -> Bool {

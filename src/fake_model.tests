@@ -3,12 +3,16 @@
 // led up to it, so a test can tell whether some segments really are one history.
 import cli
 import io
+import sockets
 import tasks
 
 data Quirks {
-  every: Int = 10,  // how many steps there are between its own saves
-  crash_at: Int?,   // it crashes on reaching this time
-  say: Text?,       // it adds this line to its report after its first save
+  every: Int = 10,           // how many steps there are between its own saves
+  crash_at: Int?,            // it crashes on reaching this time
+  load_time: Duration = 0s,  // how long it takes to load
+  save_time: Duration = 2s,  // how long it takes to save
+  deaf: Bool,                // it ignores the request to save
+  say: Text?,                // it adds this line to its report after each save
 }
 
 Quirks is cli.Cli
@@ -26,11 +30,11 @@ fn report(line: Str) {
 }
 
 // Like most models, it writes in place, slowly, and syncs nothing.
-fn write_slowly(name: Str, text: Str) {
+fn write_slowly(name: Str, text: Str, time: Duration) {
   file = io.open_to_write("{variable("LONGRUN_FOLDER")}/{name}", durable: false)
   file.resize(0)
   file.add(text[..text.size / 2])
-  _ = tasks.sleep(1s)
+  _ = tasks.sleep(time)
   file.add(text[text.size / 2..])
 }
 
@@ -54,28 +58,35 @@ fn State.step(edit self) {
   @unsaved += line
 }
 
-fn State.save(edit self) {
-  write_slowly("out-{@time}", @unsaved)
-  write_slowly("restart-{@time}", @history + "end")
+fn State.save(edit self, time: Duration) {
+  write_slowly("out-{@time}", @unsaved, time / 2)
+  write_slowly("restart-{@time}", @history + "end", time / 2)
   report("saved {@time} restart-{@time} out-{@time}")
   @unsaved = ""
 }
 
 fn simulate_flood(quirks: Quirks) -> u8 {
+  _ = tasks.sleep(quirks.load_time)
   var state = load() else return 9
-  report("loaded {state.time}")
   until = number("LONGRUN_UNTIL")
-  while state.time < until {
-    _ = tasks.sleep(1m)
-    state.step()
-    if state.time == quirks.crash_at { return 8 }
-    if state.time % quirks.every == 0 or state.time == until {
-      state.save()
-      if quirks.say is some(line) { report(line) }
-    }
-  }
+  sockets.receive_signals([:usr1], signals => {
+    report("loaded {state.time}")
+    while state.time < until {
+      if signals.next(wait: 1m) is not none and not quirks.deaf {
+        if state.unsaved != "" { state.save(quirks.save_time) }
+        return 0
+      }
 
-  0
+      state.step()
+      if state.time == quirks.crash_at { return 8 }
+      if state.time % quirks.every == 0 or state.time == until {
+        state.save(quirks.save_time)
+        if quirks.say is some(line) { report(line) }
+      }
+    }
+
+    u8(0)
+  })
 }
 
 pub fn play(_program: Str) -> u8 {

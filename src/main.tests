@@ -1,7 +1,7 @@
 // These tests run the real main on a simulated machine.
 import server/scenarios {
-  CommandResult, check_all_or_nothing, check_concurrent, read_file, run_command, start_command,
-  wait, write_file,
+  CommandResult, check_all_or_nothing, check_concurrent, move_clock, read_file, run_command,
+  start_command, wait, write_file,
 }
 import ./fake_model
 
@@ -20,7 +20,20 @@ fn with_run(scene: fn()) {
   })
 }
 
-fn slot(quirks: Str = "") -> CommandResult { run_command("run r -- model {quirks}") }
+fn slot(quirks: Str = "") -> CommandResult {
+  run_command("run r --slot 1h --margin 1m -- model {quirks}")
+}
+
+// The model is asked to save after 15.5 minutes, and is killed 3 minutes later.
+const short: Literal = "run r --slot 19m30s --margin 4m -- model"
+
+// Runs a short slot, which has to end in time.
+fn short_slot(quirks: Str = "") -> CommandResult {
+  began = Clock.monotonic()
+  result = run_command("{short} {quirks}")
+  expect Clock.monotonic() - began < 19m
+  result
+}
 
 fn first_status_line() -> Text { run_command("status r").stdout.cut('\n').0 }
 
@@ -107,9 +120,76 @@ test "a report that can't be trusted stops the model, and keeps the saves before
 
 test "a second wrapper is turned away while one is running" {
   with_run(() => {
-    first = start_command("run r -- model")
+    first = start_command("run r --slot 1h --margin 1m -- model")
     wait(1m)
     expect slot() == refusal("another longrun is working on r")
     expect first.wait_for_exit(1h) == 0
+  })
+}
+
+test "the model is asked to save before the slot ends" {
+  with_run(() => {
+    result = short_slot()
+    expect result.exit_code == 75
+    expect result.stderr.contains("time was up, and the model exited with code 0")
+    expect first_status_line() == "at time 15 of 30, and needs another slot"
+    expect short_slot().exit_code == 0
+  })
+}
+
+test "a model that doesn't stop is killed, and its earlier saves are kept" {
+  with_run(() => {
+    expect short_slot("--deaf").stderr.contains("took too long, and was killed")
+    wait(1h)
+    expect read_file("r/attempts/1/out-20") is none
+    expect first_status_line() == "at time 10 of 30, and needs another slot"
+  })
+}
+
+test "a save that the kill interrupts is never chosen" {
+  with_run(() => {
+    expect short_slot("--every 100 --save-time 5m").exit_code == 75
+    expect read_file("r/attempts/1/restart-15") is some(text) and not text.ends_with("end")
+    expect slot().stderr.starts_with("longrun: running the model from the start")
+  })
+}
+
+test "a model that's still loading when time is up is just killed" {
+  with_run(() => {
+    expect short_slot("--load-time 17m").stderr.contains("time was up before the model reported")
+  })
+}
+
+test "a warning from the scheduler brings the save forward" {
+  with_run(() => {
+    wrapper = start_command(short)
+    wait(3m + 30s)
+    wrapper.signal(each(deadline.warnings))
+    wrapper.signal(:term)
+    expect wrapper.wait_for_exit(10s) == 75
+    expect first_status_line() == "at time 3 of 30, and needs another slot"
+  })
+}
+
+test "the model is asked by the signal that the operator chose" {
+  with_run(() => {
+    result = run_command("run r --slot 2m --margin 1m --signal usr2 -- model")
+    expect result.stderr.contains("time was up, and the model was killed by signal 12")
+  })
+}
+
+test "changing the machine's date doesn't move the deadline" {
+  with_run(() => {
+    wrapper = start_command(short)
+    wait(1m)
+    move_clock(each(-2h, 2h))
+    expect wrapper.wait_for_exit(15m) == 75
+    expect first_status_line() == "at time 15 of 30, and needs another slot"
+  })
+}
+
+test "a margin that doesn't fit in the slot is rejected" {
+  with_run(() => {
+    expect run_command("run r --slot 1h --margin {each("0s", "1h", "2h")} model").exit_code == 2
   })
 }

@@ -1,9 +1,19 @@
 // Starts the model's process, and says how it ended.
 import cli
 import exec
+import unix
 import ./saves { Time }
 
-pub data Model { program: cli.Setting, arguments: List<Text> }
+// The signals by which a model can be asked to save and exit.
+pub table SaveSignal | kind: unix.SignalKind {
+  usr1               | :usr1
+  usr2               | :usr2
+  term               | :term
+  int                | :int
+  hup                | :hup
+}
+
+pub data Model { program: cli.Setting, arguments: List<Text>, save_signal: SaveSignal }
 
 // What the model is told. The paths are absolute, since it may change its working folder. `restart`
 // is empty if it has to begin at the start.

@@ -1,0 +1,27 @@
+// Knows when a slot's work has to stop: at the margin before its end, or at a signal.
+import sockets { SignalQueue }
+import unix
+
+// Schedulers use any of these to warn that a job is about to be killed.
+pub const warnings: List<unix.SignalKind> = [:term, :int, :hup, :usr1, :usr2, :xcpu]
+
+pub type Deadline { save_at: MonotonicTime, margin: Duration, signals: read SignalQueue }
+
+// This uses the steady clock, so setting the machine's date doesn't move it.
+pub fn Deadline.new(slot: Duration, margin: Duration, signals: SignalQueue) -> Deadline {
+  Deadline { save_at: Clock.monotonic() + (slot - margin), margin, signals }
+}
+
+// Waits for up to `time`, and returns true as soon as the work has to stop. A signal makes it
+// return true just once, so the caller has to act on that.
+pub fn Deadline.comes_within(self, time: Duration) -> Bool {
+  left = max(@save_at - Clock.monotonic(), 0s)
+  @signals.next(wait: min(time, left)) is not none or Clock.monotonic() >= @save_at
+}
+
+// How long a model that's asked to save now may take. It gets three quarters of the margin, which
+// leaves the rest for syncing and sealing what it wrote.
+pub fn Deadline.time_to_save(self) -> Duration {
+  late_by = max(Clock.monotonic() - @save_at, 0s)
+  max(@margin - @margin / 4 - late_by, 0s)
+}
