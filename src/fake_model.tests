@@ -8,6 +8,8 @@ import tasks
 
 data Quirks {
   every: Int = 10,           // how many steps there are between its own saves
+  reject: List<Int>,         // it crashes on loading at these times, or for 0, at the start
+  ignore_restart: Bool,      // it quietly begins at 0, whatever it's given
   crash_at: Int?,            // it crashes on reaching this time
   load_time: Duration = 0s,  // how long it takes to load
   save_time: Duration = 2s,  // how long it takes to save
@@ -68,6 +70,8 @@ fn State.save(edit self, time: Duration) {
 fn simulate_flood(quirks: Quirks) -> u8 {
   _ = tasks.sleep(quirks.load_time)
   var state = load() else return 9
+  if quirks.reject.has(state.time) { return 7 }
+  if quirks.ignore_restart { state = State { time: 0, history: "" } }
   until = number("LONGRUN_UNTIL")
   sockets.receive_signals([:usr1], signals => {
     report("loaded {state.time}")

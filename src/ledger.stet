@@ -5,8 +5,13 @@ import json { Json }
 import ./saves { Saves, Time }
 import ./slots { MaxStalls, Slots }
 
-// `attempts` is the number of the latest start of the model.
-pub data Ledger { until: Time, saves: Saves, slots: Slots, attempts: Size = 0 }
+pub data Ledger {
+  until: Time,
+  saves: Saves,
+  slots: Slots,
+  attempts: Size = 0,            // the number of the latest start of the model
+  was_cold_start: Bool = false,  // whether that had no restart file
+}
 
 pub Ledger is Json { is_saved = true }
 

@@ -1,7 +1,8 @@
 // These tests run the real main on a simulated machine.
+import json
 import server/scenarios {
-  CommandResult, check_all_or_nothing, check_concurrent, move_clock, read_file, run_command,
-  start_command, wait, write_file,
+  CommandResult, check_all_or_nothing, check_concurrent, move_clock, read_file, remove_file,
+  run_command, start_command, wait, write_file,
 }
 import ./fake_model
 
@@ -33,6 +34,12 @@ fn short_slot(quirks: Str = "") -> CommandResult {
   result = run_command("{short} {quirks}")
   expect Clock.monotonic() - began < 19m
   result
+}
+
+// The standing of each save in the ledger, as in "10 usable, 20 abandoned".
+fn standings() -> Text {
+  saved = json.decode<Ledger>(read_file("r/ledger.json") else panic("init wrote it"))
+  saved.saves.all.map(save => "{save.to} {"{save.standing}".cut('(').0}").join(", ")
 }
 
 fn first_status_line() -> Text { run_command("status r").stdout.cut('\n').0 }
@@ -191,5 +198,95 @@ test "changing the machine's date doesn't move the deadline" {
 test "a margin that doesn't fit in the slot is rejected" {
   with_run(() => {
     expect run_command("run r --slot 1h --margin {each("0s", "1h", "2h")} model").exit_code == 2
+  })
+}
+
+// Leaves the run with saves at 10 and 20.
+fn save_twice() { expect slot("--crash-at 25").exit_code == 75 }
+
+test "a save that crashes the model on loading is abandoned for an older one" {
+  with_run(() => {
+    save_twice()
+    expect slot("--reject 20") == CommandResult {
+      stderr: """
+        longrun: running the model from save 1, at time 20
+        longrun: passing over save 1: the model exited with code 7 while loading (see attempts/3.log)
+        longrun: running the model from save 0, at time 10
+        longrun: abandoned 1 save that couldn't be loaded
+        longrun: save 2 is at time 20
+        longrun: save 3 is at time 30
+        longrun: the model exited with code 0 (see attempts/4.log)
+        longrun: finished at time 30
+
+        """,
+    }
+
+    expect standings() == "10 usable, 20 abandoned, 20 usable, 30 usable"
+  })
+}
+
+test "a restart file that has changed or gone is never given to the model" {
+  with_run(() => {
+    save_twice()
+    path = "r/attempts/1/restart-20"
+    good = read_file(path) else panic("it was saved")
+    damaged: Text? = each(none, good[..9], good.replace("end", "bad"))
+    if damaged is some(text) { write_file(path, text) } else { remove_file(path) }
+    result = slot()
+    expect result.exit_code == 0 and not result.stderr.contains("from save 1")
+    expect standings() == "10 usable, 20 abandoned, 20 usable, 30 usable"
+  })
+}
+
+test "a model that can't load anything costs no saves" {
+  with_run(() => {
+    save_twice()
+    expect slot("--reject 0 --reject 10 --reject 20").exit_code == 75
+    expect standings() == "10 usable, 20 usable"
+  })
+}
+
+test "saves get another chance after a slot that went back to the start" {
+  with_run(() => {
+    save_twice()
+    expect short_slot(each("--reject 10 --reject 20", "--ignore-restart")).exit_code == 75
+    expect standings() == "10 suspect, 20 suspect, 10 usable, 15 usable"
+    expect slot().stderr.starts_with("longrun: running the model from save 1, at time 20")
+  })
+}
+
+test "a bad first save is abandoned once a new one loads" {
+  with_run(() => {
+    expect short_slot("--every 100").exit_code == 75
+    expect short_slot("--every 100 --reject 15").exit_code == 75
+    expect slot("--every 100").exit_code == 0
+    expect standings() == "15 abandoned, 15 usable, 30 usable"
+  })
+}
+
+test "a slow crash on loading is remembered in the next slot" {
+  with_run(() => {
+    save_twice()
+    expect short_slot("--load-time 10m --reject 20").exit_code == 75
+    expect standings() == "10 usable, 20 suspect"
+    expect slot().stderr.starts_with("longrun: running the model from save 0")
+  })
+}
+
+test "a save isn't blamed when time runs out, or the job is ended, while it loads" {
+  with_run(() => {
+    save_twice()
+    expect short_slot("--load-time 1h").exit_code == 75
+    wrapper = start_command("{short} --load-time 1m --reject 20")
+    wait(1m + 500ms)
+    wrapper.signal(:term)
+    expect wrapper.wait_for_exit(1s) == 75
+    expect standings() == "10 usable, 20 usable"
+  })
+}
+
+test "a model that crashes after saving is started again in the same slot, but not for ever" {
+  with_run(() => {
+    expect slot("--crash-at 25").stderr.count("running the model") == 2
   })
 }

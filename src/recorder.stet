@@ -34,9 +34,19 @@ pub fn Recorder.catch_up(edit self, edit run: Run) {
     event = @reader.read(line) catch breach { fail BadReport { explanation: breach.explanation() } }
     match event {
       :saved(save) => @record(edit run, save)
-      :loaded | :nothing_new => {}
+      :loaded => if @tip is not none { abandon_suspects(edit run) }
+      :nothing_new => {}
     }
   }
+}
+
+// The model has loaded a restart file, so those that it couldn't load were themselves at fault.
+fn abandon_suspects(edit run: Run) {
+  count = run.ledger.saves.all.count(save => save.standing is :suspect(_))
+  if count == 0 { return }
+  run.ledger.saves.abandon_suspects()
+  run.commit()
+  views.say("abandoned {count.with_noun("save", "saves")} that couldn't be loaded")
 }
 
 fn Recorder.record(edit self, edit run: Run, save: Announced) {

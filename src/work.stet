@@ -1,12 +1,93 @@
-// The work of one slot: choosing a restart file, and running the model from it.
-import ./attempt
+// The work of one slot: choosing a restart file, running the model from it, and backing up to an
+// older one if that fails.
+import ./attempt { Outcome }
 import ./deadline { Deadline }
-import ./ledger { Run }
+import ./ledger { Ledger, Run }
 import ./model { Model }
+import ./saves { SaveId }
+import ./seals
 import ./views
+
+// A scheduler that ends a job signals each of its processes in turn, so the model may die just
+// before the wrapper hears of it. The wrapper waits this long before it draws any conclusion.
+const settling_time = 1s
 
 pub fn use_slot(edit run: Run, the_model: Model, limit: Deadline) {
   if run.ledger.phase() is not :unfinished { return }
-  outcome = attempt.make(edit run, the_model, run.ledger.saves.best(), limit)
-  views.say(outcome.explanation())
+  if deserves_retry(run.ledger) { run.ledger.saves.clear_suspects() }
+  ending = run_until_stopped(edit run, the_model, limit)
+  run.commit()
+  views.say(ending)
+}
+
+// If the last slot went all the way back to the start, it never loaded a restart file, and the
+// fault may have been the model's or the machine's. That mustn't cost the whole run.
+fn deserves_retry(ledger: Ledger) -> Bool {
+  position = ledger.saves.position()
+  ledger.was_cold_start
+    and ledger.saves.all.any(save => save.standing is :suspect(_) and save.to > position)
+}
+
+type Verdict = failed_to_load | try_again | end_slot
+
+fn judge(outcome: Outcome, has_saved: Bool) -> Verdict {
+  // Nothing is held against a save that loaded, or that never had its chance.
+  claim if outcome.has_loaded or outcome.ending is :stopped(_) | :cannot_start(_) {
+    result is not :failed_to_load
+  }
+
+  // The model isn't started again in vain, or once time is up.
+  claim if result is :try_again { has_saved and outcome.ending is not :stopped(_) }
+
+  match outcome.ending {
+    :cannot_start(_) | :stopped(_) => :end_slot
+    :ended(_) | :bad_report(_) if not outcome.has_loaded => :failed_to_load
+    :ended(_) if has_saved => :try_again
+    :ended(_) | :bad_report(_) => :end_slot
+  }
+}
+
+// Returns the reason that the slot's work stopped.
+fn run_until_stopped(edit run: Run, the_model: Model, limit: Deadline) -> Text {
+  loop {
+    restart = choose_restart(edit run)
+    if limit.comes_within(0s) { return "time was up before the model could be started" }
+    save_count = run.ledger.saves.all.size
+    outcome = attempt.make(edit run, the_model, restart, limit)
+    explanation = outcome.explanation()
+    verdict = judge(outcome, run.ledger.saves.all.size > save_count)
+    if verdict is :end_slot or run.ledger.phase() is :finished { return explanation }
+    if limit.comes_within(settling_time) { return explanation }
+    if verdict is :try_again {
+      views.say(explanation)
+    } else if restart is some(id) {
+      suspect(edit run, id, explanation)
+    } else {
+      // It can't even begin at the start, so its other failures say nothing about the saves.
+      run.ledger.saves.clear_suspects()
+      return explanation
+    }
+  }
+}
+
+// Returns the best save whose restart file is still as it was sealed, or none for the start.
+fn choose_restart(edit run: Run) -> SaveId? {
+  claim if succeeds { result == run.ledger.saves.best() }
+  claim if succeeds and result is some(id) {
+    last seals.Seal.flaw(seal, _, depth) returned none
+      and seal == run.ledger.saves.all[id].files.restart
+      and depth is :contents
+  }
+
+  loop {
+    id = try run.ledger.saves.best()
+    flaw = run.ledger.saves.all[id].files.restart.flaw(run.dir, :contents) else return id
+    suspect(edit run, id, flaw)
+  }
+}
+
+fn suspect(edit run: Run, id: SaveId, reason: Str) {
+  run.ledger.saves.demote(id, :suspect(reason))
+  run.commit()
+  views.say("passing over save {id}: {reason}")
 }
