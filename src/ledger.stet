@@ -3,7 +3,7 @@
 import io
 import json { Json }
 import ./saves { Saves, Time }
-import ./slots { MaxStalls, Slots }
+import ./slots { MaxStalls, OpenSlot, Slots }
 
 pub data Ledger {
   until: Time,
@@ -29,6 +29,20 @@ pub fn Ledger.phase(self) -> Phase {
   } else {
     :unfinished
   }
+}
+
+pub fn Ledger.begin_slot(edit self, now: Moment) {
+  @slots.begin(OpenSlot { began: now, from: @saves.position(), save_count: @saves.all.size })
+}
+
+pub fn Ledger.end_slot(edit self, ending: Str) {
+  @slots.end(@saves.position(), @saves.all.size, ending)
+}
+
+// Lets a chain that has given up go on. The operator may have mended whatever made saves fail.
+pub fn Ledger.resume(edit self) {
+  @saves.clear_suspects()
+  @slots.resume(@saves.position())
 }
 
 // A command can't be carried out. The message is for the operator.
@@ -65,7 +79,15 @@ pub fn open(dir: Path) -> Run {
     fail Refused { message: "another longrun is working on {dir.display()}" }
   }
 
-  Run { dir, ledger: load(dir), lock }
+  var run = Run { dir, ledger: load(dir), lock }
+
+  // Nobody else has the lock, so an open slot is over. It's judged by the saves that it recorded.
+  if run.ledger.slots.open is not none {
+    run.ledger.end_slot("the wrapper was killed, or couldn't write to the run's folder")
+    run.commit()
+  }
+
+  run
 }
 
 pub fn Run.commit(self) { io.save(ledger_file(@dir), encode(@ledger)) }

@@ -16,6 +16,7 @@ type Longrun =
   | init(dir: cli.File, Plan)  // begin a run in a folder
   | run(dir: cli.File, model: cli.Setting, arguments: List<Text>, Timing)  // use one slot
   | status(dir: cli.File)  // show the run's slots and saves
+  | resume(dir: cli.File)  // let a chain that has given up go on
 
 data Plan {
   from: Time = 0,             // the simulated time at which the model starts
@@ -39,13 +40,17 @@ table exit_code(phase: ledger.Phase) -> u8 {
   :unfinished => 75  // This is EX_TEMPFAIL, which asks to be run again.
 }
 
+fn conclude(ledger: Ledger) -> u8 {
+  for line in views.summary(ledger) { views.say(line) }
+  exit_code(ledger.phase())
+}
+
 fn run_slot(dir: Path, model: Model, timing: Timing) -> u8 {
   sockets.receive_signals(deadline.warnings, signals => {
     limit = Deadline.new(timing.slot, timing.margin, signals)
     var run = ledger.open(dir)
     work.use_slot(edit run, model, limit)
-    views.say(views.summary(run.ledger))
-    exit_code(run.ledger.phase())
+    conclude(run.ledger)
   })
 }
 
@@ -56,6 +61,11 @@ fn carry_out(command: Longrun) -> u8 {
     :run(dir, program, arguments, timing) => {
       model = Model { program, arguments, save_signal: timing.signal }
       return run_slot(dir.path(), model, timing)
+    }
+    :resume(dir) => {
+      var run = ledger.open(dir.path())
+      run.ledger.resume()
+      run.commit()
     }
     :status(dir) => io.write_stdout(views.status(ledger.load(dir.path())))
   }

@@ -1,7 +1,7 @@
 // These tests run the real main on a simulated machine.
 import json
 import server/scenarios {
-  CommandResult, check_all_or_nothing, check_concurrent, move_clock, read_file, remove_file,
+  CommandResult, check_all_or_nothing, check_concurrent, kill, move_clock, read_file, remove_file,
   run_command, start_command, wait, write_file,
 }
 import ./fake_model
@@ -288,5 +288,74 @@ test "a save isn't blamed when time runs out, or the job is ended, while it load
 test "a model that crashes after saving is started again in the same slot, but not for ever" {
   with_run(() => {
     expect slot("--crash-at 25").stderr.count("running the model") == 2
+  })
+}
+
+test "repeated slots without progress end the chain, with an explanation" {
+  with_run(() => {
+    save_twice()
+    expect slot("--crash-at 25").exit_code == 75
+    expect short_slot("--load-time 1h").exit_code == 75
+    explanation = """
+      longrun: gave up at time 20 of 30, after 3 slots without progress:
+      longrun:   slot 2, from time 20 to 20: the model exited with code 8 (see attempts/3.log)
+      longrun:   slot 3, from time 20 to 20: time was up before the model reported that it had loaded (see attempts/4.log)
+      longrun:   slot 4, from time 20 to 20: the model couldn't be started: absent: no such file or folder
+      longrun: once the cause is mended, `longrun resume` lets the chain go on
+
+      """
+    Exec.only_scripts = true
+    last = run_command("run r --slot 1h --margin 1m absent")
+    expect last.exit_code == 3 and last.stderr.ends_with(explanation)
+    Exec.only_scripts = false
+
+    expect slot() == CommandResult { exit_code: 3, stderr: explanation }
+    expect run_command("resume r") == CommandResult {}
+    expect slot().exit_code == 0
+  })
+}
+
+test "a slot whose wrapper is killed is judged by what it saved" {
+  with_run(() => {
+    for time in [12m, 1m, 1m, 1m] {
+      wrapper = start_command(short)
+      wait(time)
+      expect wrapper.exit_code() is none
+      kill()
+    }
+
+    result = slot()
+    expect result.exit_code == 3
+    expect result.stderr.contains("slot 4, from time 10 to 10: the wrapper was killed")
+  })
+}
+
+test "a model that can only ever begin at the start ends the chain, and loses nothing" {
+  with_run(() => {
+    save_twice()
+    for code in [75, 75, 3] { expect short_slot("--ignore-restart").exit_code == code }
+    expect run_command("resume r").exit_code == 0
+    expect first_status_line() == "at time 20 of 30, and needs another slot"
+  })
+}
+
+test "status shows the slots, and which saves descend from which" {
+  with_run(() => {
+    save_twice()
+    _ = start_command("{short} --reject 20")
+    wait(11m)
+    expect run_command("status r").stdout == """
+      at time 20 of 30, and needs another slot
+
+      SLOT  BEGAN                 FROM  TO  PROGRESS  ENDING
+      1     2027-03-01T09:00:00Z  0     20  advanced  the model exited with code 8 (see attempts/2.log)
+      2     2027-03-01T09:30:05Z  20    -   -         still running, or killed
+
+      SAVE  PARENT  FROM  TO  RESTART                STANDING
+      0     start   0     10  attempts/1/restart-10  in the history
+      1     0       10    20  attempts/1/restart-20  abandoned: the model exited with code 7 while loading (see attempts/3.log)
+      2     0       10    20  attempts/4/restart-20  in the history
+
+      """
   })
 }

@@ -1,21 +1,99 @@
 // What the operator reads about a run.
+import printf
 import system
+import time
+import unicode
 import ./ledger { Ledger }
+import ./saves { Saves }
+import ./slots { Slots }
 
 // Writes one line to standard error.
 pub fn say(message: Str) { Log.line("longrun: {system.unquoted_line(message)}") }
 
-// One line on where the run stands.
-pub fn summary(ledger: Ledger) -> Text {
+// Says where the run stands, and if the chain has ended, why.
+pub fn summary(ledger: Ledger) -> List<Text> {
   position = ledger.saves.position()
   match ledger.phase() {
-    :finished => "finished at time {position}"
-    :unfinished => "at time {position} of {ledger.until}, and needs another slot"
+    :finished => ["finished at time {position}"]
+    :unfinished => ["at time {position} of {ledger.until}, and needs another slot"]
     :given_up => {
       stalls = ledger.slots.stalls.with_noun("slot", "slots")
-      "gave up at time {position} of {ledger.until}, after {stalls} without progress"
+      var lines: List<Text> = [
+        "gave up at time {position} of {ledger.until}, after {stalls} without progress:",
+      ]
+      lines.extend(stalled_slots(ledger.slots).last_items(ledger.slots.stalls))
+      lines.push("once the cause is mended, `longrun resume` lets the chain go on")
+      lines
     }
   }
 }
 
-pub fn status(ledger: Ledger) -> Text { "{summary(ledger)}\n" }
+fn stalled_slots(slots: Slots) -> List<Text> {
+  var lines = List<Text>()
+  for index, slot in slots.past {
+    if slot.progress is :stalled {
+      lines.push("  slot {index + 1}, from time {slot.from} to {slot.to}: {slot.ending}")
+    }
+  }
+
+  lines
+}
+
+pub fn status(ledger: Ledger) -> Text {
+  var text = ""
+  for line in summary(ledger) { text.add("{printf.replace_control_chars(line)}\n") }
+  for rows in [slot_rows(ledger.slots), save_rows(ledger.saves)] {
+    has_only_heading = rows.size == 1
+    if not has_only_heading { text.add("\n{unicode.format_table(rows, [])}") }
+  }
+
+  text
+}
+
+fn slot_rows(slots: Slots) -> List<List<Text>> {
+  var rows: List<List<Text>> = [["SLOT", "BEGAN", "FROM", "TO", "PROGRESS", "ENDING"]]
+  for index, slot in slots.past {
+    rows.push([
+      "{index + 1}",
+      date(slot.began),
+      "{slot.from}",
+      "{slot.to}",
+      slot.progress.label,
+      slot.ending,
+    ])
+  }
+
+  if slots.open is some(slot) {
+    rows.push([
+      "{slots.past.size + 1}",
+      date(slot.began),
+      "{slot.from}",
+      "-",
+      "-",
+      "still running, or killed",
+    ])
+  }
+
+  rows
+}
+
+fn date(moment: Moment) -> Text {
+  time.format(Moment.from_seconds(moment.seconds())).replace(".000Z", "Z")
+}
+
+fn save_rows(saves: Saves) -> List<List<Text>> {
+  history = Set.of(saves.history())
+  var rows: List<List<Text>> = [["SAVE", "PARENT", "FROM", "TO", "RESTART", "STANDING"]]
+  for id, save in saves.all {
+    parent = if save.parent is some(number) { "{number}" } else { "start" }
+    standing = match save.standing {
+      :usable => if history.has(id) { "in the history" } else { "on a side branch" }
+      :suspect(reason) => "suspect: {reason}"
+      :abandoned(reason) => "abandoned: {reason}"
+    }
+
+    rows.push(["{id}", parent, "{save.from}", "{save.to}", save.files.restart.name, standing])
+  }
+
+  rows
+}

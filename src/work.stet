@@ -1,5 +1,6 @@
 // The work of one slot: choosing a restart file, running the model from it, and backing up to an
 // older one if that fails.
+import exec
 import ./attempt { Outcome }
 import ./deadline { Deadline }
 import ./ledger { Ledger, Run }
@@ -13,9 +14,18 @@ import ./views
 const settling_time = 1s
 
 pub fn use_slot(edit run: Run, the_model: Model, limit: Deadline) {
+  // No machine time is spent on a run that has finished, or a chain that has ended.
+  claim if old run.ledger.phase() is not :unfinished { exec.start never called }
+
   if run.ledger.phase() is not :unfinished { return }
   if deserves_retry(run.ledger) { run.ledger.saves.clear_suspects() }
+
+  // This is saved first, so that the slot counts even if the wrapper is killed.
+  run.ledger.begin_slot(Clock.now())
+  run.commit()
+
   ending = run_until_stopped(edit run, the_model, limit)
+  run.ledger.end_slot(ending)
   run.commit()
   views.say(ending)
 }
