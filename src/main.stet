@@ -3,10 +3,13 @@
 import cli
 import io
 import sockets
+import system
 import ./deadline { Deadline }
 import ./ledger { Ledger, Refused }
 import ./model { Model, SaveSignal }
-import ./saves { Time }
+import ./saves { SaveId, Time }
+import ./seals { Depth }
+import ./segments
 import ./slots { MaxStalls }
 import ./views
 import ./work
@@ -16,6 +19,8 @@ type Longrun =
   | init(dir: cli.File, Plan)  // begin a run in a folder
   | run(dir: cli.File, model: cli.Setting, arguments: List<Text>, Timing)  // use one slot
   | status(dir: cli.File)  // show the run's slots and saves
+  | segments(dir: cli.File, Listing)  // list the output that makes up the history
+  | abandon(dir: cli.File, save: SaveId)  // abandon a save, and all that descend from it
   | resume(dir: cli.File)  // let a chain that has given up go on
 
 data Plan {
@@ -30,7 +35,12 @@ data Timing {
   signal: SaveSignal = :usr1,  // the signal that asks the model to save and exit
 } where 0s < margin < slot, "--margin has to be above zero, and shorter than --slot"
 
+data Listing {
+  verify: Bool,  // check each file's checksum, and not just its size
+}
+
 Longrun is cli.Cli
+Listing is cli.Cli
 Timing is cli.Cli { signal as "--signal" }
 Plan is cli.Cli { from as "--from TIME", until as "--until TIME" }
 
@@ -45,29 +55,49 @@ fn conclude(ledger: Ledger) -> u8 {
   exit_code(ledger.phase())
 }
 
-fn run_slot(dir: Path, model: Model, timing: Timing) -> u8 {
+fn print_segments(dir: cli.File, ledger: Ledger, depth: Depth) {
+  io.write_stdout(system.raw_name_bytes(segments.list(ledger.saves, dir.path(), dir.text(), depth)))
+}
+
+fn run_slot(dir: cli.File, model: Model, timing: Timing) -> u8 {
   sockets.receive_signals(deadline.warnings, signals => {
     limit = Deadline.new(timing.slot, timing.margin, signals)
-    var run = ledger.open(dir)
+    var run = ledger.open(dir.path())
     work.use_slot(edit run, model, limit)
+    if run.ledger.phase() is :finished { print_segments(dir, run.ledger, :size) }
     conclude(run.ledger)
   })
+}
+
+fn list_segments(dir: cli.File, listing: Listing) -> u8 {
+  saved = ledger.load(dir.path())
+  print_segments(dir, saved, if listing.verify { :contents } else { :size })
+  conclude(saved)
+}
+
+fn abandon(dir: Path, id: SaveId) {
+  var run = ledger.open(dir)
+  if id >= run.ledger.saves.all.size { fail Refused { message: "there's no save {id}" } }
+  run.ledger.saves.demote(id, :abandoned("the operator abandoned save {id}"))
+  run.commit()
+}
+
+fn resume(dir: Path) {
+  var run = ledger.open(dir)
+  run.ledger.resume()
+  run.commit()
 }
 
 fn carry_out(command: Longrun) -> u8 {
   match command {
     :init(dir, plan) =>
       ledger.create(dir.path(), Ledger.new(plan.from, plan.until, plan.max_stalls))
-    :run(dir, program, arguments, timing) => {
-      model = Model { program, arguments, save_signal: timing.signal }
-      return run_slot(dir.path(), model, timing)
-    }
-    :resume(dir) => {
-      var run = ledger.open(dir.path())
-      run.ledger.resume()
-      run.commit()
-    }
+    :run(dir, program, arguments, timing) =>
+      return run_slot(dir, Model { program, arguments, save_signal: timing.signal }, timing)
     :status(dir) => io.write_stdout(views.status(ledger.load(dir.path())))
+    :segments(dir, listing) => return list_segments(dir, listing)
+    :abandon(dir, id) => abandon(dir.path(), id)
+    :resume(dir) => resume(dir.path())
   }
 
   0

@@ -83,9 +83,17 @@ test "whatever fails, init happens completely or not at all" {
   with_tool(() => check_all_or_nothing("init r --until 5", reads: ["status r"]))
 }
 
+const first_segments: Literal = """
+  0\t10\tr/attempts/1/out-10
+  10\t20\tr/attempts/1/out-20
+  20\t30\tr/attempts/1/out-30
+
+  """
+
 test "a model that ends within one slot finishes the run" {
   with_run(() => {
     expect slot() == CommandResult {
+      stdout: first_segments,
       stderr: """
         longrun: running the model from the start, at time 0
         longrun: save 0 is at time 10
@@ -97,7 +105,8 @@ test "a model that ends within one slot finishes the run" {
         """,
     }
 
-    expect slot() == CommandResult { stderr: "longrun: finished at time 30\n" }
+    expect slot()
+      == CommandResult { stdout: first_segments, stderr: "longrun: finished at time 30\n" }
   })
 }
 
@@ -208,6 +217,12 @@ test "a save that crashes the model on loading is abandoned for an older one" {
   with_run(() => {
     save_twice()
     expect slot("--reject 20") == CommandResult {
+      stdout: """
+        0\t10\tr/attempts/1/out-10
+        10\t20\tr/attempts/4/out-20
+        20\t30\tr/attempts/4/out-30
+
+        """,
       stderr: """
         longrun: running the model from save 1, at time 20
         longrun: passing over save 1: the model exited with code 7 while loading (see attempts/3.log)
@@ -357,5 +372,56 @@ test "status shows the slots, and which saves descend from which" {
       2     0       10    20  attempts/4/restart-20  in the history
 
       """
+  })
+}
+
+test "the segments so far can be listed, and the exit code says that they aren't all" {
+  with_run(() => {
+    expect run_command("segments r").stdout == ""
+    save_twice()
+    expect run_command("segments r/") == CommandResult {
+      exit_code: 75,
+      stdout: "0\t10\tr/attempts/1/out-10\n10\t20\tr/attempts/1/out-20\n",
+      stderr: "longrun: at time 20 of 30, and needs another slot\n",
+    }
+  })
+}
+
+test "a history with a lost segment isn't listed, and can be computed again" {
+  with_run(() => {
+    expect slot().exit_code == 0
+    remove_file("r/attempts/1/out-20")
+    lost = refusal(
+      "the output from time 10 to 20 is lost (r/attempts/1/out-20: no such file or folder). "
+        + "Put it back, or have it computed again with `longrun abandon r 1`"
+    )
+    expect run_command("segments r") == lost and slot() == lost
+
+    expect run_command("abandon r 3") == refusal("there's no save 3")
+    expect run_command("abandon r 1") == CommandResult {}
+    expect slot().exit_code == 0
+    expect standings() == "10 usable, 20 abandoned, 30 abandoned, 20 usable, 30 usable"
+  })
+}
+
+test "--verify notices a changed byte in a segment" {
+  with_run(() => {
+    expect slot().exit_code == 0
+    expect run_command("segments r --verify").stdout == first_segments
+    path = "r/attempts/1/out-10"
+    write_file(path, (read_file(path) else panic("it was saved")).replace("5", "6"))
+    result = run_command("segments r --verify")
+    expect result.exit_code == 1 and result.stdout == "" and result.stderr.contains("has changed")
+  })
+}
+
+test "old restart files may be deleted, and output moved away for a while" {
+  with_run(() => {
+    save_twice()
+    output = read_file("r/attempts/1/out-20") else panic("it was saved")
+    for name in ["restart-10", "out-20"] { remove_file("r/attempts/1/{name}") }
+    expect short_slot("--every 100 --crash-at 29").stderr.contains("from save 1")
+    write_file("r/attempts/1/out-20", output)
+    expect slot().exit_code == 0 and standings() == "10 usable, 20 usable, 30 usable"
   })
 }
