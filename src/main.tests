@@ -425,3 +425,11 @@ test "old restart files may be deleted, and output moved away for a while" {
     expect slot().exit_code == 0 and standings() == "10 usable, 20 usable, 30 usable"
   })
 }
+
+test "a save whose file the model writes over is abandoned" {
+  with_run(() => {
+    result = slot("--say 'saved 15 {each("restart-10 other", "other out-10")}'")
+    expect result.exit_code == 75 and result.stderr.contains("used a file name twice")
+    expect standings() == "10 abandoned"
+  })
+}

@@ -31,7 +31,11 @@ pub fn Recorder.catch_up(edit self, edit run: Run) {
   @bytes_read += whole.size
   for line in whole.split('\n') {
     if line.trim().is_empty() { continue }
-    event = @reader.read(line) catch breach { fail BadReport { explanation: breach.explanation() } }
+    event = @reader.read(line) catch breach {
+      if breach is :reused_names(names) { @abandon_overwritten(edit run, names) }
+      fail BadReport { explanation: breach.explanation() }
+    }
+
     match event {
       :saved(save) => @record(edit run, save)
       :loaded => if @tip is not none { abandon_suspects(edit run) }
@@ -47,6 +51,18 @@ fn abandon_suspects(edit run: Run) {
   run.ledger.saves.abandon_suspects()
   run.commit()
   views.say("abandoned {count.with_noun("save", "saves")} that couldn't be loaded")
+}
+
+// A save whose file has been written over has lost its restart state or its output. That may have
+// happened before it was sealed, so its seals can't be relied on to tell.
+fn Recorder.abandon_overwritten(self, edit run: Run, files: [Text]) {
+  names = files.map(file => @name_of(file))
+  first = run.ledger.saves.all.find_where(
+    save => names.has(save.files.restart.name) or names.has(save.files.output.name)
+  )
+  id = first else return
+  run.ledger.saves.demote(id, :abandoned("the model wrote over a file of save {id}"))
+  run.commit()
 }
 
 fn Recorder.record(edit self, edit run: Run, save: Announced) {
