@@ -1,0 +1,162 @@
+// Whole runs, with kills, power cuts and failing disks. Each is judged only by what an operator
+// would see: the list of segments, and the files that it names.
+import sim
+import server/scenarios {
+  kill, power_loss, read_file, run_command, start_command, wait, write_file,
+}
+import ./fake_model
+import ./main
+
+with scenarios
+
+const until = 8
+
+// There's time for three steps in a slot, and the model saves after every second one.
+const slot: Literal = "run r --slot 4m --margin 30s -- model --every 2"
+
+fn with_run(scene: fn()) {
+  scenarios.run(main.main, autostart: false, other_programs: fake_model.play, () => {
+    expect run_command("init r --until {until} --max-stalls 1000").exit_code == 0
+    scene()
+  })
+}
+
+// The listed files, end to end, have each step once, and are the very steps that led up to the last
+// save. Returns the time that they reach.
+fn check_history() -> Int {
+  listing = run_command("segments r --verify")
+  expect listing.exit_code is 0 | 75
+  var reached = 0, output = "", last_restart = "end"
+  for line in listing.stdout.lines() {
+    [from, to, path] = line.split('\t').list() else panic("a line has three fields")
+    expect from == "{reached}"
+    reached = to.to_int() else panic("a time is a number")
+    output += read_file(path) else panic("a listed file exists")
+    last_restart = read_file(path.replace("out-", "restart-")) else panic("none is removed")
+  }
+
+  expect output.lines().map(line => line.cut(' ').0.to_int() else -1)
+    == List.filled_by(reached, i => i + 1)
+  expect last_restart == output + "end" or last_restart == "damaged"
+  expect read_file(fake_model.torn_marker) is none
+  reached
+}
+
+fn finish() {
+  for _ in 0..until {
+    if run_command(slot).exit_code != 75 { break }
+  }
+
+  expect check_history() == until
+}
+
+test "a kill, a power cut or a full disk never costs an earlier save" {
+  set_time_limit(120s)
+  with_run(() => {
+    expect run_command(slot).exit_code == 75
+    _ = simulate(only: [:crash, :power_loss, :disk_full], () => run_command(slot))
+    expect check_history() >= 3
+    finish()
+    expect run_command("segments r").stdout.contains("attempts/1/out-3")
+  })
+}
+
+test "whatever fails in a slot, the run backs up only from a restart that failed, and can finish" {
+  set_time_limit(120s)
+  with_run(() => {
+    expect run_command(slot).exit_code == 75
+    _ = simulate(() => run_command(slot))
+
+    // A fault may keep the restart file from being read, or crash the model as it loads.
+    if check_history() < 3 {
+      row = run_command("status r").stdout
+        .lines()
+        .first_where(line => line.contains("1/restart-3 "))
+      expect row is some(text) and (text.contains("restart-3: ") or text.contains("while loading"))
+    }
+
+    finish()
+  })
+}
+
+test "whatever fails while backing up, the bad save isn't in the history" {
+  set_time_limit(120s)
+  with_run(() => {
+    expect run_command(slot).exit_code == 75
+    write_file("r/attempts/1/restart-3", "damaged")
+    _ = simulate(() => run_command(slot))
+    finish()
+    expect not run_command("segments r").stdout.contains("attempts/1/out-3")
+  })
+}
+
+test "a kill or a power cut in the middle of a save loses that save alone" {
+  set_time_limit(120s)
+  with_run(() => {
+    // The save at time 2 is written from 120 s to 122 s, and recorded within half a second.
+    moment = 119s + 250ms * each(0..20)
+    _ = start_command(slot)
+    wait(moment)
+    if each(true, false) { kill() } else { power_loss() }
+    reached = check_history()
+    expect if moment < 122s {
+      reached == 0
+    } else if moment >= 123s {
+      reached == 2
+    } else {
+      reached is 0 | 2
+    }
+
+    finish()
+  })
+}
+
+type Step = Int where 0 <= it <= until
+type Seconds = Int where 0 <= it <= 240
+
+type Mishap =
+  | crashes_loading(Step)
+  | crashes_at(Step)
+  | ignores_restart
+  | saves_too_slowly
+  | is_deaf
+  | killed(Seconds)
+  | power_cut(Seconds)
+  | damaged_restart
+  | abandoned(Step)
+
+type Mishaps = List<Mishap> where it.size <= 6
+
+fn suffer(mishap: Mishap) {
+  match mishap {
+    :crashes_loading(time) => _ = run_command("{slot} --reject {time} --reject {time + 1}")
+    :crashes_at(time) => _ = run_command("{slot} --crash-at {time}")
+    :ignores_restart => _ = run_command("{slot} --ignore-restart")
+    :saves_too_slowly => _ = run_command("{slot} --save-time 70s")
+    :is_deaf => _ = run_command("{slot} --deaf")
+    :killed(seconds) | :power_cut(seconds) => {
+      _ = start_command(slot)
+      wait(Duration.from_seconds(seconds))
+      if mishap is :killed(_) { kill() } else { power_loss() }
+    }
+    :damaged_restart => if run_command("segments r").stdout.lines().last() is some(line) {
+      write_file(
+        line.cut_last('\t').1?.replace("out-", "restart-") else panic("it has a path"),
+        "damaged",
+      )
+    }
+    :abandoned(id) => _ = run_command("abandon r {id}")
+  }
+}
+
+test "after any mishaps, the segments are one history" (mishaps: Mishaps) {
+  set_time_limit(120s)
+  with_run(() => {
+    for mishap in mishaps {
+      suffer(mishap)
+      _ = check_history()
+    }
+
+    finish()
+  })
+}
