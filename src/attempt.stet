@@ -117,8 +117,9 @@ fn follow(edit run: Run, edit record: Recorder, child: exec.Child) -> Text? {
 
 // Waits for the model to end, and sees to it that it does so in time.
 fn keep_time(child: exec.Child, signal: model.SaveSignal, limit: Deadline) -> Ending {
-  (_, is_time_up) = tasks.race(() => ends_within(child, forever), () => limit.comes_within(forever))
-  if not is_time_up { return :ended(exec.wait_for_end(child)) }
+  (has_ended, is_time_up) =
+    tasks.race(() => ends_within(child, forever), () => limit.comes_within(forever))
+  if has_ended and not is_time_up { return :ended(exec.wait_for_end(child)) }
 
   // A model that's still loading has nothing to save, and may not be ready for the signal.
   if not Loading.is_over() {

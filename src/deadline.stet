@@ -1,5 +1,6 @@
 // Knows when a slot's work has to stop: at the margin before its end, or at a signal.
 import sockets { SignalQueue }
+import tasks
 import unix
 
 // Schedulers use any of these to warn that a job is about to be killed.
@@ -15,8 +16,16 @@ pub fn Deadline.new(slot: Duration, margin: Duration, signals: SignalQueue) -> D
 // Waits for up to `time`, and returns true as soon as the work has to stop. A signal makes it
 // return true just once, so the caller has to act on that.
 pub fn Deadline.comes_within(self, time: Duration) -> Bool {
-  left = max(@save_at - Clock.monotonic(), 0s)
-  @signals.next(wait: min(time, left)) is not none or Clock.monotonic() >= @save_at
+  now = Clock.monotonic()
+  until = now + min(time, @save_at - now)
+
+  // A wait is rounded down to whole milliseconds, so it can end just short of its time.
+  loop {
+    if @signals.next(wait: max(until - Clock.monotonic(), 0s)) is not none { return true }
+    if Clock.monotonic() >= until or tasks.sleep(1ms) is not :woke { break }
+  }
+
+  Clock.monotonic() >= @save_at
 }
 
 // How long a model that's asked to save now may take. It gets three quarters of the margin, which
