@@ -38,14 +38,6 @@ pub fn Outcome.explanation(self) -> Text {
   "{what} (see {@log})"
 }
 
-// What the task that reads the report tells the one that watches the clock.
-shared port Loading = LoadingState { finish, is_over }
-
-type LoadingState { is_finished: Bool = false }
-
-fn LoadingState.finish(edit self) { @is_finished = true }
-fn LoadingState.is_over(self) -> Bool { @is_finished }
-
 // Runs the model from a save, or from the start, and records the saves that it makes.
 pub fn make(edit run: Run, the_model: Model, restart: SaveId?, limit: Deadline) -> Outcome {
   run.ledger.was_cold_start = restart is none
@@ -55,6 +47,8 @@ pub fn make(edit run: Run, the_model: Model, restart: SaveId?, limit: Deadline) 
   report: Path = "{run.dir}/attempts/{number}.report"
   io.make_folders("{run.dir}/attempts/{number}")
   io.save(report, "")
+  log_file: Path = "{run.dir}/attempts/{number}.log"
+  io.save(log_file, "")  // If the child's start made it, colleagues couldn't read it.
 
   top = io.real_path(run.dir)
   briefing = Briefing {
@@ -71,25 +65,25 @@ pub fn make(edit run: Run, the_model: Model, restart: SaveId?, limit: Deadline) 
 
   origin = if restart is some(id) { "save {id}" } else { "the start" }
   views.say("running the model from {origin}, at time {briefing.from}")
-  child = the_model.start(briefing, "{run.dir}/attempts/{number}.log") catch e {
+  child = the_model.start(briefing, log_file) catch e {
     return Outcome { has_loaded: false, ending: :cannot_start(e.reason), log }
   }
 
   var record = Recorder.new(run, restart, report, folder)
 
   // Sealing a large save takes a while, so the clock is watched by a task of its own.
-  (bad_report, ending) = with Loading = LoadingState {} {
-    tasks.all(
-      () => follow(edit run, edit record, child),
-      () => keep_time(child, the_model.save_signal, limit),
-    )
+  (bad_report, ending) = tasks.all(
+    () => follow(edit run, edit record, child),
+    () => keep_time(child, the_model.save_signal, limit, report),
+  )
+
+  // Once time is up, nothing that the model said may pass for a failure to load.
+  has_loaded = record.has_loaded()
+  if bad_report is some(explanation) and (has_loaded or ending is not :stopped(_)) {
+    return Outcome { has_loaded, ending: :bad_report(explanation), log }
   }
 
-  Outcome {
-    has_loaded: record.has_loaded(),
-    ending: if bad_report is some(explanation) { :bad_report(explanation) } else { ending },
-    log,
-  }
+  Outcome { has_loaded, ending, log }
 }
 
 // A folder can be ahead of the ledger, if that was restored from a backup.
@@ -110,19 +104,18 @@ fn follow(edit run: Run, edit record: Recorder, child: exec.Child) -> Text? {
       return bad.explanation
     }
 
-    if record.has_loaded() { Loading.finish() }
     if has_ended { return none }
   }
 }
 
 // Waits for the model to end, and sees to it that it does so in time.
-fn keep_time(child: exec.Child, signal: model.SaveSignal, limit: Deadline) -> Ending {
+fn keep_time(child: exec.Child, signal: model.SaveSignal, limit: Deadline, report: Path) -> Ending {
   (has_ended, is_time_up) =
     tasks.race(() => ends_within(child, forever), () => limit.comes_within(forever))
   if has_ended and not is_time_up { return :ended(exec.wait_for_end(child)) }
 
   // A model that's still loading has nothing to save, and may not be ready for the signal.
-  if not Loading.is_over() {
+  if is_silent(report) {
     kill(child)
     return :stopped(:still_loading)
   }
@@ -132,6 +125,12 @@ fn keep_time(child: exec.Child, signal: model.SaveSignal, limit: Deadline) -> En
   if ends_within(child, limit.time_to_save()) { return :stopped(:obeyed(exec.wait_for_end(child))) }
   kill(child)
   :stopped(:too_slow)
+}
+
+// This asks the file, since the task that follows it may be far behind. If that can't be read, it's
+// better to ask the model to save than to kill it.
+fn is_silent(report: Path) -> Bool {
+  (io.open(report).size() == 0) catch _ { false }
 }
 
 // The signal fails only if the model has just ended.
