@@ -6,3 +6,4 @@ limits src/main.stet
   // The operator names the model, which may be a launcher such as mpirun.
   may run anything
   only src/model may use exec.any_program
+  only src/recorder may use src/saves.Saves.add

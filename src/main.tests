@@ -433,3 +433,12 @@ test "a save whose file the model writes over is abandoned" {
     expect standings() == "10 abandoned"
   })
 }
+
+test "a ledger that's restored from a backup doesn't lead to old files being written over" {
+  with_run(() => {
+    backup = read_file("r/ledger.json") else panic("init wrote it")
+    save_twice()
+    write_file("r/ledger.json", backup)
+    expect slot().stdout == first_segments.replace("/1/", "/3/")
+  })
+}

@@ -66,6 +66,12 @@ fn Recorder.abandon_overwritten(self, edit run: Run, files: [Text]) {
 }
 
 fn Recorder.record(edit self, edit run: Run, save: Announced) {
+  // A save enters the ledger only once both its files have been synced and sealed.
+  claim before saves.Saves.add(_, _, _, entered) {
+    (any seals.seal returned sealed { sealed == entered.restart })
+      and (any seals.seal returned sealed { sealed == entered.output })
+  }
+
   files = Files { restart: @seal(run, save.restart), output: @seal(run, save.output) }
   id = run.ledger.saves.add(@tip, save.time, files)
   run.commit()

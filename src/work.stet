@@ -59,6 +59,11 @@ fn judge(outcome: Outcome, has_saved: Bool) -> Verdict {
 
 // Returns the reason that the slot's work stopped.
 fn run_until_stopped(edit run: Run, the_model: Model, limit: Deadline) -> Text {
+  // Every attempt begins from the restart that was just chosen and checked.
+  claim before attempt.make(_, _, given, _) {
+    last choose_restart returned chosen and chosen == given
+  }
+
   loop {
     restart = choose_restart(edit run)
     if limit.comes_within(0s) { return "time was up before the model could be started" }
