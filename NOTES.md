@@ -17,3 +17,18 @@ SPEC.md is a short brief, so these were decided here. The owner may want them ot
 5. When a restart file fails, the run carries on from the newest one that's left, and a broken model or a slot that runs out costs me no good save.
 6. Slots that get nowhere don't burn machine time for ever: the chain ends, and tells me why.
 7. A kill, a power cut or a second copy of the wrapper never damages the record of my run.
+
+## Other rules that a user would notice
+- The wrapper deletes nothing. Old restart files may be deleted by hand, which only leaves fewer to back up to.
+- Output may be moved away during a run. It's looked for only when the segments are listed, and its loss never makes the wrapper redo work unasked.
+- A model that ends early, having made a new save, is started again in the same slot. One that made none ends the slot.
+- A model that loads and then crashes isn't held against its save. If it keeps doing so the chain ends, and the operator can `abandon` that save.
+- A model that reports `loaded` at the wrong time has failed to load. One that's still loading when time is up is killed, and its save isn't blamed.
+- If the model fails even from the start, the suspects are cleared. If it gets going from the start, the next slot tries them again, provided that one of them is further on than the new branch.
+- `resume` clears the suspects too, and measures progress from where the run now is.
+- A report that breaks the rules, or names a missing file, kills the model and ends the slot. Its earlier saves are kept, apart from any from the first whose file name it used again.
+- A save at the same time as the one before is ignored. One that's past `--until` finishes the run, and its segment is listed whole.
+- A save that the model reported but the wrapper hadn't yet recorded when it was killed is never used, since its files may not have reached the disk.
+- A slot whose wrapper was killed counts like any other, by the saves that it recorded.
+- Of two usable saves at the same time, the newer is chosen. Saves are numbered from 0, and slots and attempts from 1.
+- While a slot is running, `status` and `segments` work, and `run`, `abandon` and `resume` are refused.
