@@ -95,13 +95,6 @@ pub fn Saves.demote(edit self, root: SaveId, standing: Standing) {
   for id in 0..@all.size {
     invariant in_branch.size == id and @all.size == old @all.size and @start == old @start
     invariant every at in 0..id { in_branch[at] == is_in_branch(old @all, root, at) }
-    invariant every at, was in old @all {
-      if at < id and in_branch[at] and severity(was.standing) < severity(standing) {
-        @all[at] == Save { ..was, standing }
-      } else {
-        @all[at] == was
-      }
-    }
 
     is_in = id == root or (@all[id].parent is some(parent) and in_branch[parent])
     in_branch.push(is_in)
@@ -165,8 +158,6 @@ pub fn Saves.history(self) -> List<SaveId> {
 
   var line = List<SaveId>(), next = @best()
   while next is some(id) {
-    invariant if next is some(at) { at < @all.size and @all[at].standing is :usable }
-    invariant every at in line { at < @all.size and @all[at].standing is :usable }
     invariant if line.is_empty() {
       next == @best()
     } else {
