@@ -81,7 +81,7 @@ signal on and wait.
   load. Telling how an attempt ended is only tested.
 - A slot that stalls is counted, one that saves and gets further doesn't end the chain, and only
   new ground or `resume` clears the count. A slot that finds the run finished, or the chain ended,
-  starts no model.
+  starts no model. That every slot gets judged, even a killed one, is only tested.
 
 ## What's only tested
 

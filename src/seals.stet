@@ -20,7 +20,13 @@ fn path_of(dir: Path, name: Name) -> Path { dir.inside(name) else panic("a Name 
 
 // Makes a file that the model has finished with durable, and seals it.
 pub fn seal(dir: Path, name: Name) -> Seal {
-  claim if succeeds { io.sync returned _ and io.sync_parent returned _ }
+  claim if succeeds {
+    io.sync(path_of(dir, name)) returned _ and io.sync_parent(path_of(dir, name)) returned _
+  }
+
+  claim if succeeds {
+    result.name == name and checksum_of(path_of(dir, name)) returned _
+  }
 
   path = path_of(dir, name)
   before = stat_file(path)
