@@ -442,3 +442,12 @@ test "a ledger that's restored from a backup doesn't lead to old files being wri
     expect slot().stdout == first_segments.replace("/1/", "/3/")
   })
 }
+
+test "a broken model costs no saves when time runs out before it has tried them all" {
+  with_run(() => {
+    save_twice()
+    _ = short_slot("--load-time 10m --reject 0 --reject 10 --reject 20")
+    expect slot().exit_code == 0
+    expect standings() == "10 usable, 20 usable, 30 usable"
+  })
+}
