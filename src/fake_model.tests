@@ -6,6 +6,9 @@ import io
 import sockets
 import tasks
 
+// The ways in which a model can fail to load, whatever it's given.
+pub type Defect = crashes | quits | hangs | gives_wrong_time | babbles | removes_report
+
 data Quirks {
   every: Int = 10,           // how many steps there are between its own saves
   reject: List<Int>,         // it crashes on loading at these times, or for 0, at the start
@@ -15,9 +18,10 @@ data Quirks {
   save_time: Duration = 2s,  // how long it takes to save
   deaf: Bool,                // it ignores the request to save
   say: Text?,                // it adds this line to its report after each save
+  defect: Defect?,           // it never loads
 }
 
-Quirks is cli.Cli
+Quirks is cli.Cli { defect as "--defect" }
 
 // The model makes this file if it's ever given a restart file that's incomplete.
 pub const torn_marker: Literal = "loaded-a-torn-file"
@@ -67,10 +71,24 @@ fn State.save(edit self, time: Duration) {
   @unsaved = ""
 }
 
+fn fail_to_load(defect: Defect) -> u8 {
+  match defect {
+    :crashes => return 7
+    :quits => {}
+    :hangs => _ = tasks.sleep(24h)
+    :gives_wrong_time => report("loaded {number("LONGRUN_FROM") - 1}")
+    :babbles => report("no license")
+    :removes_report => io.remove("{variable("LONGRUN_REPORT")}")
+  }
+
+  0
+}
+
 fn simulate_flood(quirks: Quirks) -> u8 {
   _ = tasks.sleep(quirks.load_time)
   var state = load() else return 9
   if quirks.reject.has(state.time) { return 7 }
+  if quirks.defect is some(defect) { return fail_to_load(defect) }
   if quirks.ignore_restart { state = State { time: 0, history: "" } }
   until = number("LONGRUN_UNTIL")
   sockets.receive_signals([:usr1], signals => {

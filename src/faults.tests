@@ -160,3 +160,50 @@ test "after any mishaps, the segments are one history" (mishaps: Mishaps) {
     finish()
   })
 }
+
+type SlotEnd = runs_out | canceled | killed | power_cut
+type Tenths = Int where 1 <= it <= 80
+
+// A slot in which the model never loads. It crashes on the furthest save, and shows its defect on
+// any other. The slot lasts long enough for anything from no failure to one from the start.
+data BrokenSlot { defect: fake_model.Defect, is_slow: Bool, end: SlotEnd, lasts: Tenths }
+
+type BrokenSlots = List<BrokenSlot> where 1 <= it.size <= 3
+
+fn BrokenSlot.play(self, furthest: Int) {
+  load_time = if @is_slow { 2s } else { 0s }
+  model =
+    "model --reject {furthest} --defect {@defect.name.replace("_", "-")} --load-time {load_time}"
+  time = 100ms * @lasts
+  length = if @end is :runs_out { time + 1s } else { 1h }
+  wrapper = start_command("run r --slot {length} --margin 1s -- {model}")
+  wait(time)
+  if wrapper.exit_code() is none {
+    match @end {
+      :runs_out => {}
+      :canceled => wrapper.signal(:term)
+      :killed => return kill()
+      :power_cut => return power_loss()
+    }
+  }
+
+  // A report that can't be read ends the slot with an error.
+  code = wrapper.wait_for_exit(1s)
+  expect code == 75 or (code == 1 and @defect is :removes_report)
+}
+
+test "slots in which the model never loads cost no save, however they end" (slots: BrokenSlots) {
+  set_time_limit(120s)
+  with_run(() => {
+    for _ in 0..2 { expect run_command(slot).exit_code == 75 }
+    furthest = check_history()
+    before = run_command("segments r")
+    for broken in slots {
+      broken.play(furthest)
+      if broken.end is :runs_out | :canceled { expect run_command("segments r") == before }
+    }
+
+    finish()
+    expect run_command("segments r").stdout.starts_with(before.stdout)
+  })
+}
