@@ -5,7 +5,6 @@ SPEC.md is a short brief, so these were decided here. The owner may want them ot
 
 - **How does the model talk to the wrapper?** The brief names no model. Here it gets its restart file in a variable, is asked to save by a signal, and appends a line to a report file when it has loaded and after each save. A model that can't do that needs a small script around it.
 - **Who asks for the next slot?** The brief names no scheduler. One `longrun run` is one slot, and its exit code tells the job script whether to submit another.
-- **Is one crash on loading enough to abandon a branch?** A broken model or a bad node would then wipe out the whole run in one slot. So a save that fails is passed over at once, but is abandoned for good only when the model has shown that it can load another restart file.
 - **Is redoing lost work progress?** It neither counts against the chain nor clears the count. Only passing the furthest time ever saved clears it, so a run that keeps falling back to one place does end.
 - **How many slots are "repeated"?** Three, unless `--max-stalls` says otherwise.
 
@@ -14,7 +13,7 @@ SPEC.md is a short brief, so these were decided here. The owner may want them ot
 2. None of my segments comes from an abandoned branch, and a branch that's abandoned stays so.
 3. My model is never restarted from a save that a kill interrupted, or that has changed since.
 4. My model is asked to save before the slot ends, and nothing of it is left running afterward.
-5. When a restart file fails, the run carries on from the newest one that's left, and a broken model or a slot that runs out costs me no good save.
+5. When a restart file fails, the run carries on from the newest one that's left. A slot in which my model never loads costs me no good save, however that slot ends.
 6. Slots that get nowhere don't burn machine time for ever: the chain ends, and tells me why.
 7. A kill, a power cut or a second copy of the wrapper never damages the record of my run.
 

@@ -40,8 +40,11 @@ chain has given up. Any command exits with 1 for an error, and 2 for a wrong com
   last quarter is for syncing and reading its last save, so allow for that. SIGTERM, SIGINT, SIGHUP,
   SIGUSR1, SIGUSR2 or SIGXCPU to the wrapper brings all this forward.
 - **Backing up.** A save becomes *suspect* if its restart file can't be read or has changed, or the
-  model ends while loading it. The next best is then tried in the same slot. Suspects are
-  *abandoned* when the model loads another restart file, which shows that the fault was theirs.
+  model ends while loading it. The next best is then tried in the same slot, and if the model loads
+  that, the suspects are *abandoned*. If the slot ends in any way with nothing loaded since a save
+  failed, the model may be what's broken. So that save is back in the history, and the next slot
+  tries the furthest save again. If the wrapper was killed, or couldn't write to DIR, `status` and
+  `segments` show this only after the next `run`, `abandon` or `resume`.
 - **Giving up.** A slot *stalls* if it saves nothing, or ends no further on than it began. The chain
   ends after `--max-stalls` of those, and says why each one stalled. Getting further than ever
   before clears the count.

@@ -35,7 +35,10 @@ pub fn Ledger.begin_slot(edit self, now: Moment) {
   @slots.begin(OpenSlot { began: now, from: @saves.position(), save_count: @saves.all.size })
 }
 
+// Every slot ends here, even one whose wrapper was killed.
 pub fn Ledger.end_slot(edit self, ending: Str) {
+  // With nothing loaded since these failures, the model itself may be broken.
+  @saves.forget_failures()
   @slots.end(@saves.position(), @saves.all.size, ending)
 }
 

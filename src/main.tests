@@ -279,12 +279,12 @@ test "a bad first save is abandoned once a new one loads" {
   })
 }
 
-test "a slow crash on loading is remembered in the next slot" {
+test "a slow crash on loading is forgotten if its slot loads nothing afterward" {
   with_run(() => {
     save_twice()
     expect short_slot("--load-time 10m --reject 20").exit_code == 75
-    expect standings() == "10 usable, 20 suspect"
-    expect slot().stderr.starts_with("longrun: running the model from save 0")
+    expect standings() == "10 usable, 20 usable"
+    expect slot().stderr.starts_with("longrun: running the model from save 1")
   })
 }
 
@@ -449,5 +449,47 @@ test "a broken model costs no saves when time runs out before it has tried them 
     _ = short_slot("--load-time 10m --reject 0 --reject 10 --reject 20")
     expect slot().exit_code == 0
     expect standings() == "10 usable, 20 usable, 30 usable"
+  })
+}
+
+test "a slot that gets its saves back still stalls, however it ends" {
+  with_run(() => {
+    save_twice()
+    end = each("time", "cancel", "kill")
+    for _ in 0..3 {
+      wrapper = start_command("{short} --reject 20 --defect hangs")
+      wait(1m)
+      expect run_command("status r").stdout.contains("restart-20  suspect: the model exited")
+      if end == "cancel" { wrapper.signal(:term) } else if end == "kill" { kill() }
+      wait(20m)
+    }
+
+    result = slot()
+    expect result.exit_code == 3 and result.stderr.contains("gave up at time 20 of 30")
+    expect result.stderr.count("from time 20 to 20") == 3
+    expect run_command("status r").stdout.count("in the history") == 2
+  })
+}
+
+test "a slot that ends with an error is judged at once" {
+  with_run(() => {
+    save_twice()
+    expect slot("--reject 20 --defect removes-report").exit_code == 1
+    expect run_command("status r").stdout
+      .contains("20    20  no progress  r/attempts/4.report: no such file or folder")
+  })
+}
+
+test "a restart file that's missing in a slot that loads nothing is checked again in the next" {
+  with_run(() => {
+    save_twice()
+    path = "r/attempts/1/restart-20"
+    good = read_file(path) else panic("it was saved")
+    remove_file(path)
+    expect short_slot("--defect hangs").stderr.contains("at time 20 of 30")
+
+    is_back = each(true, false)
+    write_file(path, if is_back { good } else { good[..9] })
+    expect slot().stderr.contains("running the model from save 1") == is_back
   })
 }

@@ -38,10 +38,19 @@ pub fn Recorder.catch_up(edit self, edit run: Run) {
 
     match event {
       :saved(save) => @record(edit run, save)
-      :loaded => if @tip is not none { abandon_suspects(edit run) }
+      :loaded => {
+        uphold_failures(edit run)
+        if @tip is not none { abandon_suspects(edit run) }
+      }
       :nothing_new => {}
     }
   }
+}
+
+fn uphold_failures(edit run: Run) {
+  if not run.ledger.saves.all.any(save => save.standing is :failed(_)) { return }
+  run.ledger.saves.uphold_failures()
+  run.commit()
 }
 
 // The model has loaded a restart file, so those that it couldn't load were themselves at fault.

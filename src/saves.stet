@@ -9,14 +9,18 @@ pub type Time = Int
 // A save's position in `Saves.all`.
 pub type SaveId = Size
 
-// Only a usable save is restarted from or listed. A suspect has failed, but the fault may yet turn
-// out to be the model's or the machine's. The texts say what went wrong.
-pub type Standing = usable | suspect(Text) | abandoned(Text)
+// Only a usable save is restarted from or listed. The texts say what went wrong.
+pub type Standing =
+  | usable
+  | failed(Text)   // It failed in the open slot, and the model hasn't loaded anything since.
+  | suspect(Text)  // It failed, and the model then got going from the start.
+  | abandoned(Text)
 
 table severity(standing: Standing) -> Int {
   :usable       => 0
-  :suspect(_)   => 1
-  :abandoned(_) => 2
+  :failed(_)    => 1
+  :suspect(_)   => 2
+  :abandoned(_) => 3
 }
 
 // A save holds the model's state at `to`, and its output since `from`. One with no parent descends
@@ -102,6 +106,29 @@ pub fn Saves.demote(edit self, root: SaveId, standing: Standing) {
   }
 }
 
+// The model has loaded, so the failures before that may have been the saves' own fault.
+pub fn Saves.uphold_failures(edit self) {
+  claim @all.size == old @all.size
+  claim every id, was in old @all {
+    @all[id].standing == if was.standing is :failed(why) { :suspect(why) } else { was.standing }
+  }
+
+  for edit save in @all {
+    if save.standing is :failed(why) { save.standing = :suspect(why) }
+  }
+}
+
+pub fn Saves.forget_failures(edit self) {
+  claim @all.size == old @all.size
+  claim every id, was in old @all {
+    @all[id].standing == if was.standing is :failed(_) { :usable } else { was.standing }
+  }
+
+  for edit save in @all {
+    if save.standing is :failed(_) { save.standing = :usable }
+  }
+}
+
 pub fn Saves.abandon_suspects(edit self) {
   claim @all.size == old @all.size
   claim every id, was in old @all {
@@ -113,14 +140,16 @@ pub fn Saves.abandon_suspects(edit self) {
   }
 }
 
+// Makes every save usable that hasn't been abandoned.
 pub fn Saves.clear_suspects(edit self) {
   claim @all.size == old @all.size
   claim every id, was in old @all {
-    @all[id].standing == if was.standing is :suspect(_) { :usable } else { was.standing }
+    @all[id].standing
+      == if was.standing is :failed(_) | :suspect(_) { :usable } else { was.standing }
   }
 
   for edit save in @all {
-    if save.standing is :suspect(_) { save.standing = :usable }
+    if save.standing is :failed(_) | :suspect(_) { save.standing = :usable }
   }
 }
 

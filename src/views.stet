@@ -88,7 +88,7 @@ fn save_rows(saves: Saves) -> List<List<Text>> {
     parent = if save.parent is some(number) { "{number}" } else { "start" }
     standing = match save.standing {
       :usable => if history.has(id) { "in the history" } else { "on a side branch" }
-      :suspect(reason) => "suspect: {reason}"
+      :failed(reason) | :suspect(reason) => "suspect: {reason}"
       :abandoned(reason) => "abandoned: {reason}"
     }
 

@@ -1,6 +1,7 @@
 // The work of one slot: choosing a restart file, running the model from it, and backing up to an
 // older one if that fails.
 import exec
+import io
 import ./attempt { Outcome }
 import ./deadline { Deadline }
 import ./ledger { Ledger, Run }
@@ -24,7 +25,14 @@ pub fn use_slot(edit run: Run, the_model: Model, limit: Deadline) {
   run.ledger.begin_slot(Clock.now())
   run.commit()
 
-  ending = run_until_stopped(edit run, the_model, limit)
+  ending = run_until_stopped(edit run, the_model, limit) catch io.Error(e) {
+    run.ledger.end_slot(e.unquoted())
+
+    // If this fails too, the slot is judged later, like a killed one. The first error says more.
+    run.commit() catch _ {}
+    fail e
+  }
+
   run.ledger.end_slot(ending)
   run.commit()
   views.say(ending)
@@ -76,7 +84,7 @@ fn run_until_stopped(edit run: Run, the_model: Model, limit: Deadline) -> Text {
     if verdict is :try_again {
       views.say(explanation)
     } else if restart is some(id) {
-      suspect(edit run, id, explanation)
+      pass_over(edit run, id, explanation)
     } else {
       // It can't even begin at the start, so its other failures say nothing about the saves.
       run.ledger.saves.clear_suspects()
@@ -97,12 +105,12 @@ fn choose_restart(edit run: Run) -> SaveId? {
   loop {
     id = try run.ledger.saves.best()
     flaw = run.ledger.saves.all[id].files.restart.flaw(run.dir, :contents) else return id
-    suspect(edit run, id, flaw)
+    pass_over(edit run, id, flaw)
   }
 }
 
-fn suspect(edit run: Run, id: SaveId, reason: Str) {
-  run.ledger.saves.demote(id, :suspect(reason))
+fn pass_over(edit run: Run, id: SaveId, reason: Str) {
+  run.ledger.saves.demote(id, :failed(reason))
   run.commit()
   views.say("passing over save {id}: {reason}")
 }
