@@ -493,3 +493,15 @@ test "a restart file that's missing in a slot that loads nothing is checked agai
     expect slot().stderr.contains("running the model from save 1") == is_back
   })
 }
+
+test "saves get another chance after going back to the start, whatever that slot tried last" {
+  with_run(() => {
+    save_twice()
+
+    // The model gets going from the start, saves, crashes, and is loading again when time is up.
+    _ = short_slot("--reject 10 --reject 20 --every 5 --crash-at 7 --load-time 150s")
+    expect standings() == "10 suspect, 20 suspect, 5 usable"
+    expect slot().exit_code == 0
+    expect standings() == "10 usable, 20 usable, 5 usable, 30 usable"
+  })
+}
