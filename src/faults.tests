@@ -207,3 +207,16 @@ test "slots in which the model never loads cost no save, however they end" (slot
     expect run_command("segments r").stdout.starts_with(before.stdout)
   })
 }
+
+test "wherever a slot that falls back to the start is cut off, the next tries the furthest save" {
+  set_time_limit(120s)
+  with_run(() => {
+    expect run_command(slot).exit_code == 75
+    model = "model --reject 2 --reject 3 --every 1 --crash-at 2 --load-time 10s"
+    wrapper = start_command("run r --slot 1h --margin 1m -- {model} {each("", "--reject 1")}")
+    wait(10s * each(1..=20))
+    if each(true, false) { kill() } else { wrapper.signal(:term) }
+    wait(1m)
+    expect run_command(slot).stderr.starts_with("longrun: running the model from save 1, at time 3")
+  })
+}
