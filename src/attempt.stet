@@ -40,7 +40,6 @@ pub fn Outcome.explanation(self) -> Text {
 
 // Runs the model from a save, or from the start, and records the saves that it makes.
 pub fn make(edit run: Run, the_model: Model, restart: SaveId?, limit: Deadline) -> Outcome {
-  run.ledger.was_cold_start = restart is none
   number = claim_number(edit run)
   folder = "attempts/{number}"
   log = "{folder}.log"

@@ -217,6 +217,10 @@ test "wherever a slot that falls back to the start is cut off, the next tries th
     wait(10s * each(1..=20))
     if each(true, false) { kill() } else { wrapper.signal(:term) }
     wait(1m)
-    expect run_command(slot).stderr.starts_with("longrun: running the model from save 1, at time 3")
+
+    // The old saves are abandoned only if the model got as far as loading its new one.
+    has_loaded_restart = read_file("r/attempts/5.report") == "loaded 1\n"
+    origin = if has_loaded_restart { "save 2, at time 1" } else { "save 1, at time 3" }
+    expect run_command(slot).stderr.starts_with("longrun: running the model from {origin}")
   })
 }

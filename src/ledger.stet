@@ -9,11 +9,13 @@ pub data Ledger {
   until: Time,
   saves: Saves,
   slots: Slots,
-  attempts: Size = 0,            // the number of the latest start of the model
-  was_cold_start: Bool = false,  // whether that had no restart file
+  attempts: Size = 0,  // the number of the latest start of the model
 }
 
-pub Ledger is Json { is_saved = true }
+pub Ledger is Json {
+  is_saved = true
+  removed = ["was_cold_start"]
+}
 
 pub fn Ledger.new(from: Time, until: Time, max_stalls: MaxStalls) -> Ledger {
   Ledger { until, saves: Saves.new(from), slots: Slots.new(from, max_stalls) }

@@ -505,3 +505,26 @@ test "saves get another chance after going back to the start, whatever that slot
     expect standings() == "10 usable, 20 usable, 5 usable, 30 usable"
   })
 }
+
+test "the suspects that a broken slot left in an earlier release's ledger are tried again" {
+  with_run(() => {
+    save_twice()
+    saved = read_file("r/ledger.json") else panic("init wrote it")
+    (before, after) = saved.cut_text(`"usable"`)
+    rest = (after else panic("there are two saves"))
+      .replace(`"usable"`, `{"suspect": "it crashed"}`)
+      .replace(`"attempts": 2`, `"attempts": 2, "was_cold_start": false`)
+    write_file("r/ledger.json", before + `"usable"` + rest)
+    expect rest.contains("was_cold_start") and standings() == "10 usable, 20 suspect"
+    expect slot().exit_code == 0 and standings() == "10 usable, 20 usable, 30 usable"
+  })
+}
+
+test "a broken slot doesn't clear a suspect that a new branch from the start has caught up with" {
+  with_run(() => {
+    expect short_slot("--every 100").exit_code == 75
+    expect short_slot("--every 100 --reject 15").exit_code == 75
+    expect short_slot("--reject 15 --defect hangs").exit_code == 75
+    expect standings() == "15 suspect, 15 usable"
+  })
+}

@@ -38,12 +38,11 @@ pub fn use_slot(edit run: Run, the_model: Model, limit: Deadline) {
   views.say(ending)
 }
 
-// If the last slot went all the way back to the start, it never loaded a restart file, and the
-// fault may have been the model's or the machine's. That mustn't cost the whole run.
+// Suspects are left by a slot that went all the way back to the start, and loaded no restart file
+// after that. The fault may have been the model's or the machine's, and mustn't cost the whole run.
 fn deserves_retry(ledger: Ledger) -> Bool {
   position = ledger.saves.position()
-  ledger.was_cold_start
-    and ledger.saves.all.any(save => save.standing is :suspect(_) and save.to > position)
+  ledger.saves.all.any(save => save.standing is :suspect(_) and save.to > position)
 }
 
 type Verdict = failed_to_load | try_again | end_slot
