@@ -49,6 +49,14 @@ chain has given up. Any command exits with 1 for an error, and 2 for a wrong com
   ends after `--max-stalls` of those, and says why each one stalled. Getting further than ever
   before clears the count.
 
+Backing up has two limits:
+
+- A crash on loading isn't remembered by a slot that loads nothing afterward. So if a bad save takes
+  so long to crash the model that there's no time to load another, every slot stalls, and the chain
+  ends. Each such slot's explanation names the furthest save that failed. `abandon` it, and `resume`.
+- A fault that clears up in the middle of a slot looks like bad saves. Those that failed while it
+  lasted are abandoned when the model loads an older one, and their stretch is computed again.
+
 ## What the model has to do
 
 It gets these variables, and what it prints goes to DIR/attempts/N.log.

@@ -37,11 +37,23 @@ pub fn Ledger.begin_slot(edit self, now: Moment) {
   @slots.begin(OpenSlot { began: now, from: @saves.position(), save_count: @saves.all.size })
 }
 
-// Every slot ends here, even one whose wrapper was killed.
-pub fn Ledger.end_slot(edit self, ending: Str) {
+// Every slot ends here, even one whose wrapper was killed. Returns the slot's explanation.
+pub fn Ledger.end_slot(edit self, ending: Str) -> Text {
+  explanation = @explain(ending)
+
   // With nothing loaded since these failures, the model itself may be broken.
   @saves.forget_failures()
-  @slots.end(@saves.position(), @saves.all.size, ending)
+  @slots.end(@saves.position(), @saves.all.size, explanation)
+  explanation
+}
+
+// Adds the furthest save that failed to a slot's ending. The failures are about to be forgotten, so
+// if that save really is bad, the operator may have to abandon it.
+pub fn Ledger.explain(self, ending: Str) -> Text {
+  id = @saves.furthest_failure() else return ending
+  save = @saves.all[id]
+  :failed(reason) = save.standing else panic("it has failed")
+  "{ending}; the furthest save that failed was save {id}, at time {save.to}: {reason}"
 }
 
 // Lets a chain that has given up go on. The operator may have mended whatever made saves fail.
@@ -88,7 +100,7 @@ pub fn open(dir: Path) -> Run {
 
   // Nobody else has the lock, so an open slot is over. It's judged by the saves that it recorded.
   if run.ledger.slots.open is not none {
-    run.ledger.end_slot("the wrapper was killed, or couldn't write to the run's folder")
+    _ = run.ledger.end_slot("the wrapper was killed, or couldn't write to the run's folder")
     run.commit()
   }
 

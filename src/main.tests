@@ -528,3 +528,45 @@ test "a broken slot doesn't clear a suspect that a new branch from the start has
     expect standings() == "15 suspect, 15 usable"
   })
 }
+
+test "a slot that loads nothing after a failure names the furthest save that failed" {
+  with_run(() => {
+    save_twice()
+    result = short_slot(
+      "--reject 20 " + each(
+        "--defect hangs",           // Time is up while it loads an older save.
+        "--defect crashes",         // It fails even from the start.
+        "--defect removes-report",  // The slot ends with an error.
+        "--load-time 15m29s500ms",  // The only crash comes just before time is up.
+      )
+    )
+    words = "the furthest save that failed was save 1, at time 20: the model exited with code 7"
+    expect result.stderr.count(words) == 1 and run_command("status r").stdout.count(words) == 1
+  })
+}
+
+test "slow crashes on loading end the chain, and the operator is told which save to abandon" {
+  with_run(() => {
+    save_twice()
+    quirks = "--load-time 10m --reject 20"
+    _ = start_command("{short} {quirks}")
+    wait(11m)
+    kill()
+    expect short_slot(quirks).exit_code == 75
+    last = short_slot(quirks)
+    expect last.exit_code == 3
+    reasons = last.stderr.lines().filter(line => line.contains("from time 20 to 20"))
+    expect reasons.size == 3 and reasons.all(line => line.contains("failed was save 1, at time 20"))
+
+    for command in ["abandon r 1", "resume r"] { expect run_command(command) == CommandResult {} }
+    expect slot(quirks).exit_code == 0
+  })
+}
+
+test "a save that fails after the model has loaded earlier in the slot is kept too" {
+  with_run(() => {
+    result = short_slot("--crash-at 11 --reject 10 --load-time 2m")
+    expect result.stderr.contains("failed was save 0, at time 10")
+    expect standings() == "10 usable" and run_command("status r").stdout.contains("advanced")
+  })
+}

@@ -169,6 +169,21 @@ pub fn Saves.best(self) -> SaveId? {
   best
 }
 
+// The failed save that would be chosen first, if the failures were forgotten.
+pub fn Saves.furthest_failure(self) -> SaveId? {
+  claim if result is some(id) { id < @all.size and @all[id].standing is :failed(_) }
+  claim every save in @all {
+    if save.standing is :failed(_) { result is some(id) and save.to <= @all[id].to }
+  }
+
+  var found: SaveId? = none
+  for id, save in @all {
+    if save.standing is :failed(_) and (found is none or @time_at(found) <= save.to) { found = id }
+  }
+
+  found
+}
+
 // How far the simulation has got.
 pub fn Saves.position(self) -> Time { @time_at(@best()) }
 

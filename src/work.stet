@@ -4,14 +4,14 @@ import exec
 import io
 import ./attempt { Outcome }
 import ./deadline { Deadline }
-import ./ledger { Ledger, Run }
+import ./ledger { Ledger, Refused, Run }
 import ./model { Model }
 import ./saves { SaveId }
 import ./seals
 import ./views
 
 // A scheduler that ends a job signals each of its processes in turn, so the model may die just
-// before the wrapper hears of it. The wrapper waits this long before it draws any conclusion.
+// before the wrapper hears of it. The wrapper waits this long before it starts the model again.
 const settling_time = 1s
 
 pub fn use_slot(edit run: Run, the_model: Model, limit: Deadline) {
@@ -26,16 +26,16 @@ pub fn use_slot(edit run: Run, the_model: Model, limit: Deadline) {
   run.commit()
 
   ending = run_until_stopped(edit run, the_model, limit) catch io.Error(e) {
-    run.ledger.end_slot(e.unquoted())
+    message = run.ledger.end_slot(e.unquoted())
 
     // If this fails too, the slot is judged later, like a killed one. The first error says more.
     run.commit() catch _ {}
-    fail e
+    fail Refused { message }
   }
 
-  run.ledger.end_slot(ending)
+  explanation = run.ledger.end_slot(ending)
   run.commit()
-  views.say(ending)
+  views.say(explanation)
 }
 
 // Suspects are left by a slot that went all the way back to the start, and loaded no restart file
@@ -79,15 +79,15 @@ fn run_until_stopped(edit run: Run, the_model: Model, limit: Deadline) -> Text {
     explanation = outcome.explanation()
     verdict = judge(outcome, run.ledger.saves.all.size > save_count)
     if verdict is :end_slot or run.ledger.phase() is :finished { return explanation }
+    if verdict is :failed_to_load and restart is some(id) { pass_over(edit run, id, explanation) }
     if limit.comes_within(settling_time) { return explanation }
     if verdict is :try_again {
       views.say(explanation)
-    } else if restart is some(id) {
-      pass_over(edit run, id, explanation)
-    } else {
+    } else if restart is none {
       // It can't even begin at the start, so its other failures say nothing about the saves.
+      ending = run.ledger.explain(explanation)
       run.ledger.saves.clear_suspects()
-      return explanation
+      return ending
     }
   }
 }
