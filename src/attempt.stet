@@ -40,6 +40,9 @@ pub fn Outcome.explanation(self) -> Text {
 
 // Runs the model from a save, or from the start, and records the saves that it makes.
 pub fn make(edit run: Run, the_model: Model, restart: SaveId?, limit: Deadline) -> Outcome {
+  // An attempt in which the model never loads changes no save.
+  claim if succeeds and not result.has_loaded { run.ledger.saves == old run.ledger.saves }
+
   number = claim_number(edit run)
   folder = "attempts/{number}"
   log = "{folder}.log"

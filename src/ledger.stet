@@ -39,6 +39,22 @@ pub fn Ledger.begin_slot(edit self, now: Moment) {
 
 // Every slot ends here, even one whose wrapper was killed. Returns the slot's explanation.
 pub fn Ledger.end_slot(edit self, ending: Str) -> Text {
+  // No failure outlasts its slot, and no other save's standing changes.
+  claim @saves.all.size == old @saves.all.size
+  claim every id, was in old @saves.all {
+    @saves.all[id].standing == if was.standing is :failed(_) { :usable } else { was.standing }
+  }
+
+  // The run is left at least as far on as any save that merely failed.
+  claim every was in old @saves.all {
+    if was.standing is :usable | :failed(_) { was.to <= @saves.position() }
+  }
+
+  // Getting saves back isn't progress.
+  claim if old @slots.open is some(slot) and @saves.all.size == slot.save_count {
+    @slots.stalls == old @slots.stalls + 1
+  }
+
   explanation = @explain(ending)
 
   // With nothing loaded since these failures, the model itself may be broken.

@@ -25,6 +25,10 @@ pub fn Recorder.has_loaded(self) -> Bool { @reader.has_loaded }
 
 // Acts on the lines that have been added to the report since the last call.
 pub fn Recorder.catch_up(edit self, edit run: Run) {
+  // Until the model has loaded, nothing that it reports can touch a save.
+  claim if not @has_loaded() { run.ledger.saves == old run.ledger.saves }
+  claim if old @has_loaded() { @has_loaded() }
+
   // The file is opened afresh each time, which is what makes NFS show another machine's writes.
   added = io.open(@report).reader(at: @bytes_read).read_all()
   whole = reports.whole_lines(added)

@@ -61,6 +61,9 @@ pub fn Reader.read(edit self, line: [u8]) -> Event {
     @time == old @time
   }
 
+  // No line can add a save, or spoil one, before the model has loaded.
+  claim if old @has_loaded or succeeds or fails Breach.reused_names(_) { @has_loaded }
+
   text = line.utf8() else fail unreadable(line)
   match text.words().list() {
     ["loaded", time] => @load(time.to_int() else fail unreadable(line))

@@ -6,7 +6,7 @@ import ./attempt { Outcome }
 import ./deadline { Deadline }
 import ./ledger { Ledger, Refused, Run }
 import ./model { Model }
-import ./saves { SaveId }
+import ./saves { SaveId, Saves }
 import ./seals
 import ./views
 
@@ -17,6 +17,13 @@ const settling_time = 1s
 pub fn use_slot(edit run: Run, the_model: Model, limit: Deadline) {
   // No machine time is spent on a run that has finished, or a chain that has ended.
   claim if old run.ledger.phase() is not :unfinished { exec.start never called }
+
+  // A slot in which the model never loads costs no save.
+  claim if succeeds and not (any attempt.make returned outcome { outcome.has_loaded }) {
+    every id, was in old run.ledger.saves.all {
+      if was.standing is :usable { run.ledger.saves.all[id].standing is :usable }
+    }
+  }
 
   if run.ledger.phase() is not :unfinished { return }
   if deserves_retry(run.ledger) { run.ledger.saves.clear_suspects() }
@@ -64,6 +71,13 @@ fn judge(outcome: Outcome, has_saved: Bool) -> Verdict {
   }
 }
 
+// Whether the end of the slot would give back every save that was usable before.
+spec fn can_be_restored(before: Saves, now: Saves) -> Bool {
+  now.all.size == before.all.size and every id, was in before.all {
+    if was.standing is :usable | :failed(_) { now.all[id].standing is :usable | :failed(_) }
+  }
+}
+
 // Returns the reason that the slot's work stopped.
 fn run_until_stopped(edit run: Run, the_model: Model, limit: Deadline) -> Text {
   // Every attempt begins from the restart that was just chosen and checked.
@@ -71,7 +85,15 @@ fn run_until_stopped(edit run: Run, the_model: Model, limit: Deadline) -> Text {
     last choose_restart returned chosen and chosen == given
   }
 
+  claim if succeeds and not (any attempt.make returned made { made.has_loaded }) {
+    can_be_restored(old run.ledger.saves, run.ledger.saves)
+  }
+
   loop {
+    invariant if not (any attempt.make returned made { made.has_loaded }) {
+      can_be_restored(old run.ledger.saves, run.ledger.saves)
+    }
+
     restart = choose_restart(edit run)
     if limit.comes_within(0s) { return "time was up before the model could be started" }
     save_count = run.ledger.saves.all.size
@@ -94,6 +116,7 @@ fn run_until_stopped(edit run: Run, the_model: Model, limit: Deadline) -> Text {
 
 // Returns the best save whose restart file is still as it was sealed, or none for the start.
 fn choose_restart(edit run: Run) -> SaveId? {
+  claim can_be_restored(old run.ledger.saves, run.ledger.saves)
   claim if succeeds { result == run.ledger.saves.best() }
   claim if succeeds and result is some(id) {
     last seals.Seal.flaw(seal, _, depth) returned none
@@ -102,6 +125,8 @@ fn choose_restart(edit run: Run) -> SaveId? {
   }
 
   loop {
+    invariant can_be_restored(old run.ledger.saves, run.ledger.saves)
+
     id = try run.ledger.saves.best()
     flaw = run.ledger.saves.all[id].files.restart.flaw(run.dir, :contents) else return id
     pass_over(edit run, id, flaw)
