@@ -97,7 +97,6 @@ pub fn Saves.demote(edit self, root: SaveId, standing: Standing) {
   // A parent comes before its children, so one pass finds the whole branch.
   var in_branch = List<Bool>()
   for id in 0..@all.size {
-    invariant in_branch.size == id and @all.size == old @all.size and @start == old @start
     invariant every at in 0..id { in_branch[at] == is_in_branch(old @all, root, at) }
 
     is_in = id == root or (@all[id].parent is some(parent) and in_branch[parent])
