@@ -570,3 +570,10 @@ test "a save that fails after the model has loaded earlier in the slot is kept t
     expect standings() == "10 usable" and run_command("status r").stdout.contains("advanced")
   })
 }
+
+test "a save that fails as the slot ends isn't said to be passed over" {
+  with_run(() => {
+    save_twice()
+    expect not short_slot("--reject 20 --load-time 15m29s500ms").stderr.contains("passing over")
+  })
+}

@@ -101,11 +101,16 @@ fn run_until_stopped(edit run: Run, the_model: Model, limit: Deadline) -> Text {
     explanation = outcome.explanation()
     verdict = judge(outcome, run.ledger.saves.all.size > save_count)
     if verdict is :end_slot or run.ledger.phase() is :finished { return explanation }
-    if verdict is :failed_to_load and restart is some(id) { pass_over(edit run, id, explanation) }
+    if verdict is :failed_to_load and restart is some(id) {
+      record_failure(edit run, id, explanation)
+    }
+
     if limit.comes_within(settling_time) { return explanation }
     if verdict is :try_again {
       views.say(explanation)
-    } else if restart is none {
+    } else if restart is some(id) {
+      say_passed_over(id, explanation)
+    } else {
       // It can't even begin at the start, so its other failures say nothing about the saves.
       ending = run.ledger.explain(explanation)
       run.ledger.saves.clear_suspects()
@@ -129,12 +134,14 @@ fn choose_restart(edit run: Run) -> SaveId? {
 
     id = try run.ledger.saves.best()
     flaw = run.ledger.saves.all[id].files.restart.flaw(run.dir, :contents) else return id
-    pass_over(edit run, id, flaw)
+    record_failure(edit run, id, flaw)
+    say_passed_over(id, flaw)
   }
 }
 
-fn pass_over(edit run: Run, id: SaveId, reason: Str) {
+fn record_failure(edit run: Run, id: SaveId, reason: Str) {
   run.ledger.saves.demote(id, :failed(reason))
   run.commit()
-  views.say("passing over save {id}: {reason}")
 }
+
+fn say_passed_over(id: SaveId, reason: Str) { views.say("passing over save {id}: {reason}") }
