@@ -1,12 +1,7 @@
 # Notes
 
 ## Open questions
-SPEC.md is a short brief, so these were decided here. The owner may want them otherwise.
-
-- **How does the model talk to the wrapper?** The brief names no model. Here it gets its restart file in a variable, is asked to save by a signal, and appends a line to a report file when it has loaded and after each save. A model that can't do that needs a small script around it.
-- **Who asks for the next slot?** The brief names no scheduler. One `longrun run` is one slot, and its exit code tells the job script whether to submit another.
-- **Is redoing lost work progress?** It neither counts against the chain nor clears the count. Only passing the furthest time ever saved clears it, so a run that keeps falling back to one place does end.
-- **How many slots are "repeated"?** Three, unless `--max-stalls` says otherwise.
+None.
 
 ## Rules that must always hold
 1. The segments that I'm given cover simulated time from start to end, with no gap and no overlap, and each carries on from the one before it.
@@ -18,16 +13,24 @@ SPEC.md is a short brief, so these were decided here. The owner may want them ot
 7. A kill, a power cut or a second copy of the wrapper never damages the record of my run.
 
 ## Other rules that a user would notice
+The owner has settled these four:
+- **The report lines.** The model gets its restart file in a variable, is asked to save by a signal, and appends a line to a report file when it has loaded and after each save. A model that can't do that needs a small script around it.
+- **The exit codes.** One `longrun run` is one slot, and its exit code tells the job script whether to submit another.
+- **Redone work** neither counts against the chain nor clears the count. Only passing the furthest time ever saved clears it, so a run that keeps falling back to one place does end.
+- **Three stalls** end the chain, unless `--max-stalls` says otherwise.
+
+The rest:
 - The wrapper deletes nothing. Old restart files may be deleted by hand, which only leaves fewer to back up to.
 - Output may be moved away during a run. It's looked for only when the segments are listed, and its loss never makes the wrapper redo work unasked.
 - A model that ends early, having made a new save, is started again in the same slot. One that made none ends the slot.
 - A model that loads and then crashes isn't held against its save. If it keeps doing so the chain ends, and the operator can `abandon` that save.
 - A model that reports `loaded` at the wrong time has failed to load. One that's still loading when time is up is killed, and its save isn't blamed.
-- If the model fails even from the start, the suspects are cleared. If it gets going from the start, the next slot tries them again, provided that one of them is further on than the new branch.
+- If the model fails even from the start, the suspects are cleared. If it gets going from the start, they outlast the slot, and are abandoned when it loads another restart file. But a slot first tries them again, if one of them is further on than the new branch.
+- A slot's explanation names a save only if it failed after the model last loaded. It gives the reason too, which may be that the scheduler killed the model as it loaded.
 - `resume` clears the suspects too, and measures progress from where the run now is.
 - A report that breaks the rules, or names a missing file, kills the model and ends the slot. Its earlier saves are kept, apart from any from the first whose file name it used again.
 - A save at the same time as the one before is ignored. One that's past `--until` finishes the run, and its segment is listed whole.
 - A save that the model reported but the wrapper hadn't yet recorded when it was killed is never used, since its files may not have reached the disk.
-- A slot whose wrapper was killed counts like any other, by the saves that it recorded.
+- A slot that ends with an error, or whose wrapper was killed, counts like any other, by the saves that it recorded.
 - Of two usable saves at the same time, the newer is chosen. Saves are numbered from 0, and slots and attempts from 1.
 - While a slot is running, `status` and `segments` work, and `run`, `abandon` and `resume` are refused.

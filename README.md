@@ -87,9 +87,9 @@ signal on and wait.
 - A save is entered only after both its files have been synced and checksummed. Each attempt is
   given the furthest usable save, and only after its restart file has passed its check. Computing
   and comparing the checksums is only tested.
-- A slot in which the model never loads, and which the wrapper sees through without an error, leaves
-  every usable save usable. Judging any slot gives back the saves that failed since the model last
-  loaded. That a kill or an error costs no save, and which save the explanation names, are only tested.
+- A slot in which the model never loads leaves every usable save usable, if the wrapper isn't killed
+  and meets no error. That those two cost no save either is only tested, as is which save the
+  explanation names.
 - The function that splits the report never returns a line that's cut short.
 - An attempt that loaded, was stopped by the wrapper or couldn't start isn't judged a failure to
   load. Telling how an attempt ended is only tested.
