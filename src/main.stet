@@ -50,16 +50,49 @@ table exit_code(phase: ledger.Phase) -> u8 {
   :unfinished => 75  // This is EX_TEMPFAIL, which asks to be run again.
 }
 
+// Whether a list of these saves reaches the time that the run has to reach.
+spec fn is_whole(ledger: Ledger, ids: [SaveId]) -> Bool {
+  id = ids.last() else return ledger.saves.start >= ledger.until
+  id < ledger.saves.all.size and ledger.saves.all[id].to >= ledger.until
+}
+
 fn conclude(ledger: Ledger) -> u8 {
+  claim (result == 0) == is_whole(ledger, ledger.saves.history())
+
+  // Another slot is asked for only while the chain has stalls to spare.
+  claim if result != 0 {
+    result == if ledger.slots.stalls < ledger.slots.max_stalls { 75 } else { 3 }
+  }
+
   for line in views.summary(ledger) { views.say(line) }
   exit_code(ledger.phase())
 }
 
+// Whether all that has been printed is the list of this ledger's segments, and they're one history.
+spec fn has_printed_history(dir: cli.File, ledger: Ledger) -> Bool {
+  ids = ledger.saves.history()
+  segments.is_one_history(ledger.saves, ids) and any segments.list returned lines {
+    lines.bytes == segments.lines_for(ledger.saves, ids, dir.text())
+      and io.printed() == system.raw_name_bytes(lines)
+  }
+}
+
 fn print_segments(dir: cli.File, ledger: Ledger, depth: Depth) {
+  claim if succeeds { has_printed_history(dir, ledger) }
+
   io.write_stdout(system.raw_name_bytes(segments.list(ledger.saves, dir.path(), dir.text(), depth)))
 }
 
 fn run_slot(dir: cli.File, model: Model, timing: Timing) -> u8 {
+  // Exit code 0 means that the operator has the whole history. With any other, nothing is printed.
+  claim if succeeds and result == 0 {
+    any work.use_slot(run, _, _) returned _ {
+      has_printed_history(dir, run.ledger) and is_whole(run.ledger, run.ledger.saves.history())
+    }
+  }
+
+  claim if succeeds and result != 0 { io.printed() == [] }
+
   sockets.receive_signals(deadline.warnings, signals => {
     limit = Deadline.new(timing.slot, timing.margin, signals)
     var run = ledger.open(dir.path())
@@ -70,6 +103,15 @@ fn run_slot(dir: cli.File, model: Model, timing: Timing) -> u8 {
 }
 
 fn list_segments(dir: cli.File, listing: Listing) -> u8 {
+  // The history is printed as far as it goes, and exit code 0 means that it's whole.
+  claim if succeeds {
+    any ledger.load returned saved {
+      has_printed_history(dir, saved) and (result == 0) == is_whole(saved, saved.saves.history())
+    }
+  }
+
+  claim before segments.list(_, _, _, depth) { (depth is :contents) == listing.verify }
+
   saved = ledger.load(dir.path())
   print_segments(dir, saved, if listing.verify { :contents } else { :size })
   conclude(saved)
@@ -89,6 +131,22 @@ fn resume(dir: Path) {
 }
 
 fn carry_out(command: Longrun) -> u8 {
+  // A new run has the times and the limit that the operator gave.
+  claim before ledger.create(_, made) {
+    command is :init(_, plan)
+      and made.saves.start == plan.from
+      and made.until == plan.until
+      and made.slots.max_stalls == plan.max_stalls
+  }
+
+  claim if succeeds and command is :run(_, _, _, _) {
+    any run_slot returned code { code == result }
+  }
+
+  claim if succeeds and command is :segments(_, _) {
+    any list_segments returned code { code == result }
+  }
+
   match command {
     :init(dir, plan) =>
       ledger.create(dir.path(), Ledger.new(plan.from, plan.until, plan.max_stalls))
@@ -104,6 +162,10 @@ fn carry_out(command: Longrun) -> u8 {
 }
 
 fn main() -> u8 {
+  // An error never passes for a finished run, or asks for another slot.
+  claim every carry_out returned code { result == code }
+  claim if carry_out failed _ { result == 1 }
+
   command = cli.read<Longrun>("longrun") catch e { return cli.report(e) }
   carry_out(command) catch e {
     message = match e {

@@ -188,6 +188,8 @@ pub fn Saves.position(self) -> Time { @time_at(@best()) }
 
 // The saves whose output makes up the history from the start to `position`, oldest first.
 pub fn Saves.history(self) -> List<SaveId> {
+  claim terminates
+  claim never panics
   claim every id in result { id < @all.size and @all[id].standing is :usable }
   claim result.last() == @best()
 
@@ -201,6 +203,8 @@ pub fn Saves.history(self) -> List<SaveId> {
 
   var line = List<SaveId>(), next = @best()
   while next is some(id) {
+    decreases if next is some(at) { at + 1 } else { 0 }
+    invariant if next is some(at) { line.size + at < @all.size }
     invariant if line.is_empty() {
       next == @best()
     } else {

@@ -1,14 +1,54 @@
 // Lists the output files that make up the simulated history.
 import ./ledger { Refused }
-import ./saves { Saves }
+import ./saves { SaveId, Saves }
 import ./seals { Depth }
+
+// Whether these saves lead from the start to the last of them, each carrying on from the one
+// before, and none is suspect or abandoned.
+pub spec fn is_one_history(saves: Saves, ids: [SaveId]) -> Bool {
+  (every id in ids { id < saves.all.size }) and every at, id in ids {
+    save = saves.all[id]
+    save.standing is :usable
+      and save.from < save.to
+      and if at == 0 {
+        save.parent is none and save.from == saves.start
+      } else {
+        save.parent == ids[at - 1] and save.from == saves.all[ids[at - 1]].to
+      }
+  }
+}
+
+// The list that the operator should get for these saves.
+pub spec fn lines_for(saves: Saves, ids: [SaveId], dir_name: Str) -> [u8] {
+  id = ids.last() else return []
+  save = saves.all.get(id) else return []
+  lines_for(saves, ids[..ids.size - 1], dir_name)
+    + "{save.from}\t{save.to}\t{dir_name.trim_suffix("/")}/{save.files.output.name}\n".bytes
+}
 
 // Returns a line for each segment, with its two times and its path, between tabs. The paths begin
 // with `dir_name`. A list with a hole in it would be worse than none, so this fails if any of the
 // files is no longer as it was sealed.
 pub fn list(saves: Saves, dir: Path, dir_name: Str, depth: Depth) -> Text {
+  claim if succeeds { result.bytes == lines_for(saves, saves.history(), dir_name) }
+
+  // Each listed file has passed its check, and only a file that fails it holds the list back.
+  claim if succeeds {
+    every id in saves.history() {
+      seals.Seal.flaw(saves.all[id].files.output, dir, depth) returned none
+    }
+  }
+
+  claim if fails { seals.Seal.flaw returned some(_) }
+
   var lines = ""
-  for id in saves.history() {
+  history = saves.history()
+  for at, id in history {
+    invariant lines.bytes == lines_for(saves, history[..at], dir_name)
+    invariant every done in history[..at] {
+      seals.Seal.flaw(saves.all[done].files.output, dir, depth) returned none
+    }
+
     save = saves.all[id]
     if save.files.output.flaw(dir, depth) is some(flaw) {
       fail Refused {
