@@ -2,6 +2,7 @@
 // change to the file can be noticed.
 import io
 import json { Json }
+import system
 import tasks
 import xxh
 
@@ -18,6 +19,14 @@ fn is_relative(name: Str) -> Bool {
 
 fn path_of(dir: Path, name: Name) -> Path { dir.inside(name) else panic("a Name is relative") }
 
+spec fn checksum_for(contents: [u8]) -> [u8] { xxh.xxh64_spec(contents, 0).hex(16).bytes }
+
+spec fn was_seen_with_size(path: Path, size: Int) -> Bool {
+  any io.stat_no_follow(asked) returned some(stat) {
+    asked == path and stat.kind is :file and stat.size == size
+  }
+}
+
 // Makes a file that the model has finished with durable, and seals it.
 pub fn seal(dir: Path, name: Name) -> Seal {
   claim if succeeds {
@@ -26,6 +35,15 @@ pub fn seal(dir: Path, name: Name) -> Seal {
 
   claim if succeeds {
     result.name == name and checksum_of(path_of(dir, name)) returned _
+  }
+
+  // The seal holds the file's size, and the checksum of every byte in it.
+  claim never uses files except [files.read, io.sync, io.sync_parent]
+  claim if succeeds { was_seen_with_size(path_of(dir, name), result.size) }
+  claim every contents: List<u8> {
+    if succeeds and io.holds(path_of(dir, name).display(), contents) {
+      result.checksum.bytes == checksum_for(contents)
+    }
   }
 
   path = path_of(dir, name)
@@ -42,6 +60,26 @@ pub type Depth = size | contents
 
 // Says what's wrong with the file, or returns none if it's as it was sealed.
 pub fn Seal.flaw(self, dir: Path, depth: Depth) -> Text? {
+  claim never uses files except [files.read]
+
+  // A file passes only if it has the sealed size, and when it's read, the sealed checksum.
+  claim if result is none { was_seen_with_size(path_of(dir, @name), @size) }
+  claim every contents: List<u8> {
+    if result is none and depth is :contents and io.holds(path_of(dir, @name).display(), contents) {
+      @checksum.bytes == checksum_for(contents)
+    }
+  }
+
+  // One that has both, and can be read, always passes.
+  claim every contents: List<u8> {
+    if was_seen_with_size(path_of(dir, @name), @size)
+        and checksum_of never failed _
+        and io.holds(path_of(dir, @name).display(), contents)
+        and @checksum.bytes == checksum_for(contents) {
+      result is none
+    }
+  }
+
   path = path_of(dir, @name)
   is_intact = (stat_file(path).size == @size
       and (depth is :size or checksum_of(path) == @checksum)) catch e {
@@ -59,13 +97,44 @@ fn stat_file(path: Path) -> io.Stat {
 }
 
 fn checksum_of(path: Path) -> Text {
-  var hash = xxh.Xxh64.new()
-  io.open(path).read_with(chunk => {
-    hash.add(chunk)
+  claim never uses files except [files.read]
+  claim every contents: List<u8> {
+    if succeeds and io.holds(path.display(), contents) { result.bytes == checksum_for(contents) }
+  }
+
+  var input = io.reader(path), hash = xxh.Xxh64.new()
+  spec empty = hash
+  while input.fill(1) > 0 {
+    invariant input.name == path.display() and input.end == system.no_limit
+    invariant every contents: List<u8> {
+      if io.holds(path.display(), contents) {
+        input.position() <= contents.size
+          and hash.hash_after(contents[input.position()..]) == empty.hash_after(contents)
+      }
+    }
+
+    spec was = hash
+    spec at = input.position()
+    hash.add(input.buffered())
+    prove every contents: List<u8> {
+      if io.holds(path.display(), contents) {
+        at + input.buffered().size <= contents.size
+          and hash.hash_after(contents[at + input.buffered().size..])
+            == was.hash_after(contents[at..])
+      }
+    } by {
+      xxh.adds_concatenate64(was, hash, input.buffered(), contents[at + input.buffered().size..])
+    }
+
+    input.skip(input.buffered().size)
 
     // A restart file can be huge, and the task that watches the clock mustn't be held up.
     if not tasks.yield_now() { fail io.error(path, :canceled) }
-  })
+  }
+
+  prove every contents: List<u8> { empty.hash_after(contents) == xxh.xxh64_spec(contents, 0) } by {
+    xxh.new_matches_spec64(empty, 0, contents)
+  }
 
   hash.digest().hex(16)
 }

@@ -30,6 +30,21 @@ test "a changed byte is noticed by reading the contents" {
   expect sealed.flaw("r", :size) is none and sealed.flaw("r", :contents) is not none
 }
 
+test "a changed byte is noticed anywhere in a file that takes many reads" {
+  var contents = List.filled(200_001, u8(0))
+  io.save("restart", contents)
+  sealed = seal(".", "restart")
+  expect sealed.flaw(".", :contents) is none
+  contents[each(0, 4095, 4096, 65_535, 65_536, 200_000)] = 1
+  io.save("restart", contents)
+  expect sealed.flaw(".", :contents) is not none
+}
+
+// With another checksum, every save of a run that's under way would seem to have changed.
+test "a seal is the same as an earlier release's" {
+  expect sealed_file() == Seal { name: "1/restart", size: 8, checksum: "2a17d96a07fe81e4" }
+}
+
 test "only a plain file can be sealed" {
   _ = sealed_file()
   file_details.make_symlink("restart", "r/1/link")
