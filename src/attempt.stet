@@ -43,6 +43,19 @@ pub fn make(edit run: Run, the_model: Model, restart: SaveId?, limit: Deadline) 
   // An attempt in which the model never loads changes no save.
   claim if succeeds and not result.has_loaded { run.ledger.saves == old run.ledger.saves }
 
+  // The model is given that very save's restart file, and its time.
+  claim before model.Model.start(_, told, _) {
+    saves = old run.ledger.saves
+    told.until == old run.ledger.until and match restart {
+      some(id) => id < saves.all.size
+        and told.from == saves.all[id].to
+        and any io.real_path(dir) returned top {
+          dir == old run.dir and told.restart == "{top}/{saves.all[id].files.restart.name}"
+        }
+      none => told.from == saves.start and told.restart == ""
+    }
+  }
+
   number = claim_number(edit run)
   folder = "attempts/{number}"
   log = "{folder}.log"

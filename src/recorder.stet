@@ -85,6 +85,16 @@ fn Recorder.record(edit self, edit run: Run, save: Announced) {
       and (any seals.seal returned sealed { sealed == entered.output })
   }
 
+  // It's entered as it was reported, as the child of the one before, and is the parent of the next.
+  claim before saves.Saves.add(_, parent, time, entered) {
+    parent == old @tip
+      and time == save.time
+      and entered.restart.name == "{old @folder}/{save.restart}"
+      and entered.output.name == "{old @folder}/{save.output}"
+  }
+
+  claim if succeeds { @tip == old run.ledger.saves.all.size }
+
   files = Files { restart: @seal(run, save.restart), output: @seal(run, save.output) }
   id = run.ledger.saves.add(@tip, save.time, files)
   run.commit()
