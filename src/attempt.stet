@@ -7,6 +7,7 @@ import ./deadline { Deadline }
 import ./ledger { Run }
 import ./model { Briefing, Model }
 import ./recorder { BadReport, Recorder }
+import ./reports
 import ./saves { SaveId }
 import ./views
 
@@ -42,6 +43,14 @@ pub fn Outcome.explanation(self) -> Text {
 pub fn make(edit run: Run, the_model: Model, restart: SaveId?, limit: Deadline) -> Outcome {
   // An attempt in which the model never loads changes no save.
   claim if succeeds and not result.has_loaded { run.ledger.saves == old run.ledger.saves }
+
+  // One in which it does load can spoil only the saves that it makes itself.
+  claim recorder.spares_saves(old run.ledger.saves, run.ledger.saves, old run.ledger.saves.all.size)
+
+  // Suspects are abandoned only once the model has shown that it can load a restart file.
+  claim before saves.Saves.abandon_suspects(_) {
+    restart is not none and reports.Reader.read returned :loaded
+  }
 
   // The model is given that very save's restart file, and its time.
   claim before model.Model.start(_, told, _) {
@@ -111,7 +120,13 @@ fn claim_number(edit run: Run) -> Size {
 
 // Records saves until the model ends. If its report goes wrong, this kills it, and says why.
 fn follow(edit run: Run, edit record: Recorder, child: exec.Child) -> Text? {
+  claim recorder.spares_saves(old run.ledger.saves, run.ledger.saves, old record.first_save)
+
   loop {
+    invariant if not record.has_loaded() { record.tip == old record.tip }
+    invariant record.first_save == old record.first_save
+    invariant recorder.spares_saves(old run.ledger.saves, run.ledger.saves, record.first_save)
+
     // The report is read after this wait, so the last read has all that the model wrote.
     has_ended = ends_within(child, poll_interval)
     record.catch_up(edit run) catch BadReport(bad) {

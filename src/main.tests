@@ -434,6 +434,15 @@ test "a save whose file the model writes over is abandoned" {
   })
 }
 
+test "writing over a save's file costs none of an earlier attempt's saves" {
+  with_run(() => {
+    save_twice()
+    result = slot("--every 2 --say 'saved 23 restart-23 out-22'")
+    expect result.exit_code == 75 and result.stderr.contains("used a file name twice: out-22")
+    expect standings() == "10 usable, 20 usable, 22 abandoned"
+  })
+}
+
 test "a ledger that's restored from a backup doesn't lead to old files being written over" {
   with_run(() => {
     backup = read_file("r/ledger.json") else panic("init wrote it")

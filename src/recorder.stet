@@ -2,7 +2,7 @@
 import io
 import ./ledger { Run }
 import ./reports { Announced, Breach, Reader }
-import ./saves { Files, SaveId }
+import ./saves { Files, SaveId, Saves }
 import ./seals { Name, Seal }
 import ./views
 
@@ -14,26 +14,66 @@ pub type Recorder {
   folder: Text,  // where the model writes, below the run's folder
   reader: Reader,
   bytes_read: Size = 0,
-  tip: SaveId?,  // the parent of the next save
+  pub readonly tip: SaveId?,        // the parent of the next save
+  pub readonly first_save: SaveId,  // Those before this one were made by other attempts.
 }
 
 pub fn Recorder.new(run: Run, restart: SaveId?, report: Path, folder: Str) -> Recorder {
-  Recorder { report, folder, reader: Reader.new(run.ledger.saves.time_at(restart)), tip: restart }
+  Recorder {
+    report,
+    folder,
+    reader: Reader.new(run.ledger.saves.time_at(restart)),
+    tip: restart,
+    first_save: run.ledger.saves.all.size,
+  }
 }
 
 pub fn Recorder.has_loaded(self) -> Bool { @reader.has_loaded }
+
+// Whether the saves that were usable still are, and so are the new ones.
+spec fn keeps_usable(before: Saves, now: Saves) -> Bool {
+  now.all.size >= before.all.size and every id, save in now.all {
+    if id >= before.all.size or before.all[id].standing is :usable { save.standing is :usable }
+  }
+}
+
+// The same, except for the saves from `first` on, if the model has used a file name twice.
+pub spec fn spares_saves(before: Saves, now: Saves, first: Int) -> Bool {
+  now.all.size >= before.all.size and every id, save in now.all {
+    if id >= before.all.size or before.all[id].standing is :usable {
+      save.standing is :usable or (id >= first and has_reused_a_name())
+    }
+  }
+}
+
+pub spec fn has_reused_a_name() -> Bool {
+  any reports.Reader.read failed breach { breach is :reused_names(_) }
+}
 
 // Acts on the lines that have been added to the report since the last call.
 pub fn Recorder.catch_up(edit self, edit run: Run) {
   // Until the model has loaded, nothing that it reports can touch a save.
   claim if not @has_loaded() { run.ledger.saves == old run.ledger.saves }
   claim if old @has_loaded() { @has_loaded() }
+  claim if not @has_loaded() { @tip == old @tip }
+
+  // Suspects are abandoned only as the model reports that it has loaded a restart file.
+  claim before Saves.abandon_suspects(_) {
+    not old @has_loaded() and old @tip is not none and last Reader.read returned :loaded
+  }
+
+  claim @first_save == old @first_save
+  claim spares_saves(old run.ledger.saves, run.ledger.saves, @first_save)
 
   // The file is opened afresh each time, which is what makes NFS show another machine's writes.
   added = io.open(@report).reader(at: @bytes_read).read_all()
   whole = reports.whole_lines(added)
   @bytes_read += whole.size
   for line in whole.split('\n') {
+    invariant keeps_usable(old run.ledger.saves, run.ledger.saves)
+    invariant if not @has_loaded() { not old @has_loaded() and @tip == old @tip }
+    invariant @first_save == old @first_save
+
     if line.trim().is_empty() { continue }
     event = @reader.read(line) catch breach {
       if breach is :reused_names(names) { @abandon_overwritten(edit run, names) }
@@ -52,6 +92,8 @@ pub fn Recorder.catch_up(edit self, edit run: Run) {
 }
 
 fn uphold_failures(edit run: Run) {
+  claim keeps_usable(old run.ledger.saves, run.ledger.saves)
+
   if not run.ledger.saves.all.any(save => save.standing is :failed(_)) { return }
   run.ledger.saves.uphold_failures()
   run.commit()
@@ -59,6 +101,8 @@ fn uphold_failures(edit run: Run) {
 
 // The model has loaded a restart file, so those that it couldn't load were themselves at fault.
 fn abandon_suspects(edit run: Run) {
+  claim keeps_usable(old run.ledger.saves, run.ledger.saves)
+
   count = run.ledger.saves.all.count(save => save.standing is :suspect(_))
   if count == 0 { return }
   run.ledger.saves.abandon_suspects()
@@ -69,11 +113,16 @@ fn abandon_suspects(edit run: Run) {
 // A save whose file has been written over has lost its restart state or its output. That may have
 // happened before it was sealed, so its seals can't be relied on to tell.
 fn Recorder.abandon_overwritten(self, edit run: Run, files: [Text]) {
+  claim run.ledger.saves.all.size == old run.ledger.saves.all.size
+  claim every id, was in old run.ledger.saves.all {
+    if id < @first_save { run.ledger.saves.all[id].standing == was.standing }
+  }
+
   names = files.map(file => @name_of(file))
-  first = run.ledger.saves.all.find_where(
+  first = run.ledger.saves.all[@first_save..].find_where(
     save => names.has(save.files.restart.name) or names.has(save.files.output.name)
   )
-  id = first else return
+  id = @first_save + (first else return)
   run.ledger.saves.demote(id, :abandoned("the model wrote over a file of save {id}"))
   run.commit()
 }
@@ -93,6 +142,7 @@ fn Recorder.record(edit self, edit run: Run, save: Announced) {
       and entered.output.name == "{old @folder}/{save.output}"
   }
 
+  claim keeps_usable(old run.ledger.saves, run.ledger.saves)
   claim if succeeds { @tip == old run.ledger.saves.all.size }
 
   files = Files { restart: @seal(run, save.restart), output: @seal(run, save.output) }

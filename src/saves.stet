@@ -74,12 +74,23 @@ pub fn Saves.add(edit self, parent: SaveId?, time: Time, files: Files) -> SaveId
 // Whether `id` is `root`, or descends from it.
 spec fn is_in_branch(all: [Save], root: Int, id: Int) -> Bool {
   decreases max(id, 0)
+  claim if result { id >= root }
 
   if id == root { return true }
   0 <= id < all.size
     and all[id].parent is some(parent)
     and parent < id
     and is_in_branch(all, root, parent)
+}
+
+proof fn descendants_are_further(saves: Saves, root: Int, id: Int) {
+  require 0 <= root < saves.all.size, 0 <= id < saves.all.size
+  decreases id
+  claim if id != root and is_in_branch(saves.all, root, id) {
+    saves.all[root].to < saves.all[id].to
+  }
+
+  if saves.all[id].parent is some(parent) { descendants_are_further(saves, root, parent) }
 }
 
 // Gives `standing` to a save and to all that descend from it, unless theirs is as bad already.
@@ -92,6 +103,17 @@ pub fn Saves.demote(edit self, root: SaveId, standing: Standing) {
     } else {
       @all[id].standing == was.standing
     }
+  }
+
+  // So it spares every other save that's no further on, such as those that it descends from.
+  claim every id, was in old @all {
+    if id != root and was.to <= old @all[root].to { @all[id].standing == was.standing }
+  }
+
+  prove every id, save in @all {
+    if id != root and is_in_branch(@all, root, id) { @all[root].to < save.to }
+  } by {
+    descendants_are_further(self, root, id)
   }
 
   // A parent comes before its children, so one pass finds the whole branch.

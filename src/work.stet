@@ -6,6 +6,7 @@ import ./attempt { Outcome }
 import ./deadline { Deadline }
 import ./ledger { Ledger, Refused, Run }
 import ./model { Model }
+import ./recorder
 import ./saves { SaveId, Saves }
 import ./seals
 import ./views
@@ -24,6 +25,11 @@ pub fn use_slot(edit run: Run, the_model: Model, limit: Deadline) {
       if was.standing is :usable { run.ledger.saves.all[id].standing is :usable }
     }
   }
+
+  // Whatever the model does, and even after an error, a slot gives up no save without cause.
+  claim loses_only_bad_saves(old run.ledger.saves, run.ledger.saves)
+  claim before record_failure(now, id, _) { is_shown_to_be_bad(now.ledger.saves, id) }
+  claim never uses Saves.abandon_suspects except [attempt.make]
 
   if run.ledger.phase() is not :unfinished { return }
   if deserves_retry(run.ledger) { run.ledger.saves.clear_suspects() }
@@ -78,6 +84,28 @@ spec fn can_be_restored(before: Saves, now: Saves) -> Bool {
   }
 }
 
+// Whether each save that was usable, or is new, is usable now. The exceptions are a save that has
+// itself failed, and a new one if the model has used a file name twice.
+spec fn loses_only_bad_saves(before: Saves, now: Saves) -> Bool {
+  now.all.size >= before.all.size and every id, save in now.all {
+    is_new = id >= before.all.size
+    if is_new or before.all[id].standing is :usable {
+      save.standing is :usable
+        or record_failure(id: id) called
+        or (is_new and recorder.has_reused_a_name())
+    }
+  }
+}
+
+// Whether this save's restart file has failed its check, or the model has failed to load it.
+spec fn is_shown_to_be_bad(saves: Saves, id: SaveId) -> Bool {
+  id < saves.all.size
+    and ((any seals.Seal.flaw(seal, _, _) returned some(_) { seal == saves.all[id].files.restart })
+      or (any attempt.make(_, _, given, _) returned made {
+        given == id and not made.has_loaded and made.ending is :ended(_) | :bad_report(_)
+      }))
+}
+
 // Returns the reason that the slot's work stopped.
 fn run_until_stopped(edit run: Run, the_model: Model, limit: Deadline) -> Text {
   // Every attempt begins from the restart that was just chosen and checked.
@@ -89,7 +117,10 @@ fn run_until_stopped(edit run: Run, the_model: Model, limit: Deadline) -> Text {
     can_be_restored(old run.ledger.saves, run.ledger.saves)
   }
 
+  claim loses_only_bad_saves(old run.ledger.saves, run.ledger.saves)
+
   loop {
+    invariant loses_only_bad_saves(old run.ledger.saves, run.ledger.saves)
     invariant if not (any attempt.make returned made { made.has_loaded }) {
       can_be_restored(old run.ledger.saves, run.ledger.saves)
     }
@@ -122,6 +153,7 @@ fn run_until_stopped(edit run: Run, the_model: Model, limit: Deadline) -> Text {
 // Returns the best save whose restart file is still as it was sealed, or none for the start.
 fn choose_restart(edit run: Run) -> SaveId? {
   claim can_be_restored(old run.ledger.saves, run.ledger.saves)
+  claim loses_only_bad_saves(old run.ledger.saves, run.ledger.saves)
   claim if succeeds { result == run.ledger.saves.best() }
   claim if succeeds and result is some(id) {
     last seals.Seal.flaw(seal, _, depth) returned none
@@ -131,6 +163,7 @@ fn choose_restart(edit run: Run) -> SaveId? {
 
   loop {
     invariant can_be_restored(old run.ledger.saves, run.ledger.saves)
+    invariant loses_only_bad_saves(old run.ledger.saves, run.ledger.saves)
 
     id = try run.ledger.saves.best()
     flaw = run.ledger.saves.all[id].files.restart.flaw(run.dir, :contents) else return id
@@ -140,6 +173,12 @@ fn choose_restart(edit run: Run) -> SaveId? {
 }
 
 fn record_failure(edit run: Run, id: SaveId, reason: Str) {
+  proved require run.ledger.saves.best() == id
+  claim run.ledger.saves.all.size == old run.ledger.saves.all.size
+  claim every other, was in old run.ledger.saves.all {
+    run.ledger.saves.all[other].standing == if other == id { :failed(reason) } else { was.standing }
+  }
+
   run.ledger.saves.demote(id, :failed(reason))
   run.commit()
 }
