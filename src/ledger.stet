@@ -104,6 +104,18 @@ pub fn load(dir: Path) -> Ledger {
 pub type Run { pub readonly dir: Path, pub ledger: Ledger, lock: io.Lock }
 
 pub fn open(dir: Path) -> Run {
+  // A slot that was left open is judged exactly once, and stalls if it recorded no save.
+  claim if succeeds {
+    last load returned found and match found.slots.open {
+      none => result.ledger == found
+      some(slot) => slots.has_one_more_verdict(found.slots, result.ledger.slots)
+        and (any Run.commit(saved) returned _ { saved.ledger == result.ledger })
+        and if found.saves.all.size == slot.save_count {
+          result.ledger.slots.stalls == found.slots.stalls + 1
+        }
+    }
+  }
+
   _ = load(dir)  // A mistyped folder shouldn't get a lock file.
 
   // This locks a file, since a lock on a folder may not reach other machines. The system releases

@@ -45,10 +45,15 @@ pub fn Slots.begin(edit self, slot: OpenSlot) {
   @open = slot
 }
 
+// Whether exactly one more slot has been judged, and none is left open.
+pub spec fn has_one_more_verdict(before: Slots, now: Slots) -> Bool {
+  now.open is none and now.past.size == before.past.size + 1 and before.past.is_prefix_of(now.past)
+}
+
 // Ends the open slot, given the run's position and its number of saves now.
 pub fn Slots.end(edit self, to: Time, save_count: Size, ending: Str) {
   require @open is not none
-  claim @open is none and @past.size == old @past.size + 1 and @max_stalls == old @max_stalls
+  claim has_one_more_verdict(old self, self) and @max_stalls == old @max_stalls
 
   // A slot that saved nothing, or left the run no further on than it found it, always counts.
   claim if old @open is some(slot) and (save_count <= slot.save_count or to <= slot.from) {

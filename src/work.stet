@@ -9,6 +9,7 @@ import ./model { Model }
 import ./recorder
 import ./saves { SaveId, Saves }
 import ./seals
+import ./slots
 import ./views
 
 // A scheduler that ends a job signals each of its processes in turn, so the model may die just
@@ -18,6 +19,33 @@ const settling_time = 1s
 pub fn use_slot(edit run: Run, the_model: Model, limit: Deadline) {
   // No machine time is spent on a run that has finished, or a chain that has ended.
   claim if old run.ledger.phase() is not :unfinished { exec.start never called }
+
+  // A model is started only in a slot that's on disk, and hasn't been judged yet.
+  claim before exec.start(_, _) {
+    slots.Slots.end never called
+      and any Run.commit(saved) returned _ {
+        saved.ledger.slots.open is some(slot)
+          and slot.save_count == old run.ledger.saves.all.size
+          and saved.ledger.slots.past == old run.ledger.slots.past
+      }
+  }
+
+  // The slot is judged exactly once, even after an error, unless it couldn't be recorded at all.
+  claim if old run.ledger.phase() is :unfinished {
+    slots.has_one_more_verdict(old run.ledger.slots, run.ledger.slots)
+      or (fails and Run.commit never returned _ and exec.start never called)
+  } else {
+    run.ledger == old run.ledger
+  }
+
+  claim if succeeds and old run.ledger.phase() is :unfinished {
+    last Run.commit(saved) returned _ and saved.ledger == run.ledger
+  }
+
+  // So no slot is free. It either uses up one of the chain's stalls, or moves the run on.
+  claim if succeeds and old run.ledger.phase() is :unfinished {
+    is_nearer_the_end(old run.ledger, run.ledger)
+  }
 
   // A slot in which the model never loads costs no save.
   claim if succeeds and not (any attempt.make returned outcome { outcome.has_loaded }) {
@@ -49,6 +77,18 @@ pub fn use_slot(edit run: Run, the_model: Model, limit: Deadline) {
   explanation = run.ledger.end_slot(ending)
   run.commit()
   views.say(explanation)
+}
+
+// A chain can take only so many such steps, since only new ground gives any stalls back.
+spec fn is_nearer_the_end(before: Ledger, now: Ledger) -> Bool {
+  has_stalled = now.slots.stalls == before.slots.stalls + 1
+  has_moved_on = now.saves.position() > before.saves.position()
+  has_new_ground =
+    now.slots.furthest > before.slots.furthest and now.slots.furthest == now.saves.position()
+  now.slots.max_stalls == before.slots.max_stalls
+    and now.slots.furthest >= before.slots.furthest
+    and (has_stalled
+      or (has_moved_on and (has_new_ground or now.slots.stalls == before.slots.stalls)))
 }
 
 // Suspects are left by a slot that went all the way back to the start, and loaded no restart file
@@ -119,7 +159,10 @@ fn run_until_stopped(edit run: Run, the_model: Model, limit: Deadline) -> Text {
 
   claim loses_only_bad_saves(old run.ledger.saves, run.ledger.saves)
 
+  claim run.ledger.slots == old run.ledger.slots
+
   loop {
+    invariant run.ledger.slots == old run.ledger.slots
     invariant loses_only_bad_saves(old run.ledger.saves, run.ledger.saves)
     invariant if not (any attempt.make returned made { made.has_loaded }) {
       can_be_restored(old run.ledger.saves, run.ledger.saves)
