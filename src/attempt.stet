@@ -44,6 +44,9 @@ pub fn make(edit run: Run, the_model: Model, restart: SaveId?, limit: Deadline) 
   // An attempt in which the model never loads changes no save.
   claim if succeeds and not result.has_loaded { run.ledger.saves == old run.ledger.saves }
 
+  claim ledger.carries_on(old run.ledger, run.ledger)
+  claim before Run.commit(saved) { ledger.carries_on(old run.ledger, saved.ledger) }
+
   // One in which it does load can spoil only the saves that it makes itself.
   claim recorder.spares_saves(old run.ledger.saves, run.ledger.saves, old run.ledger.saves.all.size)
 
@@ -124,6 +127,7 @@ fn follow(edit run: Run, edit record: Recorder, child: exec.Child) -> Text? {
 
   loop {
     invariant if not record.has_loaded() { record.tip == old record.tip }
+    invariant ledger.carries_on(old run.ledger, run.ledger)
     invariant record.first_save == old record.first_save
     invariant recorder.spares_saves(old run.ledger.saves, run.ledger.saves, record.first_save)
 

@@ -21,6 +21,15 @@ pub fn Ledger.new(from: Time, until: Time, max_stalls: MaxStalls) -> Ledger {
   Ledger { until, saves: Saves.new(from), slots: Slots.new(from, max_stalls) }
 }
 
+// Whether `now` is a later record of the same run. It has the same plan, has lost or rewritten no
+// save or slot, and has brought back nothing that was abandoned.
+pub spec fn carries_on(before: Ledger, now: Ledger) -> Bool {
+  now.until == before.until
+    and now.slots.max_stalls == before.slots.max_stalls
+    and before.slots.past.is_prefix_of(now.slots.past)
+    and saves.carries_on(before.saves, now.saves)
+}
+
 pub type Phase = finished | unfinished | given_up
 
 pub fn Ledger.phase(self) -> Phase {
@@ -82,6 +91,7 @@ pub fn Ledger.resume(edit self) {
 pub data Refused { message: Text }
 
 fn ledger_file(dir: Path) -> Path { "{dir}/ledger.json" }
+fn lock_file(dir: Path) -> Path { "{dir}/lock" }
 
 pub fn create(dir: Path, ledger: Ledger) {
   io.make_folders(dir)
@@ -103,7 +113,22 @@ pub fn load(dir: Path) -> Ledger {
 // A run that this process alone may change, for as long as it keeps this value.
 pub type Run { pub readonly dir: Path, pub ledger: Ledger, lock: io.Lock }
 
+pub spec fn was_read_under_lock() -> Bool {
+  io.lock returned _ and after io.lock returned _ { load returned _ }
+}
+
 pub fn open(dir: Path) -> Run {
+  // The run holds its folder's lock, and its ledger was read after that was taken.
+  claim before io.lock(path, _, is_shared) { path == lock_file(dir) and not is_shared }
+  claim before load(from) { from == dir }
+  claim before Run.commit(_) { was_read_under_lock() }
+  claim before Run.commit(run) { last load returned found and carries_on(found, run.ledger) }
+  claim if succeeds {
+    last load returned found and carries_on(found, result.ledger)
+  }
+
+  claim if succeeds { result.dir == dir and was_read_under_lock() }
+
   // A slot that was left open is judged exactly once, and stalls if it recorded no save.
   claim if succeeds {
     last load returned found and match found.slots.open {
@@ -120,7 +145,7 @@ pub fn open(dir: Path) -> Run {
 
   // This locks a file, since a lock on a folder may not reach other machines. The system releases
   // it however this process ends.
-  lock = io.lock("{dir}/lock", 0s) catch io.Error { reason: :busy, .. } {
+  lock = io.lock(lock_file(dir), 0s) catch io.Error { reason: :busy, .. } {
     fail Refused { message: "another longrun is working on {dir.display()}" }
   }
 
@@ -135,6 +160,18 @@ pub fn open(dir: Path) -> Run {
   run
 }
 
-pub fn Run.commit(self) { io.save(ledger_file(@dir), encode(@ledger)) }
+pub fn Run.commit(self) {
+  // The ledger is replaced in one step, which outlasts a power cut.
+  claim never uses files except [io.save]
+  claim before io.save(path, saved, is_durable) {
+    path == ledger_file(@dir)
+      and is_durable
+      and any encode(ledger) returned text { ledger == @ledger and saved == text.bytes }
+  }
+
+  claim if succeeds { io.save returned _ }
+
+  io.save(ledger_file(@dir), encode(@ledger))
+}
 
 fn encode(ledger: Ledger) -> Text { json.pretty(json.encode(ledger)) + "\n" }

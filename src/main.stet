@@ -44,6 +44,25 @@ Listing is cli.Cli
 Timing is cli.Cli { signal as "--signal" }
 Plan is cli.Cli { from as "--from TIME", until as "--until TIME" }
 
+// Every command that changes the ledger reads it under the lock, and keeps what it recorded.
+claim before ledger.Run.commit(_) { ledger.was_read_under_lock() }
+
+claim before ledger.Run.commit(run) {
+  last ledger.load returned found and ledger.carries_on(found, run.ledger)
+}
+
+// Nothing is deleted, renamed or written in place, apart from the model's log.
+claim never uses files except [
+  files.read,
+  io.make_folders,
+  io.save,
+  io.save_new,
+  io.lock,
+  io.sync,
+  io.sync_parent,
+  Model.start,
+]
+
 table exit_code(phase: ledger.Phase) -> u8 {
   :finished   => 0
   :given_up   => 3
@@ -118,6 +137,11 @@ fn list_segments(dir: cli.File, listing: Listing) -> u8 {
 }
 
 fn abandon(dir: Path, id: SaveId) {
+  claim if succeeds {
+    last ledger.Run.commit(saved) returned _
+      and saved.ledger.saves.all.get(id)?.standing is some(:abandoned(_))
+  }
+
   var run = ledger.open(dir)
   if id >= run.ledger.saves.all.size { fail Refused { message: "there's no save {id}" } }
   run.ledger.saves.demote(id, :abandoned("the operator abandoned save {id}"))

@@ -62,6 +62,7 @@ pub fn Recorder.catch_up(edit self, edit run: Run) {
     not old @has_loaded() and old @tip is not none and last Reader.read returned :loaded
   }
 
+  claim ledger.carries_on(old run.ledger, run.ledger)
   claim @first_save == old @first_save
   claim spares_saves(old run.ledger.saves, run.ledger.saves, @first_save)
 
@@ -70,6 +71,7 @@ pub fn Recorder.catch_up(edit self, edit run: Run) {
   whole = reports.whole_lines(added)
   @bytes_read += whole.size
   for line in whole.split('\n') {
+    invariant ledger.carries_on(old run.ledger, run.ledger)
     invariant keeps_usable(old run.ledger.saves, run.ledger.saves)
     invariant if not @has_loaded() { not old @has_loaded() and @tip == old @tip }
     invariant @first_save == old @first_save

@@ -41,13 +41,15 @@ pub type Saves { pub readonly start: Time, pub readonly all: List<Save> = [] }
   claim every save in @all {
     if save.parent is some(parent) { severity(@all[parent].standing) <= severity(save.standing) }
   }
-  // No save is forgotten or rewritten, and one that's abandoned stays so.
-  claim every method {
-    @start == old @start and @all.size >= old @all.size and every id, was in old @all {
-      @all[id] == Save { ..was, standing: @all[id].standing }
-        and if was.standing is :abandoned(_) { @all[id].standing is :abandoned(_) }
-    }
+  claim every method { carries_on(old self, self) }
+
+// No save is forgotten or rewritten, and one that's abandoned stays so.
+pub spec fn carries_on(before: Saves, now: Saves) -> Bool {
+  now.start == before.start and now.all.size >= before.all.size and every id, was in before.all {
+    now.all[id] == Save { ..was, standing: now.all[id].standing }
+      and if was.standing is :abandoned(_) { now.all[id].standing is :abandoned(_) }
   }
+}
 
 pub Saves is Json
 

@@ -47,6 +47,9 @@ pub fn use_slot(edit run: Run, the_model: Model, limit: Deadline) {
     is_nearer_the_end(old run.ledger, run.ledger)
   }
 
+  // Wherever the wrapper is killed, the ledger has all that it had before.
+  claim before Run.commit(saved) { ledger.carries_on(old run.ledger, saved.ledger) }
+
   // A slot in which the model never loads costs no save.
   claim if succeeds and not (any attempt.make returned outcome { outcome.has_loaded }) {
     every id, was in old run.ledger.saves.all {
@@ -162,6 +165,7 @@ fn run_until_stopped(edit run: Run, the_model: Model, limit: Deadline) -> Text {
   claim run.ledger.slots == old run.ledger.slots
 
   loop {
+    invariant ledger.carries_on(old run.ledger, run.ledger)
     invariant run.ledger.slots == old run.ledger.slots
     invariant loses_only_bad_saves(old run.ledger.saves, run.ledger.saves)
     invariant if not (any attempt.make returned made { made.has_loaded }) {
@@ -172,6 +176,7 @@ fn run_until_stopped(edit run: Run, the_model: Model, limit: Deadline) -> Text {
     if limit.comes_within(0s) { return "time was up before the model could be started" }
     save_count = run.ledger.saves.all.size
     outcome = attempt.make(edit run, the_model, restart, limit)
+    prove ledger.carries_on(old run.ledger, run.ledger)
     explanation = outcome.explanation()
     verdict = judge(outcome, run.ledger.saves.all.size > save_count)
     if verdict is :end_slot or run.ledger.phase() is :finished { return explanation }
@@ -197,6 +202,7 @@ fn run_until_stopped(edit run: Run, the_model: Model, limit: Deadline) -> Text {
 fn choose_restart(edit run: Run) -> SaveId? {
   claim can_be_restored(old run.ledger.saves, run.ledger.saves)
   claim loses_only_bad_saves(old run.ledger.saves, run.ledger.saves)
+  claim ledger.carries_on(old run.ledger, run.ledger)
   claim if succeeds { result == run.ledger.saves.best() }
   claim if succeeds and result is some(id) {
     last seals.Seal.flaw(seal, _, depth) returned none
@@ -205,6 +211,7 @@ fn choose_restart(edit run: Run) -> SaveId? {
   }
 
   loop {
+    invariant ledger.carries_on(old run.ledger, run.ledger)
     invariant can_be_restored(old run.ledger.saves, run.ledger.saves)
     invariant loses_only_bad_saves(old run.ledger.saves, run.ledger.saves)
 
@@ -217,6 +224,7 @@ fn choose_restart(edit run: Run) -> SaveId? {
 
 fn record_failure(edit run: Run, id: SaveId, reason: Str) {
   proved require run.ledger.saves.best() == id
+  claim ledger.carries_on(old run.ledger, run.ledger)
   claim run.ledger.saves.all.size == old run.ledger.saves.all.size
   claim every other, was in old run.ledger.saves.all {
     run.ledger.saves.all[other].standing == if other == id { :failed(reason) } else { was.standing }
