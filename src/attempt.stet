@@ -44,11 +44,20 @@ pub fn make(edit run: Run, the_model: Model, restart: SaveId?, limit: Deadline) 
   // An attempt in which the model never loads changes no save.
   claim if succeeds and not result.has_loaded { run.ledger.saves == old run.ledger.saves }
 
+  claim if not recorder.has_ever_loaded() { run.ledger.saves == old run.ledger.saves }
+  claim before Run.commit(saved) {
+    recorder.has_ever_loaded()
+      or (saved.ledger.saves == old run.ledger.saves and saved.ledger.slots == old run.ledger.slots)
+  }
+
   claim ledger.carries_on(old run.ledger, run.ledger)
   claim before Run.commit(saved) { ledger.carries_on(old run.ledger, saved.ledger) }
 
   // One in which it does load can spoil only the saves that it makes itself.
   claim recorder.spares_saves(old run.ledger.saves, run.ledger.saves, old run.ledger.saves.all.size)
+  claim before Run.commit(saved) {
+    recorder.spares_saves(old run.ledger.saves, saved.ledger.saves, old run.ledger.saves.all.size)
+  }
 
   // Suspects are abandoned only once the model has shown that it can load a restart file.
   claim before saves.Saves.abandon_suspects(_) {
@@ -128,6 +137,12 @@ fn follow(edit run: Run, edit record: Recorder, child: exec.Child) -> Text? {
   loop {
     invariant if not record.has_loaded() { record.tip == old record.tip }
     invariant ledger.carries_on(old run.ledger, run.ledger)
+    invariant if record.has_loaded() {
+      old record.has_loaded() or recorder.has_ever_loaded()
+    } else {
+      run.ledger.saves == old run.ledger.saves
+    }
+
     invariant record.first_save == old record.first_save
     invariant recorder.spares_saves(old run.ledger.saves, run.ledger.saves, record.first_save)
 

@@ -141,6 +141,18 @@ pub fn open(dir: Path) -> Run {
     }
   }
 
+  // The saves that failed in such a slot are usable again.
+  claim if succeeds {
+    last load returned found
+      and result.ledger.saves.all.size == found.saves.all.size
+      and every id, was in found.saves.all {
+        if was.standing is :usable
+            or (was.standing is :failed(_) and found.slots.open is not none) {
+          result.ledger.saves.all[id].standing is :usable
+        }
+      }
+  }
+
   _ = load(dir)  // A mistyped folder shouldn't get a lock file.
 
   // This locks a file, since a lock on a folder may not reach other machines. The system releases

@@ -31,7 +31,7 @@ pub fn Recorder.new(run: Run, restart: SaveId?, report: Path, folder: Str) -> Re
 pub fn Recorder.has_loaded(self) -> Bool { @reader.has_loaded }
 
 // Whether the saves that were usable still are, and so are the new ones.
-spec fn keeps_usable(before: Saves, now: Saves) -> Bool {
+pub spec fn keeps_usable(before: Saves, now: Saves) -> Bool {
   now.all.size >= before.all.size and every id, save in now.all {
     if id >= before.all.size or before.all[id].standing is :usable { save.standing is :usable }
   }
@@ -46,6 +46,8 @@ pub spec fn spares_saves(before: Saves, now: Saves, first: Int) -> Bool {
   }
 }
 
+pub spec fn has_ever_loaded() -> Bool { Reader.read returned :loaded }
+
 pub spec fn has_reused_a_name() -> Bool {
   any reports.Reader.read failed breach { breach is :reused_names(_) }
 }
@@ -54,6 +56,12 @@ pub spec fn has_reused_a_name() -> Bool {
 pub fn Recorder.catch_up(edit self, edit run: Run) {
   // Until the model has loaded, nothing that it reports can touch a save.
   claim if not @has_loaded() { run.ledger.saves == old run.ledger.saves }
+  claim if @has_loaded() { old @has_loaded() or has_ever_loaded() }
+  claim before Run.commit(saved) {
+    (old @has_loaded() or has_ever_loaded())
+      and spares_saves(old run.ledger.saves, saved.ledger.saves, old @first_save)
+  }
+
   claim if old @has_loaded() { @has_loaded() }
   claim if not @has_loaded() { @tip == old @tip }
 
@@ -72,6 +80,7 @@ pub fn Recorder.catch_up(edit self, edit run: Run) {
   @bytes_read += whole.size
   for line in whole.split('\n') {
     invariant ledger.carries_on(old run.ledger, run.ledger)
+    invariant if @has_loaded() { old @has_loaded() or has_ever_loaded() }
     invariant keeps_usable(old run.ledger.saves, run.ledger.saves)
     invariant if not @has_loaded() { not old @has_loaded() and @tip == old @tip }
     invariant @first_save == old @first_save
@@ -115,6 +124,7 @@ fn abandon_suspects(edit run: Run) {
 // A save whose file has been written over has lost its restart state or its output. That may have
 // happened before it was sealed, so its seals can't be relied on to tell.
 fn Recorder.abandon_overwritten(self, edit run: Run, files: [Text]) {
+  claim ledger.carries_on(old run.ledger, run.ledger)
   claim run.ledger.saves.all.size == old run.ledger.saves.all.size
   claim every id, was in old run.ledger.saves.all {
     if id < @first_save { run.ledger.saves.all[id].standing == was.standing }

@@ -64,6 +64,9 @@ pub fn Reader.read(edit self, line: [u8]) -> Event {
   // No line can add a save, or spoil one, before the model has loaded.
   claim if old @has_loaded or succeeds or fails Breach.reused_names(_) { @has_loaded }
 
+  // The line that says so is acted on, once.
+  claim (succeeds and result is :loaded) == (@has_loaded and not old @has_loaded)
+
   text = line.utf8() else fail unreadable(line)
   match text.words().list() {
     ["loaded", time] => @load(time.to_int() else fail unreadable(line))

@@ -50,7 +50,20 @@ pub fn use_slot(edit run: Run, the_model: Model, limit: Deadline) {
   // Wherever the wrapper is killed, the ledger has all that it had before.
   claim before Run.commit(saved) { ledger.carries_on(old run.ledger, saved.ledger) }
 
-  // A slot in which the model never loads costs no save.
+  // A slot in which the model never loads costs no save, even if it ends with an error. If it's
+  // killed, its failures are in an open slot, and `ledger.open` forgets them.
+  claim if not recorder.has_ever_loaded() {
+    recorder.keeps_usable(old run.ledger.saves, run.ledger.saves)
+  }
+
+  claim before Run.commit(saved) {
+    if not recorder.has_ever_loaded() {
+      can_be_restored(old run.ledger.saves, saved.ledger.saves)
+        and (saved.ledger.slots.open is not none
+          or recorder.keeps_usable(old run.ledger.saves, saved.ledger.saves))
+    }
+  }
+
   claim if succeeds and not (any attempt.make returned outcome { outcome.has_loaded }) {
     every id, was in old run.ledger.saves.all {
       if was.standing is :usable { run.ledger.saves.all[id].standing is :usable }
@@ -59,7 +72,10 @@ pub fn use_slot(edit run: Run, the_model: Model, limit: Deadline) {
 
   // Whatever the model does, and even after an error, a slot gives up no save without cause.
   claim loses_only_bad_saves(old run.ledger.saves, run.ledger.saves)
-  claim before record_failure(now, id, _) { is_shown_to_be_bad(now.ledger.saves, id) }
+  claim before Run.commit(saved) {
+    loses_only_bad_saves(old run.ledger.saves, saved.ledger.saves)
+  }
+
   claim never uses Saves.abandon_suspects except [attempt.make]
 
   if run.ledger.phase() is not :unfinished { return }
@@ -134,19 +150,18 @@ spec fn loses_only_bad_saves(before: Saves, now: Saves) -> Bool {
     is_new = id >= before.all.size
     if is_new or before.all[id].standing is :usable {
       save.standing is :usable
-        or record_failure(id: id) called
+        or is_shown_to_be_bad(id, save.files.restart)
         or (is_new and recorder.has_reused_a_name())
     }
   }
 }
 
 // Whether this save's restart file has failed its check, or the model has failed to load it.
-spec fn is_shown_to_be_bad(saves: Saves, id: SaveId) -> Bool {
-  id < saves.all.size
-    and ((any seals.Seal.flaw(seal, _, _) returned some(_) { seal == saves.all[id].files.restart })
-      or (any attempt.make(_, _, given, _) returned made {
-        given == id and not made.has_loaded and made.ending is :ended(_) | :bad_report(_)
-      }))
+spec fn is_shown_to_be_bad(id: Int, restart: seals.Seal) -> Bool {
+  (any seals.Seal.flaw(seal, _, _) returned some(_) { seal == restart })
+    or (any attempt.make(_, _, given, _) returned made {
+      given == id and not made.has_loaded and made.ending is :ended(_) | :bad_report(_)
+    })
 }
 
 // Returns the reason that the slot's work stopped.
@@ -162,10 +177,18 @@ fn run_until_stopped(edit run: Run, the_model: Model, limit: Deadline) -> Text {
 
   claim loses_only_bad_saves(old run.ledger.saves, run.ledger.saves)
 
+  claim if not recorder.has_ever_loaded() {
+    can_be_restored(old run.ledger.saves, run.ledger.saves)
+  }
+
   claim run.ledger.slots == old run.ledger.slots
 
   loop {
     invariant ledger.carries_on(old run.ledger, run.ledger)
+    invariant if not recorder.has_ever_loaded() {
+      can_be_restored(old run.ledger.saves, run.ledger.saves)
+    }
+
     invariant run.ledger.slots == old run.ledger.slots
     invariant loses_only_bad_saves(old run.ledger.saves, run.ledger.saves)
     invariant if not (any attempt.make returned made { made.has_loaded }) {
