@@ -39,8 +39,14 @@ pub fn Outcome.explanation(self) -> Text {
   "{what} (see {@log})"
 }
 
+spec fn has_model_ended() -> Bool { Exec.has_ended returned true }
+
 // Runs the model from a save, or from the start, and records the saves that it makes.
 pub fn make(edit run: Run, the_model: Model, restart: SaveId?, limit: Deadline) -> Outcome {
+  // Even after an error, the attempt isn't over until the model and all that it started have ended.
+  claim Model.start.calls.size <= 1
+  claim Model.start never returned _ or has_model_ended()
+
   // An attempt in which the model never loads changes no save.
   claim if succeeds and not result.has_loaded { run.ledger.saves == old run.ledger.saves }
 
@@ -159,6 +165,20 @@ fn follow(edit run: Run, edit record: Recorder, child: exec.Child) -> Text? {
 
 // Waits for the model to end, and sees to it that it does so in time.
 fn keep_time(child: exec.Child, signal: model.SaveSignal, limit: Deadline, report: Path) -> Ending {
+  claim has_model_ended()
+
+  // The model is left alone until the wait for the deadline is over. Unless it's still loading,
+  // it's then asked to save, and is killed only after another wait. A cancel cuts both waits short.
+  claim before Exec.signal(_, _, _) { Deadline.comes_within returned _ }
+  claim before kill(_) {
+    is_silent returned true
+      or (Exec.signal(kind: signal.kind) called
+        and any Deadline.time_to_save returned time { ends_within(time: time) returned false })
+  }
+
+  // An ending that the slot's end may have caused is never taken for the model's own.
+  claim if Deadline.comes_within returned true { result is :stopped(_) }
+
   (has_ended, is_time_up) =
     tasks.race(() => ends_within(child, forever), () => limit.comes_within(forever))
   if has_ended and not is_time_up { return :ended(exec.wait_for_end(child)) }
@@ -182,10 +202,11 @@ fn is_silent(report: Path) -> Bool {
   (io.open(report).size() == 0) catch _ { false }
 }
 
-// The signal fails only if the model has just ended.
+// The signal fails only if the model has just ended. An error in the other task cancels this one,
+// and mustn't cut the wait short.
 fn kill(child: exec.Child) {
   _ = Exec.signal(child, :kill, true)
-  _ = ends_within(child, forever)
+  tasks.uncanceled(forever, () => while not ends_within(child, forever) {})
 }
 
 fn ends_within(child: exec.Child, time: Duration) -> Bool {

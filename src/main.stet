@@ -4,6 +4,7 @@ import cli
 import io
 import sockets
 import system
+import ./attempt
 import ./deadline { Deadline }
 import ./ledger { Ledger, Refused }
 import ./model { Model, SaveSignal }
@@ -63,6 +64,9 @@ claim never uses files except [
   Model.start,
 ]
 
+// The model is started in no other way than by an attempt.
+claim never uses programs except [attempt.make]
+
 table exit_code(phase: ledger.Phase) -> u8 {
   :finished   => 0
   :given_up   => 3
@@ -111,6 +115,10 @@ fn run_slot(dir: cli.File, model: Model, timing: Timing) -> u8 {
   }
 
   claim if succeeds and result != 0 { io.printed() == [] }
+
+  // The slot's time is counted from before any file is touched.
+  claim before ledger.open(_) { Deadline.new(timing.slot, timing.margin, _) returned _ }
+  claim Deadline.new.calls.size <= 1
 
   sockets.receive_signals(deadline.warnings, signals => {
     limit = Deadline.new(timing.slot, timing.margin, signals)

@@ -162,6 +162,26 @@ test "a model that doesn't stop is killed, and its earlier saves are kept" {
   })
 }
 
+type Seconds = Int where 1 <= it <= 600
+
+test "the model is asked at the margin, and killed three quarters through it" (
+  work: Seconds,
+  spare: Seconds,
+) {
+  with_run(() => {
+    margin = Duration.from_seconds(spare)
+    length = Duration.from_seconds(work) + margin
+
+    // The model ignores SIGUSR1, and dies of SIGUSR2.
+    for (signal, left) in [("usr2", margin), ("usr1", margin / 4)] {
+      due = Clock.monotonic() + length - left
+      command = "run r --slot {length} --margin {margin} --signal {signal} -- model --deaf"
+      expect run_command(command).exit_code == 75
+      expect (Clock.monotonic() - due).abs() < 50ms
+    }
+  })
+}
+
 test "a save that the kill interrupts is never chosen" {
   with_run(() => {
     expect short_slot("--every 100 --save-time 5m").exit_code == 75

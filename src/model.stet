@@ -22,6 +22,8 @@ pub data Briefing { restart: Text, from: Time, until: Time, folder: Text, report
 pub data CannotStart { reason: Text }
 
 pub fn Model.start(self, briefing: Briefing, log: Path) -> exec.Child {
+  claim before exec.start(_, given) { given.group == :tree(0s) }
+
   options = exec.Start {
     output: :file(log, :append),
     error: :same_as_output,

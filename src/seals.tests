@@ -55,3 +55,9 @@ test "only a plain file can be sealed" {
 test "a name can't leave the run's folder" {
   expect Name.of(each("", "/etc/passwd", "a/../../b", "a/", ".", "a\0")) is none
 }
+
+// Syncing a huge restart file can take minutes, in which the model may have to be asked to save.
+test "sealing uses only the syncs that let other tasks run" {
+  _ = sealed_file()
+  expect Disk.sync_yielding called and Disk.sync never called and Disk.sync_parent never called
+}

@@ -52,3 +52,21 @@ wait $wrapper || code=$?
 [ $code = 75 ] || fail "expected exit code 75 after SIGTERM, but got $code"
 expect_text err 'time was up, and the model exited with code 0'
 expect_text err 'save 1 is at time'
+
+# A slot that ends with an error waits for the model to be gone too. This one has many helpers, which
+# take a while to kill, and it removes its report.
+cat > crowd <<'END'
+trap '' USR1 TERM
+for n in $(seq 100); do
+  setsid sleep 60 &
+  echo $! > crowd-$n.pid
+done
+rm "$LONGRUN_REPORT"
+wait
+END
+
+expect_exit 0 init erring --until 1000
+expect_exit 1 run erring --slot 1m --margin 1s -- sh crowd
+survivors=$(grep -ls '^State:.[^Z]' $(sed 's|.*|/proc/&/status|' crowd-*.pid) || true)
+[ -z "$survivors" ] || fail "the model outlived a slot that ended with an error"
+expect_text err 'no such file or folder'
