@@ -57,6 +57,12 @@ fn load() -> State? {
   State { time, history }
 }
 
+// Leaves a file beside the restart file, so that a test needn't take the wrapper's word for it.
+fn mark_refused() {
+  restart = variable("LONGRUN_RESTART")
+  if not restart.is_empty() { io.save("{restart}.refused", "") }
+}
+
 fn State.step(edit self) {
   @time += 1
   line = "{@time} {variable("LONGRUN_FOLDER").cut_last('/').1 else ""}\n"
@@ -87,6 +93,7 @@ fn fail_to_load(defect: Defect) -> u8 {
 fn simulate_flood(quirks: Quirks) -> u8 {
   _ = tasks.sleep(quirks.load_time)
   var state = load() else return 9
+  if quirks.reject.has(state.time) or quirks.ignore_restart { mark_refused() }
   if quirks.reject.has(state.time) { return 7 }
   if quirks.defect is some(defect) { return fail_to_load(defect) }
   if quirks.ignore_restart { state = State { time: 0, history: "" } }

@@ -2,7 +2,7 @@
 // would see: the list of segments, and the files that it names.
 import sim
 import server/scenarios {
-  kill, power_loss, read_file, run_command, start_command, wait, write_file,
+  kill, power_loss, read_file, remove_file, run_command, start_command, wait, write_file,
 }
 import ./fake_model
 import ./main
@@ -40,6 +40,27 @@ fn check_history() -> Int {
   expect last_restart == output + "end" or last_restart == "damaged"
   expect read_file(fake_model.torn_marker) is none
   reached
+}
+
+// A save, as `status` shows it.
+data Row { parent: Int?, from: Int, to: Int, restart: Text, standing: Text }
+
+fn Row.is_usable(self) -> Bool { @standing is "in the history" | "on a side branch" }
+fn Row.is_abandoned(self) -> Bool { @standing.starts_with("abandoned: ") }
+
+fn save_rows() -> List<Row> {
+  status = run_command("status r")
+  expect status.exit_code == 0
+  (status.stdout.cut_text("STANDING\n").1 else "").lines().map(line => {
+    words = line.words().list()
+    Row {
+      parent: words[1].to_int(),
+      from: words[2].to_int() else panic("a time is a number"),
+      to: words[3].to_int() else panic("a time is a number"),
+      restart: "r/{words[4]}",
+      standing: words[5..].join(" "),
+    }
+  })
 }
 
 fn finish() {
@@ -115,6 +136,7 @@ type Step = Int where 0 <= it <= until
 type Seconds = Int where 0 <= it <= 240
 
 type Mishap =
+  | nothing
   | crashes_loading(Step)
   | crashes_at(Step)
   | ignores_restart
@@ -129,6 +151,7 @@ type Mishaps = List<Mishap> where it.size <= 6
 
 fn suffer(mishap: Mishap) {
   match mishap {
+    :nothing => _ = run_command(slot)
     :crashes_loading(time) => _ = run_command("{slot} --reject {time} --reject {time + 1}")
     :crashes_at(time) => _ = run_command("{slot} --crash-at {time}")
     :ignores_restart => _ = run_command("{slot} --ignore-restart")
@@ -149,16 +172,70 @@ fn suffer(mishap: Mishap) {
   }
 }
 
-test "after any mishaps, the segments are one history" (mishaps: Mishaps) {
-  set_time_limit(120s)
+// Since `before`, no good save has been thrown away or computed again, and no abandoned one is
+// back.
+fn check_losses(before: [Row], mishap: Mishap) {
+  now = save_rows()
+  expect now.size >= before.size
+  position = before.filter(row => row.is_usable()).map(row => row.to).max() else 0
+  var is_unwanted = List<Bool>()
+  for id, row in now {
+    is_unwanted.push(
+      (mishap is :abandoned(root) and root == id)
+        or (row.parent is some(parent) and is_unwanted[parent])
+    )
+    is_bad = read_file("{row.restart}.refused") is not none or read_file(row.restart) == "damaged"
+    remove_file("{row.restart}.refused")  // A refusal is no excuse in a later slot.
+    was = before.get(id)
+    if is_unwanted[id] or was?.is_abandoned() == true {
+      expect row.is_abandoned()
+    } else if not is_bad and was?.is_usable() != false {
+      expect row.is_usable()
+      if was is not none { expect now[before.size..].all(new => new.from >= row.to) }
+    } else if not is_bad and row.to > position {
+      expect not row.is_abandoned()  // It's a suspect that's owed another try.
+    }
+  }
+}
+
+fn check_mishaps(mishaps: [Mishap]) {
   with_run(() => {
     for mishap in mishaps {
+      before = save_rows()
       suffer(mishap)
-      _ = check_history()
+      check_losses(before, mishap)
+      reached = check_history()
+      expect save_rows().all(row => row.to <= reached or not row.is_usable())
     }
 
+    before = save_rows()
     finish()
+    check_losses(before, :nothing)
   })
+}
+
+test "after any mishaps, the segments are one history, and no good save is lost" (
+  mishaps: Mishaps,
+) {
+  set_time_limit(120s)
+  check_mishaps(mishaps)
+}
+
+// Drawn mishaps often come before there's a save to lose, or miss the one that matters.
+test "no two mishaps in a row cost a run that's under way a good save" {
+  set_time_limit(120s)
+  mishaps: List<Mishap> = [
+    :crashes_loading(2),
+    :crashes_loading(3),
+    :crashes_at(5),
+    :ignores_restart,
+    :saves_too_slowly,
+    :killed(70),
+    :power_cut(0),
+    :damaged_restart,
+    :abandoned(1),
+  ]
+  check_mishaps([:nothing, each(mishaps), each(mishaps)])
 }
 
 type SlotEnd = runs_out | canceled | killed | power_cut
