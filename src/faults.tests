@@ -2,7 +2,7 @@
 // would see: the list of segments, and the files that it names.
 import sim
 import server/scenarios {
-  kill, power_loss, read_file, remove_file, run_command, start_command, wait, write_file,
+  kill, main_host, power_loss, read_file, remove_file, run_command, start_command, wait, write_file,
 }
 import ./fake_model
 import ./main
@@ -82,21 +82,49 @@ test "a kill, a power cut or a full disk never costs an earlier save" {
   })
 }
 
+// The first slot saved at times 2 and 3. A fault may have kept either restart file from being read,
+// or crashed the model as it loaded, and nothing else may take a save out of the history. How far
+// the history reaches doesn't show that, since a slot that backs up goes on to redo the work.
+fn check_reasons_for_backing_up() {
+  for row in save_rows()[..2] {
+    if row.standing != "in the history" {
+      expect row.standing.contains("{row.restart}: ") or row.standing.contains("while loading")
+    }
+  }
+}
+
 test "whatever fails in a slot, the run backs up only from a restart that failed, and can finish" {
   set_time_limit(120s)
   with_run(() => {
     expect run_command(slot).exit_code == 75
     _ = simulate(() => run_command(slot))
+    _ = check_history()
+    check_reasons_for_backing_up()
+    finish()
+    check_reasons_for_backing_up()
+  })
+}
 
-    // A fault may keep the restart file from being read, or crash the model as it loads.
-    if check_history() < 3 {
-      row = run_command("status r").stdout
-        .lines()
-        .first_where(line => line.contains("1/restart-3 "))
-      expect row is some(text) and (text.contains("restart-3: ") or text.contains("while loading"))
+test "a fault that strikes one restart makes the run back up by one save, and no more" {
+  with_run(() => {
+    expect run_command(slot).exit_code == 75
+    is_unreadable = each(true, false)
+    result = if is_unreadable {
+      main_host().edit_disk(disk => disk.denied = ["r/attempts/1/restart-3"])
+      run_command(slot)
+    } else {
+      simulate(replay: "killed(child_halfway, 1)", () => run_command(slot))
     }
 
-    finish()
+    expect result.stderr.contains("running the model from save 0, at time 2")
+    reason = if is_unreadable {
+      "r/attempts/1/restart-3: access is denied"
+    } else {
+      "the model was killed by signal 9 while loading (see attempts/2.log)"
+    }
+
+    expect save_rows()[..2].map(row => row.standing) == ["in the history", "abandoned: {reason}"]
+    expect check_history() == 5
   })
 }
 
