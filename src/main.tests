@@ -143,6 +143,29 @@ test "a second wrapper is turned away while one is running" {
   })
 }
 
+test "of two commands that change the ledger at once, neither undoes the other" {
+  set_time_limit(120s)
+  with_run(() => {
+    expect slot("--every 1 --crash-at 3").exit_code == 75
+    (first, second) = each(
+      ("resume r", "abandon r 1"),
+      ("abandon r 1", "abandon r 0"),
+      ("abandon r 1", "segments r"),
+      ("abandon r 1", "run r --slot 1h --margin 1m -- model --every 1 --crash-at 4"),
+      ("run r --slot 2s --margin 1s -- model", "abandon r 1"),
+    )
+    check_concurrent(first, second, reads: ["segments r"], busy: ["another longrun"])
+  })
+}
+
+test "whatever fails, abandoning a save happens completely or not at all" {
+  set_time_limit(120s)
+  with_run(() => {
+    expect slot("--every 1 --crash-at 3").exit_code == 75
+    check_all_or_nothing("abandon r 0", reads: ["status r"])
+  })
+}
+
 test "the model is asked to save before the slot ends" {
   with_run(() => {
     result = short_slot()

@@ -1,0 +1,26 @@
+import system { FakeDisk }
+import ./saves { Files, Standing }
+import ./seals { Seal }
+
+with Fs, Disk, FileInfo, FileControl = FakeDisk.new()
+
+test "a ledger reads back as it was written" (
+  from: Time,
+  to: Time,
+  standing: Standing,
+  ending: Text,
+) {
+  var written = Ledger.new(from, to, 2)
+  written.begin_slot(Moment.epoch())
+  if from < to {
+    file = Seal { name: "attempts/1/file", size: Int.max_value(), checksum: "0123" }
+    id = written.saves.add(none, to, Files { restart: file, output: file })
+    written.saves.demote(id, standing)
+  }
+
+  create("r", written)
+  expect load("r") == written
+  _ = written.end_slot(ending)
+  create("later", written)
+  expect load("later") == written
+}
