@@ -42,13 +42,7 @@ pub fn list(saves: Saves, dir: Path, dir_name: Str, depth: Depth) -> Text {
   claim if fails { seals.Seal.flaw returned some(_) }
 
   var lines = ""
-  history = saves.history()
-  for at, id in history {
-    invariant lines.bytes == lines_for(saves, history[..at], dir_name)
-    invariant every done in history[..at] {
-      seals.Seal.flaw(saves.all[done].files.output, dir, depth) returned none
-    }
-
+  for id in saves.history() {
     save = saves.all[id]
     if save.files.output.flaw(dir, depth) is some(flaw) {
       fail Refused {
