@@ -44,19 +44,21 @@ spec fn has_model_ended() -> Bool { Exec.has_ended returned true }
 // Runs the model from a save, or from the start, and records the saves that it makes.
 pub fn make(edit run: Run, the_model: Model, restart: SaveId?, limit: Deadline) -> Outcome {
   // Even after an error, the attempt isn't over until the model and all that it started have ended.
-  claim Model.start.calls.size <= 1
+  claim Model.start.calls.size <= 1 and if succeeds { Model.start called }
   claim Model.start never returned _ or has_model_ended()
 
   // An attempt in which the model never loads changes no save.
+  claim if succeeds { result.has_loaded == recorder.has_ever_loaded() }
   claim if succeeds and not result.has_loaded { run.ledger.saves == old run.ledger.saves }
-
   claim if not recorder.has_ever_loaded() { run.ledger.saves == old run.ledger.saves }
   claim before Run.commit(saved) {
-    recorder.has_ever_loaded()
-      or (saved.ledger.saves == old run.ledger.saves and saved.ledger.slots == old run.ledger.slots)
+    recorder.has_ever_loaded() or saved.ledger.saves == old run.ledger.saves
   }
 
+  // No attempt touches the slots, or loses anything that the ledger held.
+  claim run.ledger.slots == old run.ledger.slots
   claim ledger.carries_on(old run.ledger, run.ledger)
+  claim before Run.commit(saved) { saved.ledger.slots == old run.ledger.slots }
   claim before Run.commit(saved) { ledger.carries_on(old run.ledger, saved.ledger) }
 
   // One in which it does load can spoil only the saves that it makes itself.
@@ -138,19 +140,20 @@ fn claim_number(edit run: Run) -> Size {
 
 // Records saves until the model ends. If its report goes wrong, this kills it, and says why.
 fn follow(edit run: Run, edit record: Recorder, child: exec.Child) -> Text? {
+  claim record.has_loaded() == (old record.has_loaded() or recorder.has_ever_loaded())
+  claim if not record.has_loaded() { run.ledger.saves == old run.ledger.saves }
+  claim ledger.carries_on(old run.ledger, run.ledger)
   claim recorder.spares_saves(old run.ledger.saves, run.ledger.saves, old record.first_save)
 
   loop {
-    invariant if not record.has_loaded() { record.tip == old record.tip }
-    invariant ledger.carries_on(old run.ledger, run.ledger)
-    invariant if record.has_loaded() {
-      old record.has_loaded() or recorder.has_ever_loaded()
-    } else {
-      run.ledger.saves == old run.ledger.saves
-    }
-
+    invariant record.has_loaded() == (old record.has_loaded() or recorder.has_ever_loaded())
+    invariant run.ledger.slots == old run.ledger.slots
     invariant record.first_save == old record.first_save
+    invariant ledger.carries_on(old run.ledger, run.ledger)
     invariant recorder.spares_saves(old run.ledger.saves, run.ledger.saves, record.first_save)
+    invariant if not record.has_loaded() {
+      run.ledger.saves == old run.ledger.saves and record.tip == old record.tip
+    }
 
     // The report is read after this wait, so the last read has all that the model wrote.
     has_ended = ends_within(child, poll_interval)

@@ -49,7 +49,7 @@ pub fn Ledger.begin_slot(edit self, now: Moment) {
 // Every slot ends here, even one whose wrapper was killed. Returns the slot's explanation.
 pub fn Ledger.end_slot(edit self, ending: Str) -> Text {
   // No failure outlasts its slot, and no other save's standing changes.
-  claim @saves.all.size == old @saves.all.size
+  claim @saves.all.size == old @saves.all.size and carries_on(old self, self)
   claim every id, was in old @saves.all {
     @saves.all[id].standing == if was.standing is :failed(_) { :usable } else { was.standing }
   }
@@ -122,12 +122,13 @@ pub fn open(dir: Path) -> Run {
   claim before io.lock(path, _, is_shared) { path == lock_file(dir) and not is_shared }
   claim before load(from) { from == dir }
   claim before Run.commit(_) { was_read_under_lock() }
+  claim if succeeds { result.dir == dir and was_read_under_lock() }
+
+  // Nothing that it held is lost.
   claim before Run.commit(run) { last load returned found and carries_on(found, run.ledger) }
   claim if succeeds {
     last load returned found and carries_on(found, result.ledger)
   }
-
-  claim if succeeds { result.dir == dir and was_read_under_lock() }
 
   // A slot that was left open is judged exactly once, and stalls if it recorded no save.
   claim if succeeds {

@@ -115,6 +115,9 @@ fn run_slot(dir: cli.File, model: Model, timing: Timing) -> u8 {
   }
 
   claim if succeeds and result != 0 { io.printed() == [] }
+  claim if succeeds {
+    any conclude returned code { code == result }
+  }
 
   // The slot's time is counted from before any file is touched.
   claim before ledger.open(_) { Deadline.new(timing.slot, timing.margin, _) returned _ }
@@ -195,6 +198,7 @@ fn carry_out(command: Longrun) -> u8 {
 
 fn main() -> u8 {
   // An error never passes for a finished run, or asks for another slot.
+  claim carry_out called or cli.report called
   claim every carry_out returned code { result == code }
   claim if carry_out failed _ { result == 1 }
 

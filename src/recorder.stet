@@ -54,25 +54,25 @@ pub spec fn has_reused_a_name() -> Bool {
 
 // Acts on the lines that have been added to the report since the last call.
 pub fn Recorder.catch_up(edit self, edit run: Run) {
+  claim @has_loaded() == (old @has_loaded() or has_ever_loaded())
+  claim @first_save == old @first_save
+  claim ledger.carries_on(old run.ledger, run.ledger)
+  claim spares_saves(old run.ledger.saves, run.ledger.saves, @first_save)
+
   // Until the model has loaded, nothing that it reports can touch a save.
-  claim if not @has_loaded() { run.ledger.saves == old run.ledger.saves }
-  claim if @has_loaded() { old @has_loaded() or has_ever_loaded() }
+  claim if not @has_loaded() {
+    run.ledger.saves == old run.ledger.saves and @tip == old @tip
+  }
+
   claim before Run.commit(saved) {
     (old @has_loaded() or has_ever_loaded())
       and spares_saves(old run.ledger.saves, saved.ledger.saves, old @first_save)
   }
 
-  claim if old @has_loaded() { @has_loaded() }
-  claim if not @has_loaded() { @tip == old @tip }
-
   // Suspects are abandoned only as the model reports that it has loaded a restart file.
   claim before Saves.abandon_suspects(_) {
     not old @has_loaded() and old @tip is not none and last Reader.read returned :loaded
   }
-
-  claim ledger.carries_on(old run.ledger, run.ledger)
-  claim @first_save == old @first_save
-  claim spares_saves(old run.ledger.saves, run.ledger.saves, @first_save)
 
   // The file is opened afresh each time, which is what makes NFS show another machine's writes.
   added = io.open(@report).reader(at: @bytes_read).read_all()
@@ -80,7 +80,7 @@ pub fn Recorder.catch_up(edit self, edit run: Run) {
   @bytes_read += whole.size
   for line in whole.split('\n') {
     invariant ledger.carries_on(old run.ledger, run.ledger)
-    invariant if @has_loaded() { old @has_loaded() or has_ever_loaded() }
+    invariant @has_loaded() == (old @has_loaded() or has_ever_loaded())
     invariant keeps_usable(old run.ledger.saves, run.ledger.saves)
     invariant if not @has_loaded() { not old @has_loaded() and @tip == old @tip }
     invariant @first_save == old @first_save

@@ -106,6 +106,8 @@ fn checksum_of(path: Path) -> Text {
   spec empty = hash
   while input.fill(1) > 0 {
     invariant input.name == path.display() and input.end == system.no_limit
+
+    // Adding the rest of the file would give the hash of all of it.
     invariant every contents: List<u8> {
       if io.holds(path.display(), contents) {
         input.position() <= contents.size

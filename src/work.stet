@@ -38,12 +38,13 @@ pub fn use_slot(edit run: Run, the_model: Model, limit: Deadline) {
     run.ledger == old run.ledger
   }
 
+  // The ledger that the caller goes on to report is the one on disk.
   claim if succeeds and old run.ledger.phase() is :unfinished {
     last Run.commit(saved) returned _ and saved.ledger == run.ledger
   }
 
   // So no slot is free. It either uses up one of the chain's stalls, or moves the run on.
-  claim if succeeds and old run.ledger.phase() is :unfinished {
+  claim if old run.ledger.phase() is :unfinished and (succeeds or exec.start called) {
     is_nearer_the_end(old run.ledger, run.ledger)
   }
 
@@ -64,13 +65,7 @@ pub fn use_slot(edit run: Run, the_model: Model, limit: Deadline) {
     }
   }
 
-  claim if succeeds and not (any attempt.make returned outcome { outcome.has_loaded }) {
-    every id, was in old run.ledger.saves.all {
-      if was.standing is :usable { run.ledger.saves.all[id].standing is :usable }
-    }
-  }
-
-  // Whatever the model does, and even after an error, a slot gives up no save without cause.
+  // Whatever the model does, and however the slot ends, it gives up no save without cause.
   claim loses_only_bad_saves(old run.ledger.saves, run.ledger.saves)
   claim before Run.commit(saved) {
     loses_only_bad_saves(old run.ledger.saves, saved.ledger.saves)
@@ -80,6 +75,9 @@ pub fn use_slot(edit run: Run, the_model: Model, limit: Deadline) {
 
   if run.ledger.phase() is not :unfinished { return }
   if deserves_retry(run.ledger) { run.ledger.saves.clear_suspects() }
+
+  // The slot is judged from here, which is no further back than where the last one left the run.
+  prove run.ledger.saves.position() >= old run.ledger.saves.position()
 
   // This is saved first, so that the slot counts even if the wrapper is killed.
   run.ledger.begin_slot(Clock.now())
@@ -171,27 +169,28 @@ fn run_until_stopped(edit run: Run, the_model: Model, limit: Deadline) -> Text {
     last choose_restart returned chosen and chosen == given
   }
 
-  claim if succeeds and not (any attempt.make returned made { made.has_loaded }) {
-    can_be_restored(old run.ledger.saves, run.ledger.saves)
-  }
-
+  claim run.ledger.slots == old run.ledger.slots
+  claim ledger.carries_on(old run.ledger, run.ledger)
   claim loses_only_bad_saves(old run.ledger.saves, run.ledger.saves)
-
   claim if not recorder.has_ever_loaded() {
     can_be_restored(old run.ledger.saves, run.ledger.saves)
   }
 
-  claim run.ledger.slots == old run.ledger.slots
+  claim before Run.commit(saved) { saved.ledger.slots == old run.ledger.slots }
+  claim before Run.commit(saved) { ledger.carries_on(old run.ledger, saved.ledger) }
+  claim before Run.commit(saved) {
+    loses_only_bad_saves(old run.ledger.saves, saved.ledger.saves)
+  }
+
+  claim before Run.commit(saved) {
+    if not recorder.has_ever_loaded() { can_be_restored(old run.ledger.saves, saved.ledger.saves) }
+  }
 
   loop {
-    invariant ledger.carries_on(old run.ledger, run.ledger)
-    invariant if not recorder.has_ever_loaded() {
-      can_be_restored(old run.ledger.saves, run.ledger.saves)
-    }
-
     invariant run.ledger.slots == old run.ledger.slots
+    invariant ledger.carries_on(old run.ledger, run.ledger)
     invariant loses_only_bad_saves(old run.ledger.saves, run.ledger.saves)
-    invariant if not (any attempt.make returned made { made.has_loaded }) {
+    invariant if not recorder.has_ever_loaded() {
       can_be_restored(old run.ledger.saves, run.ledger.saves)
     }
 
