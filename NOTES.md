@@ -31,6 +31,7 @@ The rest:
 - A report that breaks the rules, or names a missing file, kills the model and ends the slot. Its earlier saves are kept, apart from any from the first whose file name it used again.
 - A save at the same time as the one before is ignored. One that's past `--until` finishes the run, and its segment is listed whole.
 - A save that the model reported but the wrapper hadn't yet recorded when it was killed is never used, since its files may not have reached the disk.
+- If the report can't be read, or the ledger can't be written, the model is killed with no time to save.
 - A slot that ends with an error, or whose wrapper was killed, counts like any other, by the saves that it recorded.
 - Of two usable saves at the same time, the newer is chosen. Saves are numbered from 0, and slots and attempts from 1.
 - While a slot is running, `status` and `segments` work, and `run`, `abandon` and `resume` are refused.

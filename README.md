@@ -80,29 +80,65 @@ signal on and wait.
 
 ## What's proved
 
-- The saves that make up the history run from the start to the furthest usable save, with no gap or
-  overlap, and each is the child of the one before. None is suspect or abandoned. Printing them as
-  segments is only tested.
-- Abandoning a save abandons just that save and its descendants, and nothing brings one back.
-- A save is entered only after both its files have been synced and checksummed. Each attempt is
-  given the furthest usable save, and only after its restart file has passed its check. Computing
-  and comparing the checksums is only tested.
-- A slot in which the model never loads leaves every usable save usable, if the wrapper isn't killed
-  and meets no error. That those two cost no save either is only tested, as is which save the
-  explanation names.
-- The function that splits the report never returns a line that's cut short.
-- An attempt that loaded, was stopped by the wrapper or couldn't start isn't judged a failure to
-  load. Telling how an attempt ended is only tested.
-- A slot that stalls is counted, one that saves and gets further doesn't end the chain, and only
-  new ground or `resume` clears the count. A slot that finds the run finished, or the chain ended,
-  starts no model. That every slot gets judged, even a killed one, is only tested.
+The numbers are those of the rules in NOTES.md.
+
+**The list (1, 2)**
+- What `run` or `segments` prints is one line for each save from the start to the furthest usable
+  one. There's no gap or overlap, each is the child of the one before, none is suspect or abandoned,
+  and each file has passed its check.
+- If either exits with 0, other than for `--help`, it has printed that list, and the list reaches
+  the `--until` in the ledger.
+- Abandoning a save abandons just that save and its descendants, and no later command brings one back.
+
+**Restart files (3)**
+- A save is entered only after both the files that it names have been synced and sealed. A seal holds
+  the file's size, and the XXH64 of all its bytes, provided that it didn't change as it was read.
+- Each attempt is given the furthest usable save's restart file, and only after that has been found
+  to have its sealed size and checksum. A readable file that has both is never turned down.
+- The function that splits the report never returns a line that's cut short. Parsing the lines, and
+  that each reported save gets entered, are only tested.
+
+**Stopping (4)**
+- The deadline is `--margin` before the slot's end, and no wait for it is set to end later. The time
+  that the model then gets runs up to the last quarter of the margin, and not into it.
+- At the deadline, a model that has reported anything is sent its signal before it's killed.
+- An attempt doesn't end, even with an error, until the system says that the model and all that it
+  started have ended.
+- That waits end on time, that signals arrive, and that the model dies with a killed wrapper are only
+  tested.
+
+**Backing up (5)**
+- Each ledger that a slot writes keeps every usable save usable, and every new one, unless that very
+  save failed its check or the model failed to load it. The one other exception is for the slot's own
+  saves, if the model used a file name twice.
+- Suspects are abandoned only once the model has reported loading a restart file.
+- A slot in which the model never loads costs no usable save, even after an error. After a kill, the
+  next command to take the lock gives back those that had failed.
+- Telling how an attempt ended, retrying the suspects of an earlier slot, and which save an
+  explanation names are only tested.
+
+**Giving up (6)**
+- A model is started only in a slot that's already in the ledger on disk, and never once the run has
+  finished or the chain has ended. That slot is judged exactly once: as it ends, or if the ledger
+  still shows it as open, by the next command to take the lock.
+- A slot that stalls is counted, one that saves and gets further doesn't end the chain, and only new
+  ground or `resume` clears the count. The explanation is only tested.
+
+**The ledger (7)**
+- A command changes the ledger only after it has taken the lock, and then read the ledger again.
+- What it writes has the same plan, and every save and judged slot, of the ledger that it read. Of an
+  old save, only the standing may differ.
+- The ledger is written by the library's atomic, durable save. That this outlasts a kill or a power
+  cut, that the lock keeps others out, and that a ledger reads back as it was written are only tested.
 
 ## What's only tested
 
-All the rest, including the timing, the signals, the lock, and surviving kills. src/faults.tests
-plays whole runs with simulated kills, power cuts and failing disks, and checks that the listed
-files hold each step once. The scripts in test/ use real processes. It hasn't been tried under a
-real scheduler, with MPI, or on a network file system.
+All the rest, including that a run with a working model gets to its end. src/faults.tests plays
+whole runs with simulated kills, power cuts and failing disks. It checks that the listed files hold
+each step once, and that no good save is thrown away or computed again. src/main.tests runs pairs of
+commands at the same time. The scripts in test/ use real processes. It hasn't been tried under a real
+scheduler, with MPI, or on a network file system. A disk that hangs can hold up the request to save.
 
-The ledger's rules, and a restart file's checksum, are checked at run time before each use. That
-a reported file is complete, and covers the time that its line says, rests on the model's word.
+The ledger's rules, and a restart file's checksum, are checked at run time before each use. The
+checksum notices accidents, and not forgery. That a reported file is complete, and covers the time
+that its line says, rests on the model's word.
