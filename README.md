@@ -101,7 +101,8 @@ The numbers are those of the rules in NOTES.md.
 **Stopping (4)**
 - The deadline is `--margin` before the slot's end, and no wait for it is set to end later. The time
   that the model then gets runs up to the last quarter of the margin, and not into it.
-- At the deadline, a model that has reported anything is sent its signal before it's killed.
+- At the deadline, a model is sent its signal before it's killed, unless it's still loading. Telling
+  that is only tested.
 - An attempt doesn't end, even with an error, until the system says that the model and all that it
   started have ended.
 - That waits end on time, that signals arrive, and that the model dies with a killed wrapper are only
@@ -118,9 +119,9 @@ The numbers are those of the rules in NOTES.md.
   explanation names are only tested.
 
 **Giving up (6)**
-- A model is started only in a slot that's already in the ledger on disk, and never once the run has
-  finished or the chain has ended. That slot is judged exactly once: as it ends, or if the ledger
-  still shows it as open, by the next command to take the lock.
+- A slot that finds the run finished, or the chain ended, starts no model. Any other starts one only
+  once it's in the ledger on disk. It's then judged exactly once: as it ends, or if the ledger still
+  shows it as open, by the next command to take the lock.
 - A slot that stalls is counted, one that saves and gets further doesn't end the chain, and only new
   ground or `resume` clears the count. The explanation is only tested.
 
