@@ -32,6 +32,7 @@ The rest:
 - A save at the same time as the one before is ignored. One that's past `--until` finishes the run, and its segment is listed whole.
 - A save that the model reported but the wrapper hadn't yet recorded when it was killed is never used, since its files may not have reached the disk.
 - If the report can't be read, or the ledger can't be written, the model is killed with no time to save.
+- While the model runs, messages that nobody reads are kept for later, up to 1 MB, and then dropped. At other times the wrapper waits for its reader.
 - A slot that ends with an error, or whose wrapper was killed, counts like any other, by the saves that it recorded.
 - Of two usable saves at the same time, the newer is chosen. Saves are numbered from 0, and slots and attempts from 1.
 - While a slot is running, `status` and `segments` work, and `run`, `abandon` and `resume` are refused.

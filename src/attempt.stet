@@ -2,6 +2,7 @@
 // of another, and what a kill leaves half written is never seen again.
 import exec
 import io
+import serving
 import tasks
 import ./deadline { Deadline }
 import ./ledger { Run }
@@ -114,6 +115,10 @@ pub fn make(edit run: Run, the_model: Model, restart: SaveId?, limit: Deadline) 
   }
 
   var record = Recorder.new(run, restart, report, folder)
+
+  // A message that nobody reads would block every task, and this has it kept for later instead.
+  // It comes after the model's start, since a server's child has fewer rights.
+  _serving = serving.begin()
 
   // Sealing a large save takes a while, so the clock is watched by a task of its own.
   (bad_report, ending) = tasks.all(
