@@ -629,3 +629,17 @@ test "a save that fails as the slot ends isn't said to be passed over" {
     expect not short_slot("--reject 20 --load-time 15m29s500ms").stderr.contains("passing over")
   })
 }
+
+test "falling back to the start costs one stall, and redoing the work costs none" {
+  with_run(() => {
+    save_twice()
+    for name in ["restart-10", "restart-20"] { remove_file("r/attempts/1/{name}") }
+    for _ in 0..2 {
+      expect run_command("run r --slot 6m30s --margin 1m -- model").exit_code == 75
+    }
+
+    status = run_command("status r").stdout
+    expect status.starts_with("at time 10 of 30")
+    expect status.count("no progress") == 1 and status.contains("5     10  catching up")
+  })
+}
