@@ -48,6 +48,12 @@ pub fn use_slot(edit run: Run, the_model: Model, limit: Deadline) {
     is_nearer_the_end(old run.ledger, run.ledger)
   }
 
+  // One that saves, and leaves the run further on than it found it, never counts against the chain.
+  claim if run.ledger.saves.all.size > old run.ledger.saves.all.size
+      and run.ledger.saves.position() > old run.ledger.saves.position() {
+    run.ledger.slots.stalls <= old run.ledger.slots.stalls
+  }
+
   // Wherever the wrapper is killed, the ledger has all that it had before.
   claim before Run.commit(saved) { ledger.carries_on(old run.ledger, saved.ledger) }
 
