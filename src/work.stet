@@ -80,13 +80,13 @@ pub fn use_slot(edit run: Run, the_model: Model, limit: Deadline) {
   claim never uses Saves.abandon_suspects except [attempt.make]
 
   if run.ledger.phase() is not :unfinished { return }
+
+  // The slot is judged from where the last one left the run, and not from a suspect that it
+  // retries.
+  run.ledger.begin_slot(Clock.now())
   if deserves_retry(run.ledger) { run.ledger.saves.clear_suspects() }
 
-  // The slot is judged from here, which is no further back than where the last one left the run.
-  prove run.ledger.saves.position() >= old run.ledger.saves.position()
-
   // This is saved first, so that the slot counts even if the wrapper is killed.
-  run.ledger.begin_slot(Clock.now())
   run.commit()
 
   ending = run_until_stopped(edit run, the_model, limit) catch io.Error(e) {
