@@ -643,3 +643,13 @@ test "falling back to the start costs one stall, and redoing the work costs none
     expect status.count("no progress") == 1 and status.contains("5     10  catching up")
   })
 }
+
+test "redoing what one slot both saved and lost doesn't clear the count" {
+  with_run(() => {
+    _ = run_command("run r --slot 25m30s --margin 1m -- model --crash-at 21 --reject 20")
+    expect standings() == "10 usable, 20 abandoned, 13 usable"
+    for _ in 0..2 { expect short_slot("--defect hangs").exit_code == 75 }
+    expect run_command("run r --slot 4m30s --margin 1m -- model").stderr.contains("at time 16 of")
+    expect short_slot("--defect hangs").exit_code == 3
+  })
+}
