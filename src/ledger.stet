@@ -64,6 +64,11 @@ pub fn Ledger.end_slot(edit self, ending: Str) -> Text {
     @slots.stalls == old @slots.stalls + 1
   }
 
+  // No ground that the slot saved can count as new again, even if that save was given up.
+  claim every id, save in @saves.all {
+    if old @slots.open is some(slot) and id >= slot.save_count { save.to <= @slots.furthest }
+  }
+
   explanation = @explain(ending)
 
   // With nothing loaded since these failures, the model itself may be broken.
