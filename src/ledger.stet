@@ -69,11 +69,12 @@ pub fn Ledger.end_slot(edit self, ending: Str) -> Text {
     if old @slots.open is some(slot) and id >= slot.save_count { save.to <= @slots.furthest }
   }
 
+  slot = @slots.open else panic("a slot is open")
   explanation = @explain(ending)
 
   // With nothing loaded since these failures, the model itself may be broken.
   @saves.forget_failures()
-  @slots.end(@saves.position(), @saves.all.size, explanation)
+  @slots.end(@saves.position(), @saves.peak_since(slot.save_count), @saves.all.size, explanation)
   explanation
 }
 

@@ -210,6 +210,19 @@ pub fn Saves.furthest_failure(self) -> SaveId? {
 // How far the simulation has got.
 pub fn Saves.position(self) -> Time { @time_at(@best()) }
 
+// The furthest time of any save from `first` on, whatever its standing, or else the start.
+pub fn Saves.peak_since(self, first: SaveId) -> Time {
+  claim every id, save in @all {
+    if id >= first { save.to <= result }
+  }
+
+  claim result == @start or any id, save in @all { id >= first and save.to == result }
+
+  var peak = @start
+  for id in first..@all.size { peak = max(peak, @all[id].to) }
+  peak
+}
+
 // The saves whose output makes up the history from the start to `position`, oldest first.
 pub fn Saves.history(self) -> List<SaveId> {
   claim terminates

@@ -18,7 +18,7 @@ pub data Slot { began: Moment, from: Time, to: Time, progress: Progress, ending:
 
 pub type Slots {
   pub readonly max_stalls: MaxStalls,
-  // The furthest time at which any slot has ended, even on a branch that was later abandoned.
+  // The furthest time that any slot has saved, even on a branch that was later abandoned.
   pub readonly furthest: Time,
   // How many slots have stalled since one advanced. Catching up doesn't clear this, or a run could
   // go round for ever, falling back and redoing the same stretch.
@@ -50,8 +50,9 @@ pub spec fn has_one_more_verdict(before: Slots, now: Slots) -> Bool {
   now.open is none and now.past.size == before.past.size + 1 and before.past.is_prefix_of(now.past)
 }
 
-// Ends the open slot, given the run's position and its number of saves now.
-pub fn Slots.end(edit self, to: Time, save_count: Size, ending: Str) {
+// Ends the open slot, given the run's position and its number of saves now. `peak` is the furthest
+// time that the slot saved, which is past `to` if it then backed up.
+pub fn Slots.end(edit self, to: Time, peak: Time, save_count: Size, ending: Str) {
   require @open is not none
   claim has_one_more_verdict(old self, self) and @max_stalls == old @max_stalls
 
@@ -66,8 +67,8 @@ pub fn Slots.end(edit self, to: Time, save_count: Size, ending: Str) {
   }
 
   // The same ground can't clear the count twice.
-  claim @furthest >= old @furthest
-  claim if @stalls < old @stalls { @furthest > old @furthest and @furthest == to }
+  claim @furthest == max(old @furthest, max(to, peak))
+  claim if @stalls < old @stalls { to > old @furthest }
 
   slot = @open.take() else panic("a slot is open")
   progress: Progress = if save_count <= slot.save_count or to <= slot.from {
@@ -84,7 +85,7 @@ pub fn Slots.end(edit self, to: Time, save_count: Size, ending: Str) {
     :stalled => @stalls += 1
   }
 
-  @furthest = max(@furthest, to)
+  @furthest = max(@furthest, max(to, peak))
   @past.push(Slot { began: slot.began, from: slot.from, to, progress, ending })
 }
 

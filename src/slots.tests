@@ -1,7 +1,7 @@
 // Plays a slot that saves once, and takes the run from one time to another.
 fn Slots.play(edit self, from: Time, to: Time) {
   @begin(OpenSlot { began: Moment.epoch(), from, save_count: 0 })
-  @end(to, 1, "time was up")
+  @end(to, to, 1, "time was up")
 }
 
 test "repeated slots without progress end the chain, until it's resumed" {
@@ -43,6 +43,6 @@ test "a run that keeps falling back and redoing the same stretch does end" {
 test "getting old saves back isn't progress" {
   var slots = Slots.new(0, 1)
   slots.begin(OpenSlot { began: Moment.epoch(), from: 0, save_count: 4 })
-  slots.end(40, 4, "the model crashed")
+  slots.end(40, 0, 4, "the model crashed")
   expect slots.has_given_up()
 }

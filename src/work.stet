@@ -106,8 +106,7 @@ pub fn use_slot(edit run: Run, the_model: Model, limit: Deadline) {
 spec fn is_nearer_the_end(before: Ledger, now: Ledger) -> Bool {
   has_stalled = now.slots.stalls == before.slots.stalls + 1
   has_moved_on = now.saves.position() > before.saves.position()
-  has_new_ground =
-    now.slots.furthest > before.slots.furthest and now.slots.furthest == now.saves.position()
+  has_new_ground = before.slots.furthest < now.saves.position() <= now.slots.furthest
   now.slots.max_stalls == before.slots.max_stalls
     and now.slots.furthest >= before.slots.furthest
     and (has_stalled
