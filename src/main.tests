@@ -653,3 +653,16 @@ test "redoing what one slot both saved and lost doesn't clear the count" {
     expect short_slot("--defect hangs").exit_code == 3
   })
 }
+
+test "a chain that ends because its saves won't load says so" {
+  with_run(() => {
+    for _ in 0..3 { expect short_slot("--every 100 --reject 15").exit_code == 75 }
+    last = short_slot("--every 100 --reject 15")
+    expect last.exit_code == 3
+    reasons = last.stderr.lines().filter(line => line.contains("from time 15 to 15"))
+    expect reasons.size == 3
+    for id, line in reasons {
+      expect line.contains("save {id}, at time 15: the model exited with code 7 while loading")
+    }
+  })
+}
