@@ -226,12 +226,33 @@ fn check_losses(before: [Row], mishap: Mishap) {
   }
 }
 
+// If the slot just run did some work or lost some, and yet stalled, it says what set it back.
+fn check_explanation(before: [Row]) {
+  slots = run_command("status r").stdout.cut_text("\n\nSAVE").0
+  slot_row = slots.lines().last() else panic("status says where the run is")
+  if not slot_row.contains("no progress") { return }
+  now = save_rows()
+  words = slot_row.words().list()
+  if now.size == before.size and words[2] == words[3] { return }
+
+  var lost = List<Int>(), named = List<Int>()
+  for id, row in now {
+    if row.is_usable() { continue }
+    if before.get(id)?.is_usable() != false { lost.push(row.to) }
+    reason = row.standing.cut(' ').1 else panic("it has a reason")
+    if slot_row.contains("save {id}, at time {row.to}: {reason}") { named.push(row.to) }
+  }
+
+  expect lost.all(time => named.any(other => other >= time))
+}
+
 fn check_mishaps(mishaps: [Mishap]) {
   with_run(() => {
     for mishap in mishaps {
       before = save_rows()
       suffer(mishap)
       check_losses(before, mishap)
+      if mishap is not :damaged_restart | :abandoned(_) { check_explanation(before) }
       reached = check_history()
       expect save_rows().all(row => row.to <= reached or not row.is_usable())
     }
