@@ -26,7 +26,7 @@ The rest:
 - A model that loads and then crashes isn't held against its save. If it keeps doing so the chain ends, and the operator can `abandon` that save.
 - A model that reports `loaded` at the wrong time has failed to load. One that's still loading when time is up is killed, and its save isn't blamed.
 - If the model fails even from the start, the suspects are cleared. If it gets going from the start, they outlast the slot, and are abandoned when it loads another restart file. But a slot first tries them again, if one of them is further on than the new branch.
-- A slot's explanation names a save only if it failed after the model last loaded. It gives the reason too, which may be that the scheduler killed the model as it loaded.
+- A slot's explanation names the furthest save that failed after the model last loaded. If the slot stalled, it also names the furthest that it backed up from. It gives the reasons too, which may be that the scheduler killed the model as it loaded.
 - `resume` clears the suspects too, and measures progress from where the run now is.
 - A report that breaks the rules, or names a missing file, kills the model and ends the slot. Its earlier saves are kept, apart from any from the first whose file name it used again.
 - A save at the same time as the one before is ignored. One that's past `--until` finishes the run, and its segment is listed whole.

@@ -2,7 +2,7 @@
 // and is replaced whole, so a reader needs no lock and a kill can't tear it.
 import io
 import json { Json }
-import ./saves { Saves, Time }
+import ./saves { SaveId, Saves, Time }
 import ./slots { MaxStalls, OpenSlot, Slots }
 
 pub data Ledger {
@@ -70,10 +70,14 @@ pub fn Ledger.end_slot(edit self, ending: Str) -> Text {
   }
 
   slot = @slots.open else panic("a slot is open")
-  explanation = @explain(ending)
+  var explanation = @explain(ending)
 
   // With nothing loaded since these failures, the model itself may be broken.
   @saves.forget_failures()
+  if @saves.position() <= slot.from and @furthest_loss(slot) is some((id, reason)) {
+    explanation += "; it backed up from save {id}, at time {@saves.all[id].to}: {reason}"
+  }
+
   @slots.end(@saves.position(), @saves.peak_since(slot.save_count), @saves.all.size, explanation)
   explanation
 }
@@ -85,6 +89,22 @@ pub fn Ledger.explain(self, ending: Str) -> Text {
   save = @saves.all[id]
   :failed(reason) = save.standing else panic("it has failed")
   "{ending}; the furthest save that failed was save {id}, at time {save.to}: {reason}"
+}
+
+// The furthest save that a slot began from or made, and then gave up, with the reason.
+fn Ledger.furthest_loss(self, slot: OpenSlot) -> (SaveId, Text)? {
+  earlier = @saves.all.first_items(slot.save_count)
+  has_lost_origin = not earlier.any(save => save.to == slot.from and save.standing is :usable)
+  var found: (SaveId, Text)? = none, time = slot.from
+  for id, save in @saves.all {
+    is_its_own = id >= slot.save_count or (has_lost_origin and save.to == slot.from)
+    if is_its_own and save.to >= time and save.standing is :suspect(why) | :abandoned(why) {
+      found = (id, why)
+      time = save.to
+    }
+  }
+
+  found
 }
 
 // Lets a chain that has given up go on. The operator may have mended whatever made saves fail.
