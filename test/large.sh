@@ -38,3 +38,32 @@ expect_exit 0 init long --until 500
 expect_exit 0 run long --slot 10m --margin 1m -- sh busy
 seq 500 > expected
 cat $(cut -f3 out) | diff expected -
+
+# Checking such a file takes as long as sealing it. The slot has to end anyway, when its time is up
+# or at a signal, and mustn't blame the file. The ledger is edited, to save sealing it here.
+expect_exit 0 init late --until 2
+expect_exit 75 run late --slot 1m --margin 1s -- sh -c '
+  cd "$LONGRUN_FOLDER"; echo 1234 > restart; touch out
+  printf "loaded 0\nsaved 1 restart out\nthe end\n" >> "$LONGRUN_REPORT"'
+truncate -s 256G late/attempts/1/restart
+sed -i "s/\"size\": 5,/\"size\": $((256 << 30)),/" late/ledger.json
+
+is_in_a_slot() { "$PROGRAM" status late | grep -q 'still running'; }
+for slot in 3s 1h; do
+  "$PROGRAM" run late --slot $slot --margin 1s -- false 2> err &
+  wrapper=$!
+  echo $wrapper > wrapper.pid
+  trap 'kill -KILL $wrapper 2> /dev/null || true' EXIT
+  if [ $slot = 1h ]; then
+    eventually is_in_a_slot
+    kill -TERM $wrapper
+  fi
+
+  eventually has_ended wrapper.pid
+  wait $wrapper || true
+  trap - EXIT
+  expect_text err 'time was up'
+  expect_text err 'at time 1 of 2, and needs another slot'
+  if grep -q 'save 0' err; then fail "a check that was cut short was held against its save"; fi
+done
+rm late/attempts/1/restart
