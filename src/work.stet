@@ -2,6 +2,7 @@
 // older one if that fails.
 import exec
 import io
+import tasks
 import ./attempt { Outcome }
 import ./deadline { Deadline }
 import ./ledger { Ledger, Refused, Run }
@@ -199,7 +200,10 @@ fn run_until_stopped(edit run: Run, the_model: Model, limit: Deadline) -> Text {
       can_be_restored(old run.ledger.saves, run.ledger.saves)
     }
 
-    restart = choose_restart(edit run)
+    restart = choose_restart(edit run, limit) catch TimeIsUp(_) {
+      return "time was up while a restart file was being checked"
+    }
+
     if limit.comes_within(0s) { return "time was up before the model could be started" }
     save_count = run.ledger.saves.all.size
     outcome = attempt.make(edit run, the_model, restart, limit)
@@ -225,15 +229,22 @@ fn run_until_stopped(edit run: Run, the_model: Model, limit: Deadline) -> Text {
   }
 }
 
+type TimeIsUp {}
+
 // Returns the best save whose restart file is still as it was sealed, or none for the start.
-fn choose_restart(edit run: Run) -> SaveId? {
+fn choose_restart(edit run: Run, limit: Deadline) -> SaveId? {
+  // A check that the slot's end cut short is never held against its save, and ends the search.
+  claim before record_failure(_, _, _) { Deadline.comes_within never returned true }
+  claim if Deadline.comes_within returned true { fails TimeIsUp }
+
   claim can_be_restored(old run.ledger.saves, run.ledger.saves)
   claim loses_only_bad_saves(old run.ledger.saves, run.ledger.saves)
   claim ledger.carries_on(old run.ledger, run.ledger)
   claim if succeeds { result == run.ledger.saves.best() }
   claim if succeeds and result is some(id) {
-    last seals.Seal.flaw(seal, _, depth) returned none
+    last seals.Seal.flaw(seal, dir, depth) returned none
       and seal == run.ledger.saves.all[id].files.restart
+      and dir == run.dir
       and depth is :contents
   }
 
@@ -243,7 +254,14 @@ fn choose_restart(edit run: Run) -> SaveId? {
     invariant loses_only_bad_saves(old run.ledger.saves, run.ledger.saves)
 
     id = try run.ledger.saves.best()
-    flaw = run.ledger.saves.all[id].files.restart.flaw(run.dir, :contents) else return id
+
+    // Reading a huge file can take longer than the slot has left.
+    (found, is_time_up) = tasks.race(
+      () => run.ledger.saves.all[id].files.restart.flaw(run.dir, :contents),
+      () => limit.comes_within(forever),
+    )
+    if is_time_up { fail TimeIsUp {} }
+    flaw = found else return id
     record_failure(edit run, id, flaw)
     say_passed_over(id, flaw)
   }

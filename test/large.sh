@@ -60,9 +60,11 @@ for slot in 3s 1h; do
   fi
 
   eventually has_ended wrapper.pid
-  wait $wrapper || true
+  code=0
+  wait $wrapper || code=$?
   trap - EXIT
-  expect_text err 'time was up'
+  [ $code = 75 ] || fail "expected exit code 75 from a slot of $slot, but got $code"
+  expect_text err 'time was up while a restart file was being checked'
   expect_text err 'at time 1 of 2, and needs another slot'
   if grep -q 'save 0' err; then fail "a check that was cut short was held against its save"; fi
 done
