@@ -48,6 +48,9 @@ pub fn make(edit run: Run, the_model: Model, restart: SaveId?, limit: Deadline) 
   claim Model.start.calls.size <= 1 and if succeeds { Model.start called }
   claim Model.start never returned _ or has_model_ended()
 
+  // It's asked to save by its own signal.
+  claim before keep_time(_, signal, _, _) { signal == the_model.save_signal }
+
   // An attempt in which the model never loads changes no save.
   claim if succeeds { result.has_loaded == recorder.has_ever_loaded() }
   claim if succeeds and not result.has_loaded { run.ledger.saves == old run.ledger.saves }

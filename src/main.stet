@@ -153,6 +153,16 @@ fn abandon(dir: Path, id: SaveId) {
       and saved.ledger.saves.all.get(id)?.standing is some(:abandoned(_))
   }
 
+  // Every save outside its branch is left as it was found, and so is the count of stalls.
+  claim if succeeds {
+    last ledger.Run.commit(saved) returned _ and any ledger.open returned found {
+      saved.ledger.slots == found.ledger.slots and every other, was in found.ledger.saves.all {
+        saves.is_in_branch(found.ledger.saves.all, id, other)
+          or saved.ledger.saves.all.get(other)?.standing == was.standing
+      }
+    }
+  }
+
   var run = ledger.open(dir)
   if id >= run.ledger.saves.all.size { fail Refused { message: "there's no save {id}" } }
   run.ledger.saves.demote(id, :abandoned("the operator abandoned save {id}"))
@@ -172,6 +182,11 @@ fn carry_out(command: Longrun) -> u8 {
       and made.saves.start == plan.from
       and made.until == plan.until
       and made.slots.max_stalls == plan.max_stalls
+  }
+
+  // A slot has the length, the margin and the signal that the operator gave.
+  claim before run_slot(_, the_model, given) {
+    command is :run(_, _, _, timing) and given == timing and the_model.save_signal == timing.signal
   }
 
   claim if succeeds and command is :run(_, _, _, _) {

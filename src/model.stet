@@ -21,8 +21,20 @@ pub data Briefing { restart: Text, from: Time, until: Time, folder: Text, report
 
 pub data CannotStart { reason: Text }
 
+spec fn is_told(start: exec.Start, name: Str, value: Str) -> Bool {
+  start.env.any(variable => variable.name.text() == name)
+    and start.env.all(variable => variable.name.text() != name or variable.value == value)
+}
+
 pub fn Model.start(self, briefing: Briefing, log: Path) -> exec.Child {
   claim before exec.start(_, given) { given.group == :tree(0s) }
+
+  // The restart file and the times reach the model under the names that it looks for.
+  claim before exec.start(_, given) {
+    is_told(given, "LONGRUN_RESTART", briefing.restart)
+      and is_told(given, "LONGRUN_FROM", "{briefing.from}")
+      and is_told(given, "LONGRUN_UNTIL", "{briefing.until}")
+  }
 
   options = exec.Start {
     output: :file(log, :append),

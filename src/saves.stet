@@ -74,7 +74,7 @@ pub fn Saves.add(edit self, parent: SaveId?, time: Time, files: Files) -> SaveId
 }
 
 // Whether `id` is `root`, or descends from it.
-spec fn is_in_branch(all: [Save], root: Int, id: Int) -> Bool {
+pub spec fn is_in_branch(all: [Save], root: Int, id: Int) -> Bool {
   decreases max(id, 0)
   claim if result { id >= root }
 
