@@ -1,7 +1,13 @@
 # Notes
 
 ## Open questions
-None.
+- **Should sealing stop at the slot's end?** The wrapper seals every reported save, however late that makes it: a 30 GB save took a 2 s slot to 26 s. A scheduler would kill it first, and the job script wouldn't see exit code 75. It could stop in time instead, and lose that save.
+- **Should a save that was reported, but not recorded, be rescued?** After a kill it's never used, and its stretch is computed again. The next slot could seal it, but only where no power cut can have torn it.
+- **Should a passing fault in the run's folder end the slot?** One failed read of the report, or write of the ledger, kills the model unsaved and exits with 1. The wrapper could keep trying until the deadline.
+- **May a folder in the run be a link to another disk?** It can't today. If `attempts` is one, `run` exits with 1. If an attempt's folder is moved and linked, its saves can't be read, so they're abandoned once an older one loads. Following links means widening the limits in package.stet.
+- **Should a model be stopped once it has saved at `--until`?** It's trusted to exit. One that doesn't uses the rest of the slot, and its later segments are listed too.
+- **Should the wrapper undo an ignored signal?** After `trap '' USR1` in the job script, a shell script can't hear the request to save. README.md warns of it. Stet can't reset the signal, so it would take starting each model through `env --default-signal`, which needs coreutils 8.31.
+- **May a colleague take over a run?** The lock file is its first user's alone, with mode 0600, so others can use only `status` and `segments` until it's changed.
 
 ## Rules that must always hold
 1. The segments that I'm given cover simulated time from start to end, with no gap and no overlap, and each carries on from the one before it.
@@ -22,9 +28,10 @@ The owner has settled these four:
 The rest:
 - The wrapper deletes nothing. Old restart files may be deleted by hand, which only leaves fewer to back up to.
 - Output may be moved away during a run. It's looked for only when the segments are listed, and its loss never makes the wrapper redo work unasked.
+- A slot that retries the suspects is still judged from where the last one left the run.
 - A model that ends early, having made a new save, is started again in the same slot. One that made none ends the slot.
 - A model that loads and then crashes isn't held against its save. If it keeps doing so the chain ends, and the operator can `abandon` that save.
-- A model that reports `loaded` at the wrong time has failed to load. One that's still loading when time is up is killed, and its save isn't blamed.
+- A model that reports `loaded` at the wrong time has failed to load. One that's still loading when time is up is killed, and its save isn't blamed. Nor is a save whose check is cut short.
 - If the model fails even from the start, the suspects are cleared. If it gets going from the start, they outlast the slot, and are abandoned when it loads another restart file. But a slot first tries them again, if one of them is further on than the new branch.
 - A slot's explanation names the furthest save that failed after the model last loaded. If the slot stalled, it also names the furthest that it backed up from. It gives the reasons too, which may be that the scheduler killed the model as it loaded.
 - `resume` clears the suspects too, and measures progress from where the run now is.

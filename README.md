@@ -76,7 +76,9 @@ It gets these variables, and what it prints goes to DIR/attempts/N.log.
 3. It saves as often as it likes. At the signal, and on reaching the end, it saves and exits.
 
 Only the command itself gets the signal, so a script around the model has to `exec` it, or pass the
-signal on and wait.
+signal on and wait. The model inherits the signals that the job script ignores, and a shell script
+can't trap those. So to shield the job script, write `trap : USR1`, and not `trap '' USR1`. The
+model's standard input is empty.
 
 ## What's proved
 
@@ -105,13 +107,15 @@ The numbers are those of the rules in NOTES.md.
   that is only tested.
 - An attempt doesn't end, even with an error, until the system says that the model and all that it
   started have ended.
-- That waits end on time, that signals arrive, and that the model dies with a killed wrapper are only
-  tested.
+- That waits end on time, that signals arrive, that neither a huge file nor unread messages hold up
+  the request to save, and that the model dies with a killed wrapper are only tested. If the wrapper's
+  helper process, stet-exec, gets SIGKILL too, what the model started may live on.
 
 **Backing up (5)**
 - Each ledger that a slot writes keeps every usable save usable, and every new one, unless that very
   save failed its check or the model failed to load it. The one other exception is for the slot's own
   saves, if the model used a file name twice.
+- A check that the slot's end cuts short isn't held against its save.
 - Suspects are abandoned only once the model has reported loading a restart file.
 - A slot in which the model never loads costs no usable save, even after an error. After a kill, the
   next command to take the lock gives back those that had failed.
@@ -122,8 +126,10 @@ The numbers are those of the rules in NOTES.md.
 - A slot that finds the run finished, or the chain ended, starts no model. Any other starts one only
   once it's in the ledger on disk. It's then judged exactly once: as it ends, or if the ledger still
   shows it as open, by the next command to take the lock.
-- A slot that stalls is counted, one that saves and gets further doesn't end the chain, and only new
-  ground or `resume` clears the count. The explanation is only tested.
+- A slot that stalls is counted, and one that saves and leaves the run further on than it found it
+  isn't. For a slot whose wrapper was killed, that it's measured from the right place is only tested.
+- A slot clears the count only by passing the record of the furthest time, which takes in every save
+  that a slot makes. `abandon` doesn't clear it. The explanation is only tested.
 
 **The ledger (7)**
 - A command changes the ledger only after it has taken the lock, and then read the ledger again.
