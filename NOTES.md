@@ -2,12 +2,8 @@
 
 ## Open questions
 - **Should sealing stop at the slot's end?** The wrapper seals every reported save, however late that makes it: a 30 GB save took a 2 s slot to 26 s. A scheduler would kill it first, and the job script wouldn't see exit code 75. It could stop in time instead, and lose that save.
-- **Should a save that was reported, but not recorded, be rescued?** After a kill it's never used, and its stretch is computed again. The next slot could seal it, but only where no power cut can have torn it.
 - **Should a passing fault in the run's folder end the slot?** One failed read of the report, or write of the ledger, kills the model unsaved and exits with 1. The wrapper could keep trying until the deadline.
 - **May a folder in the run be a link to another disk?** It can't today. If `attempts` is one, `run` exits with 1. If an attempt's folder is moved and linked, its saves can't be read, so they're abandoned once an older one loads. Following links means widening the limits in package.stet.
-- **Should a model be stopped once it has saved at `--until`?** It's trusted to exit. One that doesn't uses the rest of the slot, and its later segments are listed too.
-- **Should the wrapper undo an ignored signal?** After `trap '' USR1` in the job script, a shell script can't hear the request to save. README.md warns of it. Stet can't reset the signal, so it would take starting each model through `env --default-signal`, which needs coreutils 8.31.
-- **May a colleague take over a run?** The lock file is its first user's alone, with mode 0600, so others can use only `status` and `segments` until it's changed.
 
 ## Rules that must always hold
 1. The segments that I'm given cover simulated time from start to end, with no gap and no overlap, and each carries on from the one before it.
@@ -19,11 +15,15 @@
 7. A kill, a power cut or a second copy of the wrapper never damages the record of my run.
 
 ## Other rules that a user would notice
-The owner has settled these four:
+The owner has settled these:
 - **The report lines.** The model gets its restart file in a variable, is asked to save by a signal, and appends a line to a report file when it has loaded and after each save. A model that can't do that needs a small script around it.
 - **The exit codes.** One `longrun run` is one slot, and its exit code tells the job script whether to submit another.
 - **Redone work** neither counts against the chain nor clears the count. Only passing the furthest time ever saved clears it, so a run that keeps falling back to one place does end.
 - **Three stalls** end the chain, unless `--max-stalls` says otherwise.
+- **A save that was reported, but not recorded,** is never rescued, since its files may not have reached the disk.
+- **A model that has saved at `--until`** is trusted to exit. One that doesn't uses the rest of the slot, and its later segments are listed too.
+- **An ignored signal** is left alone, so the model inherits it from the job script.
+- **The lock file** is made with mode 0600, and the wrapper never changes that.
 
 The rest:
 - The wrapper deletes nothing. Old restart files may be deleted by hand, which only leaves fewer to back up to.
@@ -37,7 +37,6 @@ The rest:
 - `resume` clears the suspects too, and measures progress from where the run now is.
 - A report that breaks the rules, or names a missing file, kills the model and ends the slot. Its earlier saves are kept, apart from any from the first whose file name it used again.
 - A save at the same time as the one before is ignored. One that's past `--until` finishes the run, and its segment is listed whole.
-- A save that the model reported but the wrapper hadn't yet recorded when it was killed is never used, since its files may not have reached the disk.
 - If the report can't be read, or the ledger can't be written, the model is killed with no time to save.
 - While the model runs, messages that nobody reads are kept for later, up to 1 MB, and then dropped. At other times the wrapper waits for its reader.
 - A slot that ends with an error, or whose wrapper was killed, counts like any other, by the saves that it recorded.

@@ -80,6 +80,17 @@ signal on and wait. The model inherits the signals that the job script ignores, 
 can't trap those. So to shield the job script, write `trap : USR1`, and not `trap '' USR1`. The
 model's standard input is empty.
 
+## Handing a run over
+
+DIR/lock is made for its first user alone, so at first a colleague can use only `status` and
+`segments`. To let them take over, wait until no slot is running, and give a group that you're both
+in the right to write everything, including that file:
+
+    chgrp -R GROUP DIR
+    chmod -R g+rwX DIR
+
+Never delete the lock file while a slot is running, or a second wrapper could start beside it.
+
 ## What's proved
 
 The numbers are those of the rules in NOTES.md.
