@@ -1,5 +1,7 @@
 // Whole runs, with kills, power cuts and failing disks. Each is judged only by what an operator
 // would see: the list of segments, and the files that it names.
+import file_details
+import io
 import sim
 import server/scenarios {
   kill, main_host, power_loss, read_file, remove_file, run_command, start_command, wait, write_file,
@@ -174,8 +176,25 @@ type Mishap =
   | power_cut(Seconds)
   | damaged_restart
   | abandoned(Step)
+  | moved_attempt(Step)
+  | moved_all_attempts
 
 type Mishaps = List<Mishap> where it.size <= 6
+
+// Moves a folder, if it's there, out of the run, and leaves a link. It may already be a link.
+fn move_and_link(folder: Path) {
+  main_host().run_function(() => {
+    {
+      if not io.exists(folder) { return }
+      io.make_folders("/big")
+      place: Path = "/big/{io.list_names("/big").size}"
+      io.rename(folder, place)
+      file_details.make_symlink(place.any_links(), folder)
+    } catch e {
+      panic("{e}")
+    }
+  })
+}
 
 fn suffer(mishap: Mishap) {
   match mishap {
@@ -197,6 +216,8 @@ fn suffer(mishap: Mishap) {
       )
     }
     :abandoned(id) => _ = run_command("abandon r {id}")
+    :moved_attempt(number) => move_and_link("r/attempts/{number}")
+    :moved_all_attempts => move_and_link("r/attempts")
   }
 }
 
@@ -252,7 +273,10 @@ fn check_mishaps(mishaps: [Mishap]) {
       before = save_rows()
       suffer(mishap)
       check_losses(before, mishap)
-      if mishap is not :damaged_restart | :abandoned(_) { check_explanation(before) }
+      if mishap is not :damaged_restart | :abandoned(_) | :moved_attempt(_) | :moved_all_attempts {
+        check_explanation(before)
+      }
+
       reached = check_history()
       expect save_rows().all(row => row.to <= reached or not row.is_usable())
     }
@@ -285,6 +309,28 @@ test "no two mishaps in a row cost a run that's under way a good save" {
     :abandoned(1),
   ]
   check_mishaps([:nothing, each(mishaps), each(mishaps)])
+}
+
+test "moving folders changes nothing that a run does or prints, even in the middle of a slot" {
+  with_run(() => {
+    expect run_command(slot).exit_code == 75
+    moves: List<Mishap> = [:moved_attempt(1), :moved_attempt(2), :moved_all_attempts]
+    wrapper = start_command(slot)
+    wait(each(1m, 5m))
+    suffer(each(moves))
+    expect wrapper.wait_for_exit(5m) == 75
+    suffer(each(moves))
+    finish()
+    expect save_rows().all(row => row.standing == "in the history")
+    expect run_command("segments r").stdout == """
+      0\t2\tr/attempts/1/out-2
+      2\t3\tr/attempts/1/out-3
+      3\t4\tr/attempts/2/out-4
+      4\t6\tr/attempts/2/out-6
+      6\t8\tr/attempts/3/out-8
+
+      """
+  })
 }
 
 type SlotEnd = runs_out | canceled | killed | power_cut
