@@ -3,7 +3,6 @@
 ## Open questions
 - **Should sealing stop at the slot's end?** The wrapper seals every reported save, however late that makes it: a 30 GB save took a 2 s slot to 26 s. A scheduler would kill it first, and the job script wouldn't see exit code 75. It could stop in time instead, and lose that save.
 - **Should a passing fault in the run's folder end the slot?** One failed read of the report, or write of the ledger, kills the model unsaved and exits with 1. The wrapper could keep trying until the deadline.
-- **May a folder in the run be a link to another disk?** It can't today. If `attempts` is one, `run` exits with 1. If an attempt's folder is moved and linked, its saves can't be read, so they're abandoned once an older one loads. Following links means widening the limits in package.stet.
 
 ## Rules that must always hold
 1. The segments that I'm given cover simulated time from start to end, with no gap and no overlap, and each carries on from the one before it.
@@ -13,6 +12,7 @@
 5. When a restart file fails, the run carries on from the newest one that's left. A slot in which my model never loads costs me no good save, however that slot ends.
 6. Slots that get nowhere don't burn machine time for ever: the chain ends, and tells me why.
 7. A kill, a power cut or a second copy of the wrapper never damages the record of my run.
+8. A save whose files are intact is never given up because its folder is reached through a link.
 
 ## Other rules that a user would notice
 The owner has settled these:

@@ -80,6 +80,13 @@ signal on and wait. The model inherits the signals that the job script ignores, 
 can't trap those. So to shield the job script, write `trap : USR1`, and not `trap '' USR1`. The
 model's standard input is empty.
 
+## Moving saves to another disk
+
+Between slots, you can move DIR/attempts, or one attempt's folder in it, anywhere at all, and leave a
+symbolic link in its place. Every command follows such a link, and prints paths through it. A restart
+or output file that's itself a link is turned down, so move whole folders. Have the other disk
+mounted wherever a slot runs, since saves behind a link that leads nowhere count as missing.
+
 ## Handing a run over
 
 DIR/lock is made for its first user alone, so at first a colleague can use only `status` and
@@ -89,7 +96,8 @@ in the right to write everything, including that file:
     chgrp -R GROUP DIR
     chmod -R g+rwX DIR
 
-Never delete the lock file while a slot is running, or a second wrapper could start beside it.
+Do the same for any folder that you've moved, since those commands don't follow links. Never delete
+the lock file while a slot is running, or a second wrapper could start beside it.
 
 ## What's proved
 
@@ -151,11 +159,12 @@ The numbers are those of the rules in NOTES.md.
 
 ## What's only tested
 
-All the rest, including that a run with a working model gets to its end. src/faults.tests plays
-whole runs with simulated kills, power cuts and failing disks. It checks that the listed files hold
-each step once, and that no good save is thrown away or computed again. src/main.tests runs pairs of
-commands at the same time. The scripts in test/ use real processes. It hasn't been tried under a real
-scheduler, with MPI, or on a network file system. A disk that hangs can hold up the request to save.
+All the rest, including that a run with a working model gets to its end, and that links are followed
+(8). src/faults.tests plays whole runs with simulated kills, power cuts, failing disks and moved
+folders. It checks that the listed files hold each step once, and that no good save is thrown away
+or computed again. src/main.tests runs pairs of commands at the same time. The scripts in test/ use
+real processes. It hasn't been tried under a real scheduler, with MPI, or on a network file system.
+A disk that hangs can hold up the request to save.
 
 The ledger's rules, and a restart file's checksum, are checked at run time before each use. The
 checksum notices accidents, and not forgery. That a reported file is complete, and covers the time

@@ -2,8 +2,10 @@ stet 55 sha384:26ddffcae810c9e652173bd82c143449b901fbec22662ef3d37be99e9c436ea6b
 
 // All that this program may access. If its code needs more, stet check says what to add.
 limits src/main.stet
-  may edit args
+  // A folder in the run may be a link to anywhere.
+  may edit anything
   // The operator names the model, which may be a launcher such as mpirun.
   may run anything
   only src/model may use exec.any_program
+  only src/attempt, src/seals may use system.Path.any_links
   only src/recorder may use src/saves.Saves.add

@@ -92,10 +92,10 @@ pub fn make(edit run: Run, the_model: Model, restart: SaveId?, limit: Deadline) 
   number = claim_number(edit run)
   folder = "attempts/{number}"
   log = "{folder}.log"
-  report: Path = "{run.dir}/attempts/{number}.report"
-  io.make_folders("{run.dir}/attempts/{number}")
+  report: Path = "{attempts_folder(run)}/{number}.report"
+  io.make_folders("{attempts_folder(run)}/{number}")
   io.save(report, "")
-  log_file: Path = "{run.dir}/attempts/{number}.log"
+  log_file: Path = "{attempts_folder(run)}/{number}.log"
   io.save(log_file, "")  // If the child's start made it, colleagues couldn't read it.
 
   top = io.real_path(run.dir)
@@ -138,10 +138,16 @@ pub fn make(edit run: Run, the_model: Model, restart: SaveId?, limit: Deadline) 
   Outcome { has_loaded, ending, log }
 }
 
+// This may be a link to another disk.
+fn attempts_folder(run: Run) -> Path {
+  folder: Path = "{run.dir}/attempts"
+  folder.any_links()
+}
+
 // A folder can be ahead of the ledger, if that was restored from a backup.
 fn claim_number(edit run: Run) -> Size {
   run.ledger.attempts += 1
-  while io.exists("{run.dir}/attempts/{run.ledger.attempts}") { run.ledger.attempts += 1 }
+  while io.exists("{attempts_folder(run)}/{run.ledger.attempts}") { run.ledger.attempts += 1 }
   run.commit()
   run.ledger.attempts
 }

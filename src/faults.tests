@@ -3,6 +3,7 @@
 import file_details
 import io
 import sim
+import system
 import server/scenarios {
   kill, main_host, power_loss, read_file, remove_file, run_command, start_command, wait, write_file,
 }
@@ -23,6 +24,11 @@ fn with_run(scene: fn()) {
   })
 }
 
+// A scene's read_file, write_file and remove_file follow no links, so they need this path.
+fn resolved(path: Str) -> Text {
+  main_host().run_function(() => io.real_path(system.any_path(path)) catch _ { path })
+}
+
 // The listed files, end to end, have each step once, and are the very steps that led up to the last
 // save. Returns the time that they reach.
 fn check_history() -> Int {
@@ -33,8 +39,9 @@ fn check_history() -> Int {
     [from, to, path] = line.split('\t').list() else panic("a line has three fields")
     expect from == "{reached}"
     reached = to.to_int() else panic("a time is a number")
-    output += read_file(path) else panic("a listed file exists")
-    last_restart = read_file(path.replace("out-", "restart-")) else panic("none is removed")
+    output += read_file(resolved(path)) else panic("a listed file exists")
+    last_restart =
+      read_file(resolved(path.replace("out-", "restart-"))) else panic("none is removed")
   }
 
   expect output.lines().map(line => line.cut(' ').0.to_int() else -1)
@@ -211,7 +218,7 @@ fn suffer(mishap: Mishap) {
     }
     :damaged_restart => if run_command("segments r").stdout.lines().last() is some(line) {
       write_file(
-        line.cut_last('\t').1?.replace("out-", "restart-") else panic("it has a path"),
+        resolved(line.cut_last('\t').1?.replace("out-", "restart-") else panic("it has a path")),
         "damaged",
       )
     }
@@ -233,8 +240,9 @@ fn check_losses(before: [Row], mishap: Mishap) {
       (mishap is :abandoned(root) and root == id)
         or (row.parent is some(parent) and is_unwanted[parent])
     )
-    is_bad = read_file("{row.restart}.refused") is not none or read_file(row.restart) == "damaged"
-    remove_file("{row.restart}.refused")  // A refusal is no excuse in a later slot.
+    restart = resolved(row.restart)
+    is_bad = read_file("{restart}.refused") is not none or read_file(restart) == "damaged"
+    remove_file("{restart}.refused")  // A refusal is no excuse in a later slot.
     was = before.get(id)
     if is_unwanted[id] or was?.is_abandoned() == true {
       expect row.is_abandoned()

@@ -17,7 +17,11 @@ fn is_relative(name: Str) -> Bool {
   not name.contains("\0") and name.split('/').all(piece => piece is not "" | "." | "..")
 }
 
-fn path_of(dir: Path, name: Name) -> Path { dir.inside(name) else panic("a Name is relative") }
+// The operator may have moved any folder on the way to another disk, and left a link.
+fn path_of(dir: Path, name: Name) -> Path {
+  (folder, some(file)) = name.cut_last('/') else return "{dir}/{name}"
+  dir.inside(folder)?.any_links().inside(file) else panic("a Name is relative")
+}
 
 spec fn checksum_for(contents: [u8]) -> [u8] { xxh.xxh64_spec(contents, 0).hex(16).bytes }
 

@@ -52,6 +52,22 @@ test "only a plain file can be sealed" {
   expect seal("r", "1/other") fails io.Error { reason: :missing, .. }
 }
 
+test "a link is followed if it stands for a folder, and never if it stands for the file" {
+  for folder in ["r", "far"] { io.make_folders("./{folder}") }
+  file_details.make_symlink("../far", "r/1")
+  io.sync("r")
+  file = each("restart", `a\..\b`)
+  io.save("far/{file}", "depth 42", durable: false)
+  sealed = seal("r", Name.of("1/{file}") else panic("it's relative"))
+  Disk.restart(each(0..10))
+  expect sealed.flaw("r", :contents) is none
+
+  io.rename("far/{file}", "far/moved")
+  file_details.make_symlink("moved", "far/{file}")
+  expect sealed.flaw("r", each(Depth.all)) is not none
+  expect seal("r", sealed.name) fails io.Error { reason: :not_file, .. }
+}
+
 test "a name can't leave the run's folder" {
   expect Name.of(each("", "/etc/passwd", "a/../../b", "a/", ".", "a\0")) is none
 }

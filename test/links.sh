@@ -33,3 +33,7 @@ ln -s ../far/q q/attempts
 expect_exit 0 run q --slot 1m --margin 2s -- sh "$model" 'save; exit'
 printf '0\t10\tq/attempts/1/o10\n10\t20\tq/attempts/2/o20\n' | diff - out
 test -f far/q/2/o20
+
+# That holds however the run's folder is spelled.
+expect_exit 0 abandon q/. 1
+expect_exit 0 run q/. --slot 1m --margin 2s -- sh "$model" save
