@@ -10,6 +10,7 @@ import ./model { Briefing, Model }
 import ./recorder { BadReport, Recorder }
 import ./reports
 import ./saves { SaveId }
+import ./seals
 import ./views
 
 // Polling works on a cluster's shared disks, where inotify doesn't.
@@ -154,6 +155,11 @@ fn claim_number(edit run: Run) -> Size {
 
 // Records saves until the model ends. If its report goes wrong, this kills it, and says why.
 fn follow(edit run: Run, edit record: Recorder, child: exec.Child) -> Text? {
+  // No error here can cut the model's time short. It's killed only for a line that breaks the rules,
+  // or a reported file that can't be sealed.
+  claim succeeds
+  claim before kill(_) { reports.Reader.read failed _ or seals.seal failed _ }
+
   claim record.has_loaded() == (old record.has_loaded() or recorder.has_ever_loaded())
   claim if not record.has_loaded() { run.ledger.saves == old run.ledger.saves }
   claim ledger.carries_on(old run.ledger, run.ledger)

@@ -2,6 +2,7 @@
 // is a line with its time and the attempt that computed it. A restart file holds all the lines that
 // led up to it, so a test can tell whether some segments really are one history.
 import cli
+import file_details
 import io
 import sockets
 import tasks
@@ -32,7 +33,7 @@ fn variable(name: Literal) -> Setting { Env.get(name) else panic("the wrapper se
 fn number(name: Literal) -> Int { variable(name).to_int() else panic("it's a number") }
 
 fn report(line: Str) {
-  io.open_to_write("{variable("LONGRUN_REPORT")}", durable: false).add("{line}\n")
+  file_details.append("{variable("LONGRUN_REPORT")}", "{line}\n", 0o644)
 }
 
 // Like most models, it writes in place, slowly, and syncs nothing.
