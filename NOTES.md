@@ -1,8 +1,8 @@
 # Notes
 
 ## Open questions
+- **Should trouble that begins over 30 seconds after the model has ended get any time to clear?** It gets none, since the 30 seconds are counted from the model's end. So if the last save takes a minute to seal, one failed write of the ledger after that exits with 1. The wrapper could count from the end of the sealing instead.
 - **Should sealing stop at the slot's end?** The wrapper seals every reported save, however late that makes it: a 30 GB save took a 2 s slot to 26 s. A scheduler would kill it first, and the job script wouldn't see exit code 75. It could stop in time instead, and lose that save.
-- **Should a passing fault in the run's folder end the slot?** One failed read of the report, or write of the ledger, kills the model unsaved and exits with 1. The wrapper could keep trying until the deadline.
 
 ## Rules that must always hold
 1. The segments that I'm given cover simulated time from start to end, with no gap and no overlap, and each carries on from the one before it.
@@ -13,6 +13,7 @@
 6. Slots that get nowhere don't burn machine time for ever: the chain ends, and tells me why.
 7. A kill, a power cut or a second copy of the wrapper never damages the record of my run.
 8. A save whose files are intact is never given up because its folder is reached through a link.
+9. Trouble with the report or the ledger never costs my running model its request to save.
 
 ## Other rules that a user would notice
 The owner has settled these:
@@ -37,7 +38,9 @@ The rest:
 - `resume` clears the suspects too, and measures progress from where the run now is.
 - A report that breaks the rules, or names a missing file, kills the model and ends the slot. Its earlier saves are kept, apart from any from the first whose file name it used again.
 - A save at the same time as the one before is ignored. One that's past `--until` finishes the run, and its segment is listed whole.
-- If the report can't be read, or the ledger can't be written, the model is killed with no time to save.
+- The report and the ledger each have their own spells of trouble. Nothing is said when one clears, and a save is announced only once it's on disk.
+- The 30 seconds for trouble to clear begin each time that the model ends. They cover every write of the ledger, including those between attempts and the one that judges the slot. The model isn't started again meanwhile.
+- If the report can't be read when time is up, the model is asked to save, even though it may still be loading.
 - While the model runs, messages that nobody reads are kept for later, up to 1 MB, and then dropped. At other times the wrapper waits for its reader.
 - A slot that ends with an error, or whose wrapper was killed, counts like any other, by the saves that it recorded.
 - Of two usable saves at the same time, the newer is chosen. Saves are numbered from 0, and slots and attempts from 1.

@@ -39,6 +39,11 @@ chain has given up. Any command exits with 1 for an error, and 2 for a wrong com
   it's still running after three quarters of the margin, it's killed, with all that it started. The
   last quarter is for syncing and reading its last save, so allow for that. SIGTERM, SIGINT, SIGHUP,
   SIGUSR1, SIGUSR2 or SIGXCPU to the wrapper brings all this forward.
+- **Disk trouble.** Once the model has been started, it isn't stopped by a report that can't be read,
+  or a ledger that can't be written. The wrapper says what's wrong, once for each spell, and keeps
+  trying. When the trouble clears, it records the saves that were reported meanwhile. If it's still
+  there 30 seconds after the model has ended, or at the slot's end if that's sooner, `run` exits
+  with 1.
 - **Backing up.** A save becomes *suspect* if its restart file can't be read or has changed, or the
   model ends while loading it. The next best is then tried in the same slot, and if the model loads
   that, the suspects are *abandoned*. If the slot ends in any way with nothing loaded since a save

@@ -4,6 +4,7 @@ import exec
 import io
 import serving
 import tasks
+import ./backlog
 import ./deadline { Deadline }
 import ./ledger { Run }
 import ./model { Briefing, Model }
@@ -44,9 +45,10 @@ pub fn Outcome.explanation(self) -> Text {
 spec fn has_model_ended() -> Bool { Exec.has_ended returned true }
 
 // Runs the model from a save, or from the start, and records the saves that it makes.
-pub fn make(edit run: Run, the_model: Model, restart: SaveId?, limit: Deadline) -> Outcome {
+pub fn make(edit run: Run, the_model: Model, restart: SaveId?, edit limit: Deadline) -> Outcome {
   // Even after an error, the attempt isn't over until the model and all that it started have ended.
-  claim Model.start.calls.size <= 1 and if succeeds { Model.start called }
+  claim Model.start.calls.size <= 1
+  claim if succeeds { Model.start called or Deadline.comes_within returned true }
   claim Model.start never returned _ or has_model_ended()
 
   // It's asked to save by its own signal.
@@ -77,6 +79,11 @@ pub fn make(edit run: Run, the_model: Model, restart: SaveId?, limit: Deadline) 
     restart is not none and reports.Reader.read returned :loaded
   }
 
+  // It's started only from saves that are on disk.
+  claim before Model.start(_, _, _) {
+    last Run.commit(saved) returned _ and saved.ledger.saves == old run.ledger.saves
+  }
+
   // The model is given that very save's restart file, and its time.
   claim before model.Model.start(_, told, _) {
     saves = old run.ledger.saves
@@ -90,9 +97,15 @@ pub fn make(edit run: Run, the_model: Model, restart: SaveId?, limit: Deadline) 
     }
   }
 
-  number = claim_number(edit run)
+  number = claim_number(edit run, edit limit)
   folder = "attempts/{number}"
   log = "{folder}.log"
+
+  // Waiting for the ledger may have taken the rest of the time.
+  if limit.comes_within(0s) {
+    return Outcome { has_loaded: false, ending: :cannot_start("time was up"), log }
+  }
+
   report: Path = "{attempts_folder(run)}/{number}.report"
   io.make_folders("{attempts_folder(run)}/{number}")
   io.save(report, "")
@@ -124,11 +137,27 @@ pub fn make(edit run: Run, the_model: Model, restart: SaveId?, limit: Deadline) 
   // It comes after the model's start, since a server's child has fewer rights.
   _serving = serving.begin()
 
-  // Sealing a large save takes a while, so the clock is watched by a task of its own.
-  (bad_report, ending) = tasks.all(
-    () => follow(edit run, edit record, child),
-    () => keep_time(child, the_model.save_signal, limit, report),
+  // Sealing a large save takes a while, so the clock is watched by a task of its own. A task can't
+  // edit `limit`, so it hands back a copy.
+  var bad_report: Text? = none
+  (_, (ending, updated)) = tasks.all(
+    () => bad_report = follow(edit run, edit record, child),
+    () => {
+      var own = copy limit
+      how = keep_time(child, the_model.save_signal, edit own, report)
+      own.note_model_end()
+      (how, own)
+    },
   )
+  limit = updated
+
+  // Any trouble that has outlasted the model gets a little longer to clear.
+  while record.read_error is some(error) {
+    if not limit.wait_to_retry() { fail error }
+    bad_report = follow(edit run, edit record, child)
+  }
+
+  record.backlog.finish(run, edit limit)
 
   // Once time is up, nothing that the model said may pass for a failure to load.
   has_loaded = record.has_loaded()
@@ -146,17 +175,17 @@ fn attempts_folder(run: Run) -> Path {
 }
 
 // A folder can be ahead of the ledger, if that was restored from a backup.
-fn claim_number(edit run: Run) -> Size {
+fn claim_number(edit run: Run, edit limit: Deadline) -> Size {
   run.ledger.attempts += 1
   while io.exists("{attempts_folder(run)}/{run.ledger.attempts}") { run.ledger.attempts += 1 }
-  run.commit()
+  backlog.commit(run, edit limit)
   run.ledger.attempts
 }
 
 // Records saves until the model ends. If its report goes wrong, this kills it, and says why.
 fn follow(edit run: Run, edit record: Recorder, child: exec.Child) -> Text? {
-  // No error here can cut the model's time short. It's killed only for a line that breaks the rules,
-  // or a reported file that can't be sealed.
+  // No error here can cut the model's time short. It's killed only for a line that breaks the
+  // rules, or a reported file that can't be sealed.
   claim succeeds
   claim before kill(_) { reports.Reader.read failed _ or seals.seal failed _ }
 
@@ -187,11 +216,16 @@ fn follow(edit run: Run, edit record: Recorder, child: exec.Child) -> Text? {
 }
 
 // Waits for the model to end, and sees to it that it does so in time.
-fn keep_time(child: exec.Child, signal: model.SaveSignal, limit: Deadline, report: Path) -> Ending {
+fn keep_time(
+  child: exec.Child,
+  signal: model.SaveSignal,
+  edit limit: Deadline,
+  report: Path,
+) -> Ending {
   claim has_model_ended()
 
   // The model is left alone until the wait for the deadline is over. Unless it's still loading,
-  // it's then asked to save, and is killed only after another wait. A cancel cuts both waits short.
+  // it's then asked to save, and is killed only after another wait.
   claim before Exec.signal(_, _, _) { Deadline.comes_within returned _ }
   claim before kill(_) {
     is_silent returned true
@@ -202,8 +236,8 @@ fn keep_time(child: exec.Child, signal: model.SaveSignal, limit: Deadline, repor
   // An ending that the slot's end may have caused is never taken for the model's own.
   claim if Deadline.comes_within returned true { result is :stopped(_) }
 
-  (has_ended, is_time_up) =
-    tasks.race(() => ends_within(child, forever), () => limit.comes_within(forever))
+  (is_time_up, has_ended) =
+    tasks.race(() => limit.comes_within(forever), () => ends_within(child, forever))
   if has_ended and not is_time_up { return :ended(exec.wait_for_end(child)) }
 
   // A model that's still loading has nothing to save, and may not be ready for the signal.
@@ -222,11 +256,10 @@ fn keep_time(child: exec.Child, signal: model.SaveSignal, limit: Deadline, repor
 // This asks the file, since the task that follows it may be far behind. If that can't be read, it's
 // better to ask the model to save than to kill it.
 fn is_silent(report: Path) -> Bool {
-  (io.open(report).size() == 0) catch _ { false }
+  (io.open(report).read_exact(0, 1) is none) catch _ { false }
 }
 
-// The signal fails only if the model has just ended. An error in the other task cancels this one,
-// and mustn't cut the wait short.
+// The signal fails only if the model has just ended. A cancel mustn't cut the wait short.
 fn kill(child: exec.Child) {
   _ = Exec.signal(child, :kill, true)
   tasks.uncanceled(forever, () => while not ends_within(child, forever) {})

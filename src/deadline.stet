@@ -6,7 +6,17 @@ import unix
 // Schedulers use any of these to warn that a job is about to be killed.
 pub const warnings: List<unix.SignalKind> = [:term, :int, :hup, :usr1, :usr2, :xcpu]
 
-pub type Deadline { save_at: MonotonicTime, margin: Duration, signals: read SignalQueue }
+// How long after the model's end the wrapper waits for disk trouble to clear.
+const patience = 30s
+const retry_interval = 100ms
+
+// The slot ends `margin` after `save_at`, which a signal brings forward.
+pub type Deadline {
+  save_at: MonotonicTime,
+  margin: Duration,
+  signals: read SignalQueue,
+  model_ended_at: MonotonicTime? = none,
+}
 
 // This uses the steady clock, so setting the machine's date doesn't move it.
 pub fn Deadline.new(slot: Duration, margin: Duration, signals: SignalQueue) -> Deadline {
@@ -16,15 +26,14 @@ pub fn Deadline.new(slot: Duration, margin: Duration, signals: SignalQueue) -> D
   Deadline { save_at: Clock.monotonic() + (slot - margin), margin, signals }
 }
 
-// Waits for up to `time`, and returns true as soon as the work has to stop. A signal makes it
-// return true just once, so the caller has to act on that.
-pub fn Deadline.comes_within(self, time: Duration) -> Bool {
+// Waits for up to `time`, and returns true as soon as the work has to stop.
+pub fn Deadline.comes_within(edit self, time: Duration) -> Bool {
   claim last Clock.monotonic returned now
-    and result == (now >= @save_at or SignalQueue.next returned some(_))
+    and result == (now >= old @save_at or SignalQueue.next returned some(_))
 
   // It never sets out to wait past the moment at which the model has to be asked.
   claim before SignalQueue.next(_, wait) {
-    last Clock.monotonic returned now and wait <= max(@save_at - now, 0s)
+    last Clock.monotonic returned now and wait <= max(old @save_at - now, 0s)
   }
 
   now = Clock.monotonic()
@@ -32,11 +41,26 @@ pub fn Deadline.comes_within(self, time: Duration) -> Bool {
 
   // A wait is rounded down to whole milliseconds, so it can end just short of its time.
   loop {
-    if @signals.next(wait: max(until - Clock.monotonic(), 0s)) is not none { return true }
+    if @is_warned_within(max(until - Clock.monotonic(), 0s)) { return true }
     if Clock.monotonic() >= until or tasks.sleep(1ms) is not :woke { break }
   }
 
   Clock.monotonic() >= @save_at
+}
+
+// Every signal is read here, so that none is forgotten.
+fn Deadline.is_warned_within(edit self, time: Duration) -> Bool {
+  // A signal brings the slot's end forward to one margin from now, and nothing ever puts it off.
+  claim result == (SignalQueue.next returned some(_))
+  claim if result {
+    last Clock.monotonic returned now and @save_at == min(old @save_at, now)
+  } else {
+    @save_at == old @save_at
+  }
+
+  if @signals.next(wait: time) is none { return false }
+  @save_at = min(@save_at, Clock.monotonic())
+  true
 }
 
 // How long a model that's asked to save now may take. It gets three quarters of the margin, which
@@ -53,4 +77,38 @@ pub fn Deadline.time_to_save(self) -> Duration {
 
   late_by = max(Clock.monotonic() - @save_at, 0s)
   max(@margin - @margin / 4 - late_by, 0s)
+}
+
+// How long the wrapper may go on trying to record saves. It keeps the last moment of the slot for
+// judging it, and exiting.
+fn Deadline.time_to_record(self, now: MonotonicTime) -> Duration {
+  max(@margin - min(@margin / 10, 1s) - (now - @save_at), 0s)
+}
+
+pub fn Deadline.note_model_end(edit self) { @model_ended_at = Clock.monotonic() }
+
+// How much longer the wrapper waits for trouble to clear, while no model is running.
+pub fn Deadline.time_to_retry(self) -> Duration {
+  claim if @model_ended_at is none { result == 0s }
+
+  // It's until 30 s after the model's end, or if that's sooner, the last second of the slot.
+  claim if @model_ended_at is some(ended_at) {
+    last Clock.monotonic returned now and {
+      in_slot = @margin.micros() - (now - @save_at).micros()
+      after_model = 30_000_000 - (now - ended_at).micros()
+      min(in_slot - 1_000_000, after_model) <= result.micros() <= max(min(in_slot, after_model), 0)
+    }
+  }
+
+  ended_at = @model_ended_at else return 0s
+  now = Clock.monotonic()
+  min(max(patience - (now - ended_at), 0s), @time_to_record(now))
+}
+
+// Pauses before another try, or returns false if it's time to give up.
+pub fn Deadline.wait_to_retry(edit self) -> Bool {
+  left = @time_to_retry()
+  if left < 1ms { return false }  // A shorter wait would be rounded down to none.
+  _ = @is_warned_within(min(retry_interval, left))
+  true
 }

@@ -124,9 +124,9 @@ fn run_slot(dir: cli.File, model: Model, timing: Timing) -> u8 {
   claim Deadline.new.calls.size <= 1
 
   sockets.receive_signals(deadline.warnings, signals => {
-    limit = Deadline.new(timing.slot, timing.margin, signals)
+    var limit = Deadline.new(timing.slot, timing.margin, signals)
     var run = ledger.open(dir.path())
-    work.use_slot(edit run, model, limit)
+    work.use_slot(edit run, model, edit limit)
     if run.ledger.phase() is :finished { print_segments(dir, run.ledger, :size) }
     conclude(run.ledger)
   })

@@ -1,5 +1,6 @@
 // Follows the report of a running model, and enters each save in the ledger.
 import io
+import ./backlog { Backlog }
 import ./ledger { Run }
 import ./reports { Announced, Breach, Reader }
 import ./saves { Files, SaveId, Saves }
@@ -14,8 +15,10 @@ pub type Recorder {
   folder: Text,  // where the model writes, below the run's folder
   reader: Reader,
   bytes_read: Size = 0,
-  pub readonly tip: SaveId?,        // the parent of the next save
-  pub readonly first_save: SaveId,  // Those before this one were made by other attempts.
+  pub readonly tip: SaveId?,                  // the parent of the next save
+  pub readonly first_save: SaveId,            // Those before this one were made by other attempts.
+  pub readonly read_error: io.Error? = none,  // that of the latest read of the report, if it failed
+  pub backlog: Backlog = Backlog.new(),
 }
 
 pub fn Recorder.new(run: Run, restart: SaveId?, report: Path, folder: Str) -> Recorder {
@@ -74,8 +77,8 @@ pub fn Recorder.catch_up(edit self, edit run: Run) {
     not old @has_loaded() and old @tip is not none and last Reader.read returned :loaded
   }
 
-  // The file is opened afresh each time, which is what makes NFS show another machine's writes.
-  added = io.open(@report).reader(at: @bytes_read).read_all()
+  @backlog.retry(run)
+  added = @read_added()
   whole = reports.whole_lines(added)
   @bytes_read += whole.size
   for line in whole.split('\n') {
@@ -94,36 +97,53 @@ pub fn Recorder.catch_up(edit self, edit run: Run) {
     match event {
       :saved(save) => @record(edit run, save)
       :loaded => {
-        uphold_failures(edit run)
-        if @tip is not none { abandon_suspects(edit run) }
+        @uphold_failures(edit run)
+        if @tip is not none { @abandon_suspects(edit run) }
       }
       :nothing_new => {}
     }
   }
 }
 
-fn uphold_failures(edit run: Run) {
+// Returns the part of the report that hasn't been acted on, or nothing if it can't be read just
+// now.
+fn Recorder.read_added(edit self) -> List<u8> {
+  // The file is opened afresh each time, which is what makes NFS show another machine's writes.
+  added = io.open(@report).reader(at: @bytes_read).read_all() catch error {
+    if @read_error is none {
+      views.say("can't read the report, and will keep trying: {error.unquoted()}")
+    }
+
+    @read_error = error
+    return []
+  }
+
+  @read_error = none
+  added
+}
+
+fn Recorder.uphold_failures(edit self, edit run: Run) {
   claim keeps_usable(old run.ledger.saves, run.ledger.saves)
 
   if not run.ledger.saves.all.any(save => save.standing is :failed(_)) { return }
   run.ledger.saves.uphold_failures()
-  run.commit()
+  @backlog.try_commit(run)
 }
 
 // The model has loaded a restart file, so those that it couldn't load were themselves at fault.
-fn abandon_suspects(edit run: Run) {
+fn Recorder.abandon_suspects(edit self, edit run: Run) {
   claim keeps_usable(old run.ledger.saves, run.ledger.saves)
 
   count = run.ledger.saves.all.count(save => save.standing is :suspect(_))
   if count == 0 { return }
   run.ledger.saves.abandon_suspects()
-  run.commit()
-  views.say("abandoned {count.with_noun("save", "saves")} that couldn't be loaded")
+  @backlog.try_commit(run)
+  @backlog.announce("abandoned {count.with_noun("save", "saves")} that couldn't be loaded")
 }
 
 // A save whose file has been written over has lost its restart state or its output. That may have
 // happened before it was sealed, so its seals can't be relied on to tell.
-fn Recorder.abandon_overwritten(self, edit run: Run, files: [Text]) {
+fn Recorder.abandon_overwritten(edit self, edit run: Run, files: [Text]) {
   claim ledger.carries_on(old run.ledger, run.ledger)
   claim run.ledger.saves.all.size == old run.ledger.saves.all.size
   claim every id, was in old run.ledger.saves.all {
@@ -136,7 +156,7 @@ fn Recorder.abandon_overwritten(self, edit run: Run, files: [Text]) {
   )
   id = @first_save + (first else return)
   run.ledger.saves.demote(id, :abandoned("the model wrote over a file of save {id}"))
-  run.commit()
+  @backlog.try_commit(run)
 }
 
 fn Recorder.record(edit self, edit run: Run, save: Announced) {
@@ -159,9 +179,9 @@ fn Recorder.record(edit self, edit run: Run, save: Announced) {
 
   files = Files { restart: @seal(run, save.restart), output: @seal(run, save.output) }
   id = run.ledger.saves.add(@tip, save.time, files)
-  run.commit()
   @tip = id
-  views.say("save {id} is at time {save.time}")
+  @backlog.try_commit(run)
+  @backlog.announce("save {id} is at time {save.time}")
 }
 
 fn Recorder.seal(self, run: Run, file: reports.FileName) -> Seal {

@@ -4,6 +4,7 @@ import exec
 import io
 import tasks
 import ./attempt { Outcome }
+import ./backlog
 import ./deadline { Deadline }
 import ./ledger { Ledger, Refused, Run }
 import ./model { Model }
@@ -17,7 +18,7 @@ import ./views
 // before the wrapper hears of it. The wrapper waits this long before it starts the model again.
 const settling_time = 1s
 
-pub fn use_slot(edit run: Run, the_model: Model, limit: Deadline) {
+pub fn use_slot(edit run: Run, the_model: Model, edit limit: Deadline) {
   // No machine time is spent on a run that has finished, or a chain that has ended.
   claim if old run.ledger.phase() is not :unfinished { exec.start never called }
 
@@ -90,7 +91,7 @@ pub fn use_slot(edit run: Run, the_model: Model, limit: Deadline) {
   // This is saved first, so that the slot counts even if the wrapper is killed.
   run.commit()
 
-  ending = run_until_stopped(edit run, the_model, limit) catch io.Error(e) {
+  ending = run_until_stopped(edit run, the_model, edit limit) catch io.Error(e) {
     message = run.ledger.end_slot(e.unquoted())
 
     // If this fails too, the slot is judged later, like a killed one. The first error says more.
@@ -99,7 +100,7 @@ pub fn use_slot(edit run: Run, the_model: Model, limit: Deadline) {
   }
 
   explanation = run.ledger.end_slot(ending)
-  run.commit()
+  backlog.commit(run, edit limit)
   views.say(explanation)
 }
 
@@ -169,7 +170,7 @@ spec fn is_shown_to_be_bad(id: Int, restart: seals.Seal) -> Bool {
 }
 
 // Returns the reason that the slot's work stopped.
-fn run_until_stopped(edit run: Run, the_model: Model, limit: Deadline) -> Text {
+fn run_until_stopped(edit run: Run, the_model: Model, edit limit: Deadline) -> Text {
   // Every attempt begins from the restart that was just chosen and checked.
   claim before attempt.make(_, _, given, _) {
     last choose_restart returned chosen and chosen == given
@@ -200,19 +201,19 @@ fn run_until_stopped(edit run: Run, the_model: Model, limit: Deadline) -> Text {
       can_be_restored(old run.ledger.saves, run.ledger.saves)
     }
 
-    restart = choose_restart(edit run, limit) catch TimeIsUp(_) {
+    restart = choose_restart(edit run, edit limit) catch TimeIsUp(_) {
       return "time was up while a restart file was being checked"
     }
 
     if limit.comes_within(0s) { return "time was up before the model could be started" }
     save_count = run.ledger.saves.all.size
-    outcome = attempt.make(edit run, the_model, restart, limit)
+    outcome = attempt.make(edit run, the_model, restart, edit limit)
     prove ledger.carries_on(old run.ledger, run.ledger)
     explanation = outcome.explanation()
     verdict = judge(outcome, run.ledger.saves.all.size > save_count)
     if verdict is :end_slot or run.ledger.phase() is :finished { return explanation }
     if verdict is :failed_to_load and restart is some(id) {
-      record_failure(edit run, id, explanation)
+      record_failure(edit run, id, explanation, edit limit)
     }
 
     if limit.comes_within(settling_time) { return explanation }
@@ -232,9 +233,9 @@ fn run_until_stopped(edit run: Run, the_model: Model, limit: Deadline) -> Text {
 type TimeIsUp {}
 
 // Returns the best save whose restart file is still as it was sealed, or none for the start.
-fn choose_restart(edit run: Run, limit: Deadline) -> SaveId? {
+fn choose_restart(edit run: Run, edit limit: Deadline) -> SaveId? {
   // A check that the slot's end cut short is never held against its save, and ends the search.
-  claim before record_failure(_, _, _) { Deadline.comes_within never returned true }
+  claim before record_failure(_, _, _, _) { Deadline.comes_within never returned true }
   claim if Deadline.comes_within returned true { fails TimeIsUp }
 
   claim can_be_restored(old run.ledger.saves, run.ledger.saves)
@@ -256,18 +257,18 @@ fn choose_restart(edit run: Run, limit: Deadline) -> SaveId? {
     id = try run.ledger.saves.best()
 
     // Reading a huge file can take longer than the slot has left.
-    (found, is_time_up) = tasks.race(
-      () => run.ledger.saves.all[id].files.restart.flaw(run.dir, :contents),
+    (is_time_up, found) = tasks.race(
       () => limit.comes_within(forever),
+      () => run.ledger.saves.all[id].files.restart.flaw(run.dir, :contents),
     )
     if is_time_up { fail TimeIsUp {} }
     flaw = found else return id
-    record_failure(edit run, id, flaw)
+    record_failure(edit run, id, flaw, edit limit)
     say_passed_over(id, flaw)
   }
 }
 
-fn record_failure(edit run: Run, id: SaveId, reason: Str) {
+fn record_failure(edit run: Run, id: SaveId, reason: Str, edit limit: Deadline) {
   proved require run.ledger.saves.best() == id
   claim ledger.carries_on(old run.ledger, run.ledger)
   claim run.ledger.saves.all.size == old run.ledger.saves.all.size
@@ -276,7 +277,7 @@ fn record_failure(edit run: Run, id: SaveId, reason: Str) {
   }
 
   run.ledger.saves.demote(id, :failed(reason))
-  run.commit()
+  backlog.commit(run, edit limit)
 }
 
 fn say_passed_over(id: SaveId, reason: Str) { views.say("passing over save {id}: {reason}") }

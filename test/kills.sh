@@ -66,7 +66,7 @@ wait
 END
 
 expect_exit 0 init erring --until 1000
-expect_exit 1 run erring --slot 1m --margin 1s -- sh crowd
+expect_exit 1 run erring --slot 6s --margin 1s -- sh crowd
 survivors=$(grep -ls '^State:.[^Z]' $(sed 's|.*|/proc/&/status|' crowd-*.pid) || true)
 [ -z "$survivors" ] || fail "the model outlived a slot that ended with an error"
 expect_text err 'no such file or folder'

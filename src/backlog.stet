@@ -1,0 +1,55 @@
+// Once the model has been started, a ledger that can't be written doesn't end the slot. Its changes
+// wait in memory, and so do the messages that announce them.
+import io
+import ./deadline { Deadline }
+import ./ledger { Run }
+import ./views
+
+// `error` is that of the latest write, if it failed.
+pub type Backlog { error: io.Error? = none, news: List<Text> = [] }
+
+pub fn Backlog.new() -> Backlog { Backlog {} }
+
+pub fn Backlog.try_commit(edit self, run: Run) {
+  run.commit() catch error {
+    if @error is none {
+      views.say("can't write the ledger, and will keep trying: {error.unquoted()}")
+    }
+
+    @error = error
+    return
+  }
+
+  @error = none
+  for message in @news { views.say(message) }
+  @news.clear()
+}
+
+pub fn Backlog.retry(edit self, run: Run) {
+  if @error is not none { @try_commit(run) }
+}
+
+// Says something about the latest change, once that's on disk.
+pub fn Backlog.announce(edit self, message: Str) {
+  if @error is none { views.say(message) } else { @news.push(message) }
+}
+
+// Keeps trying until the ledger is on disk, or the deadline allows no more tries.
+pub fn Backlog.finish(edit self, run: Run, edit limit: Deadline) {
+  while @error is some(error) {
+    if not limit.wait_to_retry() { fail error }
+    @try_commit(run)
+  }
+}
+
+// Writes the ledger while no model is running. Trouble is waited out only if one has just ended.
+pub fn commit(run: Run, edit limit: Deadline) {
+  claim if succeeds {
+    last Run.commit(saved) returned _ and saved.ledger == run.ledger
+  }
+
+  if limit.time_to_retry() == 0s { return run.commit() }
+  var backlog = Backlog.new()
+  backlog.try_commit(run)
+  backlog.finish(run, edit limit)
+}
