@@ -404,3 +404,47 @@ test "wherever a slot that falls back to the start is cut off, the next tries th
     expect run_command(slot).stderr.starts_with("longrun: running the model from {origin}")
   })
 }
+
+// The times of the saves that the first attempt reported.
+fn reported_times() -> List<Int> {
+  report = read_file("r/attempts/1.report") else panic("the model was started")
+  report.lines().filter_map(line => line.strip_prefix("saved ")?.cut(' ').0.to_int())
+}
+
+// A simulated disk reads in no time, so a sync that's held up stands in for a huge file. The first
+// slot makes 11 syncs before the model starts, and then 4 to seal each save and 2 to record it.
+fn slow_seal(save: Int, time: Duration) -> Text {
+  "slow(Disk.sync_yielding, {12 + 6 * save}, {time})"
+}
+
+type Delay = Int where 1 <= it <= 200
+
+test "however long a seal takes, the slot ends in time, and keeps what it could" (
+  delay: Delay,
+  warned_at: Delay?,
+  is_second_save: Bool,
+  does_crash: Bool,
+) {
+  set_time_limit(120s)
+  with_run(() => {
+    // The model reports a save every 62 s. Any warning comes after the second.
+    slow_save = if is_second_save { 1 } else { 0 }
+    sealed_at = 62s * (slow_save + 1) + 1s * delay
+    asked_at = min(warned_at.map(seconds => 125s + 1s * seconds) else 210s, 210s)
+    quirks = if does_crash { "--crash-at 3" } else { "" }
+    messages = simulate(replay: slow_seal(slow_save, 1s * delay), () => {
+      wrapper = start_command("run r --slot 4m --margin 30s -- model --every 1 {quirks}")
+      wait(asked_at)
+      if warned_at is not none and wrapper.exit_code() is none { wrapper.signal(:term) }
+      expect wrapper.wait_for_exit(30s) == 75
+      wrapper.stderr()
+    })
+
+    was_dropped = messages.contains("the save at time {slow_save + 1} ")
+    expect messages.contains("--margin") == was_dropped
+    expect if was_dropped { sealed_at > asked_at + 27s } else { sealed_at < asked_at + 30s }
+    expect save_rows().map(row => row.to)
+      == if was_dropped { reported_times()[..slow_save] } else { reported_times()[..] }
+    finish()
+  })
+}
