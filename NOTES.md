@@ -2,7 +2,6 @@
 
 ## Open questions
 - **Should trouble that begins over 30 seconds after the model has ended get any time to clear?** It gets none, since the 30 seconds are counted from the model's end. So if the last save takes a minute to seal, one failed write of the ledger after that exits with 1. The wrapper could count from the end of the sealing instead.
-- **Should sealing stop at the slot's end?** The wrapper seals every reported save, however late that makes it: a 30 GB save took a 2 s slot to 26 s. A scheduler would kill it first, and the job script wouldn't see exit code 75. It could stop in time instead, and lose that save.
 
 ## Rules that must always hold
 1. The segments that I'm given cover simulated time from start to end, with no gap and no overlap, and each carries on from the one before it.
@@ -14,6 +13,7 @@
 7. A kill, a power cut or a second copy of the wrapper never damages the record of my run.
 8. A save whose files are intact is never given up because its folder is reached through a link.
 9. Trouble with the report or the ledger never costs my running model its request to save.
+10. A save that wasn't wholly sealed and recorded is never used or listed.
 
 ## Other rules that a user would notice
 The owner has settled these:
@@ -40,6 +40,9 @@ The rest:
 - A save at the same time as the one before is ignored. One that's past `--until` finishes the run, and its segment is listed whole.
 - The report and the ledger each have their own spells of trouble. Nothing is said when one clears, and a save is announced only once it's on disk.
 - The 30 seconds for trouble to clear begin each time that the model ends. They cover every write of the ledger, including those between attempts and the one that judges the slot. The model isn't started again meanwhile.
+- Sealing, and waiting for trouble to clear, stop a second before the slot's end, or a tenth of the margin if that's less, so that `run` has time to judge the slot and exit.
+- Saves go on being sealed while the ledger can't be written, and the 30 seconds don't cut a seal short.
+- The lines after a dropped save still have to keep the rules, so one that uses an earlier save's file name again still has that save abandoned.
 - If the report can't be read when time is up, the model is asked to save, even though it may still be loading.
 - While the model runs, messages that nobody reads are kept for later, up to 1 MB, and then dropped. At other times the wrapper waits for its reader.
 - A slot that ends with an error, or whose wrapper was killed, counts like any other, by the saves that it recorded.

@@ -38,7 +38,13 @@ chain has given up. Any command exits with 1 for an error, and 2 for a wrong com
 - **Stopping.** At `--margin` before the end, the model gets SIGUSR1, or what `--signal` names. If
   it's still running after three quarters of the margin, it's killed, with all that it started. The
   last quarter is for syncing and reading its last save, so allow for that. SIGTERM, SIGINT, SIGHUP,
-  SIGUSR1, SIGUSR2 or SIGXCPU to the wrapper brings all this forward.
+  SIGUSR1, SIGUSR2 or SIGXCPU to the wrapper brings all this forward, so that the slot ends at most
+  one margin later.
+- **Exiting in time.** `run` exits by the slot's end. A save that can't be sealed by then is dropped,
+  with any that were reported after it. The slot is judged by the earlier ones, and its explanation
+  gives the time of the first that it dropped. If you see that, use a larger `--margin`. A single
+  read or sync that the disk is slow to answer can still make `run` late, and so can output that
+  nobody reads.
 - **Disk trouble.** Once the model has been started, it isn't stopped by a report that can't be read,
   or a ledger that can't be written. The wrapper says what's wrong, once for each spell, and keeps
   trying. When the trouble clears, it records the saves that were reported meanwhile. If it's still
@@ -116,19 +122,28 @@ The numbers are those of the rules in NOTES.md.
   the `--until` in the ledger.
 - Abandoning a save abandons just that save and its descendants, and no later command brings one back.
 
-**Restart files (3)**
+**Restart files (3, 10)**
 - A save is entered only after both the files that it names have been synced and sealed. A seal holds
   the file's size, and the XXH64 of all its bytes, provided that it didn't change as it was read.
+- A model is started only from a save that's in the ledger on disk, and what `run` lists is that
+  ledger too.
 - Each attempt is given the furthest usable save's restart file, and only after that has been found
   to have its sealed size and checksum. A readable file that has both is never turned down.
-- The function that splits the report never returns a line that's cut short. Parsing the lines, and
-  that each reported save gets entered, are only tested.
+- The function that splits the report never returns a line that's cut short, and the one that acts on
+  the lines enters no save after one that it couldn't seal. Parsing the lines, that each other
+  reported save gets entered once, and the explanation of a dropped one are only tested.
 
-**Stopping (4)**
+**Stopping (4, 9)**
 - The deadline is `--margin` before the slot's end, and no wait for it is set to end later. The time
   that the model then gets runs up to the last quarter of the margin, and not into it.
 - At the deadline, a model is sent its signal before it's killed, unless it's still loading. Telling
   that is only tested.
+- The task that follows the report can't fail, and kills the model only for a line that breaks the
+  rules, or a reported file that can't be sealed. Once the model has been started, its attempt ends
+  with an error only after the wait for trouble to clear has run out.
+- The time that's worked out for sealing, or for that wait, never runs past the slot's end. The wait's
+  lasts until 30 seconds after the model's end, or the slot's last second. That the model's end and
+  each signal are noted when they happen, and that `run` then exits in time, are only tested.
 - An attempt doesn't end, even with an error, until the system says that the model and all that it
   started have ended.
 - That waits end on time, that signals arrive, that neither a huge file nor unread messages hold up
@@ -167,9 +182,10 @@ The numbers are those of the rules in NOTES.md.
 All the rest, including that a run with a working model gets to its end, and that links are followed
 (8). src/faults.tests plays whole runs with simulated kills, power cuts, failing disks and moved
 folders. It checks that the listed files hold each step once, and that no good save is thrown away
-or computed again. src/main.tests runs pairs of commands at the same time. The scripts in test/ use
-real processes. It hasn't been tried under a real scheduler, with MPI, or on a network file system.
-A disk that hangs can hold up the request to save.
+or computed again. src/trouble.tests checks that a slot whose disk trouble clears goes just as an
+untroubled one does. src/main.tests runs pairs of commands at the same time. The scripts in test/
+use real processes. It hasn't been tried under a real scheduler, with MPI, or on a network file
+system. A disk that hangs can hold up the request to save.
 
 The ledger's rules, and a restart file's checksum, are checked at run time before each use. The
 checksum notices accidents, and not forgery. That a reported file is complete, and covers the time

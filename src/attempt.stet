@@ -10,7 +10,7 @@ import ./ledger { Run }
 import ./model { Briefing, Model }
 import ./recorder { BadReport, Recorder }
 import ./reports
-import ./saves { SaveId }
+import ./saves { SaveId, Time }
 import ./seals
 import ./views
 
@@ -26,7 +26,8 @@ pub type Ending =
 // What happened when time was up.
 pub type Stop = still_loading | obeyed(exec.StopResult) | too_slow
 
-pub data Outcome { has_loaded: Bool, ending: Ending, log: Text }
+// `first_dropped` is the time of the first save that couldn't be sealed before the slot's end.
+pub data Outcome { has_loaded: Bool, ending: Ending, log: Text, first_dropped: Time? = none }
 
 pub fn Outcome.explanation(self) -> Text {
   what = match @ending {
@@ -39,7 +40,10 @@ pub fn Outcome.explanation(self) -> Text {
     :stopped(:too_slow) => "the model was asked to save and exit, took too long, and was killed"
   }
 
-  "{what} (see {@log})"
+  ending = "{what} (see {@log})"
+  time = @first_dropped else return ending
+  "{ending}; the save at time {time} couldn't be sealed before the slot's end, so it was dropped, "
+    + "with any after it: try a larger --margin"
 }
 
 spec fn has_model_ended() -> Bool { Exec.has_ended returned true }
@@ -50,6 +54,9 @@ pub fn make(edit run: Run, the_model: Model, restart: SaveId?, edit limit: Deadl
   claim Model.start.calls.size <= 1
   claim if succeeds { Model.start called or Deadline.comes_within returned true }
   claim Model.start never returned _ or has_model_ended()
+
+  // Once it has been started, the attempt fails only if trouble outlasts the wait for it to clear.
+  claim succeeds or Model.start never returned _ or Deadline.wait_to_retry returned false
 
   // It's asked to save by its own signal.
   claim before keep_time(_, signal, _, _) { signal == the_model.save_signal }
@@ -136,36 +143,16 @@ pub fn make(edit run: Run, the_model: Model, restart: SaveId?, edit limit: Deadl
   // A message that nobody reads would block every task, and this has it kept for later instead.
   // It comes after the model's start, since a server's child has fewer rights.
   _serving = serving.begin()
-
-  // Sealing a large save takes a while, so the clock is watched by a task of its own. A task can't
-  // edit `limit`, so it hands back a copy.
-  var bad_report: Text? = none
-  (_, (ending, updated)) = tasks.all(
-    () => bad_report = follow(edit run, edit record, child),
-    () => {
-      var own = copy limit
-      how = keep_time(child, the_model.save_signal, edit own, report)
-      own.note_model_end()
-      (how, own)
-    },
-  )
-  limit = updated
-
-  // Any trouble that has outlasted the model gets a little longer to clear.
-  while record.read_error is some(error) {
-    if not limit.wait_to_retry() { fail error }
-    bad_report = follow(edit run, edit record, child)
-  }
-
-  record.backlog.finish(run, edit limit)
+  (bad_report, ending) = watch(edit run, edit record, child, the_model.save_signal, edit limit)
 
   // Once time is up, nothing that the model said may pass for a failure to load.
   has_loaded = record.has_loaded()
+  first_dropped = record.first_dropped
   if bad_report is some(explanation) and (has_loaded or ending is not :stopped(_)) {
-    return Outcome { has_loaded, ending: :bad_report(explanation), log }
+    return Outcome { has_loaded, ending: :bad_report(explanation), log, first_dropped }
   }
 
-  Outcome { has_loaded, ending, log }
+  Outcome { has_loaded, ending, log, first_dropped }
 }
 
 // This may be a link to another disk.
@@ -180,6 +167,51 @@ fn claim_number(edit run: Run, edit limit: Deadline) -> Size {
   while io.exists("{attempts_folder(run)}/{run.ledger.attempts}") { run.ledger.attempts += 1 }
   backlog.commit(run, edit limit)
   run.ledger.attempts
+}
+
+// Sees the model to its end, and its saves onto the disk. Returns what was wrong with its report,
+// if anything, and how it ended.
+fn watch(
+  edit run: Run,
+  edit record: Recorder,
+  child: exec.Child,
+  signal: model.SaveSignal,
+  edit limit: Deadline,
+) -> (Text?, Ending) {
+  claim record.has_loaded() == (old record.has_loaded() or recorder.has_ever_loaded())
+  claim if not record.has_loaded() { run.ledger.saves == old run.ledger.saves }
+  claim ledger.carries_on(old run.ledger, run.ledger)
+  claim recorder.spares_saves(old run.ledger.saves, run.ledger.saves, old record.first_save)
+
+  report = record.report
+
+  // Sealing a large save takes a while, so the clock is watched by a task of its own, which cancels
+  // the sealing at the slot's end. A task can't edit `limit`, so it hands back a copy.
+  (found, (ending, updated)) = tasks.race(
+    () => follow(edit run, edit record, child),
+    () => {
+      var own = limit
+      how = tasks.uncanceled(forever, () => keep_time(child, signal, edit own, report))
+      own.note_model_end()
+      (how, own.wait_for_cutoff())
+    },
+  )
+  var bad_report = found
+  limit = updated
+
+  // Any trouble that has outlasted the model gets a little longer to clear.
+  if record.retry_read(edit limit) is some(added) {
+    (bad_report, limit) = tasks.race(
+      () => {
+        record.catch_up(edit run, added) catch BadReport(bad) { return some(bad.explanation) }
+        none
+      },
+      () => limit.wait_for_cutoff(),
+    )
+  }
+
+  record.backlog.finish(run, edit limit)
+  (bad_report, ending)
 }
 
 // Records saves until the model ends. If its report goes wrong, this kills it, and says why.
@@ -206,7 +238,9 @@ fn follow(edit run: Run, edit record: Recorder, child: exec.Child) -> Text? {
 
     // The report is read after this wait, so the last read has all that the model wrote.
     has_ended = ends_within(child, poll_interval)
-    record.catch_up(edit run) catch BadReport(bad) {
+    record.backlog.retry(run)
+    added = record.read_added()
+    record.catch_up(edit run, added) catch BadReport(bad) {
       kill(child)
       return bad.explanation
     }

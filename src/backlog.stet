@@ -1,6 +1,7 @@
 // Once the model has been started, a ledger that can't be written doesn't end the slot. Its changes
 // wait in memory, and so do the messages that announce them.
 import io
+import tasks
 import ./deadline { Deadline }
 import ./ledger { Run }
 import ./views
@@ -10,8 +11,9 @@ pub type Backlog { error: io.Error? = none, news: List<Text> = [] }
 
 pub fn Backlog.new() -> Backlog { Backlog {} }
 
+// A save that was sealed in time is recorded, even if the slot's end has since canceled this task.
 pub fn Backlog.try_commit(edit self, run: Run) {
-  run.commit() catch error {
+  tasks.uncanceled(forever, () => run.commit()) catch error {
     if @error is none {
       views.say("can't write the ledger, and will keep trying: {error.unquoted()}")
     }
@@ -36,6 +38,10 @@ pub fn Backlog.announce(edit self, message: Str) {
 
 // Keeps trying until the ledger is on disk, or the deadline allows no more tries.
 pub fn Backlog.finish(edit self, run: Run, edit limit: Deadline) {
+  // It never gives up on an old error, which may have cleared while a save was being sealed.
+  claim if fails { Run.commit failed _ }
+
+  @retry(run)
   while @error is some(error) {
     if not limit.wait_to_retry() { fail error }
     @try_commit(run)

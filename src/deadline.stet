@@ -16,7 +16,7 @@ pub type Deadline {
   margin: Duration,
   signals: read SignalQueue,
   model_ended_at: MonotonicTime? = none,
-}
+} where margin > 0s
 
 // This uses the steady clock, so setting the machine's date doesn't move it.
 pub fn Deadline.new(slot: Duration, margin: Duration, signals: SignalQueue) -> Deadline {
@@ -41,6 +41,8 @@ pub fn Deadline.comes_within(edit self, time: Duration) -> Bool {
 
   // A wait is rounded down to whole milliseconds, so it can end just short of its time.
   loop {
+    invariant @save_at == old @save_at
+
     if @is_warned_within(max(until - Clock.monotonic(), 0s)) { return true }
     if Clock.monotonic() >= until or tasks.sleep(1ms) is not :woke { break }
   }
@@ -82,7 +84,30 @@ pub fn Deadline.time_to_save(self) -> Duration {
 // How long the wrapper may go on trying to record saves. It keeps the last moment of the slot for
 // judging it, and exiting.
 fn Deadline.time_to_record(self, now: MonotonicTime) -> Duration {
+  // It stops in the slot's last second, and never in the time that the model is given.
+  claim {
+    left = @margin.micros() - (now - @save_at).micros()
+    reserve = min(1_000_000, @margin.micros() / 4)
+    min(left, @margin.micros()) - reserve <= result.micros() <= max(left, 0)
+  }
+
   max(@margin - min(@margin / 10, 1s) - (now - @save_at), 0s)
+}
+
+// Waits until there's no more time to record saves, or the task is canceled. Returns the deadline
+// as any signal has left it.
+pub fn Deadline.wait_for_cutoff(take self) -> Deadline {
+  claim before SignalQueue.next(_, wait) {
+    last Deadline.time_to_record returned left and wait == left
+  }
+
+  while not tasks.is_canceled() {
+    left = @time_to_record(Clock.monotonic())
+    if left < 1ms { break }
+    _ = @is_warned_within(left)
+  }
+
+  self
 }
 
 pub fn Deadline.note_model_end(edit self) { @model_ended_at = Clock.monotonic() }
@@ -95,14 +120,15 @@ pub fn Deadline.time_to_retry(self) -> Duration {
   claim if @model_ended_at is some(ended_at) {
     last Clock.monotonic returned now and {
       in_slot = @margin.micros() - (now - @save_at).micros()
-      after_model = 30_000_000 - (now - ended_at).micros()
+      after_model = 30_000_000 - max((now - ended_at).micros(), 0)
       min(in_slot - 1_000_000, after_model) <= result.micros() <= max(min(in_slot, after_model), 0)
     }
   }
 
   ended_at = @model_ended_at else return 0s
   now = Clock.monotonic()
-  min(max(patience - (now - ended_at), 0s), @time_to_record(now))
+  waited = max(now - ended_at, 0s)
+  min(max(patience - waited, 0s), @time_to_record(now))
 }
 
 // Pauses before another try, or returns false if it's time to give up.

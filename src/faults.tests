@@ -448,3 +448,43 @@ test "however long a seal takes, the slot ends in time, and keeps what it could"
     finish()
   })
 }
+
+test "a save that was written over is abandoned, even if that's reported after a dropped save" {
+  with_run(() => {
+    messages = simulate(replay: slow_seal(1, 5m), () => {
+      wrapper = start_command("run r --slot 4m --margin 30s -- model --every 1")
+      wait(200s)
+      path = "r/attempts/1.report"
+      report = read_file(path) else panic("the model was started")
+      write_file(path, "{report}saved 4 other out-1\n")
+      expect wrapper.wait_for_exit(40s) == 75
+      wrapper.stderr()
+    })
+
+    expect messages.contains("used a file name twice") and messages.contains("the save at time 2 ")
+    expect save_rows().map(row => row.is_abandoned()) == [true]
+  })
+}
+
+fn chmod(path: Path, mode: Int) {
+  main_host().run_function(() => file_details.chmod(path, mode) catch e { panic("{e}") })
+}
+
+test "trouble that clears before or during a slow seal doesn't change how the slot ends" {
+  with_run(() => {
+    simulate(replay: slow_seal(1, 5m), () => {
+      // Both saves are read at once, after the model has ended. The first can't be recorded yet.
+      wrapper = start_command(slot)
+      wait(1s)
+      chmod("r/attempts/1.report", 0o200)
+      chmod("r/ledger.json", 0o444)
+      wait(215s)
+      chmod("r/attempts/1.report", 0o644)
+      wait(5s)
+      chmod("r/ledger.json", 0o644)
+      expect wrapper.wait_for_exit(19s) == 75
+    })
+
+    expect check_history() == 2 and run_command("status r").stdout.contains("the save at time 3 ")
+  })
+}

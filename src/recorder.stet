@@ -1,23 +1,28 @@
 // Follows the report of a running model, and enters each save in the ledger.
 import io
+import tasks
 import ./backlog { Backlog }
+import ./deadline { Deadline }
 import ./ledger { Run }
 import ./reports { Announced, Breach, Reader }
-import ./saves { Files, SaveId, Saves }
+import ./saves { Files, SaveId, Saves, Time }
 import ./seals { Name, Seal }
 import ./views
 
 // The model broke its side of the bargain, or reported a file that can't be sealed.
 pub data BadReport { explanation: Text }
 
+type TooLate {}
+
 pub type Recorder {
-  report: Path,
+  pub readonly report: Path,
   folder: Text,  // where the model writes, below the run's folder
   reader: Reader,
   bytes_read: Size = 0,
-  pub readonly tip: SaveId?,                  // the parent of the next save
-  pub readonly first_save: SaveId,            // Those before this one were made by other attempts.
-  pub readonly read_error: io.Error? = none,  // that of the latest read of the report, if it failed
+  pub readonly tip: SaveId?,                 // the parent of the next save
+  pub readonly first_save: SaveId,           // Those before this one were made by other attempts.
+  read_error: io.Error? = none,              // that of the latest read of the report, if it failed
+  pub readonly first_dropped: Time? = none,  // that of the save that time ran out on
   pub backlog: Backlog = Backlog.new(),
 }
 
@@ -55,8 +60,8 @@ pub spec fn has_reused_a_name() -> Bool {
   any reports.Reader.read failed breach { breach is :reused_names(_) }
 }
 
-// Acts on the lines that have been added to the report since the last call.
-pub fn Recorder.catch_up(edit self, edit run: Run) {
+// Acts on the whole lines in what `read_added` has just returned.
+pub fn Recorder.catch_up(edit self, edit run: Run, added: [u8]) {
   claim @has_loaded() == (old @has_loaded() or has_ever_loaded())
   claim @first_save == old @first_save
   claim ledger.carries_on(old run.ledger, run.ledger)
@@ -64,7 +69,7 @@ pub fn Recorder.catch_up(edit self, edit run: Run) {
 
   // Until the model has loaded, nothing that it reports can touch a save.
   claim if not @has_loaded() {
-    run.ledger.saves == old run.ledger.saves and @tip == old @tip
+    not old @has_loaded() and run.ledger.saves == old run.ledger.saves and @tip == old @tip
   }
 
   claim before Run.commit(saved) {
@@ -77,8 +82,13 @@ pub fn Recorder.catch_up(edit self, edit run: Run) {
     not old @has_loaded() and old @tip is not none and last Reader.read returned :loaded
   }
 
-  @backlog.retry(run)
-  added = @read_added()
+  // No save is entered after one that couldn't be sealed, and that one's time is remembered.
+  claim before Saves.add(_, _, _, _) { old @first_dropped is none and seals.seal never failed _ }
+  claim if succeeds and seals.seal failed _ { @first_dropped is not none }
+  claim @first_dropped == old @first_dropped
+    or (old @first_dropped is none
+      and any Recorder.record(_, _, save) failed _ { @first_dropped == save.time })
+
   whole = reports.whole_lines(added)
   @bytes_read += whole.size
   for line in whole.split('\n') {
@@ -87,6 +97,10 @@ pub fn Recorder.catch_up(edit self, edit run: Run) {
     invariant keeps_usable(old run.ledger.saves, run.ledger.saves)
     invariant if not @has_loaded() { not old @has_loaded() and @tip == old @tip }
     invariant @first_save == old @first_save
+    invariant if seals.seal failed _ { @first_dropped is not none }
+    invariant @first_dropped == old @first_dropped
+      or (old @first_dropped is none
+        and any Recorder.record(_, _, save) failed _ { @first_dropped == save.time })
 
     if line.trim().is_empty() { continue }
     event = @reader.read(line) catch breach {
@@ -95,7 +109,9 @@ pub fn Recorder.catch_up(edit self, edit run: Run) {
     }
 
     match event {
-      :saved(save) => @record(edit run, save)
+      // Later lines are still read, since one may show that an earlier save was written over.
+      :saved(_) if @first_dropped is not none => {}
+      :saved(save) => @record(edit run, save) catch TooLate(_) { @first_dropped = save.time }
       :loaded => {
         @uphold_failures(edit run)
         if @tip is not none { @abandon_suspects(edit run) }
@@ -105,11 +121,13 @@ pub fn Recorder.catch_up(edit self, edit run: Run) {
   }
 }
 
-// Returns the part of the report that hasn't been acted on, or nothing if it can't be read just
-// now.
-fn Recorder.read_added(edit self) -> List<u8> {
+// Returns the rest of the report, or nothing if it can't be read just now.
+pub fn Recorder.read_added(edit self) -> List<u8> {
   // The file is opened afresh each time, which is what makes NFS show another machine's writes.
-  added = io.open(@report).reader(at: @bytes_read).read_all() catch error {
+  added = tasks.uncanceled(
+    forever,
+    () => io.open(@report).reader(at: @bytes_read).read_all(),
+  ) catch error {
     if @read_error is none {
       views.say("can't read the report, and will keep trying: {error.unquoted()}")
     }
@@ -119,6 +137,17 @@ fn Recorder.read_added(edit self) -> List<u8> {
   }
 
   @read_error = none
+  added
+}
+
+// If the last read failed, tries it again for as long as the deadline allows.
+pub fn Recorder.retry_read(edit self, edit limit: Deadline) -> List<u8>? {
+  var added: List<u8>? = none
+  while @read_error is some(error) {
+    if not limit.wait_to_retry() { fail error }
+    added = @read_added()
+  }
+
   added
 }
 
@@ -186,6 +215,7 @@ fn Recorder.record(edit self, edit run: Run, save: Announced) {
 
 fn Recorder.seal(self, run: Run, file: reports.FileName) -> Seal {
   seals.seal(run.dir, @name_of(file)) catch e {
+    if tasks.is_canceled() { fail TooLate {} }
     fail BadReport { explanation: "the model reported a save that can't be kept: {e.unquoted()}" }
   }
 }
