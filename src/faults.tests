@@ -197,6 +197,7 @@ fn move_and_link(folder: Path) {
       place: Path = "/big/{io.list_names("/big").size}"
       io.rename(folder, place)
       file_details.make_symlink(place.any_links(), folder)
+      io.sync_parent(folder)  // Otherwise a power cut could take the link away.
     } catch e {
       panic("{e}")
     }
@@ -317,6 +318,10 @@ test "no two mishaps in a row cost a run that's under way a good save" {
     :abandoned(1),
   ]
   check_mishaps([:nothing, each(mishaps), each(mishaps)])
+}
+
+test "saves behind a link outlast a power cut" {
+  check_mishaps([:nothing, each(Mishap.moved_all_attempts, :moved_attempt(1)), :power_cut(0)])
 }
 
 test "moving folders changes nothing that a run does or prints, even in the middle of a slot" {
