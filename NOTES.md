@@ -1,7 +1,8 @@
 # Notes
 
 ## Open questions
-- **Should trouble that begins over 30 seconds after the model has ended get any time to clear?** It gets none, since the 30 seconds are counted from the model's end. So if the last save takes a minute to seal, one failed write of the ledger after that exits with 1. The wrapper could count from the end of the sealing instead.
+- **Should `prune` judge a slot whose wrapper was killed?** It does so first, as `run`, `abandon` and `resume` do, so that it prunes the history that the next slot will see. That gives back the saves that had failed in that slot, so `segments` may then list more than it did. `--dry-run` prints the same list, but writes nothing.
+- **If the save that `--every` keeps has lost its restart file, should the next one be kept in its place?** It isn't. So pruning with one T and then another keeps only the saves that suit both.
 
 ## Rules that must always hold
 1. The segments that I'm given cover simulated time from start to end, with no gap and no overlap, and each carries on from the one before it.
@@ -14,6 +15,9 @@
 8. A save whose files are intact is never given up because its folder is reached through a link.
 9. Trouble with the report or the ledger never costs my running model its request to save.
 10. A save that wasn't wholly sealed and recorded is never used or listed.
+11. Nothing is deleted unless I ask for pruning. Pruning deletes only recorded restart files, and never one that its rules keep, going by the ledger that's on disk at that moment.
+12. Pruning, even if it's killed halfway, never changes my list of segments, or the save that the next slot restarts from, so long as the kept files are intact.
+13. Pruning never holds up the request to save, or the exit.
 
 ## Other rules that a user would notice
 The owner has settled these:
@@ -25,9 +29,10 @@ The owner has settled these:
 - **A model that has saved at `--until`** is trusted to exit. One that doesn't uses the rest of the slot, and its later segments are listed too.
 - **An ignored signal** is left alone, so the model inherits it from the job script.
 - **The lock file** is made with mode 0600, and the wrapper never changes that.
+- **The 30 seconds for trouble to clear** count from the model's end, or from the end of sealing its saves if that's later.
 
 The rest:
-- The wrapper deletes nothing. Old restart files may be deleted by hand, which only leaves fewer to back up to.
+- Old restart files may be deleted by hand, which only leaves fewer to back up to.
 - Output may be moved away during a run. It's looked for only when the segments are listed, and its loss never makes the wrapper redo work unasked.
 - A slot that retries the suspects is still judged from where the last one left the run.
 - A model that ends early, having made a new save, is started again in the same slot. One that made none ends the slot.
@@ -39,7 +44,7 @@ The rest:
 - A report that breaks the rules, or names a missing file, kills the model and ends the slot. Its earlier saves are kept, apart from any from the first whose file name it used again.
 - A save at the same time as the one before is ignored. One that's past `--until` finishes the run, and its segment is listed whole.
 - The report and the ledger each have their own spells of trouble. Nothing is said when one clears, and a save is announced only once it's on disk.
-- The 30 seconds for trouble to clear begin each time that the model ends. They cover every write of the ledger, including those between attempts and the one that judges the slot. The model isn't started again meanwhile.
+- The 30 seconds for trouble to clear begin afresh for each attempt, and time spent pruning doesn't use them up. They cover every write of the ledger, including those between attempts and the one that judges the slot. The model isn't started again meanwhile.
 - Sealing, and waiting for trouble to clear, stop a second before the slot's end, or a tenth of the margin if that's less, so that `run` has time to judge the slot and exit.
 - Saves go on being sealed while the ledger can't be written, and the 30 seconds don't cut a seal short.
 - The lines after a dropped save still have to keep the rules, so one that uses an earlier save's file name again still has that save abandoned.
@@ -47,4 +52,9 @@ The rest:
 - While the model runs, messages that nobody reads are kept for later, up to 1 MB, and then dropped. At other times the wrapper waits for its reader.
 - A slot that ends with an error, or whose wrapper was killed, counts like any other, by the saves that it recorded.
 - Of two usable saves at the same time, the newer is chosen. Saves are numbered from 0, and slots and attempts from 1.
-- While a slot is running, `status` and `segments` work, and `run`, `abandon` and `resume` are refused.
+- While a slot is running, `status` and `segments` work, and `run`, `prune`, `abandon` and `resume` are refused.
+- A restart file that can't be looked at, as in a folder that's closed to this user, doesn't count among the N. If it's due to go, it counts as one that can't be deleted, even in a dry run.
+- A pruned file that's back at its right size is like any other: `status` names it, the model may be restarted from it, and it may be pruned again.
+- A slot that records no save prunes nothing. A file that it can't delete is tried again at each later save.
+- A model that ends early is started again only once its saves' pruning is over.
+- `abandon` names the restart by the usable saves alone, even if the next slot will first retry a suspect, or the run is still finished.
