@@ -192,14 +192,15 @@ fn watch(
     () => {
       var own = limit
       how = tasks.uncanceled(forever, () => keep_time(child, signal, edit own, report))
-      own.note_model_end()
+      own.note_end_of_work(Clock.monotonic())
       (how, own.wait_for_cutoff())
     },
   )
   var bad_report = found
   limit = updated
+  if record.sealed_at is some(time) { limit.note_end_of_work(time) }
 
-  // Any trouble that has outlasted the model gets a little longer to clear.
+  // Any trouble that has outlasted the model and the sealing gets a little longer to clear.
   if record.retry_read(edit limit) is some(added) {
     (bad_report, limit) = tasks.race(
       () => {
@@ -208,6 +209,7 @@ fn watch(
       },
       () => limit.wait_for_cutoff(),
     )
+    if record.sealed_at is some(time) { limit.note_end_of_work(time) }
   }
 
   record.backlog.finish(run, edit limit)

@@ -6,7 +6,7 @@ import unix
 // Schedulers use any of these to warn that a job is about to be killed.
 pub const warnings: List<unix.SignalKind> = [:term, :int, :hup, :usr1, :usr2, :xcpu]
 
-// How long after the model's end the wrapper waits for disk trouble to clear.
+// How long the wrapper waits for disk trouble to clear, once an attempt's work has ended.
 const patience = 30s
 const retry_interval = 100ms
 
@@ -15,7 +15,7 @@ pub type Deadline {
   save_at: MonotonicTime,
   margin: Duration,
   signals: read SignalQueue,
-  model_ended_at: MonotonicTime? = none,
+  work_ended_at: MonotonicTime? = none,  // the later of the model's end, and that of its sealing
 } where margin > 0s
 
 // This uses the steady clock, so setting the machine's date doesn't move it.
@@ -110,22 +110,25 @@ pub fn Deadline.wait_for_cutoff(take self) -> Deadline {
   self
 }
 
-pub fn Deadline.note_model_end(edit self) { @model_ended_at = Clock.monotonic() }
+// Notes when the model ended, or the sealing of its saves did.
+pub fn Deadline.note_end_of_work(edit self, at: MonotonicTime) {
+  @work_ended_at = max(@work_ended_at else at, at)
+}
 
 // How much longer the wrapper waits for trouble to clear, while no model is running.
 pub fn Deadline.time_to_retry(self) -> Duration {
-  claim if @model_ended_at is none { result == 0s }
+  claim if @work_ended_at is none { result == 0s }
 
-  // It's until 30 s after the model's end, or if that's sooner, the last second of the slot.
-  claim if @model_ended_at is some(ended_at) {
+  // It's until 30 s after the work's end, or if that's sooner, the last second of the slot.
+  claim if @work_ended_at is some(ended_at) {
     last Clock.monotonic returned now and {
       in_slot = @margin.micros() - (now - @save_at).micros()
-      after_model = 30_000_000 - max((now - ended_at).micros(), 0)
-      min(in_slot - 1_000_000, after_model) <= result.micros() <= max(min(in_slot, after_model), 0)
+      after_work = 30_000_000 - max((now - ended_at).micros(), 0)
+      min(in_slot - 1_000_000, after_work) <= result.micros() <= max(min(in_slot, after_work), 0)
     }
   }
 
-  ended_at = @model_ended_at else return 0s
+  ended_at = @work_ended_at else return 0s
   now = Clock.monotonic()
   waited = max(now - ended_at, 0s)
   min(max(patience - waited, 0s), @time_to_record(now))

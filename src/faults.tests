@@ -493,3 +493,22 @@ test "trouble that clears before or during a slow seal doesn't change how the sl
     expect check_history() == 2 and run_command("status r").stdout.contains("the save at time 3 ")
   })
 }
+
+test "trouble gets 30 seconds from the end of a slow seal, unless the slot ends first" {
+  with_run(() => {
+    // The model saves and ends after 92 s, and that save is sealed a minute later.
+    (margin, cleared_at, code) = each((5m, 181s, 75), (5m, 183s, 1), (80s, 170s, 1))
+    simulate(replay: slow_seal(0, 1m), () => {
+      wrapper = start_command("run r --slot {90s + margin} --margin {margin} -- model")
+      wait(1s)
+      chmod("r/ledger.json", 0o444)
+      expect wrapper.wait_for_exit(cleared_at - 3s) is none
+      wait(2s)
+      expect wrapper.exit_code() == if code == 1 { some(1) } else { none }
+      chmod("r/ledger.json", 0o644)
+      expect wrapper.wait_for_exit(1s) == code
+    })
+
+    expect check_history() == if code == 75 { 1 } else { 0 }
+  })
+}

@@ -19,10 +19,11 @@ pub type Recorder {
   folder: Text,  // where the model writes, below the run's folder
   reader: Reader,
   bytes_read: Size = 0,
-  pub readonly tip: SaveId?,                 // the parent of the next save
-  pub readonly first_save: SaveId,           // Those before this one were made by other attempts.
-  read_error: io.Error? = none,              // that of the latest read of the report, if it failed
+  pub readonly tip: SaveId?,  // the parent of the next save
+  pub readonly first_save: SaveId,  // Those before this one were made by other attempts.
+  read_error: io.Error? = none,  // that of the latest read of the report, if it failed
   pub readonly first_dropped: Time? = none,  // that of the save that time ran out on
+  pub readonly sealed_at: MonotonicTime? = none,  // when the latest seal ended, even if it failed
   pub backlog: Backlog = Backlog.new(),
 }
 
@@ -213,11 +214,15 @@ fn Recorder.record(edit self, edit run: Run, save: Announced) {
   @backlog.announce("save {id} is at time {save.time}")
 }
 
-fn Recorder.seal(self, run: Run, file: reports.FileName) -> Seal {
-  seals.seal(run.dir, @name_of(file)) catch e {
+fn Recorder.seal(edit self, run: Run, file: reports.FileName) -> Seal {
+  sealed = seals.seal(run.dir, @name_of(file)) catch e {
+    @sealed_at = Clock.monotonic()
     if tasks.is_canceled() { fail TooLate {} }
     fail BadReport { explanation: "the model reported a save that can't be kept: {e.unquoted()}" }
   }
+
+  @sealed_at = Clock.monotonic()
+  sealed
 }
 
 fn Recorder.name_of(self, file: Str) -> Name {

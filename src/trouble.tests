@@ -62,7 +62,10 @@ test "trouble never costs the model its save, and once it clears, it costs nothi
 ) {
   set_time_limit(120s)
   with_run(() => {
-    (margin, last_second) = if is_margin_short { (20s, 210) } else { (2m, model_end + 30) }
+    // The last save is sealed once the report can be read, unless the wrapper has given up by then.
+    readable_at = max(report?.end() else 0, model_end)
+    work_end = if readable_at <= model_end + 30 { readable_at } else { model_end }
+    (margin, last_second) = if is_margin_short { (20s, 210) } else { (2m, work_end + 30) }
     began = Clock.monotonic()
     wrapper = start_command(slot(margin))
     for second in 60..=last_second {
