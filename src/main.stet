@@ -8,6 +8,8 @@ import ./attempt
 import ./deadline { Deadline }
 import ./ledger { Ledger, Refused }
 import ./model { Model, SaveSignal }
+import ./pruner { Pruner }
+import ./retention { Policy, Positive }
 import ./saves { SaveId, Time }
 import ./seals { Depth }
 import ./segments
@@ -21,6 +23,7 @@ type Longrun =
   | run(dir: cli.File, model: cli.Setting, arguments: List<Text>, Timing)  // use one slot
   | status(dir: cli.File)  // show the run's slots and saves
   | segments(dir: cli.File, Listing)  // list the output that makes up the history
+  | prune(dir: cli.File, Pruning)  // delete old restart files
   | abandon(dir: cli.File, save: SaveId)  // abandon a save, and all that descend from it
   | resume(dir: cli.File)  // let a chain that has given up go on
 
@@ -40,7 +43,13 @@ data Listing {
   verify: Bool,  // check each file's checksum, and not just its size
 }
 
+data Pruning {
+  keep: Positive,    // keep the restart files of the N furthest saves
+  every: Positive?,  // and of the first save at or past each multiple of T from the start
+}
+
 Longrun is cli.Cli
+Pruning is cli.Cli { keep as "--keep N", every as "--every T" }
 Listing is cli.Cli
 Timing is cli.Cli { signal as "--signal" }
 Plan is cli.Cli { from as "--from TIME", until as "--until TIME" }
@@ -52,7 +61,7 @@ claim before ledger.Run.commit(run) {
   last ledger.load returned found and ledger.carries_on(found, run.ledger)
 }
 
-// Nothing is deleted, renamed or written in place, apart from the model's log.
+// Only pruning deletes, and nothing is renamed or written in place, apart from the model's log.
 claim never uses files except [
   files.read,
   io.make_folders,
@@ -62,7 +71,10 @@ claim never uses files except [
   io.sync,
   io.sync_parent,
   Model.start,
+  seals.Seal.delete,
 ]
+
+claim never uses seals.Seal.delete except [Pruner.prune]
 
 // The model is started in no other way than by an attempt.
 claim never uses programs except [attempt.make]
@@ -147,6 +159,18 @@ fn list_segments(dir: cli.File, listing: Listing) -> u8 {
   conclude(saved)
 }
 
+fn prune(dir: cli.File, options: Pruning) -> u8 {
+  var run = ledger.open(dir.path())
+  var the_pruner = Pruner.new(Policy { keep: options.keep, every: options.every })
+  tally = the_pruner.prune(edit run)
+  pruner.sync_deletions(run)
+  for failure in tally.failures { views.say(failure.message()) }
+  io.write_stdout(system.raw_name_bytes(tally.list(run.ledger.saves, dir.text())))
+  views.say("pruned {tally.totals(run.ledger.saves)}")
+  if the_pruner.has_unmarked { run.commit() }
+  if tally.failures.is_empty() { 0 } else { 1 }
+}
+
 fn abandon(dir: Path, id: SaveId) {
   claim if succeeds {
     last ledger.Run.commit(saved) returned _
@@ -202,8 +226,9 @@ fn carry_out(command: Longrun) -> u8 {
       ledger.create(dir.path(), Ledger.new(plan.from, plan.until, plan.max_stalls))
     :run(dir, program, arguments, timing) =>
       return run_slot(dir, Model { program, arguments, save_signal: timing.signal }, timing)
-    :status(dir) => io.write_stdout(views.status(ledger.load(dir.path())))
+    :status(dir) => io.write_stdout(views.status(ledger.load(dir.path()), dir.path()))
     :segments(dir, listing) => return list_segments(dir, listing)
+    :prune(dir, options) => return prune(dir, options)
     :abandon(dir, id) => abandon(dir.path(), id)
     :resume(dir) => resume(dir.path())
   }

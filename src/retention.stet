@@ -25,14 +25,11 @@ pub fn Policy.unwanted(self, saves: Saves, is_there: [Bool]) -> List<Bool> {
 }
 
 // The save that the model loaded in the attempt that made the history's furthest one. It's none if
-// that attempt began at the start.
+// that attempt began at the start. Each attempt has its own folder, in a ledger of any age.
 fn last_loaded(saves: Saves, history: [SaveId]) -> SaveId? {
-  folder = attempt_folder(saves.all[try history.last()])
-  history.last_where(id => attempt_folder(saves.all[id]) != folder)
+  folder = saves.all[try history.last()].files.restart.folder()
+  history.last_where(id => saves.all[id].files.restart.folder() != folder)
 }
-
-// Each attempt has its own folder, so this tells which one made a save, in a ledger of any age.
-fn attempt_folder(save: Save) -> Str { save.files.restart.name.cut_last('/').0 }
 
 // Whether a save is the first in its history at or past some multiple of `every` from the start.
 fn Policy.is_milestone(self, start: Time, save: Save) -> Bool {

@@ -25,7 +25,15 @@ table severity(standing: Standing) -> Int {
 
 // A save holds the model's state at `to`, and its output since `from`. One with no parent descends
 // from the start of the simulation.
-pub data Save { parent: SaveId?, from: Time, to: Time, files: Files, standing: Standing = :usable }
+pub data Save {
+  parent: SaveId?,
+  from: Time,
+  to: Time,
+  files: Files,
+  standing: Standing = :usable,
+  // This is set before the restart file is deleted, so after a kill, that may still be there.
+  is_pruned: Bool = false,
+}
 
 pub data Files { restart: Seal, output: Seal }
 
@@ -46,7 +54,7 @@ pub type Saves { pub readonly start: Time, pub readonly all: List<Save> = [] }
 // No save is forgotten or rewritten, and one that's abandoned stays so.
 pub spec fn carries_on(before: Saves, now: Saves) -> Bool {
   now.start == before.start and now.all.size >= before.all.size and every id, was in before.all {
-    now.all[id] == Save { ..was, standing: now.all[id].standing }
+    now.all[id] == Save { ..was, standing: now.all[id].standing, is_pruned: now.all[id].is_pruned }
       and if was.standing is :abandoned(_) { now.all[id].standing is :abandoned(_) }
   }
 }
@@ -174,6 +182,12 @@ pub fn Saves.clear_suspects(edit self) {
   for edit save in @all {
     if save.standing is :failed(_) | :suspect(_) { save.standing = :usable }
   }
+}
+
+pub fn Saves.set_pruned(edit self, id: SaveId, is_pruned: Bool) {
+  require id < @all.size
+
+  @all[id].is_pruned = is_pruned
 }
 
 // The save to restart from, which is the usable one that's furthest in simulated time. It's none if

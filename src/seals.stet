@@ -17,6 +17,8 @@ fn is_relative(name: Str) -> Bool {
   not name.contains("\0") and name.split('/').all(piece => piece is not "" | "." | "..")
 }
 
+pub fn Seal.folder(self) -> Str { @name.cut_last('/').0 }
+
 // The operator may have moved any folder on the way to another disk, and left a link.
 fn path_of(dir: Path, name: Name) -> Path {
   (folder, some(file)) = name.cut_last('/') else return "{dir}/{name}"
@@ -92,6 +94,29 @@ pub fn Seal.flaw(self, dir: Path, depth: Depth) -> Text? {
 
   if is_intact { none } else { "{path.display()}: it has changed since it was saved" }
 }
+
+// Whether there's a plain file of the sealed size. This fails if it can't tell.
+pub fn Seal.is_there(self, dir: Path) -> Bool {
+  size = stat_file(path_of(dir, @name)).size catch error {
+    if error.reason is :missing | :not_file | :not_folder { return false }
+    fail error
+  }
+
+  size == @size
+}
+
+// Deletes the file, or returns false if it's no longer there at its sealed size. Until its folder
+// is synced, a power cut may bring it back, as if a kill had come just before this.
+pub fn Seal.delete(self, dir: Path) -> Bool {
+  if not @is_there(dir) { return false }
+  io.remove(path_of(dir, @name), durable: false) catch error {
+    if @is_there(dir) { fail error }  // A removal can take effect and still report an error.
+  }
+
+  true
+}
+
+pub fn Seal.sync_folder(self, dir: Path) { io.sync_parent(path_of(dir, @name)) }
 
 // A link could come to lead to another file, and reading a pipe could wait for ever.
 fn stat_file(path: Path) -> io.Stat {

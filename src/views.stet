@@ -4,6 +4,7 @@ import system
 import time
 import unicode
 import ./ledger { Ledger }
+import ./pruner
 import ./saves { Saves }
 import ./slots { Slots }
 
@@ -39,10 +40,10 @@ fn stalled_slots(slots: Slots) -> List<Text> {
   lines
 }
 
-pub fn status(ledger: Ledger) -> Text {
+pub fn status(ledger: Ledger, dir: Path) -> Text {
   var text = ""
   for line in summary(ledger) { text.add("{printf.replace_control_chars(line)}\n") }
-  for rows in [slot_rows(ledger.slots), save_rows(ledger.saves)] {
+  for rows in [slot_rows(ledger.slots), save_rows(ledger.saves, dir)] {
     has_only_heading = rows.size == 1
     if not has_only_heading { text.add("\n{unicode.format_table(rows, [])}") }
   }
@@ -81,7 +82,7 @@ fn date(moment: Moment) -> Text {
   time.format(Moment.from_seconds(moment.seconds())).replace(".000Z", "Z")
 }
 
-fn save_rows(saves: Saves) -> List<List<Text>> {
+fn save_rows(saves: Saves, dir: Path) -> List<List<Text>> {
   history = Set.of(saves.history())
   var rows: List<List<Text>> = [["SAVE", "PARENT", "FROM", "TO", "RESTART", "STANDING"]]
   for id, save in saves.all {
@@ -92,7 +93,8 @@ fn save_rows(saves: Saves) -> List<List<Text>> {
       :abandoned(reason) => "abandoned: {reason}"
     }
 
-    rows.push(["{id}", parent, "{save.from}", "{save.to}", save.files.restart.name, standing])
+    restart: Text = if pruner.has_deleted(save, dir) { "pruned" } else { save.files.restart.name }
+    rows.push(["{id}", parent, "{save.from}", "{save.to}", restart, standing])
   }
 
   rows

@@ -1,0 +1,212 @@
+// Pruning, through the real main on a simulated machine.
+import file_details
+import io
+import system
+import server/scenarios {
+  CommandResult, check_concurrent, kill, main_host, read_file, remove_file, run_command,
+  start_command, wait, write_file,
+}
+import ./fake_model
+import ./main
+
+with scenarios
+
+fn with_run(scene: fn()) {
+  scenarios.run(main.main, autostart: false, other_programs: fake_model.play, () => {
+    expect run_command("init r --until 6").exit_code == 0
+    scene()
+  })
+}
+
+// The model saves every 62 s, so there's time for three saves.
+fn slot(options: Str = "") -> Text { "run r --slot 4m --margin 30s {options} -- model --every 1" }
+
+// Plays a scene in which one attempt has saved at times 1 to 3, and another at 4 to 6.
+fn with_finished_run(scene: fn()) {
+  with_run(() => {
+    for code in [75, 0] { expect run_command(slot()).exit_code == code }
+    scene()
+  })
+}
+
+fn on_machine(action: fn() fails io.Error) {
+  main_host().run_function(() => action() catch e { panic("{e}") })
+}
+
+fn chmod(path: Path, mode: Int) { on_machine(() => file_details.chmod(path, mode)) }
+
+// This and `remaining` suit a run whose attempts have made three saves each.
+fn restart_file(id: Int) -> Text { "r/attempts/{id / 3 + 1}/restart-{id + 1}" }
+
+fn remaining() -> List<Int> {
+  List.filled_by(6, id => id).filter(id => read_file(restart_file(id)) is not none)
+}
+
+fn shown_as_pruned() -> List<Int> {
+  rows = run_command("status r").stdout.cut_text("STANDING\n").1 else ""
+  rows.lines()
+    .filter(row => row.words().get(4) == "pruned")
+    .filter_map(row => row.cut(' ').0.to_int())
+}
+
+fn listed(result: CommandResult) -> List<Int> {
+  result.stdout.lines().map(line => line.cut('\t').0.to_int() else panic("it names a save"))
+}
+
+// Returns the saves that it lists.
+fn prune(options: Str) -> List<Int> {
+  result = run_command("prune r {options}")
+  expect result.exit_code == 0
+  listed(result)
+}
+
+test "prune lists what it deletes, and status shows it" {
+  with_finished_run(() => {
+    segments = run_command("segments r --verify")
+    expect run_command("prune r/ --keep 2") == CommandResult {
+      stdout: """
+        0\t7\tr/attempts/1/restart-1
+        1\t11\tr/attempts/1/restart-2
+        3\t19\tr/attempts/2/restart-4
+
+        """,
+      stderr: "longrun: pruned 3 restart files, 37 bytes\n",
+    }
+
+    expect remaining() == [2, 4, 5] and shown_as_pruned() == [0, 1, 3]
+    expect run_command("status r").stdout.count("in the history") == 6
+    expect run_command("segments r --verify") == segments
+    expect run_command("prune r --keep 2")
+      == CommandResult { stderr: "longrun: pruned 0 restart files, 0 bytes\n" }
+  })
+}
+
+test "prune needs whole numbers of at least 1" {
+  with_run(() => {
+    options = each("", "--every 2", "--keep 0", "--keep -1", "--keep 1.5", "--keep 1 --every 0")
+    expect run_command("prune r {options}").exit_code == 2
+  })
+}
+
+test "--every keeps saves in the history, but none that are abandoned" {
+  with_finished_run(() => {
+    expect prune("--keep 1 --every 2") == [0, 4]
+    expect run_command("abandon r 3").exit_code == 0
+    expect prune("--keep 1 --every 2") == [3, 5]
+  })
+}
+
+test "suspects and side branches are left alone" {
+  with_run(() => {
+    for quirks in ["", "--ignore-restart"] {
+      expect run_command("{slot()} {quirks}").exit_code == 75
+    }
+
+    if each(true, false) { expect run_command("resume r").exit_code == 0 }
+    expect prune("--keep 1") == [3, 4]
+  })
+}
+
+test "a file that's missing, resized or not plain is left alone, and isn't counted" {
+  with_finished_run(() => {
+    fate = each("missing", "resized", "folder", "link")
+    for id in [0, 5] {
+      path = system.any_path(restart_file(id))
+      on_machine(() => {
+        io.rename(path, "{path}.moved")
+        if fate == "resized" { io.save(path, "cut") }
+        if fate == "folder" { io.make_folders(path) }
+        if fate == "link" {
+          file_details.make_symlink(system.any_path("restart-{id + 1}.moved"), path)
+        }
+      })
+    }
+
+    expect prune("--keep 1") == [1, 3] and shown_as_pruned() == [1, 3]
+    on_machine(() => {
+      expect io.exists("r/attempts/1/restart-1") == (fate != "missing")
+    })
+  })
+}
+
+test "files that can't be deleted are reported, and the rest go" {
+  with_finished_run(() => {
+    chmod("r/attempts/1", each(0o555, 0o000))
+    result = run_command("prune r --keep 1")
+    expect result.exit_code == 1 and listed(result) == [3, 4]
+    expect result.stderr == """
+      longrun: can't prune save 0: r/attempts/1/restart-1: access is denied
+      longrun: can't prune save 1: r/attempts/1/restart-2: access is denied
+      longrun: pruned 2 restart files, 42 bytes
+
+      """
+    chmod("r/attempts/1", 0o755)
+    remove_file(restart_file(0))
+    expect shown_as_pruned() == [3, 4] and prune("--keep 1") == [1]
+  })
+}
+
+test "nothing is deleted if the ledger can't be written" {
+  with_finished_run(() => {
+    chmod("r/ledger.json", 0o444)
+    expect run_command("prune r --keep 1").exit_code == 1 and remaining().size == 6
+  })
+}
+
+test "prune is refused during a slot, and works once the chain has given up" {
+  with_run(() => {
+    wrapper = start_command(slot())
+    wait(200s)
+    expect run_command("prune r --keep 1")
+      == CommandResult { exit_code: 1, stderr: "longrun: another longrun is working on r\n" }
+    expect wrapper.wait_for_exit(1m) == 75
+    for code in [75, 75, 3] {
+      expect run_command("{slot()} --defect hangs").exit_code == code
+    }
+
+    expect prune("--keep 1") == [0, 1]
+  })
+}
+
+test "an earlier release's run can be pruned" {
+  with_finished_run(() => {
+    saved = read_file("r/ledger.json") else panic("init wrote it")
+    older = saved.lines().map(line => line.trim()).join("").replace(`,"is_pruned": false`, "")
+    write_file("r/ledger.json", older)
+    expect not older.contains("pruned") and prune("--keep 1") == [0, 1, 3, 4]
+  })
+}
+
+test "a pruned file that's put back is like any other" {
+  with_finished_run(() => {
+    contents = read_file(restart_file(4)) else panic("it was saved")
+    _ = prune("--keep 1")
+    write_file(restart_file(4), contents)
+    expect shown_as_pruned() == [0, 1, 3] and prune("--keep 1") == [4]
+    write_file(restart_file(4), contents)
+    expect prune("--keep 2") == []
+    remove_file(restart_file(4))
+    expect shown_as_pruned() == [0, 1, 3]
+  })
+}
+
+test "whatever fails, prune costs no kept file, and pruning again finishes the job" {
+  set_time_limit(120s)
+  with_finished_run(() => {
+    segments = run_command("segments r --verify")
+    _ = simulate(() => run_command("prune r --keep 2"))
+    expect (remaining() + shown_as_pruned()).sorted() == [0, 1, 2, 3, 4, 5]
+    expect run_command("segments r --verify") == segments
+    _ = prune("--keep 2")
+    expect remaining() == [2, 4, 5] and shown_as_pruned() == [0, 1, 3]
+  })
+}
+
+test "prune can't get in the way of another command" {
+  set_time_limit(120s)
+  with_run(() => {
+    expect run_command(slot()).exit_code == 75
+    other = each("abandon r 1", "prune r --keep 2", "segments r")
+    check_concurrent("prune r --keep 1", other, reads: ["status r"], busy: ["another longrun"])
+  })
+}
