@@ -180,6 +180,19 @@ pub fn open(dir: Path) -> Run {
       }
   }
 
+  var run = lock_and_load(dir)
+  if run.end_killed_slot() { run.commit() }
+  run
+}
+
+// The run as `open` would leave it, but with nothing written to the ledger.
+pub fn preview(dir: Path) -> Run {
+  var run = lock_and_load(dir)
+  _ = run.end_killed_slot()
+  run
+}
+
+fn lock_and_load(dir: Path) -> Run {
   _ = load(dir)  // A mistyped folder shouldn't get a lock file.
 
   // This locks a file, since a lock on a folder may not reach other machines. The system releases
@@ -188,15 +201,15 @@ pub fn open(dir: Path) -> Run {
     fail Refused { message: "another longrun is working on {dir.display()}" }
   }
 
-  var run = Run { dir, ledger: load(dir), lock }
+  Run { dir, ledger: load(dir), lock }
+}
 
-  // Nobody else has the lock, so an open slot is over. It's judged by the saves that it recorded.
-  if run.ledger.slots.open is not none {
-    _ = run.ledger.end_slot("the wrapper was killed, or couldn't write to the run's folder")
-    run.commit()
-  }
-
-  run
+// Nobody else has the lock, so an open slot is over. It's judged by the saves that it recorded.
+// Returns whether there was one.
+fn Run.end_killed_slot(edit self) -> Bool {
+  if @ledger.slots.open is none { return false }
+  _ = @ledger.end_slot("the wrapper was killed, or couldn't write to the run's folder")
+  true
 }
 
 pub fn Run.commit(self) {

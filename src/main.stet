@@ -46,6 +46,7 @@ data Listing {
 data Pruning {
   keep: Positive,    // keep the restart files of the N furthest saves
   every: Positive?,  // and of the first save at or past each multiple of T from the start
+  dry_run: Bool,     // list the files, but delete none
 }
 
 Longrun is cli.Cli
@@ -160,14 +161,31 @@ fn list_segments(dir: cli.File, listing: Listing) -> u8 {
 }
 
 fn prune(dir: cli.File, options: Pruning) -> u8 {
-  var run = ledger.open(dir.path())
   var the_pruner = Pruner.new(Policy { keep: options.keep, every: options.every })
+  if options.dry_run {
+    run = ledger.preview(dir.path())
+    return print_tally(dir, run.ledger, the_pruner.preview(run), "would prune")
+  }
+
+  var run = ledger.open(dir.path())
   tally = the_pruner.prune(edit run)
   pruner.sync_deletions(run)
+
+  // What went is listed even if this write fails.
+  if the_pruner.has_unmarked {
+    run.commit() catch error {
+      _ = print_tally(dir, run.ledger, tally, "pruned")
+      fail error
+    }
+  }
+
+  print_tally(dir, run.ledger, tally, "pruned")
+}
+
+fn print_tally(dir: cli.File, ledger: Ledger, tally: pruner.Tally, verb: Str) -> u8 {
   for failure in tally.failures { views.say(failure.message()) }
-  io.write_stdout(system.raw_name_bytes(tally.list(run.ledger.saves, dir.text())))
-  views.say("pruned {tally.totals(run.ledger.saves)}")
-  if the_pruner.has_unmarked { run.commit() }
+  io.write_stdout(system.raw_name_bytes(tally.list(ledger.saves, dir.text())))
+  views.say("{verb} {tally.totals(ledger.saves)}")
   if tally.failures.is_empty() { 0 } else { 1 }
 }
 

@@ -42,6 +42,9 @@ fn Pruner.plan(self, saves: Saves, found: Survey) -> Tally {
   plan
 }
 
+// What `prune` would do, if every deletion worked.
+pub fn Pruner.preview(self, run: Run) -> Tally { @plan(run.ledger.saves, survey(run)) }
+
 // This fails only if the ledger can't be written, and has then deleted nothing.
 pub fn Pruner.prune(edit self, edit run: Run) -> Tally {
   found = survey(run)

@@ -210,3 +210,23 @@ test "prune can't get in the way of another command" {
     check_concurrent("prune r --keep 1", other, reads: ["status r"], busy: ["another longrun"])
   })
 }
+
+test "a dry run prints the same list, and changes nothing, even after a killed slot" {
+  with_run(() => {
+    expect run_command(slot()).exit_code == 75
+    if each(true, false) {
+      _ = start_command("{slot()} --reject 3 --defect hangs")
+      wait(1m)
+      expect run_command("prune r --keep 1 --dry-run").stderr.contains("another longrun")
+      kill()
+    }
+
+    saved = read_file("r/ledger.json")
+    dry_run = run_command("prune r --keep 1 --dry-run")
+    expect dry_run.exit_code == 0 and listed(dry_run) == [0, 1]
+    expect dry_run.stderr == "longrun: would prune 2 restart files, 18 bytes\n"
+    expect read_file("r/ledger.json") == saved and remaining() == [0, 1, 2]
+    expect run_command("prune r --keep 1").stdout == dry_run.stdout
+    expect run_command(slot()).stderr.starts_with("longrun: running the model from save 2,")
+  })
+}
