@@ -132,8 +132,7 @@ pub fn make(edit run: Run, the_model: Model, restart: SaveId?, edit limit: Deadl
     report: "{top}/{folder}.report",
   }
 
-  origin = if restart is some(id) { "save {id}" } else { "the start" }
-  views.say("running the model from {origin}, at time {briefing.from}")
+  views.say("running the model from {views.origin(run.ledger.saves, restart)}")
   child = the_model.start(briefing, log_file) catch e {
     return Outcome { has_loaded: false, ending: :cannot_start(e.reason), log }
   }

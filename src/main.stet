@@ -209,6 +209,11 @@ fn abandon(dir: Path, id: SaveId) {
   if id >= run.ledger.saves.all.size { fail Refused { message: "there's no save {id}" } }
   run.ledger.saves.demote(id, :abandoned("the operator abandoned save {id}"))
   run.commit()
+
+  left = run.ledger.saves
+  if left.best() is some(furthest) and pruner.has_deleted(left.all[furthest], dir) {
+    views.say("the next slot restarts from {views.origin(left, pruner.furthest_remaining(run))}")
+  }
 }
 
 fn resume(dir: Path) {

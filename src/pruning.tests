@@ -230,3 +230,44 @@ test "a dry run prints the same list, and changes nothing, even after a killed s
     expect run_command(slot()).stderr.starts_with("longrun: running the model from save 2,")
   })
 }
+
+test "backing up passes over pruned saves, and says why" {
+  with_finished_run(() => {
+    expect prune("--keep 2") == [0, 1, 3]
+    expect run_command("abandon r 5") == CommandResult {}
+    remove_file(restart_file(4))
+    expect run_command("abandon r 5") == CommandResult {}
+    result = run_command(slot())
+    expect result.exit_code == 0 and result.stderr.lines()[..4].join("\n") == """
+      longrun: passing over save 4: r/attempts/2/restart-5: no such file or folder
+      longrun: passing over save 3: its restart file was pruned
+      longrun: running the model from save 2, at time 3
+      longrun: abandoned 2 saves that couldn't be loaded
+      """
+  })
+}
+
+test "abandoning back to a pruned save says where the next slot restarts" {
+  with_finished_run(() => {
+    _ = prune("--keep 1")
+    (id, is_resized, origin) = each(
+      (5, false, "save 2, at time 3"),
+      (5, true, "the start, at time 0"),
+      (2, false, "the start, at time 0"),
+    )
+    if is_resized { write_file(restart_file(2), "cut") }
+    expect run_command("abandon r {id}")
+      == CommandResult { stderr: "longrun: the next slot restarts from {origin}\n" }
+    expect run_command(slot()).stderr.contains("running the model from {origin}")
+  })
+}
+
+test "the restart that abandon names may be on a side branch" {
+  with_run(() => {
+    for quirks in ["", "--ignore-restart"] { _ = run_command("{slot()} {quirks}") }
+    expect run_command("resume r").exit_code == 0 and prune("--keep 2") == [3]
+    for id in [1, 5] { expect run_command("abandon r {id}") == CommandResult {} }
+    expect run_command("abandon r 4").stderr.contains("restarts from save 0, at time 1")
+    expect run_command(slot()).stderr.contains("running the model from save 0, at time 1")
+  })
+}

@@ -5,11 +5,17 @@ import time
 import unicode
 import ./ledger { Ledger }
 import ./pruner
-import ./saves { Saves }
+import ./saves { SaveId, Saves }
 import ./slots { Slots }
 
 // Writes one line to standard error.
 pub fn say(message: Str) { Log.line("longrun: {system.unquoted_line(message)}") }
+
+// Names a place to run the model from.
+pub fn origin(saves: Saves, restart: SaveId?) -> Text {
+  name = if restart is some(id) { "save {id}" } else { "the start" }
+  "{name}, at time {saves.time_at(restart)}"
+}
 
 // Says where the run stands, and if the chain has ended, why.
 pub fn summary(ledger: Ledger) -> List<Text> {

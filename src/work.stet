@@ -8,6 +8,7 @@ import ./backlog
 import ./deadline { Deadline }
 import ./ledger { Ledger, Refused, Run }
 import ./model { Model }
+import ./pruner
 import ./recorder
 import ./saves { SaveId, Saves }
 import ./seals
@@ -263,8 +264,10 @@ fn choose_restart(edit run: Run, edit limit: Deadline) -> SaveId? {
     )
     if is_time_up { fail TimeIsUp {} }
     flaw = found else return id
-    record_failure(edit run, id, flaw, edit limit)
-    say_passed_over(id, flaw)
+    is_pruned = pruner.has_deleted(run.ledger.saves.all[id], run.dir)
+    reason: Text = if is_pruned { "its restart file was pruned" } else { flaw }
+    record_failure(edit run, id, reason, edit limit)
+    say_passed_over(id, reason)
   }
 }
 
