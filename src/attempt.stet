@@ -6,6 +6,7 @@ import serving
 import tasks
 import ./backlog
 import ./deadline { Deadline }
+import ./housekeeper { Housekeeper }
 import ./ledger { Run }
 import ./model { Briefing, Model }
 import ./recorder { BadReport, Recorder }
@@ -49,7 +50,13 @@ pub fn Outcome.explanation(self) -> Text {
 spec fn has_model_ended() -> Bool { Exec.has_ended returned true }
 
 // Runs the model from a save, or from the start, and records the saves that it makes.
-pub fn make(edit run: Run, the_model: Model, restart: SaveId?, edit limit: Deadline) -> Outcome {
+pub fn make(
+  edit run: Run,
+  the_model: Model,
+  restart: SaveId?,
+  edit limit: Deadline,
+  edit keeper: Housekeeper,
+) -> Outcome {
   // Even after an error, the attempt isn't over until the model and all that it started have ended.
   claim Model.start.calls.size <= 1
   claim if succeeds { Model.start called or Deadline.comes_within returned true }
@@ -142,7 +149,8 @@ pub fn make(edit run: Run, the_model: Model, restart: SaveId?, edit limit: Deadl
   // A message that nobody reads would block every task, and this has it kept for later instead.
   // It comes after the model's start, since a server's child has fewer rights.
   _serving = serving.begin()
-  (bad_report, ending) = watch(edit run, edit record, child, the_model.save_signal, edit limit)
+  (bad_report, ending) =
+    watch(edit run, edit record, child, the_model.save_signal, edit limit, edit keeper)
 
   // Once time is up, nothing that the model said may pass for a failure to load.
   has_loaded = record.has_loaded()
@@ -176,6 +184,7 @@ fn watch(
   child: exec.Child,
   signal: model.SaveSignal,
   edit limit: Deadline,
+  edit keeper: Housekeeper,
 ) -> (Text?, Ending) {
   claim record.has_loaded() == (old record.has_loaded() or recorder.has_ever_loaded())
   claim if not record.has_loaded() { run.ledger.saves == old run.ledger.saves }
@@ -187,7 +196,7 @@ fn watch(
   // Sealing a large save takes a while, so the clock is watched by a task of its own, which cancels
   // the sealing at the slot's end. A task can't edit `limit`, so it hands back a copy.
   (found, (ending, updated)) = tasks.race(
-    () => follow(edit run, edit record, child),
+    () => follow(edit run, edit record, child, edit keeper),
     () => {
       var own = limit
       how = tasks.uncanceled(forever, () => keep_time(child, signal, edit own, report))
@@ -212,11 +221,21 @@ fn watch(
   }
 
   record.backlog.finish(run, edit limit)
+  if keeper.is_due(run, record) {
+    keeper.prune(edit run, edit record.backlog)
+    record.backlog.finish(run, edit limit)
+  }
+
   (bad_report, ending)
 }
 
 // Records saves until the model ends. If its report goes wrong, this kills it, and says why.
-fn follow(edit run: Run, edit record: Recorder, child: exec.Child) -> Text? {
+fn follow(
+  edit run: Run,
+  edit record: Recorder,
+  child: exec.Child,
+  edit keeper: Housekeeper,
+) -> Text? {
   // No error here can cut the model's time short. It's killed only for a line that breaks the
   // rules, or a reported file that can't be sealed.
   claim succeeds
@@ -247,6 +266,7 @@ fn follow(edit run: Run, edit record: Recorder, child: exec.Child) -> Text? {
     }
 
     if has_ended { return none }
+    if keeper.is_due(run, record) { keeper.prune(edit run, edit record.backlog) }
   }
 }
 

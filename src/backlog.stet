@@ -13,19 +13,21 @@ pub fn Backlog.new() -> Backlog { Backlog {} }
 
 // A save that was sealed in time is recorded, even if the slot's end has since canceled this task.
 pub fn Backlog.try_commit(edit self, run: Run) {
-  tasks.uncanceled(forever, () => run.commit()) catch error {
-    if @error is none {
-      views.say("can't write the ledger, and will keep trying: {error.unquoted()}")
-    }
-
-    @error = error
-    return
-  }
-
+  tasks.uncanceled(forever, () => run.commit()) catch error { return @note_failure(error) }
   @error = none
   for message in @news { views.say(message) }
   @news.clear()
 }
+
+pub fn Backlog.note_failure(edit self, error: io.Error) {
+  if @error is none {
+    views.say("can't write the ledger, and will keep trying: {error.unquoted()}")
+  }
+
+  @error = error
+}
+
+pub fn Backlog.is_clear(self) -> Bool { @error is none }
 
 pub fn Backlog.retry(edit self, run: Run) {
   if @error is not none { @try_commit(run) }

@@ -6,6 +6,7 @@ import sockets
 import system
 import ./attempt
 import ./deadline { Deadline }
+import ./housekeeper { Housekeeper }
 import ./ledger { Ledger, Refused }
 import ./model { Model, SaveSignal }
 import ./pruner { Pruner }
@@ -20,7 +21,7 @@ import ./work
 // Carries a long simulation across short slots of machine time.
 type Longrun =
   | init(dir: cli.File, Plan)  // begin a run in a folder
-  | run(dir: cli.File, model: cli.Setting, arguments: List<Text>, Timing)  // use one slot
+  | run(dir: cli.File, model: cli.Setting, arguments: List<Text>, SlotOptions)  // use one slot
   | status(dir: cli.File)  // show the run's slots and saves
   | segments(dir: cli.File, Listing)  // list the output that makes up the history
   | prune(dir: cli.File, Pruning)  // delete old restart files
@@ -33,11 +34,15 @@ data Plan {
   max_stalls: MaxStalls = 3,  // give up after this many slots without progress
 } where from < until, "--until has to be later than --from"
 
-data Timing {
+data SlotOptions {
   slot: Duration,              // how long this slot lasts, from now
   margin: Duration,            // how long before its end the model is asked to save
   signal: SaveSignal = :usr1,  // the signal that asks the model to save and exit
-} where 0s < margin < slot, "--margin has to be above zero, and shorter than --slot"
+  keep: Positive?,             // prune at each save, as `prune --keep N` does
+  every: Positive?,            // and keep what its --every T does
+}
+  where 0s < margin < slot, "--margin has to be above zero, and shorter than --slot",
+    keep is not none or every is none, "--every needs --keep"
 
 data Listing {
   verify: Bool,  // check each file's checksum, and not just its size
@@ -52,7 +57,11 @@ data Pruning {
 Longrun is cli.Cli
 Pruning is cli.Cli { keep as "--keep N", every as "--every T" }
 Listing is cli.Cli
-Timing is cli.Cli { signal as "--signal" }
+
+SlotOptions is cli.Cli {
+  signal as "--signal", keep as "--keep N", every as "--every T"
+}
+
 Plan is cli.Cli { from as "--from TIME", until as "--until TIME" }
 
 // Every command that changes the ledger reads it under the lock, and keeps what it recorded.
@@ -119,10 +128,10 @@ fn print_segments(dir: cli.File, ledger: Ledger, depth: Depth) {
   io.write_stdout(system.raw_name_bytes(segments.list(ledger.saves, dir.path(), dir.text(), depth)))
 }
 
-fn run_slot(dir: cli.File, model: Model, timing: Timing) -> u8 {
+fn run_slot(dir: cli.File, model: Model, options: SlotOptions) -> u8 {
   // Exit code 0 means that the operator has the whole history. With any other, nothing is printed.
   claim if succeeds and result == 0 {
-    any work.use_slot(run, _, _) returned _ {
+    any work.use_slot(run, _, _, _) returned _ {
       has_printed_history(dir, run.ledger) and is_whole(run.ledger, run.ledger.saves.history())
     }
   }
@@ -133,13 +142,14 @@ fn run_slot(dir: cli.File, model: Model, timing: Timing) -> u8 {
   }
 
   // The slot's time is counted from before any file is touched.
-  claim before ledger.open(_) { Deadline.new(timing.slot, timing.margin, _) returned _ }
+  claim before ledger.open(_) { Deadline.new(options.slot, options.margin, _) returned _ }
   claim Deadline.new.calls.size <= 1
 
   sockets.receive_signals(deadline.warnings, signals => {
-    var limit = Deadline.new(timing.slot, timing.margin, signals)
+    var limit = Deadline.new(options.slot, options.margin, signals)
     var run = ledger.open(dir.path())
-    work.use_slot(edit run, model, edit limit)
+    var keeper = Housekeeper.new(options.keep.map(keep => Policy { keep, every: options.every }))
+    work.use_slot(edit run, model, edit limit, edit keeper)
     if run.ledger.phase() is :finished { print_segments(dir, run.ledger, :size) }
     conclude(run.ledger)
   })
@@ -233,7 +243,9 @@ fn carry_out(command: Longrun) -> u8 {
 
   // A slot has the length, the margin and the signal that the operator gave.
   claim before run_slot(_, the_model, given) {
-    command is :run(_, _, _, timing) and given == timing and the_model.save_signal == timing.signal
+    command is :run(_, _, _, options)
+      and given == options
+      and the_model.save_signal == options.signal
   }
 
   claim if succeeds and command is :run(_, _, _, _) {
@@ -247,8 +259,8 @@ fn carry_out(command: Longrun) -> u8 {
   match command {
     :init(dir, plan) =>
       ledger.create(dir.path(), Ledger.new(plan.from, plan.until, plan.max_stalls))
-    :run(dir, program, arguments, timing) =>
-      return run_slot(dir, Model { program, arguments, save_signal: timing.signal }, timing)
+    :run(dir, program, arguments, options) =>
+      return run_slot(dir, Model { program, arguments, save_signal: options.signal }, options)
     :status(dir) => io.write_stdout(views.status(ledger.load(dir.path()), dir.path()))
     :segments(dir, listing) => return list_segments(dir, listing)
     :prune(dir, options) => return prune(dir, options)

@@ -58,7 +58,11 @@ pub fn Pruner.prune(edit self, edit run: Run) -> Tally {
   var tally = Tally { failures: plan.failures }
   if plan.pruned.is_empty() { return tally }
   for id in plan.pruned { run.ledger.saves.set_pruned(id, true) }
-  run.commit()
+  run.commit() catch error {
+    for id in plan.pruned { @unmark(edit run, id) }
+    fail error
+  }
+
   @has_unmarked = false
 
   for id in plan.pruned {

@@ -81,10 +81,11 @@ test "prune lists what it deletes, and status shows it" {
   })
 }
 
-test "prune needs whole numbers of at least 1" {
+test "--keep and --every need whole numbers of at least 1, and --every needs --keep" {
   with_run(() => {
     options = each("", "--every 2", "--keep 0", "--keep -1", "--keep 1.5", "--keep 1 --every 0")
     expect run_command("prune r {options}").exit_code == 2
+    if options != "" { expect run_command(slot(options)).exit_code == 2 }
   })
 }
 
@@ -269,5 +270,81 @@ test "the restart that abandon names may be on a side branch" {
     for id in [1, 5] { expect run_command("abandon r {id}") == CommandResult {} }
     expect run_command("abandon r 4").stderr.contains("restarts from save 0, at time 1")
     expect run_command(slot()).stderr.contains("running the model from save 0, at time 1")
+  })
+}
+
+test "run --keep prunes at each save, including its last" {
+  with_run(() => {
+    expect run_command(slot("--keep 1")).stderr == """
+      longrun: running the model from the start, at time 0
+      longrun: save 0 is at time 1
+      longrun: save 1 is at time 2
+      longrun: pruned 1 restart file, 7 bytes
+      longrun: save 2 is at time 3
+      longrun: pruned 1 restart file, 11 bytes
+      longrun: time was up, and the model exited with code 0 (see attempts/1.log)
+      longrun: at time 3 of 6, and needs another slot
+
+      """
+    result = run_command(slot("--keep 1 --every 4"))
+    expect result.exit_code == 0 and result.stdout.lines().size == 6
+    expect remaining() == [2, 3, 5] and shown_as_pruned() == [0, 1, 4]
+  })
+}
+
+test "a slot prunes nothing unless it's asked to, and records a save" {
+  with_run(() => {
+    expect run_command(slot("--keep 2")).exit_code == 75
+    expect run_command("{slot("--keep 1")} --crash-at 4").exit_code == 75
+    for options in ["", "--keep 1"] { expect run_command(slot(options)).exit_code == 0 }
+    expect shown_as_pruned() == [0] and prune("--keep 1") == [1, 3, 4]
+  })
+}
+
+test "a save counts only once it's in the ledger on disk" {
+  with_run(() => {
+    wrapper = start_command(slot("--keep 1"))
+    wait(70s)
+    chmod("r/ledger.json", 0o444)
+    wait(each(130s, 150s))
+    expect remaining() == [0, 1, 2]
+    does_clear = each(true, false)
+    if does_clear { chmod("r/ledger.json", 0o644) }
+    expect wrapper.wait_for_exit(1m) == if does_clear { 75 } else { 1 }
+    expect remaining().size == if does_clear { 1 } else { 3 }
+    expect wrapper.stderr().count("can't write the ledger") == 1
+  })
+}
+
+test "a file that can't be deleted is mentioned once in a slot, and changes nothing else" {
+  with_run(() => {
+    expect run_command(slot()).exit_code == 75
+    chmod("r/attempts/1", 0o555)
+    result = run_command(slot("--keep 1"))
+    expect result.exit_code == 0 and remaining() == [0, 1, 2, 5]
+    for id in 0..2 {
+      expect result.stderr.count("{restart_file(id)}: access is denied") == 1
+    }
+
+    chmod("r/attempts/1", 0o755)
+    remove_file(restart_file(0))
+    expect shown_as_pruned() == [3, 4]
+  })
+}
+
+test "wherever a slot that prunes is cut off, the next restarts from its furthest save" {
+  set_time_limit(120s)
+  with_run(() => {
+    expect run_command(slot()).exit_code == 75
+    _ = simulate(
+      only: [:crash, :power_loss, :disk_full],
+      () => run_command("run r --slot 3m --margin 30s --keep 1 -- model --every 1"),
+    )
+    furthest = run_command("segments r --verify").stdout.lines().size - 1
+    _ = prune("--keep 1")
+    unwanted = List.filled_by(furthest, id => id).filter(id => id != 2)
+    expect furthest >= 2 and shown_as_pruned() == unwanted and remaining().has(2)
+    expect run_command(slot()).stderr
+      .starts_with("longrun: running the model from save {furthest},")
   })
 }

@@ -6,6 +6,7 @@ import tasks
 import ./attempt { Outcome }
 import ./backlog
 import ./deadline { Deadline }
+import ./housekeeper { Housekeeper }
 import ./ledger { Ledger, Refused, Run }
 import ./model { Model }
 import ./pruner
@@ -19,7 +20,7 @@ import ./views
 // before the wrapper hears of it. The wrapper waits this long before it starts the model again.
 const settling_time = 1s
 
-pub fn use_slot(edit run: Run, the_model: Model, edit limit: Deadline) {
+pub fn use_slot(edit run: Run, the_model: Model, edit limit: Deadline, edit keeper: Housekeeper) {
   // No machine time is spent on a run that has finished, or a chain that has ended.
   claim if old run.ledger.phase() is not :unfinished { exec.start never called }
 
@@ -92,7 +93,7 @@ pub fn use_slot(edit run: Run, the_model: Model, edit limit: Deadline) {
   // This is saved first, so that the slot counts even if the wrapper is killed.
   run.commit()
 
-  ending = run_until_stopped(edit run, the_model, edit limit) catch io.Error(e) {
+  ending = run_until_stopped(edit run, the_model, edit limit, edit keeper) catch io.Error(e) {
     message = run.ledger.end_slot(e.unquoted())
 
     // If this fails too, the slot is judged later, like a killed one. The first error says more.
@@ -165,15 +166,20 @@ spec fn loses_only_bad_saves(before: Saves, now: Saves) -> Bool {
 // Whether this save's restart file has failed its check, or the model has failed to load it.
 spec fn is_shown_to_be_bad(id: Int, restart: seals.Seal) -> Bool {
   (any seals.Seal.flaw(seal, _, _) returned some(_) { seal == restart })
-    or (any attempt.make(_, _, given, _) returned made {
+    or (any attempt.make(_, _, given, _, _) returned made {
       given == id and not made.has_loaded and made.ending is :ended(_) | :bad_report(_)
     })
 }
 
 // Returns the reason that the slot's work stopped.
-fn run_until_stopped(edit run: Run, the_model: Model, edit limit: Deadline) -> Text {
+fn run_until_stopped(
+  edit run: Run,
+  the_model: Model,
+  edit limit: Deadline,
+  edit keeper: Housekeeper,
+) -> Text {
   // Every attempt begins from the restart that was just chosen and checked.
-  claim before attempt.make(_, _, given, _) {
+  claim before attempt.make(_, _, given, _, _) {
     last choose_restart returned chosen and chosen == given
   }
 
@@ -208,7 +214,7 @@ fn run_until_stopped(edit run: Run, the_model: Model, edit limit: Deadline) -> T
 
     if limit.comes_within(0s) { return "time was up before the model could be started" }
     save_count = run.ledger.saves.all.size
-    outcome = attempt.make(edit run, the_model, restart, edit limit)
+    outcome = attempt.make(edit run, the_model, restart, edit limit, edit keeper)
     prove ledger.carries_on(old run.ledger, run.ledger)
     explanation = outcome.explanation()
     verdict = judge(outcome, run.ledger.saves.all.size > save_count)
