@@ -221,8 +221,11 @@ fn watch(
   }
 
   record.backlog.finish(run, edit limit)
-  if keeper.is_due(run, record) {
-    keeper.prune(edit run, edit record.backlog)
+  while keeper.is_due(run, record) and limit.time_to_prune() is not none {
+    (_, limit) = tasks.race(
+      () => keeper.prune(edit run, edit record.backlog),
+      () => limit.wait_while_pruning(),
+    )
     record.backlog.finish(run, edit limit)
   }
 
@@ -246,6 +249,7 @@ fn follow(
   claim ledger.carries_on(old run.ledger, run.ledger)
   claim recorder.spares_saves(old run.ledger.saves, run.ledger.saves, old record.first_save)
 
+  var is_behind = false  // whether more of the report may be waiting already
   loop {
     invariant record.has_loaded() == (old record.has_loaded() or recorder.has_ever_loaded())
     invariant run.ledger.slots == old run.ledger.slots
@@ -257,16 +261,34 @@ fn follow(
     }
 
     // The report is read after this wait, so the last read has all that the model wrote.
-    has_ended = ends_within(child, poll_interval)
+    has_ended = ends_within(child, if is_behind { 0s } else { poll_interval })
     record.backlog.retry(run)
     added = record.read_added()
-    record.catch_up(edit run, added) catch BadReport(bad) {
+
+    // Pruning gets a turn after each save. But once the model has ended, its saves all come first.
+    lines = if keeper.is_wanted() and not has_ended { reports.first_line(added) } else { added[..] }
+    is_behind = lines.size < added.size
+    record.catch_up(edit run, lines) catch BadReport(bad) {
       kill(child)
       return bad.explanation
     }
 
     if has_ended { return none }
-    if keeper.is_due(run, record) { keeper.prune(edit run, edit record.backlog) }
+    if keeper.is_due(run, record) {
+      (report, bytes_read) = (record.report, record.bytes_read)
+      tasks.cancel_when(
+        () => keeper.prune(edit run, edit record.backlog),
+        () => wait_for_news(child, report, bytes_read),
+      )
+      is_behind = true
+    }
+  }
+}
+
+// Waits until the model has ended or added to its report, or the task is canceled.
+fn wait_for_news(child: exec.Child, report: Path, bytes_read: Size) {
+  while not ends_within(child, poll_interval) and not tasks.is_canceled() {
+    if not is_silent(report, bytes_read) { return }
   }
 }
 
@@ -296,7 +318,7 @@ fn keep_time(
   if has_ended and not is_time_up { return :ended(exec.wait_for_end(child)) }
 
   // A model that's still loading has nothing to save, and may not be ready for the signal.
-  if is_silent(report) {
+  if is_silent(report, 0) {
     kill(child)
     return :stopped(:still_loading)
   }
@@ -308,10 +330,11 @@ fn keep_time(
   :stopped(:too_slow)
 }
 
-// This asks the file, since the task that follows it may be far behind. If that can't be read, it's
-// better to ask the model to save than to kill it.
-fn is_silent(report: Path) -> Bool {
-  (io.open(report).read_exact(0, 1) is none) catch _ { false }
+// Whether the report has nothing from byte `at` on. This asks the file, since the task that
+// follows it may be far behind. If that can't be read, it's better to ask the model to save than to
+// kill it.
+fn is_silent(report: Path, at: Size) -> Bool {
+  (io.open(report).read_exact(at, 1) is none) catch _ { false }
 }
 
 // The signal fails only if the model has just ended. A cancel mustn't cut the wait short.

@@ -110,6 +110,23 @@ pub fn Deadline.wait_for_cutoff(take self) -> Deadline {
   self
 }
 
+// How much longer the wrapper may prune, if at all. Pruning can wait for another slot, so it leaves
+// a whole tenth of the margin for winding up.
+pub fn Deadline.time_to_prune(self) -> Duration? {
+  left = @margin - @margin / 10 - (Clock.monotonic() - @save_at)
+  if left < 1ms { none } else { left }
+}
+
+// Waits until there's no more time to prune, or the task is canceled.
+pub fn Deadline.wait_while_pruning(take self) -> Deadline {
+  began = Clock.monotonic()
+  while not tasks.is_canceled() and @time_to_prune() is some(left) { _ = @is_warned_within(left) }
+
+  // Otherwise, one failed write after a long pruning would end the slot with an error.
+  if @work_ended_at is some(time) { @work_ended_at = time + (Clock.monotonic() - began) }
+  self
+}
+
 // Notes when the model ended, or the sealing of its saves did.
 pub fn Deadline.note_end_of_work(edit self, at: MonotonicTime) {
   @work_ended_at = max(@work_ended_at else at, at)

@@ -1,6 +1,8 @@
 // Deletes the restart files that a policy doesn't keep. Their saves are first marked in the ledger,
 // so that after a kill, a file that was pruned can be told from one that merely went missing.
+import cores
 import io
+import tasks
 import ./ledger { Run }
 import ./retention { Policy }
 import ./saves { Save, SaveId, Saves }
@@ -10,18 +12,26 @@ pub data Failure { id: SaveId, error: io.Error }
 // The saves whose restart files are pruned, and those whose files are due to go but can't.
 pub data Tally { pruned: List<SaveId> = [], failures: List<Failure> = [] }
 
-// `has_unmarked` says that the latest pruning has taken marks off since it last wrote the ledger.
-pub type Pruner { pub readonly policy: Policy, pub readonly has_unmarked: Bool = false }
+pub type Pruner {
+  pub readonly policy: Policy,
+  // Whether it has taken marks off since it last wrote the ledger.
+  pub readonly has_unmarked: Bool = false,
+  // The marks are checked against the disk just once, since a long run has thousands.
+  has_checked_marks: Bool = false,
+  // A cancel came during each of these deletions, so it may have happened, or may yet.
+  interrupted: Set<SaveId> = Set(),
+}
 
 pub fn Pruner.new(policy: Policy) -> Pruner { Pruner { policy } }
 
 // `failures` has the restart files that couldn't be looked at.
 data Survey { is_there: List<Bool> = [], failures: List<Failure> = [] }
 
-fn survey(run: Run) -> Survey {
+fn survey(saves: Saves, dir: Path, trusts_marks: Bool) -> Survey {
   var found = Survey {}
-  for id, save in run.ledger.saves.all {
-    is_there = save.files.restart.is_there(run.dir) catch error {
+  for id, save in saves.all {
+    is_known_gone = save.is_pruned and trusts_marks
+    is_there = (not is_known_gone and save.files.restart.is_there(dir)) catch error {
       if not save.is_pruned { found.failures.push(Failure { id, error }) }
       false
     }
@@ -36,51 +46,76 @@ fn Pruner.plan(self, saves: Saves, found: Survey) -> Tally {
   is_unwanted = @policy.unwanted(saves, found.is_there)
   var plan = Tally { failures: found.failures.filter(failure => is_unwanted[failure.id]) }
   for id, is_there in found.is_there {
-    if is_there and is_unwanted[id] { plan.pruned.push(id) }
+    if is_unwanted[id] and (is_there or @interrupted.has(id)) { plan.pruned.push(id) }
   }
 
   plan
 }
 
 // What `prune` would do, if every deletion worked.
-pub fn Pruner.preview(self, run: Run) -> Tally { @plan(run.ledger.saves, survey(run)) }
+pub fn Pruner.preview(self, run: Run) -> Tally {
+  @plan(run.ledger.saves, survey(run.ledger.saves, run.dir, @has_checked_marks))
+}
 
-// This fails only if the ledger can't be written, and has then deleted nothing.
+// This fails only if the ledger can't be written, and has then deleted nothing. Old files may be on
+// a disk that's slow or has hung, so other tasks run meanwhile, and a cancel stops the work short.
 pub fn Pruner.prune(edit self, edit run: Run) -> Tally {
-  found = survey(run)
+  found = cores.without_blocking(
+    () => survey(run.ledger.saves, run.dir, @has_checked_marks)
+  ) catch cores.Interrupted(_) {
+    return Tally {}
+  }
+
   plan = @plan(run.ledger.saves, found)
 
   // A pruning that was killed may have left marks on files that are now to be kept.
   for id, is_there in found.is_there {
-    if is_there { @unmark(edit run, id) }
+    if is_there { @unmark(edit run, [id]) }
   }
 
-  var tally = Tally { failures: plan.failures }
-  if plan.pruned.is_empty() { return tally }
+  @has_checked_marks = true
+  if plan.pruned.is_empty() { return plan }
   for id in plan.pruned { run.ledger.saves.set_pruned(id, true) }
-  run.commit() catch error {
-    for id in plan.pruned { @unmark(edit run, id) }
+  tasks.uncanceled(forever, () => run.commit()) catch error {
+    @unmark(edit run, plan.pruned)
     fail error
   }
 
   @has_unmarked = false
+  tally = @delete_files(run, plan)
+  deleted = Set.of(tally.pruned)
+  @unmark(edit run, plan.pruned.filter(id => not deleted.has(id)))
+  tally
+}
 
+fn Pruner.delete_files(edit self, run: Run, plan: Tally) -> Tally {
+  var tally = Tally { failures: plan.failures }
   for id in plan.pruned {
-    is_deleted = run.ledger.saves.all[id].files.restart.delete(run.dir) catch error {
-      tally.failures.push(Failure { id, error })
-      false
+    if tasks.is_canceled() { break }
+    file = run.ledger.saves.all[id].files.restart
+    is_deleted = cores.without_blocking(() => file.delete(run.dir)) catch e {
+      match e {
+        cores.Interrupted(_) => _ = @interrupted.add(id)
+        io.Error(error) => tally.failures.push(Failure { id, error })
+      }
+
+      continue
     }
 
-    if is_deleted { tally.pruned.push(id) } else { @unmark(edit run, id) }
+    was_interrupted = @interrupted.swap_remove(id)
+    if is_deleted or was_interrupted { tally.pruned.push(id) }
   }
 
   tally
 }
 
-fn Pruner.unmark(edit self, edit run: Run, id: SaveId) {
-  if not run.ledger.saves.all[id].is_pruned { return }
-  run.ledger.saves.set_pruned(id, false)
-  @has_unmarked = true
+fn Pruner.unmark(edit self, edit run: Run, ids: [SaveId]) {
+  for id in ids {
+    if run.ledger.saves.all[id].is_pruned and not @interrupted.has(id) {
+      run.ledger.saves.set_pruned(id, false)
+      @has_unmarked = true
+    }
+  }
 }
 
 // Makes every deletion outlast a power cut, including those of a pruning that was killed.

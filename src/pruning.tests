@@ -4,7 +4,7 @@ import io
 import system
 import server/scenarios {
   CommandResult, check_concurrent, kill, main_host, read_file, remove_file, run_command,
-  start_command, wait, write_file,
+  set_disk_fault, start_command, wait, write_file,
 }
 import ./fake_model
 import ./main
@@ -346,5 +346,69 @@ test "wherever a slot that prunes is cut off, the next restarts from its furthes
     expect furthest >= 2 and shown_as_pruned() == unwanted and remaining().has(2)
     expect run_command(slot()).stderr
       .starts_with("longrun: running the model from save {furthest},")
+  })
+}
+
+type Seconds = Int where 1 <= it <= 250
+
+test "old files on a disk that hangs hold up no request, save or exit" (
+  hangs_at: Seconds,
+  clears_after: Seconds?,
+  warned_at: Seconds?,
+) {
+  set_time_limit(120s)
+  with_run(() => {
+    expect run_command(slot()).exit_code == 75
+    began = Clock.monotonic()
+    wrapper = start_command("run r --slot 3m --margin 30s --keep 1 -- model --every 4")
+    end = min(warned_at else 150, 150) + 30
+    clears_at = min(hangs_at + (clears_after else end), end)
+    for second in 1..=end {
+      wait(began + 1s * second - Clock.monotonic())
+      is_hung = hangs_at <= second <= clears_at
+      set_disk_fault(if is_hung { :stalled("r/attempts/1") } else { :ok }, optional: true)
+      if second == warned_at and wrapper.exit_code() is none { wrapper.signal(:term) }
+    }
+
+    expect wrapper.exit_code() == 75
+    set_disk_fault(:ok)
+    expect wrapper.stderr().contains("time was up, and the model exited with code 0")
+    reported = read_file("r/attempts/2.report")?.count("saved") else panic("the model was started")
+    expect run_command("segments r").stdout.lines().size == 3 + reported
+
+    // What there was no time for is left for a later pruning.
+    left = prune("--keep 1")
+    if reported > 0 and clears_at < end - 5 { expect left == [] }
+    expect shown_as_pruned() == [0, 1, 3].first_items(max(reported + 1, 2))
+  })
+}
+
+test "saves that are read together are each pruned for, even if the last is slow to seal" {
+  with_run(() => {
+    wrapper = start_command(slot("--keep 1"))
+    wait(1s)
+    chmod("r/attempts/1.report", 0o200)
+    wait(190s)
+    set_disk_fault(:stalled("r/attempts/1/restart-3"))
+    chmod("r/attempts/1.report", 0o644)
+    wait(5s)
+    expect shown_as_pruned() == [0]
+    set_disk_fault(:ok)
+    expect wrapper.wait_for_exit(1m) == 75 and remaining() == [2]
+  })
+}
+
+test "a long pruning doesn't use up the time for trouble to clear" {
+  with_run(() => {
+    expect run_command(slot()).exit_code == 75
+    wrapper = start_command("run r --slot 1h --margin 1m --keep 1 -- model")
+    wait(1s)
+    set_disk_fault(:stalled("r/attempts/1"))
+    wait(5m)
+    chmod("r/ledger.json", 0o444)
+    set_disk_fault(:ok)
+    expect wrapper.wait_for_exit(25s) is none and remaining() == [0, 1, 2, 5]
+    chmod("r/ledger.json", 0o644)
+    expect wrapper.wait_for_exit(1s) == 0 and remaining() == [2, 5]
   })
 }

@@ -18,7 +18,7 @@ pub type Recorder {
   pub readonly report: Path,
   folder: Text,  // where the model writes, below the run's folder
   reader: Reader,
-  bytes_read: Size = 0,
+  pub readonly bytes_read: Size = 0,
   pub readonly tip: SaveId?,  // the parent of the next save
   pub readonly first_save: SaveId,  // Those before this one were made by other attempts.
   read_error: io.Error? = none,  // that of the latest read of the report, if it failed
@@ -61,7 +61,7 @@ pub spec fn has_reused_a_name() -> Bool {
   any reports.Reader.read failed breach { breach is :reused_names(_) }
 }
 
-// Acts on the whole lines in what `read_added` has just returned.
+// Acts on the whole lines in what `read_added` has just returned, or in the start of that.
 pub fn Recorder.catch_up(edit self, edit run: Run, added: [u8]) {
   claim @has_loaded() == (old @has_loaded() or has_ever_loaded())
   claim @first_save == old @first_save

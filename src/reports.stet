@@ -45,6 +45,9 @@ pub fn whole_lines(bytes: [u8]) -> [u8] {
   bytes[..(bytes.find_last('\n') else return bytes[..0]) + 1]
 }
 
+// Returns the first line, with its newline if it has one yet.
+pub fn first_line(bytes: [u8]) -> [u8] { bytes[..(bytes.find('\n') else return bytes) + 1] }
+
 // `time` is the time that the model has to begin at, and later that of its latest save.
 pub type Reader {
   pub readonly time: Time,
