@@ -34,19 +34,20 @@ fn resolved(path: Str) -> Text {
 fn check_history() -> Int {
   listing = run_command("segments r --verify")
   expect listing.exit_code is 0 | 75
-  var reached = 0, output = "", last_restart = "end"
+  pruned = save_rows().filter(row => row.is_pruned() and row.standing == "in the history")
+  var reached = 0, output = "", last_restart: Text? = "end"
   for line in listing.stdout.lines() {
     [from, to, path] = line.split('\t').list() else panic("a line has three fields")
     expect from == "{reached}"
     reached = to.to_int() else panic("a time is a number")
     output += read_file(resolved(path)) else panic("a listed file exists")
-    last_restart =
-      read_file(resolved(path.replace("out-", "restart-"))) else panic("none is removed")
+    last_restart = read_file(resolved(path.replace("out-", "restart-")))
+    expect last_restart is not none or pruned.any(row => row.to == reached)
   }
 
   expect output.lines().map(line => line.cut(' ').0.to_int() else -1)
     == List.filled_by(reached, i => i + 1)
-  expect last_restart == output + "end" or last_restart == "damaged"
+  if last_restart is some(text) { expect text == output + "end" or text == "damaged" }
   expect read_file(fake_model.torn_marker) is none
   reached
 }
@@ -55,6 +56,7 @@ fn check_history() -> Int {
 data Row { parent: Int?, from: Int, to: Int, restart: Text, standing: Text }
 
 fn Row.is_usable(self) -> Bool { @standing is "in the history" | "on a side branch" }
+fn Row.is_pruned(self) -> Bool { @restart == "r/pruned" }
 fn Row.is_abandoned(self) -> Bool { @standing.starts_with("abandoned: ") }
 
 fn save_rows() -> List<Row> {
@@ -185,6 +187,8 @@ type Mishap =
   | abandoned(Step)
   | moved_attempt(Step)
   | moved_all_attempts
+  | pruned
+  | prunes_as_it_goes(killed_after: Seconds)
 
 type Mishaps = List<Mishap> where it.size <= 6
 
@@ -226,7 +230,23 @@ fn suffer(mishap: Mishap) {
     :abandoned(id) => _ = run_command("abandon r {id}")
     :moved_attempt(number) => move_and_link("r/attempts/{number}")
     :moved_all_attempts => move_and_link("r/attempts")
+    :pruned => {
+      restart = furthest_intact()
+      expect run_command("prune r --keep 1").exit_code == 0 and furthest_intact() == restart
+    }
+    :prunes_as_it_goes(seconds) => {
+      wrapper = start_command(slot.replace(" -- ", " --keep 1 -- "))
+      if wrapper.wait_for_exit(Duration.from_seconds(seconds)) is none { kill() }
+    }
   }
+}
+
+// The furthest save that a slot could still restart from.
+fn furthest_intact() -> Text? {
+  rows = save_rows().filter(
+    row => not row.is_abandoned() and read_file(resolved(row.restart))?.ends_with("end") == true
+  )
+  rows.sorted_by(row => row.to).last()?.restart
 }
 
 // Since `before`, no good save has been thrown away or computed again, and no abandoned one is
@@ -242,9 +262,15 @@ fn check_losses(before: [Row], mishap: Mishap) {
         or (row.parent is some(parent) and is_unwanted[parent])
     )
     restart = resolved(row.restart)
-    is_bad = read_file("{restart}.refused") is not none or read_file(restart) == "damaged"
-    remove_file("{restart}.refused")  // A refusal is no excuse in a later slot.
     was = before.get(id)
+    is_bad = read_file("{restart}.refused") is not none
+      or read_file(restart) == "damaged"
+      or was?.is_pruned() == true
+    remove_file("{restart}.refused")  // A refusal is no excuse in a later slot.
+    if row.is_pruned() and was?.is_pruned() != true {
+      expect mishap is :pruned | :prunes_as_it_goes(_)
+    }
+
     if is_unwanted[id] or was?.is_abandoned() == true {
       expect row.is_abandoned()
     } else if not is_bad and was?.is_usable() != false {
@@ -282,7 +308,11 @@ fn check_mishaps(mishaps: [Mishap]) {
       before = save_rows()
       suffer(mishap)
       check_losses(before, mishap)
-      if mishap is not :damaged_restart | :abandoned(_) | :moved_attempt(_) | :moved_all_attempts {
+      if mishap is not :damaged_restart
+          | :abandoned(_)
+          | :moved_attempt(_)
+          | :moved_all_attempts
+          | :pruned {
         check_explanation(before)
       }
 
@@ -318,6 +348,19 @@ test "no two mishaps in a row cost a run that's under way a good save" {
     :abandoned(1),
   ]
   check_mishaps([:nothing, each(mishaps), each(mishaps)])
+}
+
+test "pruning before or after a mishap costs no save that it has kept" {
+  set_time_limit(120s)
+  pruning = each(Mishap.pruned, :prunes_as_it_goes(240))
+  mishap = each(
+    Mishap.crashes_loading(3),
+    :crashes_loading(6),
+    :ignores_restart,
+    :damaged_restart,
+    :abandoned(1),
+  )
+  check_mishaps([:nothing, pruning, mishap, pruning])
 }
 
 test "saves behind a link outlast a power cut" {
