@@ -221,14 +221,7 @@ fn watch(
   }
 
   record.backlog.finish(run, edit limit)
-  while keeper.is_due(run, record) and limit.time_to_prune() is not none {
-    (_, limit) = tasks.race(
-      () => keeper.prune(edit run, edit record.backlog),
-      () => limit.wait_while_pruning(),
-    )
-    record.backlog.finish(run, edit limit)
-  }
-
+  keeper.finish(edit run, edit record, edit limit)
   (bad_report, ending)
 }
 

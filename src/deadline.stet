@@ -113,6 +113,11 @@ pub fn Deadline.wait_for_cutoff(take self) -> Deadline {
 // How much longer the wrapper may prune, if at all. Pruning can wait for another slot, so it leaves
 // a whole tenth of the margin for winding up.
 pub fn Deadline.time_to_prune(self) -> Duration? {
+  claim if result is some(time) {
+    last Clock.monotonic returned now
+      and (now - @save_at).micros() + time.micros() + @margin.micros() / 10 <= @margin.micros()
+  }
+
   left = @margin - @margin / 10 - (Clock.monotonic() - @save_at)
   if left < 1ms { none } else { left }
 }

@@ -1,6 +1,7 @@
 // Prunes during a slot, if the operator asked for that. Nothing that goes wrong here ends the slot.
 import tasks
 import ./backlog { Backlog }
+import ./deadline { Deadline }
 import ./ledger { Run }
 import ./pruner { Pruner }
 import ./recorder { Recorder }
@@ -23,12 +24,16 @@ pub fn Housekeeper.is_wanted(self) -> Bool { @pruner is not none }
 // Whether this attempt has put a save on disk since the last pruning.
 pub fn Housekeeper.is_due(self, run: Run, record: Recorder) -> Bool {
   @is_wanted()
+    and record.has_loaded()
     and record.backlog.is_clear()
     and run.ledger.saves.all.size > max(@save_count, record.first_save)
 }
 
 // The marks that this takes off reach the disk with the slot's next write.
 pub fn Housekeeper.prune(edit self, edit run: Run, edit backlog: Backlog) {
+  claim succeeds
+  claim pruner.changes_only_marks(old run.ledger, run.ledger)
+
   edit the_pruner = @pruner else return
   tally = the_pruner.prune(edit run) catch error { return backlog.note_failure(error) }
   if not tasks.is_canceled() { @save_count = run.ledger.saves.all.size }
@@ -37,4 +42,24 @@ pub fn Housekeeper.prune(edit self, edit run: Run, edit backlog: Backlog) {
   }
 
   if not tally.pruned.is_empty() { views.say("pruned {tally.totals(run.ledger.saves)}") }
+}
+
+// Does any pruning that's due once the model has ended, for as long as the slot allows.
+pub fn Housekeeper.finish(edit self, edit run: Run, edit record: Recorder, edit limit: Deadline) {
+  claim record.has_loaded() == old record.has_loaded()
+  claim if not record.has_loaded() { run.ledger == old run.ledger }
+  claim pruner.changes_only_marks(old run.ledger, run.ledger)
+  claim before Run.commit(saved) {
+    old record.has_loaded() and pruner.changes_only_marks(old run.ledger, saved.ledger)
+  }
+
+  while @is_due(run, record) and limit.time_to_prune() is not none {
+    invariant record.has_loaded() == old record.has_loaded()
+    invariant if not record.has_loaded() { run.ledger == old run.ledger }
+    invariant pruner.changes_only_marks(old run.ledger, run.ledger)
+
+    (_, limit) =
+      tasks.race(() => @prune(edit run, edit record.backlog), () => limit.wait_while_pruning())
+    record.backlog.finish(run, edit limit)
+  }
 }

@@ -171,6 +171,10 @@ fn list_segments(dir: cli.File, listing: Listing) -> u8 {
 }
 
 fn prune(dir: cli.File, options: Pruning) -> u8 {
+  claim if options.dry_run {
+    seals.Seal.delete never called and ledger.Run.commit never called
+  }
+
   var the_pruner = Pruner.new(Policy { keep: options.keep, every: options.every })
   if options.dry_run {
     run = ledger.preview(dir.path())
@@ -246,6 +250,16 @@ fn carry_out(command: Longrun) -> u8 {
     command is :run(_, _, _, options)
       and given == options
       and the_model.save_signal == options.signal
+  }
+
+  // Nothing is pruned unless the operator asks, and then only by the numbers that they gave.
+  claim before Pruner.prune(used, _) {
+    match command {
+      :prune(_, asked) =>
+        not asked.dry_run and used.policy.keep == asked.keep and used.policy.every == asked.every
+      :run(_, _, _, asked) => used.policy.keep == asked.keep and used.policy.every == asked.every
+      else => false
+    }
   }
 
   claim if succeeds and command is :run(_, _, _, _) {

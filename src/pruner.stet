@@ -3,9 +3,10 @@
 import cores
 import io
 import tasks
-import ./ledger { Run }
+import ./ledger { Ledger, Run }
 import ./retention { Policy }
 import ./saves { Save, SaveId, Saves }
+import ./seals
 
 pub data Failure { id: SaveId, error: io.Error }
 
@@ -43,6 +44,9 @@ fn survey(saves: Saves, dir: Path, trusts_marks: Bool) -> Survey {
 }
 
 fn Pruner.plan(self, saves: Saves, found: Survey) -> Tally {
+  claim last Policy.unwanted returned is_unwanted
+    and every id in result.pruned { id < saves.all.size and is_unwanted.get(id) == true }
+
   is_unwanted = @policy.unwanted(saves, found.is_there)
   var plan = Tally { failures: found.failures.filter(failure => is_unwanted[failure.id]) }
   for id, is_there in found.is_there {
@@ -57,9 +61,33 @@ pub fn Pruner.preview(self, run: Run) -> Tally {
   @plan(run.ledger.saves, survey(run.ledger.saves, run.dir, @has_checked_marks))
 }
 
+pub spec fn changes_only_marks(before: Ledger, now: Ledger) -> Bool {
+  now == Ledger { ..before, saves: now.saves }
+    and saves.differ_only_in_marks(before.saves, now.saves)
+}
+
 // This fails only if the ledger can't be written, and has then deleted nothing. Old files may be on
 // a disk that's slow or has hung, so other tasks run meanwhile, and a cancel stops the work short.
 pub fn Pruner.prune(edit self, edit run: Run) -> Tally {
+  // It changes nothing in the ledger but the marks, wherever it's killed.
+  claim changes_only_marks(old run.ledger, run.ledger)
+  claim before Run.commit(saved) { changes_only_marks(old run.ledger, saved.ledger) }
+
+  // A file is deleted only if it's the restart file of a save that the policy lets go, and that's
+  // marked in the ledger on disk.
+  claim before Policy.unwanted(policy, judged, _) {
+    policy == old @policy and judged == old run.ledger.saves
+  }
+
+  claim before seals.Seal.delete(file, dir) {
+    dir == old run.dir
+      and last Run.commit(saved) returned _
+      and last Policy.unwanted returned is_unwanted
+      and any id, save in saved.ledger.saves.all {
+        save.files.restart == file and save.is_pruned and is_unwanted.get(id) == true
+      }
+  }
+
   found = cores.without_blocking(
     () => survey(run.ledger.saves, run.dir, @has_checked_marks)
   ) catch cores.Interrupted(_) {
@@ -75,7 +103,7 @@ pub fn Pruner.prune(edit self, edit run: Run) -> Tally {
 
   @has_checked_marks = true
   if plan.pruned.is_empty() { return plan }
-  for id in plan.pruned { run.ledger.saves.set_pruned(id, true) }
+  mark(edit run, plan.pruned)
   tasks.uncanceled(forever, () => run.commit()) catch error {
     @unmark(edit run, plan.pruned)
     fail error
@@ -89,6 +117,10 @@ pub fn Pruner.prune(edit self, edit run: Run) -> Tally {
 }
 
 fn Pruner.delete_files(edit self, run: Run, plan: Tally) -> Tally {
+  claim before seals.Seal.delete(file, dir) {
+    dir == run.dir and any id in plan.pruned { run.ledger.saves.all.get(id)?.files.restart == file }
+  }
+
   var tally = Tally { failures: plan.failures }
   for id in plan.pruned {
     if tasks.is_canceled() { break }
@@ -109,7 +141,18 @@ fn Pruner.delete_files(edit self, run: Run, plan: Tally) -> Tally {
   tally
 }
 
+fn mark(edit run: Run, ids: [SaveId]) {
+  claim changes_only_marks(old run.ledger, run.ledger)
+  claim every id in ids {
+    id < run.ledger.saves.all.size and run.ledger.saves.all[id].is_pruned
+  }
+
+  for id in ids { run.ledger.saves.set_pruned(id, true) }
+}
+
 fn Pruner.unmark(edit self, edit run: Run, ids: [SaveId]) {
+  claim changes_only_marks(old run.ledger, run.ledger)
+
   for id in ids {
     if run.ledger.saves.all[id].is_pruned and not @interrupted.has(id) {
       run.ledger.saves.set_pruned(id, false)

@@ -59,6 +59,13 @@ pub spec fn carries_on(before: Saves, now: Saves) -> Bool {
   }
 }
 
+// Every save is as it was, apart from whether it's marked as pruned.
+pub spec fn differ_only_in_marks(before: Saves, now: Saves) -> Bool {
+  now.start == before.start and now.all.size == before.all.size and every id, was in before.all {
+    now.all[id] == Save { ..was, is_pruned: now.all[id].is_pruned }
+  }
+}
+
 pub Saves is Json
 
 pub fn Saves.new(start: Time) -> Saves { Saves { start } }
@@ -186,6 +193,10 @@ pub fn Saves.clear_suspects(edit self) {
 
 pub fn Saves.set_pruned(edit self, id: SaveId, is_pruned: Bool) {
   require id < @all.size
+  claim differ_only_in_marks(old self, self)
+  claim every other, was in old @all {
+    @all[other].is_pruned == if other == id { is_pruned } else { was.is_pruned }
+  }
 
   @all[id].is_pruned = is_pruned
 }
@@ -247,6 +258,9 @@ pub fn Saves.history(self) -> List<SaveId> {
   // There's no gap and no overlap.
   claim if result.first() is some(first) { @all[first].from == @start }
   claim every i in 1..result.size { @all[result[i]].from == @all[result[i - 1]].to }
+  claim every i in 0..result.size {
+    every j in 0..i { @all[result[j]].to < @all[result[i]].to }
+  }
 
   // Times that happen to meet aren't enough: the model carried on from that very save.
   claim if result.first() is some(first) { @all[first].parent is none }
@@ -263,6 +277,13 @@ pub fn Saves.history(self) -> List<SaveId> {
     }
 
     invariant every i in 1..line.size { @all[line[i - 1]].parent == line[i] }
+    invariant if next is some(at) {
+      every later in line { @all[at].to < @all[later].to }
+    }
+
+    invariant every i in 0..line.size {
+      every j in 0..i { @all[line[i]].to < @all[line[j]].to }
+    }
 
     line.push(id)
     next = @all[id].parent

@@ -97,6 +97,8 @@ pub fn Seal.flaw(self, dir: Path, depth: Depth) -> Text? {
 
 // Whether there's a plain file of the sealed size. This fails if it can't tell.
 pub fn Seal.is_there(self, dir: Path) -> Bool {
+  claim if succeeds { result == was_seen_with_size(path_of(dir, @name), @size) }
+
   size = stat_file(path_of(dir, @name)).size catch error {
     if error.reason is :missing | :not_file | :not_folder { return false }
     fail error
@@ -108,6 +110,11 @@ pub fn Seal.is_there(self, dir: Path) -> Bool {
 // Deletes the file, or returns false if it's no longer there at its sealed size. Until its folder
 // is synced, a power cut may bring it back, as if a kill had come just before this.
 pub fn Seal.delete(self, dir: Path) -> Bool {
+  claim never uses files except [files.read, io.remove]
+  claim before io.remove(path, _) {
+    path == path_of(dir, @name) and was_seen_with_size(path, @size)
+  }
+
   if not @is_there(dir) { return false }
   io.remove(path_of(dir, @name), durable: false) catch error {
     if @is_there(dir) { fail error }  // A removal can take effect and still report an error.
