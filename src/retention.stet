@@ -79,7 +79,13 @@ fn last_loaded(saves: Saves, history: [SaveId]) -> SaveId? {
 
 // Whether a save is the first in its history at or past some multiple of `every` from the start.
 fn Policy.is_milestone(self, start: Time, save: Save) -> Bool {
-  claim if @every is none { not result }
+  claim if result and start <= save.from {
+    @every is some(step) and {
+      count = (save.to - start) / step
+      count >= 1 and save.from < start + count * step <= save.to
+    }
+  }
+
   claim every count: Positive {
     if @every is some(step) and start <= save.from < start + count * step <= save.to { result }
   }

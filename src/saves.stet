@@ -209,6 +209,10 @@ pub fn Saves.best(self) -> SaveId? {
     if save.standing is :usable { result is some(id) and save.to <= @all[id].to }
   }
 
+  claim every other, save in @all {
+    if save.standing is :usable and result is some(id) and save.to == @all[id].to { other <= id }
+  }
+
   var best: SaveId? = none
   for id, save in @all {
     if save.standing is :usable and (best is none or @time_at(best) <= save.to) { best = id }
@@ -290,4 +294,30 @@ pub fn Saves.history(self) -> List<SaveId> {
   }
 
   line.reversed()
+}
+
+// Pruning changes only the marks, so it changes neither the furthest save nor the history.
+pub proof fn marks_leave_the_history(before: Saves, now: Saves) {
+  require differ_only_in_marks(before, now)
+  claim now.best() == before.best() and now.history() == before.history()
+
+  prove now.best() == before.best()
+
+  have_same_descent(before, before.history(), now.history())
+}
+
+spec fn is_descent(saves: Saves, line: [SaveId]) -> Bool {
+  every at, id in line {
+    id < saves.all.size and saves.all[id].parent == line.get(at - 1)
+  }
+}
+
+proof fn have_same_descent(saves: Saves, first: [SaveId], second: [SaveId]) {
+  require is_descent(saves, first), is_descent(saves, second), first.last() == second.last()
+  decreases first.size
+  claim first == second
+
+  if not first.is_empty() {
+    have_same_descent(saves, first[..first.size - 1], second[..second.size - 1])
+  }
 }
