@@ -24,9 +24,10 @@ with 75.
 | Command | What it does |
 |-|-|
 | `init DIR --until TIME` | Begins a run. Times are whole numbers, in the model's own unit. Options: `--from` (0) and `--max-stalls` (3) |
-| `run DIR --slot 4h --margin 10m -- MODEL ARGS…` | Uses one slot. Once the run has finished, it prints the segments |
+| `run DIR --slot 4h --margin 10m -- MODEL ARGS…` | Uses one slot. Once the run has finished, it prints the segments. With `--keep N`, and perhaps `--every T`, it prunes as it goes |
 | `status DIR` | Shows each slot, and each save with its parent and its fate |
 | `segments DIR` | Prints FROM, TO and PATH for each segment so far, between tabs. It prints none if one is missing or has changed size, or with `--verify`, has changed at all |
+| `prune DIR --keep N` | Deletes old restart files, and prints SAVE, BYTES and PATH for each, between tabs. Options: `--every T`, and `--dry-run` to print the list and change nothing |
 | `abandon DIR SAVE` | Abandons a save and all that descend from it, as when its results are wrong |
 | `resume DIR` | Lets a chain that has given up go on |
 
@@ -48,14 +49,14 @@ chain has given up. Any command exits with 1 for an error, and 2 for a wrong com
 - **Disk trouble.** Once the model has been started, it isn't stopped by a report that can't be read,
   or a ledger that can't be written. The wrapper says what's wrong, once for each spell, and keeps
   trying. When the trouble clears, it records the saves that were reported meanwhile. If it's still
-  there 30 seconds after the model has ended, or at the slot's end if that's sooner, `run` exits
-  with 1.
+  there 30 seconds after the model has ended and its saves have been sealed, or at the slot's end if
+  that's sooner, `run` exits with 1.
 - **Backing up.** A save becomes *suspect* if its restart file can't be read or has changed, or the
   model ends while loading it. The next best is then tried in the same slot, and if the model loads
   that, the suspects are *abandoned*. If the slot ends in any way with nothing loaded since a save
   failed, the model may be what's broken. So that save is back in the history, and the next slot
   tries the furthest save again. If the wrapper was killed, or couldn't write to DIR, `status` and
-  `segments` show this only after the next `run`, `abandon` or `resume`.
+  `segments` show this only after the next `run`, `prune`, `abandon` or `resume`.
 - **Giving up.** A slot *stalls* if it saves nothing, or ends no further on than it began. The chain
   ends after `--max-stalls` of those, and says why each one stalled. Getting further than ever
   before clears the count.
@@ -91,6 +92,35 @@ signal on and wait. The model inherits the signals that the job script ignores, 
 can't trap those. So to shield the job script, write `trap : USR1`, and not `trap '' USR1`. The
 model's standard input is empty.
 
+## Pruning old restart files
+
+The wrapper deletes nothing unless you ask. `prune DIR --keep N` deletes the restart files of
+abandoned saves, and of saves in the history, except for:
+
+- the N furthest in the history;
+- the one that the model loaded in the attempt that made the furthest, since it's known to load;
+- with `--every T`, the first at or past each of the times `--from` + T, `--from` + 2T, and so on.
+
+Saves that are suspect or on a side branch are left alone. So is a file that's missing, isn't a plain
+file or has changed size, and it doesn't count among the N. `prune` is refused while a slot is running.
+If a file can't be deleted, it says so, does the rest, and exits with 1. After a kill or a power cut,
+prune again to finish the job.
+
+`run --keep N` does the same as it records each save, for that slot alone. Pruning gives way to new
+saves, and stops when a tenth of the margin is left. What there's no time for waits for a later
+pruning. A file that can't be deleted is mentioned once in a slot.
+
+A pruned save keeps its standing and its segment, and `status` shows `pruned` for its restart file.
+Backing up passes over it, so both a failed save and `abandon` can set the run back further than they
+seem to. If `abandon` leaves a pruned save as the furthest, it says where the next slot restarts.
+
+Pruning has two limits:
+
+- **Contents aren't read.** A damaged file of the right size counts among the N, so good ones may go
+  while it's kept. A larger N, or `--every`, leaves more to back up to.
+- **It writes the ledger before it deletes anything.** If your quota is too full even for that, delete
+  by hand one of the files that `--dry-run` lists, and prune again.
+
 ## Moving saves to another disk
 
 Between slots, you can move DIR/attempts, or one attempt's folder in it, anywhere at all, and leave a
@@ -112,7 +142,7 @@ the lock file while a slot is running, or a second wrapper could start beside it
 
 ## What's proved
 
-The numbers are those of the rules in NOTES.md.
+The numbers are those of the rules in NOTES.md. A dry run doesn't count here as taking the lock.
 
 **The list (1, 2)**
 - What `run` or `segments` prints is one line for each save from the start to the furthest usable
@@ -142,8 +172,9 @@ The numbers are those of the rules in NOTES.md.
   rules, or a reported file that can't be sealed. Once the model has been started, its attempt ends
   with an error only after the wait for trouble to clear has run out.
 - The time that's worked out for sealing, or for that wait, never runs past the slot's end. The wait's
-  lasts until 30 seconds after the model's end, or the slot's last second. That the model's end and
-  each signal are noted when they happen, and that `run` then exits in time, are only tested.
+  lasts until 30 seconds after the noted end of the model or its sealing, or the slot's last second.
+  That those ends and each signal are noted when they happen, and that `run` then exits in time, are
+  only tested.
 - An attempt doesn't end, even with an error, until the system says that the model and all that it
   started have ended.
 - That waits end on time, that signals arrive, that neither a huge file nor unread messages hold up
@@ -173,9 +204,24 @@ The numbers are those of the rules in NOTES.md.
 **The ledger (7)**
 - A command changes the ledger only after it has taken the lock, and then read the ledger again.
 - What it writes has the same plan, and every save and judged slot, of the ledger that it read. Of an
-  old save, only the standing may differ.
+  old save, only the standing and the mark that it's pruned may differ.
 - The ledger is written by the library's atomic, durable save. That this outlasts a kill or a power
   cut, that the lock keeps others out, and that a ledger reads back as it was written are only tested.
+
+**Pruning (11, 12, 13)**
+- Only `prune` and `run --keep` delete anything, and they go by the numbers that you gave. A dry run
+  neither deletes nor writes the ledger.
+- A file is deleted only if it's the restart file of a save that the rules let go, has been seen at its
+  sealed size, and is marked as pruned in the ledger that was last written. That ledger differs only in
+  such marks from the one that the rules were applied to.
+- The rules let go just the saves that are described above. One that isn't abandoned goes only if a
+  usable one that's further on has its file, and keeps it. Finding which files are there, and which
+  save the model last loaded, are only tested.
+- Wherever it's killed, pruning has changed nothing in the ledger but those marks, and they change
+  neither the history nor its furthest save. Before that, `prune` judges any killed slot.
+- The time that's worked out for a slot's last pruning leaves a tenth of the margin.
+- That all that should go does go, what's printed and shown, and that pruning holds up no request, save
+  or exit are only tested.
 
 ## What's only tested
 
@@ -183,7 +229,8 @@ All the rest, including that a run with a working model gets to its end, and tha
 (8). src/faults.tests plays whole runs with simulated kills, power cuts, failing disks and moved
 folders. It checks that the listed files hold each step once, and that no good save is thrown away
 or computed again. src/trouble.tests checks that a slot whose disk trouble clears goes just as an
-untroubled one does. src/main.tests runs pairs of commands at the same time. The scripts in test/
+untroubled one does. src/pruning.tests kills prunings, and hangs the disk that holds the old files.
+src/main.tests runs pairs of commands at the same time. The scripts in test/
 use real processes. It hasn't been tried under a real scheduler, with MPI, or on a network file
 system. A disk that hangs can hold up the request to save.
 

@@ -1,4 +1,4 @@
-// Prunes during a slot, if the operator asked for that. Nothing that goes wrong here ends the slot.
+// Prunes during a slot, if the operator asked for that. A file that won't go is only mentioned.
 import tasks
 import ./backlog { Backlog }
 import ./deadline { Deadline }
