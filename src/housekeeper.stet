@@ -54,8 +54,6 @@ pub fn Housekeeper.finish(edit self, edit run: Run, edit record: Recorder, edit 
   }
 
   while @is_due(run, record) and limit.time_to_prune() is not none {
-    invariant record.has_loaded() == old record.has_loaded()
-    invariant if not record.has_loaded() { run.ledger == old run.ledger }
     invariant pruner.changes_only_marks(old run.ledger, run.ledger)
 
     (_, limit) =

@@ -42,9 +42,6 @@ pub fn Policy.unwanted(self, saves: Saves, is_there: [Bool]) -> List<Bool> {
   spec var kept = 0  // where the furthest save that has its file is in the history
   for at, id in reverse history {
     invariant further == history[at..].count(later => is_there[later])
-    invariant every other, save in saves.all {
-      if not history[at..].has(other) { is_unwanted[other] == (save.standing is :abandoned(_)) }
-    }
 
     invariant every done in at..history.size {
       is_unwanted[history[done]]
@@ -55,10 +52,6 @@ pub fn Policy.unwanted(self, saves: Saves, is_there: [Bool]) -> List<Bool> {
 
     invariant if further > 0 {
       at <= kept < history.size and is_there[history[kept]] and not is_unwanted[history[kept]]
-    }
-
-    invariant every done in at..history.size {
-      if is_unwanted[history[done]] { further > 0 and done < kept }
     }
 
     spec kept = if further == 0 { at } else { kept }

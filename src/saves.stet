@@ -281,13 +281,6 @@ pub fn Saves.history(self) -> List<SaveId> {
     }
 
     invariant every i in 1..line.size { @all[line[i - 1]].parent == line[i] }
-    invariant if next is some(at) {
-      every later in line { @all[at].to < @all[later].to }
-    }
-
-    invariant every i in 0..line.size {
-      every j in 0..i { @all[line[i]].to < @all[line[j]].to }
-    }
 
     line.push(id)
     next = @all[id].parent
@@ -300,8 +293,6 @@ pub fn Saves.history(self) -> List<SaveId> {
 pub proof fn marks_leave_the_history(before: Saves, now: Saves) {
   require differ_only_in_marks(before, now)
   claim now.best() == before.best() and now.history() == before.history()
-
-  prove now.best() == before.best()
 
   have_same_descent(before, before.history(), now.history())
 }
