@@ -1,8 +1,7 @@
 # Notes
 
 ## Open questions
-- **Should `prune` judge a slot whose wrapper was killed?** It does so first, as `run`, `abandon` and `resume` do, so that it prunes the history that the next slot will see. That gives back the saves that had failed in that slot, so `segments` may then list more than it did. `--dry-run` prints the same list, but writes nothing.
-- **If the save that `--every` keeps has lost its restart file, should the next one be kept in its place?** It isn't. So pruning with one T and then another keeps only the saves that suit both.
+- **Should `run --until` start the chain afresh when TIME is already the run's end?** It doesn't, though the ticket makes no exception. The option stays in the job script, so every slot would clear the count of stalls, and a broken model would be run for ever, against rule 6. Nor does it revive a chain that has given up, since a job that was queued or requeued looks just like one that you submitted. For that, use `resume`, or give another TIME.
 
 ## Rules that must always hold
 1. The segments that I'm given cover simulated time from start to end, with no gap and no overlap, and each carries on from the one before it.
@@ -18,6 +17,9 @@
 11. Nothing is deleted unless I ask for pruning. Pruning deletes only recorded restart files, and never one that its rules keep, going by the ledger that's on disk at that moment.
 12. Pruning, even if it's killed halfway, never changes my list of segments, or the save that the next slot restarts from, so long as the kept files are intact.
 13. Pruning never holds up the request to save, or the exit.
+14. A run's end changes only when I give `--until`, and only to the time that I gave.
+15. Moving the end costs me no good save.
+16. `run` and `segments` report a finished run only if their list reaches its current end.
 
 ## Other rules that a user would notice
 The owner has settled these:
@@ -26,10 +28,12 @@ The owner has settled these:
 - **Redone work** neither counts against the chain nor clears the count. Only passing the furthest time ever saved clears it, so a run that keeps falling back to one place does end.
 - **Three stalls** end the chain, unless `--max-stalls` says otherwise.
 - **A save that was reported, but not recorded,** is never rescued, since its files may not have reached the disk.
-- **A model that has saved at `--until`** is trusted to exit. One that doesn't uses the rest of the slot, and its later segments are listed too.
+- **A model that has saved at the run's end** is trusted to exit. One that doesn't uses the rest of the slot, and its later segments are listed too.
 - **An ignored signal** is left alone, so the model inherits it from the job script.
 - **The lock file** is made with mode 0600, and the wrapper never changes that.
 - **The 30 seconds for trouble to clear** count from the model's end, or from the end of sealing its saves if that's later.
+- **`prune` judges a killed slot first,** as `run`, `abandon` and `resume` do. That gives back the saves that had failed in it, so `segments` may then list more. `--dry-run` prints the same list, but writes nothing.
+- **No other save stands in** for one that `--every` keeps but that has lost its file. So pruning with one T and then another keeps only the saves that suit both.
 
 The rest:
 - Old restart files may be deleted by hand, which only leaves fewer to back up to.
@@ -42,7 +46,7 @@ The rest:
 - A slot's explanation names the furthest save that failed after the model last loaded. If the slot stalled, it also names the furthest that it backed up from. It gives the reasons too, which may be that the scheduler killed the model as it loaded.
 - `resume` clears the suspects too, and measures progress from where the run now is.
 - A report that breaks the rules, or names a missing file, kills the model and ends the slot. Its earlier saves are kept, apart from any from the first whose file name it used again.
-- A save at the same time as the one before is ignored. One that's past `--until` finishes the run, and its segment is listed whole.
+- A save at the same time as the one before is ignored. One that's past the run's end finishes the run, and its segment is listed whole.
 - The report and the ledger each have their own spells of trouble. Nothing is said when one clears, and a save is announced only once it's on disk.
 - The 30 seconds for trouble to clear begin afresh for each attempt, and time spent pruning doesn't use them up. They cover every write of the ledger, including those between attempts and the one that judges the slot. The model isn't started again meanwhile.
 - Sealing, and waiting for trouble to clear, stop a second before the slot's end, or a tenth of the margin if that's less, so that `run` has time to judge the slot and exit.
@@ -58,3 +62,5 @@ The rest:
 - A slot that records no save prunes nothing. A file that it can't delete is tried again at each later save.
 - A model that ends early is started again only once its saves' pruning is over.
 - `abandon` names the restart by the usable saves alone, even if the next slot will first retry a suspect, or the run is still finished.
+- Moving the end clears the suspects first, as `resume` does. So if one of them reaches the new end, the run is finished, and the furthest branch is listed without being loaded again.
+- A `run` whose `--until` is refused doesn't judge a killed slot, or make the lock file. It gives that reason even if a slot is running.
