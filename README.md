@@ -166,8 +166,8 @@ The numbers are those of the rules in NOTES.md. A dry run doesn't count here as 
 **Stopping (4, 9)**
 - The deadline is `--margin` before the slot's end, and no wait for it is set to end later. The time
   that the model then gets runs up to the last quarter of the margin, and not into it.
-- At the deadline, a model is sent its signal before it's killed, unless it's still loading. Telling
-  that is only tested.
+- At the deadline, a model is sent its signal before it's killed, unless its report has been
+  read and found to be empty, as it is while the model loads.
 - The task that follows the report can't fail, and kills the model only for a line that breaks the
   rules, or a reported file that can't be sealed. Once the model has been started, its attempt ends
   with an error only after the wait for trouble to clear has run out.

@@ -294,11 +294,11 @@ fn keep_time(
 ) -> Ending {
   claim has_model_ended()
 
-  // The model is left alone until the wait for the deadline is over. Unless it's still loading,
+  // The model is left alone until the wait for the deadline is over. Unless its report is empty,
   // it's then asked to save, and is killed only after another wait.
   claim before Exec.signal(_, _, _) { Deadline.comes_within returned _ }
   claim before kill(_) {
-    is_silent returned true
+    is_silent(report, 0) returned true
       or (Exec.signal(kind: signal.kind) called
         and any Deadline.time_to_save returned time { ends_within(time: time) returned false })
   }
@@ -327,6 +327,9 @@ fn keep_time(
 // follows it may be far behind. If that can't be read, it's better to ask the model to save than to
 // kill it.
 fn is_silent(report: Path, at: Size) -> Bool {
+  claim before io.open(path) { path == report }
+  claim if result { io.File.read_exact(_, at, 1) returned none }
+
   (io.open(report).read_exact(at, 1) is none) catch _ { false }
 }
 
