@@ -113,6 +113,14 @@ pub fn Ledger.resume(edit self) {
   @slots.resume(@saves.position())
 }
 
+// Gives the run a new end, and the chain a fresh start. A job script gives the same end in every
+// slot, so that mustn't count as a move, or no chain would ever give up.
+pub fn Ledger.move_end(edit self, until: Time) {
+  if until == @until { return }
+  @until = until
+  @resume()
+}
+
 // A command can't be carried out. The message is for the operator.
 pub data Refused { message: Text }
 

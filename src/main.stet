@@ -38,6 +38,7 @@ data SlotOptions {
   slot: Duration,              // how long this slot lasts, from now
   margin: Duration,            // how long before its end the model is asked to save
   signal: SaveSignal = :usr1,  // the signal that asks the model to save and exit
+  until: Time?,                // move the run's end to this time, and start the chain afresh
   keep: Positive?,             // prune at each save, as `prune --keep N` does
   every: Positive?,            // and keep what its --every T does
 }
@@ -59,7 +60,7 @@ Pruning is cli.Cli { keep as "--keep N", every as "--every T" }
 Listing is cli.Cli
 
 SlotOptions is cli.Cli {
-  signal as "--signal", keep as "--keep N", every as "--every T"
+  signal as "--signal", until as "--until TIME", keep as "--keep N", every as "--every T"
 }
 
 Plan is cli.Cli { from as "--from TIME", until as "--until TIME" }
@@ -128,6 +129,23 @@ fn print_segments(dir: cli.File, ledger: Ledger, depth: Depth) {
   io.write_stdout(system.raw_name_bytes(segments.list(ledger.saves, dir.path(), dir.text(), depth)))
 }
 
+// Opens the run, and records its new end, if the operator gave one.
+fn open_for_slot(dir: Path, new_end: Time?) -> ledger.Run {
+  until = new_end else return ledger.open(dir)
+
+  // This comes first, since opening a run may make its lock file, or judge a killed slot.
+  if until <= ledger.load(dir).saves.start {
+    fail Refused { message: "--until has to be later than the run's start" }
+  }
+
+  var run = ledger.open(dir)
+  run.ledger.move_end(until)
+
+  // Even the same end is written, since the slot that moved it may have failed to sync it.
+  run.commit()
+  run
+}
+
 fn run_slot(dir: cli.File, model: Model, options: SlotOptions) -> u8 {
   // Exit code 0 means that the operator has the whole history. With any other, nothing is printed.
   claim if succeeds and result == 0 {
@@ -147,7 +165,7 @@ fn run_slot(dir: cli.File, model: Model, options: SlotOptions) -> u8 {
 
   sockets.receive_signals(deadline.warnings, signals => {
     var limit = Deadline.new(options.slot, options.margin, signals)
-    var run = ledger.open(dir.path())
+    var run = open_for_slot(dir.path(), options.until)
     var keeper = Housekeeper.new(options.keep.map(keep => Policy { keep, every: options.every }))
     work.use_slot(edit run, model, edit limit, edit keeper)
     if run.ledger.phase() is :finished { print_segments(dir, run.ledger, :size) }
