@@ -74,9 +74,11 @@ fn save_rows() -> List<Row> {
   })
 }
 
-fn finish() {
+fn slot_until(time: Int) -> Text { slot.replace(" -- ", " --until {time} -- ") }
+
+fn finish(command: Str = slot) {
   for _ in 0..until {
-    if run_command(slot).exit_code != 75 { break }
+    if run_command(command).exit_code != 75 { break }
   }
 
   expect check_history() == until
@@ -189,6 +191,7 @@ type Mishap =
   | moved_all_attempts
   | pruned
   | prunes_as_it_goes(killed_after: Seconds)
+  | moved_end(Step)
 
 type Mishaps = List<Mishap> where it.size <= 6
 
@@ -237,6 +240,10 @@ fn suffer(mishap: Mishap) {
     :prunes_as_it_goes(seconds) => {
       wrapper = start_command(slot.replace(" -- ", " --keep 1 -- "))
       if wrapper.wait_for_exit(Duration.from_seconds(seconds)) is none { kill() }
+    }
+    :moved_end(time) => {
+      code = run_command(slot_until(time)).exit_code
+      expect code == if time == 0 { 1 } else if check_history() >= time { 0 } else { 75 }
     }
   }
 }
@@ -321,7 +328,7 @@ fn check_mishaps(mishaps: [Mishap]) {
     }
 
     before = save_rows()
-    finish()
+    finish(if mishaps.any(mishap => mishap is :moved_end(_)) { slot_until(until) } else { slot })
     check_losses(before, :nothing)
   })
 }
@@ -361,6 +368,13 @@ test "pruning before or after a mishap costs no save that it has kept" {
     :abandoned(1),
   )
   check_mishaps([:nothing, pruning, mishap, pruning])
+}
+
+test "moving the end before or after a mishap costs no good save" {
+  set_time_limit(120s)
+  mishap = each(Mishap.ignores_restart, :killed(70), :damaged_restart, :abandoned(1), :pruned)
+  (first, second) = each((3, 7), (7, 2))
+  check_mishaps([:nothing, :moved_end(first), mishap, :moved_end(second)])
 }
 
 test "saves behind a link outlast a power cut" {
