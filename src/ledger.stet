@@ -30,6 +30,11 @@ pub spec fn carries_on(before: Ledger, now: Ledger) -> Bool {
     and saves.carries_on(before.saves, now.saves)
 }
 
+// The same, except that its end may have moved.
+pub spec fn keeps_the_record(before: Ledger, now: Ledger) -> Bool {
+  carries_on(Ledger { ..before, until: now.until }, now)
+}
+
 pub type Phase = finished | unfinished | given_up
 
 pub fn Ledger.phase(self) -> Phase {
@@ -116,6 +121,22 @@ pub fn Ledger.resume(edit self) {
 // Gives the run a new end, and the chain a fresh start. A job script gives the same end in every
 // slot, so that mustn't count as a move, or no chain would ever give up.
 pub fn Ledger.move_end(edit self, until: Time) {
+  claim @until == until and keeps_the_record(old self, self)
+  claim if until == old @until { self == old self }
+
+  // After a move, nothing is held against the chain, or against a save that isn't abandoned.
+  claim if until != old @until {
+    @slots.stalls == 0
+      and @slots.furthest == @saves.position()
+      and @saves.all.size == old @saves.all.size
+      and every id, was in old @saves.all {
+        was.standing is :abandoned(_) or @saves.all[id].standing is :usable
+      }
+  }
+
+  // It never sets the run back.
+  claim @saves.position() >= old @saves.position()
+
   if until == @until { return }
   @until = until
   @resume()

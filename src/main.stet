@@ -10,6 +10,7 @@ import ./housekeeper { Housekeeper }
 import ./ledger { Ledger, Refused }
 import ./model { Model, SaveSignal }
 import ./pruner { Pruner }
+import ./recorder
 import ./retention { Policy, Positive }
 import ./saves { SaveId, Time }
 import ./seals { Depth }
@@ -69,7 +70,15 @@ Plan is cli.Cli { from as "--from TIME", until as "--until TIME" }
 claim before ledger.Run.commit(_) { ledger.was_read_under_lock() }
 
 claim before ledger.Run.commit(run) {
-  last ledger.load returned found and ledger.carries_on(found, run.ledger)
+  last ledger.load returned found and ledger.keeps_the_record(found, run.ledger)
+}
+
+// The end that's written is the one that was read, or else the one that `run --until` gave.
+claim before ledger.Run.commit(run) {
+  last ledger.load returned found and any cli.read<Longrun>(_, _, _, _, _) returned command {
+    run.ledger.until == found.until
+      or (command is :run(_, _, _, options) and run.ledger.until == options.until)
+  }
 }
 
 // Only pruning deletes, and nothing is renamed or written in place, apart from the model's log.
@@ -131,6 +140,32 @@ fn print_segments(dir: cli.File, ledger: Ledger, depth: Depth) {
 
 // Opens the run, and records its new end, if the operator gave one.
 fn open_for_slot(dir: Path, new_end: Time?) -> ledger.Run {
+  // An end that isn't past the start is refused before anything is written, even the lock file.
+  claim before ledger.open(_) {
+    if new_end is some(until) {
+      last ledger.load returned found and until > found.saves.start
+    }
+  }
+
+  claim if succeeds and new_end is some(until) {
+    result.ledger.until == until
+      and last ledger.Run.commit(saved) returned _
+      and saved.ledger == result.ledger
+  }
+
+  // It costs no usable save. Only a different end clears the stalls, so a chain of slots that all
+  // give the same one still ends.
+  claim if succeeds {
+    any ledger.open returned found {
+      recorder.keeps_usable(found.ledger.saves, result.ledger.saves)
+        and if new_end is none or new_end == found.ledger.until {
+          result.ledger == found.ledger
+        } else {
+          result.ledger.slots.stalls == 0
+        }
+    }
+  }
+
   until = new_end else return ledger.open(dir)
 
   // This comes first, since opening a run may make its lock file, or judge a killed slot.
@@ -150,7 +185,9 @@ fn run_slot(dir: cli.File, model: Model, options: SlotOptions) -> u8 {
   // Exit code 0 means that the operator has the whole history. With any other, nothing is printed.
   claim if succeeds and result == 0 {
     any work.use_slot(run, _, _, _) returned _ {
-      has_printed_history(dir, run.ledger) and is_whole(run.ledger, run.ledger.saves.history())
+      has_printed_history(dir, run.ledger)
+        and is_whole(run.ledger, run.ledger.saves.history())
+        and if options.until is some(until) { run.ledger.until == until }
     }
   }
 
@@ -159,8 +196,23 @@ fn run_slot(dir: cli.File, model: Model, options: SlotOptions) -> u8 {
     any conclude returned code { code == result }
   }
 
+  // The model is told the end that the operator gave, and only once that's on disk.
+  claim before Model.start(_, told, _) {
+    if options.until is some(until) {
+      told.until == until
+        and any ledger.Run.commit(saved) returned _ { saved.ledger.until == until }
+    }
+  }
+
+  // Nothing else changes the run before its slot.
+  claim before work.use_slot(run, _, _, _) {
+    any open_for_slot(_, new_end) returned opened {
+      new_end == options.until and run.ledger == opened.ledger
+    }
+  }
+
   // The slot's time is counted from before any file is touched.
-  claim before ledger.open(_) { Deadline.new(options.slot, options.margin, _) returned _ }
+  claim before ledger.load(_) { Deadline.new(options.slot, options.margin, _) returned _ }
   claim Deadline.new.calls.size <= 1
 
   sockets.receive_signals(deadline.warnings, signals => {
@@ -263,7 +315,7 @@ fn carry_out(command: Longrun) -> u8 {
       and made.slots.max_stalls == plan.max_stalls
   }
 
-  // A slot has the length, the margin and the signal that the operator gave.
+  // A slot has the length, the margin, the end and the signal that the operator gave.
   claim before run_slot(_, the_model, given) {
     command is :run(_, _, _, options)
       and given == options
