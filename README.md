@@ -24,7 +24,7 @@ with 75.
 | Command | What it does |
 |-|-|
 | `init DIR --until TIME` | Begins a run. Times are whole numbers, in the model's own unit. Options: `--from` (0) and `--max-stalls` (3) |
-| `run DIR --slot 4h --margin 10m -- MODEL ARGS…` | Uses one slot. Once the run has finished, it prints the segments. With `--keep N`, and perhaps `--every T`, it prunes as it goes |
+| `run DIR --slot 4h --margin 10m -- MODEL ARGS…` | Uses one slot. Once the run has finished, it prints the segments. With `--keep N`, and perhaps `--every T`, it prunes as it goes. With `--until TIME`, it first moves the run's end |
 | `status DIR` | Shows each slot, and each save with its parent and its fate |
 | `segments DIR` | Prints FROM, TO and PATH for each segment so far, between tabs. It prints none if one is missing or has changed size, or with `--verify`, has changed at all |
 | `prune DIR --keep N` | Deletes old restart files, and prints SAVE, BYTES and PATH for each, between tabs. Options: `--every T`, and `--dry-run` to print the list and change nothing |
@@ -68,6 +68,22 @@ Backing up has two limits:
   ends. Each such slot's explanation names the furthest save that failed. `abandon` it, and `resume`.
 - A fault that clears up in the middle of a slot looks like bad saves. Those that failed while it
   lasted are abandoned when the model loads an older one, and their stretch is computed again.
+
+## Moving the end of a run
+
+If the water is still rising at hour 100, add `--until` to the line in your job script, and submit it:
+
+    longrun run flood --slot 4s --margin 1s --until 150 -- demo/reservoir.sh
+
+The new end is recorded before the model starts, and holds for every later slot and command, even if
+this slot is killed. The chain starts afresh, as after `resume`, so a run that had finished or given
+up goes on from its furthest usable save.
+
+- **The end may be earlier than before,** but has to be past the run's `--from`, or `run` changes
+  nothing and exits with 1. If the history already reaches it, no model is started, the whole history
+  is listed, even what lies past the end, and `run` exits with 0.
+- **You can leave the option in the script.** Giving the end that the run already has changes nothing,
+  so slots without progress still end the chain. To go on to the same end after that, use `resume`.
 
 ## What the model has to do
 
@@ -144,12 +160,12 @@ the lock file while a slot is running, or a second wrapper could start beside it
 
 The numbers are those of the rules in NOTES.md. A dry run doesn't count here as taking the lock.
 
-**The list (1, 2)**
+**The list (1, 2, 16)**
 - What `run` or `segments` prints is one line for each save from the start to the furthest usable
   one. There's no gap or overlap, each is the child of the one before, none is suspect or abandoned,
   and each file has passed its check.
 - If either exits with 0, other than for `--help`, it has printed that list, and the list reaches
-  the `--until` in the ledger.
+  the run's current end, which for `run --until` is the one that you gave.
 - Abandoning a save abandons just that save and its descendants, and no later command brings one back.
 
 **Restart files (3, 10)**
@@ -193,9 +209,9 @@ The numbers are those of the rules in NOTES.md. A dry run doesn't count here as 
   explanation names are only tested.
 
 **Giving up (6)**
-- A slot that finds the run finished, or the chain ended, starts no model. Any other starts one only
-  once it's in the ledger on disk. It's then judged exactly once: as it ends, or if the ledger still
-  shows it as open, by the next command to take the lock.
+- A slot that finds the run finished, or the chain ended, after any move of its end, starts no model.
+  Any other starts one only once it's in the ledger on disk. It's then judged exactly once: as it ends,
+  or if the ledger still shows it as open, by the next command to take the lock.
 - A slot that stalls is counted, and one that saves and leaves the run further on than it found it
   isn't. For a slot whose wrapper was killed, that it's measured from the right place is only tested.
 - A slot clears the count only by passing the record of the furthest time, which takes in every save
@@ -203,8 +219,8 @@ The numbers are those of the rules in NOTES.md. A dry run doesn't count here as 
 
 **The ledger (7)**
 - A command changes the ledger only after it has taken the lock, and then read the ledger again.
-- What it writes has the same plan, and every save and judged slot, of the ledger that it read. Of an
-  old save, only the standing and the mark that it's pruned may differ.
+- What it writes has the same start and `--max-stalls`, and every save and judged slot, of the ledger
+  that it read. Of an old save, only the standing and the mark that it's pruned may differ.
 - The ledger is written by the library's atomic, durable save. That this outlasts a kill or a power
   cut, that the lock keeps others out, and that a ledger reads back as it was written are only tested.
 
@@ -223,6 +239,14 @@ The numbers are those of the rules in NOTES.md. A dry run doesn't count here as 
 - That all that should go does go, what's printed and shown, and that pruning holds up no request, save
   or exit are only tested.
 
+**Moving the end (6, 14, 15)**
+- Once a run has begun, each ledger that's written has the end that was read, or else the one that you
+  gave to `run --until`. The model is told the end that you gave, and only once that's on disk.
+- An end that isn't past the start never gets as far as taking the lock, or writing the ledger.
+- A move clears the count of stalls, leaves every save usable that isn't abandoned, and never sets the
+  run back. With the same end again, the slot begins from the same ledger as without the option.
+- That any end past the start is accepted, and a refusal's message, are only tested.
+
 ## What's only tested
 
 All the rest, including that a run with a working model gets to its end, and that links are followed
@@ -230,7 +254,7 @@ All the rest, including that a run with a working model gets to its end, and tha
 folders. It checks that the listed files hold each step once, and that no good save is thrown away
 or computed again. src/trouble.tests checks that a slot whose disk trouble clears goes just as an
 untroubled one does. src/pruning.tests kills prunings, and hangs the disk that holds the old files.
-src/main.tests runs pairs of commands at the same time. The scripts in test/
+src/main.tests and src/moving_end.tests run pairs of commands at the same time. The scripts in test/
 use real processes. It hasn't been tried under a real scheduler, with MPI, or on a network file
 system. A disk that hangs can hold up the request to save.
 
