@@ -214,8 +214,9 @@ The numbers are those of the rules in NOTES.md. A dry run doesn't count here as 
   or if the ledger still shows it as open, by the next command to take the lock.
 - A slot that stalls is counted, and one that saves and leaves the run further on than it found it
   isn't. For a slot whose wrapper was killed, that it's measured from the right place is only tested.
-- A slot clears the count only by passing the record of the furthest time, which takes in every save
-  that a slot makes. `abandon` doesn't clear it. The explanation is only tested.
+- Unless it moves the run's end, a slot clears the count only by passing the record of the furthest
+  time, which takes in every save that a slot makes. `abandon` doesn't clear it. The explanation is
+  only tested.
 
 **The ledger (7)**
 - A command changes the ledger only after it has taken the lock, and then read the ledger again.
