@@ -158,39 +158,47 @@ the lock file while a slot is running, or a second wrapper could start beside it
 
 ## What's proved
 
-The numbers are those of the rules in NOTES.md. A dry run doesn't count here as taking the lock.
+The numbers are those of the rules in NOTES.md. The *ledger* is the run's record, DIR/ledger.json. An
+*attempt* is one start of the model. To *seal* a file is to record its size and checksum. A save is
+*usable* if it's neither suspect nor abandoned.
+
+Two gaps apply throughout:
+
+- **The proofs assume that a run has its folders to itself,** and nothing checks that. If DIR comes to
+  name another run during a slot, or two runs share an `attempts` folder, one run's ledger can be
+  overwritten, its restart files deleted, or its output listed as the other's. REVIEWS.md has examples.
+- **Usable doesn't mean that it loads.** `resume` and a move of the end make suspects usable again,
+  even those that crashed the model. If one of them reaches the end, its branch is listed untried.
 
 **The list (1, 2, 16)**
 - What `run` or `segments` prints is one line for each save from the start to the furthest usable
-  one. There's no gap or overlap, each is the child of the one before, none is suspect or abandoned,
-  and each file has passed its check.
+  one. There's no gap or overlap, each carries on from the one before, and all are usable.
+- Each listed file has its sealed size. Its checksum is compared only by `segments --verify`.
 - If either exits with 0, other than for `--help`, it has printed that list, and the list reaches
   the run's current end, which for `run --until` is the one that you gave.
 - Abandoning a save abandons just that save and its descendants, and no later command brings one back.
 
 **Restart files (3, 10)**
-- A save is entered only after both the files that it names have been synced and sealed. A seal holds
-  the file's size, and the XXH64 of all its bytes, provided that it didn't change as it was read.
-- A model is started only from a save that's in the ledger on disk, and what `run` lists is that
-  ledger too.
+- A save is recorded only after both its files have been synced and sealed. The checksum is the XXH64
+  of the whole file, provided that it didn't change as it was read.
+- A model is started only from a save that's in the ledger on disk, and `run` lists only such saves.
 - Each attempt is given the furthest usable save's restart file, and only after that has been found
-  to have its sealed size and checksum. A readable file that has both is never turned down.
-- The function that splits the report never returns a line that's cut short, and the one that acts on
-  the lines enters no save after one that it couldn't seal. Parsing the lines, that each other
-  reported save gets entered once, and the explanation of a dropped one are only tested.
+  to have its sealed size and checksum. A plain, readable file that has both always passes.
+- Splitting the report into lines holds back a last line that's cut short. An attempt records no save
+  after one that it couldn't seal. Parsing the lines, that every other save is recorded once, and the
+  explanation of a dropped one are only tested.
 
 **Stopping (4, 9)**
-- The deadline is `--margin` before the slot's end, and no wait for it is set to end later. The time
-  that the model then gets runs up to the last quarter of the margin, and not into it.
+- The deadline is `--margin` before the slot's end, and the wrapper never sets out to wait past it.
+  The model then gets the first three quarters of the margin to save.
 - At the deadline, a model is sent its signal before it's killed, unless its report has been
   read and found to be empty, as it is while the model loads.
-- The task that follows the report can't fail, and kills the model only for a line that breaks the
-  rules, or a reported file that can't be sealed. Once the model has been started, its attempt ends
-  with an error only after the wait for trouble to clear has run out.
-- The time that's worked out for sealing, or for that wait, never runs past the slot's end. The wait's
-  lasts until 30 seconds after the noted end of the model or its sealing, or the slot's last second.
-  That those ends and each signal are noted when they happen, and that `run` then exits in time, are
-  only tested.
+- Trouble reading the report or writing the ledger doesn't stop a running model. Its report gets it
+  killed only for a line that breaks the rules, or a file that can't be sealed. Once it has been
+  started, its attempt ends with an error only after the wait for trouble to clear has run out.
+- The time allowed for sealing, or for that wait, never runs past the slot's end. The wait is allowed
+  30 seconds from when the model and its sealing ended, or until the slot's last second if that's
+  sooner. Noticing those endings and each signal promptly, and exiting in time, are only tested.
 - An attempt doesn't end, even with an error, until the system says that the model and all that it
   started have ended.
 - That waits end on time, that signals arrive, that neither a huge file nor unread messages hold up
@@ -204,39 +212,38 @@ The numbers are those of the rules in NOTES.md. A dry run doesn't count here as 
 - A check that the slot's end cuts short isn't held against its save.
 - Suspects are abandoned only once the model has reported loading a restart file.
 - A slot in which the model never loads costs no usable save, even after an error. After a kill, the
-  next command to take the lock gives back those that had failed.
+  next command that changes the run gives back those that had failed.
 - Telling how an attempt ended, retrying the suspects of an earlier slot, and which save an
   explanation names are only tested.
 
 **Giving up (6)**
 - A slot that finds the run finished, or the chain ended, after any move of its end, starts no model.
-  Any other starts one only once it's in the ledger on disk. It's then judged exactly once: as it ends,
-  or if the ledger still shows it as open, by the next command to take the lock.
+- Any other slot is recorded on disk before it starts a model. It's judged exactly once: as it ends,
+  or if it was killed, by the next command that changes the run.
 - A slot that stalls is counted, and one that saves and leaves the run further on than it found it
   isn't. For a slot whose wrapper was killed, that it's measured from the right place is only tested.
-- Unless it moves the run's end, a slot clears the count only by passing the record of the furthest
-  time, which takes in every save that a slot makes. `abandon` doesn't clear it. The explanation is
-  only tested.
+- Unless it moves the run's end, a slot clears the count only by getting further than any has since
+  the chain last started afresh, even on a branch that was given up. `abandon` doesn't clear it.
+- The explanation of why the chain ended is only tested.
 
 **The ledger (7)**
-- A command changes the ledger only after it has taken the lock, and then read the ledger again.
-- What it writes has the same start and `--max-stalls`, and every save and judged slot, of the ledger
-  that it read. Of an old save, only the standing and the mark that it's pruned may differ.
+- After `init`, a command changes the ledger only once it has taken the lock, and then read the ledger.
+- What it writes keeps the start, `--max-stalls`, and every save and judged slot that it read. Of an
+  old save, it may change only whether that's usable, suspect or abandoned, and whether it's pruned.
 - The ledger is written by the library's atomic, durable save. That this outlasts a kill or a power
   cut, that the lock keeps others out, and that a ledger reads back as it was written are only tested.
 
 **Pruning (11, 12, 13)**
 - Only `prune` and `run --keep` delete anything, and they go by the numbers that you gave. A dry run
   neither deletes nor writes the ledger.
-- A file is deleted only if it's the restart file of a save that the rules let go, has been seen at its
-  sealed size, and is marked as pruned in the ledger that was last written. That ledger differs only in
-  such marks from the one that the rules were applied to.
-- The rules let go just the saves that are described above. One that isn't abandoned goes only if a
-  usable one that's further on has its file, and keeps it. Finding which files are there, and which
-  save the model last loaded, are only tested.
+- A file is deleted only if it's a restart file that the rules let go, going by the ledger on disk. It
+  has to have its sealed size, and be marked there as pruned first.
+- The rules let go just the files that "Pruning old restart files" says. Unless its save is abandoned,
+  a file goes only if that of a usable save further on is kept. The kept file isn't read, so it may be
+  damaged. Finding which files are there, and which save the model last loaded, are only tested.
 - Wherever it's killed, pruning has changed nothing in the ledger but those marks, and they change
   neither the history nor its furthest save. Before that, `prune` judges any killed slot.
-- The time that's worked out for a slot's last pruning leaves a tenth of the margin.
+- The time allowed for a slot's last pruning leaves a tenth of the margin.
 - That all that should go does go, what's printed and shown, and that pruning holds up no request, save
   or exit are only tested.
 
@@ -244,8 +251,8 @@ The numbers are those of the rules in NOTES.md. A dry run doesn't count here as 
 - Once a run has begun, each ledger that's written has the end that was read, or else the one that you
   gave to `run --until`. The model is told the end that you gave, and only once that's on disk.
 - An end that isn't past the start never gets as far as taking the lock, or writing the ledger.
-- A move clears the count of stalls, leaves every save usable that isn't abandoned, and never sets the
-  run back. With the same end again, the slot begins from the same ledger as without the option.
+- A move clears the count of stalls, makes every save usable that isn't abandoned, and never sets the
+  run back. Giving the same end again changes nothing.
 - That any end past the start is accepted, and a refusal's message, are only tested.
 
 ## What's only tested
