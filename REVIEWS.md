@@ -95,3 +95,75 @@ restart files that the original needs. `abandon` and `prune` on the copy sent th
   slot, with nothing in its place.
 
 Not tried: a second user, a real scheduler, NFS or a real power cut.
+
+## 2027-01-08, a second review, at f318c65
+
+Two more bugs, each seen in the built program. I didn't try the first review's three again.
+
+### 1. Without `--`, the model's own options move the run's end, and delete restart files
+
+    longrun init a --until 100
+    longrun run --slot 9s --margin 1s a demo/reservoir.sh --until 50 --keep 1
+
+**Right:** the model gets `--until 50 --keep 1`, or the line is refused with 2. The end stays at 100,
+and nothing is deleted (rules 11 and 14). README.md shows a `--`, but `longrun run --help` doesn't. It
+gives just this form, `run [options] DIR MODEL [ARGUMENTS...]`.
+
+**Seen:** the wrapper took both options for itself. It moved the end to 50 for good, deleted two of the
+three restart files, and exited with 0. Likewise, `… a MODEL -h 0.5` prints the help and exits with 0,
+which a job script takes for a finished run. An option that the wrapper doesn't have is refused with
+2, so this only hits a model whose options all share their names with the wrapper's.
+
+### 2. Saves that crashed on loading become usable again, without being tried
+
+    cat > picky <<'END'
+    case $LONGRUN_RESTART in */attempts/1/*) exit 9; esac
+    exec sh test/model.sh "$1"
+    END
+    slot() { longrun run b --slot 6s --margin 1s -- sh picky "$1"; }
+    longrun init b --until 100
+    slot 'save; save; save'   # saves at 10, 20 and 30
+    slot 't=15; save'         # all three crash the model, which begins again and saves at 25
+    slot 't=90; save'         # 30 crashes it again, 25 loads, and the run finishes
+    longrun status b
+
+**Right:** the saves at 10, 20 and 30 are all abandoned. SPEC.md has a branch that crashes on loading
+abandoned, and NOTES.md says that suspects go once the model loads another restart file. They do if the
+new branch gets to 35 in place of 25.
+
+**Seen:** only the save at 30 is abandoned. Those at 10 and 20 are "on a side branch", with no sign that
+they crashed, and were never loaded again. `prune --keep 1` leaves their restart files. After
+`abandon b 3`, `segments` lists their output as the history, and says "at time 20 of 100".
+
+A third slot with a mistyped model (`-- ./typo`) does the same to all three, though it loads nothing.
+`segments` then lists the crashed branch, from 0 to 30, in place of the good one.
+
+### For the owner to decide
+
+I saw each of these too.
+
+- **Moving the end can cost a finished run its list.** I deleted a finished run's restart files, as
+  NOTES.md allows, and ran `--until 60`. It began again from the start, and the next slot abandoned
+  all the old saves. `--until 30` then couldn't bring the list back, though the output was intact.
+- **Pruning slows the recording of saves that are waiting,** though README.md says it gives way to
+  them. With 3,000 old saves, and 1,000 more reported at once, a slot of 8 s recorded 493 without
+  `--keep`, and 287 with it. The rest were dropped. At about 45 saves a second, neither dropped any.
+- **If only the wrapper's helper is killed,** what the model started outlives `run`, which exits with
+  75, and says only that the model "was killed by signal 9".
+- **Deleting DIR/lock during a slot loses work in silence.** A second slot finished the run and exited
+  with 0, and the first then put it back to time 10. README.md warns of it, but a cleaner of old
+  files on a scratch disk might do it.
+- **The model doesn't get the job script's open descriptors,** which neither file mentions. So
+  `-- MODEL <(zcat rain.gz)` fails to load, with "/dev/fd/63: No such file or directory".
+
+### Also tried, with nothing found
+
+- A save that took 100 s after three SIGTERMs, repeated SIGINTs, a wrapper that was suspended for 40 s,
+  and SIGKILL to its group.
+- A list of 2 MB after SIGTERM, to a slow reader and a closed pipe, and a shorter one to a full disk.
+- 94 attempts in one slot, with pruning, under a limit of 40 descriptors.
+- Bytes that aren't UTF-8, and control characters, in the explanations that the ledger keeps.
+- A run inside another's attempt folder, `longrun run` as its own model, and a `cp -al` copy.
+- The tiniest slot, and ones too long to count.
+
+Not tried, as before: a second user, a real scheduler, NFS or a real power cut.
