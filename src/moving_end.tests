@@ -99,6 +99,17 @@ test "a job script that gives the same end in every slot still gives up, until i
   })
 }
 
+test "a job script that gives a different end in every slot still gives up" {
+  with_run(() => {
+    for index, code in [75, 3, 3] {
+      expect slot("--until {40 + index}", broken).exit_code == code
+    }
+
+    expect first_status_line().starts_with("gave up at time 0 of 42")
+    expect read_file("r/attempts/3.log") is none
+  })
+}
+
 test "a move clears the suspects, as resume does" {
   with_run(() => {
     save_twice()
