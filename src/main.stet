@@ -96,6 +96,9 @@ claim never uses files except [
 
 claim never uses seals.Seal.delete except [Pruner.prune]
 
+// Only `resume` revives a chain.
+claim never uses slots.Slots.resume except [resume]
+
 // The model is started in no other way than by an attempt.
 claim never uses programs except [attempt.make]
 
@@ -202,6 +205,11 @@ fn run_slot(dir: cli.File, model: Model, options: SlotOptions) -> u8 {
       told.until == until
         and any ledger.Run.commit(saved) returned _ { saved.ledger.until == until }
     }
+  }
+
+  // Whatever the options, a slot begins with the chain's record as it was found.
+  claim before work.use_slot(run, _, _, _) {
+    any ledger.open returned found { run.ledger.slots == found.ledger.slots }
   }
 
   // Nothing else changes the run before its slot.
