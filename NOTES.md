@@ -1,7 +1,7 @@
 # Notes
 
 ## Open questions
-- **Should `run --until` start the chain afresh when TIME is already the run's end?** It doesn't, though the ticket makes no exception. The option stays in the job script, so every slot would clear the count of stalls, and a broken model would be run for ever, against rule 6. Nor does it revive a chain that has given up, since a job that was queued or requeued looks just like one that you submitted. For that, use `resume`, or give another TIME.
+None.
 
 ## Rules that must always hold
 1. The segments that I'm given cover simulated time from start to end, with no gap and no overlap, and each carries on from the one before it.
@@ -9,7 +9,7 @@
 3. My model is never restarted from a save that a kill interrupted, or that has changed since.
 4. My model is asked to save before the slot ends, and nothing of it is left running afterward.
 5. When a restart file fails, the run carries on from the newest one that's left. A slot in which my model never loads costs me no good save, however that slot ends.
-6. Slots that get nowhere don't burn machine time for ever: the chain ends, and tells me why.
+6. Slots that get nowhere don't burn machine time for ever: the chain ends, and tells me why, whatever `--until` they give. Only `resume` revives it.
 7. A kill, a power cut or a second copy of the wrapper never damages the record of my run.
 8. A save whose files are intact is never given up because its folder is reached through a link.
 9. Trouble with the report or the ledger never costs my running model its request to save.
@@ -18,7 +18,7 @@
 12. Pruning, even if it's killed halfway, never changes my list of segments, or the save that the next slot restarts from, so long as the kept files are intact.
 13. Pruning never holds up the request to save, or the exit.
 14. A run's end changes only when I give `--until`, and only to the time that I gave.
-15. Moving the end costs me no good save.
+15. Moving the end changes nothing else, so it costs me no good save.
 16. `run` and `segments` report a finished run only if their list reaches its current end.
 
 ## Other rules that a user would notice
@@ -62,5 +62,5 @@ The rest:
 - A slot that records no save prunes nothing. A file that it can't delete is tried again at each later save.
 - A model that ends early is started again only once its saves' pruning is over.
 - `abandon` names the restart by the usable saves alone, even if the next slot will first retry a suspect, or the run is still finished.
-- Moving the end clears the suspects first, as `resume` does. So if one of them reaches the new end, the run is finished, and the furthest branch is listed without being loaded again.
+- A chain that has given up is still so if you move its end back to finish the run, and then on again.
 - A `run` whose `--until` is refused doesn't judge a killed slot, or make the lock file. It gives that reason even if a slot is running.

@@ -76,14 +76,13 @@ If the water is still rising at hour 100, add `--until` to the line in your job 
     longrun run flood --slot 4s --margin 1s --until 150 -- demo/reservoir.sh
 
 The new end is recorded before the model starts, and holds for every later slot and command, even if
-this slot is killed. The chain starts afresh, as after `resume`, so a run that had finished or given
-up goes on from its furthest usable save.
+this slot is killed. Nothing else changes. A run that had finished goes on from where it got to.
 
 - **The end may be earlier than before,** but has to be past the run's `--from`, or `run` changes
   nothing and exits with 1. If the history already reaches it, no model is started, the whole history
   is listed, even what lies past the end, and `run` exits with 0.
-- **You can leave the option in the script.** Giving the end that the run already has changes nothing,
-  so slots without progress still end the chain. To go on to the same end after that, use `resume`.
+- **Stalls still count,** whatever end each slot gives. A chain that has given up records the new end,
+  starts no model, and exits with 3, or with 0 if its history reaches that end. Only `resume` revives it.
 
 ## What the model has to do
 
@@ -222,8 +221,8 @@ Two gaps apply throughout:
   or if it was killed, by the next command that changes the run.
 - A slot that stalls is counted, and one that saves and leaves the run further on than it found it
   isn't. For a slot whose wrapper was killed, that it's measured from the right place is only tested.
-- Unless it moves the run's end, a slot clears the count only by getting further than any has since
-  the chain last started afresh, even on a branch that was given up. `abandon` doesn't clear it.
+- A slot clears the count only by getting further than any has since `init` or the last `resume`, even
+  on a branch that was given up. Neither `abandon` nor a move of the end clears it.
 - The explanation of why the chain ended is only tested.
 
 **The ledger (7)**
@@ -251,8 +250,7 @@ Two gaps apply throughout:
 - Once a run has begun, each ledger that's written has the end that was read, or else the one that you
   gave to `run --until`. The model is told the end that you gave, and only once that's on disk.
 - An end that isn't past the start never gets as far as taking the lock, or writing the ledger.
-- A move clears the count of stalls, makes every save usable that isn't abandoned, and never sets the
-  run back. Giving the same end again changes nothing.
+- A move changes nothing in the ledger but the end. Before that, `run` judges any killed slot.
 - That any end past the start is accepted, and a refusal's message, are only tested.
 
 ## What's only tested

@@ -118,30 +118,6 @@ pub fn Ledger.resume(edit self) {
   @slots.resume(@saves.position())
 }
 
-// Gives the run a new end, and the chain a fresh start. A job script gives the same end in every
-// slot, so that mustn't count as a move, or no chain would ever give up.
-pub fn Ledger.move_end(edit self, until: Time) {
-  claim @until == until and keeps_the_record(old self, self)
-  claim if until == old @until { self == old self }
-
-  // After a move, nothing is held against the chain, or against a save that isn't abandoned.
-  claim if until != old @until {
-    @slots.stalls == 0
-      and @slots.furthest == @saves.position()
-      and @saves.all.size == old @saves.all.size
-      and every id, was in old @saves.all {
-        was.standing is :abandoned(_) or @saves.all[id].standing is :usable
-      }
-  }
-
-  // It never sets the run back.
-  claim @saves.position() >= old @saves.position()
-
-  if until == @until { return }
-  @until = until
-  @resume()
-}
-
 // A command can't be carried out. The message is for the operator.
 pub data Refused { message: Text }
 

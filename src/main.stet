@@ -10,7 +10,6 @@ import ./housekeeper { Housekeeper }
 import ./ledger { Ledger, Refused }
 import ./model { Model, SaveSignal }
 import ./pruner { Pruner }
-import ./recorder
 import ./retention { Policy, Positive }
 import ./saves { SaveId, Time }
 import ./seals { Depth }
@@ -39,7 +38,7 @@ data SlotOptions {
   slot: Duration,              // how long this slot lasts, from now
   margin: Duration,            // how long before its end the model is asked to save
   signal: SaveSignal = :usr1,  // the signal that asks the model to save and exit
-  until: Time?,                // move the run's end to this time, and start the chain afresh
+  until: Time?,                // move the run's end to this time
   keep: Positive?,             // prune at each save, as `prune --keep N` does
   every: Positive?,            // and keep what its --every T does
 }
@@ -156,16 +155,10 @@ fn open_for_slot(dir: Path, new_end: Time?) -> ledger.Run {
       and saved.ledger == result.ledger
   }
 
-  // It costs no usable save. Only a different end clears the stalls, so a chain of slots that all
-  // give the same one still ends.
+  // It changes nothing but the end.
   claim if succeeds {
     any ledger.open returned found {
-      recorder.keeps_usable(found.ledger.saves, result.ledger.saves)
-        and if new_end is none or new_end == found.ledger.until {
-          result.ledger == found.ledger
-        } else {
-          result.ledger.slots.stalls == 0
-        }
+      result.ledger == Ledger { ..found.ledger, until: new_end else found.ledger.until }
     }
   }
 
@@ -177,7 +170,7 @@ fn open_for_slot(dir: Path, new_end: Time?) -> ledger.Run {
   }
 
   var run = ledger.open(dir)
-  run.ledger.move_end(until)
+  run.ledger.until = until
 
   // Even the same end is written, since the slot that moved it may have failed to sync it.
   run.commit()

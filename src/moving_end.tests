@@ -58,25 +58,31 @@ test "a finished run goes on from its last save to a later end, which later slot
 test "an end that the history reaches finishes the run, with no model, and all of it is listed" {
   with_run(() => {
     save_twice()
-    for _ in 0..each(0, 2) { _ = slot("", broken) }
+    stalls = each(0, 2)
+    for _ in 0..stalls { _ = slot("", broken) }
     history = run_command("segments r").stdout
     finished = CommandResult { stdout: history, stderr: "longrun: finished at time 20\n" }
     expect slot("--until {each(1, 10, 15, 20)}") == finished
     expect run_command("segments r") == finished and slot("") == finished
+
+    if stalls == 2 {
+      expect slot("--until 21").exit_code == 3 and run_command("resume r").exit_code == 0
+    }
 
     last = slot("--until 21")
     expect last.stdout.starts_with(history) and last.stderr.ends_with("finished at time 21\n")
   })
 }
 
-test "stalls from before a move aren't held against the chain, even if it had given up" {
+test "stalls from before a move still count, and a chain that has given up just records its end" {
   with_run(() => {
     save_twice()
-    for _ in 0..each(1, 2) { _ = slot("", broken) }
+    stalls = each(1, 2)
+    for _ in 0..stalls { _ = slot("", broken) }
     until = each(25, 60)
-    expect slot("--until {until}", broken).exit_code == 75
-    last = slot("", broken)
-    expect last.exit_code == 3 and last.stderr.contains("gave up at time 20 of {until}")
+    last = slot("--until {until}", broken)
+    expect last.exit_code == 3 and last.stderr.contains("running the model") == (stalls == 1)
+    expect first_status_line().starts_with("gave up at time 20 of {until}")
   })
 }
 
@@ -110,13 +116,13 @@ test "a job script that gives a different end in every slot still gives up" {
   })
 }
 
-test "a move clears the suspects, as resume does" {
+test "a move leaves the suspects as they are" {
   with_run(() => {
     save_twice()
     _ = run_command("run r --slot 6m30s --margin 1m -- model --ignore-restart")
     expect first_status_line() == "at time 5 of 30, and needs another slot"
-    expect slot("--until 15").stderr == "longrun: finished at time 20\n"
-    expect run_command("status r").stdout.ends_with("on a side branch\n")
+    expect slot("--until 4").stderr == "longrun: finished at time 5\n"
+    expect run_command("status r").stdout.count("suspect: ") == 2
   })
 }
 
@@ -137,8 +143,8 @@ test "a killed slot is judged before the move, and gives back the saves that fai
     _ = start_command(command("", "--reject 20 --defect hangs"))
     wait(1m)
     kill()
-    expect slot("--until 60", broken).exit_code == 75
-    expect first_status_line() == "at time 20 of 60, and needs another slot"
+    expect slot("--until 60", broken).exit_code == 3
+    expect first_status_line() == "gave up at time 20 of 60, after 2 slots without progress:"
     expect run_command("status r").stdout.contains("no progress  the wrapper was killed")
   })
 }
@@ -193,7 +199,7 @@ test "a move and another command at once don't undo each other" {
   })
 }
 
-test "whatever fails, the end is moved and the chain revived together, or not at all" {
+test "whatever fails, the end of a chain that has given up is moved completely or not at all" {
   set_time_limit(120s)
   with_run(() => {
     for code in [75, 75, 3] { expect slot("", "--every 1 --crash-at 3").exit_code == code }

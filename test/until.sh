@@ -23,15 +23,15 @@ expect_exit 3 $slot -- sh "$model" 'exit 1'
 expect_text err 'gave up at time 40 of 60'
 diff /dev/null out
 
-expect_exit 75 $slot --until 700 -- sh "$model" save
-expect_text err 'at time 50 of 700'
+expect_exit 3 $slot --until 700 -- sh "$model" save
+expect_text err 'gave up at time 40 of 700'
 diff /dev/null out
 
 expect_exit 0 $slot --until 35 -- sh "$model" save
-expect_text err 'finished at time 50'
-printf '%s\t%s\tr/attempts/%s\n' 30 40 2/o40 40 50 4/o50 >> expected
+expect_text err 'finished at time 40'
+printf '%s\t%s\tr/attempts/%s\n' 30 40 2/o40 >> expected
 diff expected out
-[ ! -e r/attempts/5 ] || fail "a model was started for a run that had reached its end"
+[ ! -e r/attempts/4 ] || fail "a model was started for a chain that had given up"
 
 expect_exit 0 segments r --verify
 diff expected out
