@@ -50,12 +50,20 @@ pub type Saves { pub readonly start: Time, pub readonly all: List<Save> = [] }
     if save.parent is some(parent) { severity(@all[parent].standing) <= severity(save.standing) }
   }
   claim every method { carries_on(old self, self) }
+  claim every method { keeps_suspects(old self, self) }
 
 // No save is forgotten or rewritten, and one that's abandoned stays so.
 pub spec fn carries_on(before: Saves, now: Saves) -> Bool {
   now.start == before.start and now.all.size >= before.all.size and every id, was in before.all {
     now.all[id] == Save { ..was, standing: now.all[id].standing, is_pruned: now.all[id].is_pruned }
       and if was.standing is :abandoned(_) { now.all[id].standing is :abandoned(_) }
+  }
+}
+
+// No suspect has become usable, or will when the slot ends.
+pub spec fn keeps_suspects(before: Saves, now: Saves) -> Bool {
+  now.all.size >= before.all.size and every id, was in before.all {
+    if was.standing is :suspect(_) { now.all[id].standing is not :usable | :failed(_) }
   }
 }
 

@@ -63,3 +63,96 @@ test "a suspect that fails again is named in the explanation, even of a killed s
       .contains("the furthest save that failed was save 2, at time 3: the model exited with code 0")
   })
 }
+
+type Steps = Int where 0 <= it <= 3
+
+// The model crashes on loading at a time if `rejects[time % 5]`. Otherwise it makes `steps` saves,
+// or if that's none, is still loading at the slot's end.
+data DrawnSlot { rejects: [Bool; 5], steps: Steps?, is_killed: Bool }
+
+type DrawnSlots = List<DrawnSlot> where it.size <= 4
+
+// A plain version of the rules on backing up.
+type Fate = usable | suspect | abandoned
+data PlainSave { parent: Int?, time: Int, fate: Fate }
+type PlainRun { saves: List<PlainSave> = [] }
+
+fn PlainRun.time_at(self, id: Int?) -> Int { id.map(it => @saves[it].time) else 0 }
+
+fn PlainRun.add_line(edit self, from: Int?, count: Int, fate: Fate) {
+  var parent = from
+  for _ in 0..count {
+    @saves.push(PlainSave { parent, time: @time_at(parent) + 1, fate })
+    parent = @saves.size - 1
+  }
+}
+
+fn PlainRun.furthest(self, fate: Fate, failed: [Int]) -> Int? {
+  var found: Int? = none
+  for id, save in @saves {
+    if save.fate == fate and not failed.has(id) and save.time >= @time_at(found) { found = id }
+  }
+
+  found
+}
+
+fn PlainRun.load(edit self, restart: Int?, failed: [Int]) {
+  for id in failed { @saves[id].fate = :suspect }
+  var next = restart
+  while next is some(id) {
+    @saves[id].fate = :usable
+    next = @saves[id].parent
+  }
+
+  for edit save in @saves {
+    if restart is not none and save.fate is :suspect { save.fate = :abandoned }
+  }
+}
+
+// Returns where the model is run from.
+fn PlainRun.play(edit self, drawn: DrawnSlot) -> List<Text> {
+  var failed = List<Int>(), tried = List<Text>()
+  loop {
+    (suspect, usable) = (@furthest(:suspect, failed), @furthest(:usable, failed))
+    restart = if @time_at(suspect) > @time_at(usable) { suspect } else { usable }
+    tried.push(if restart is some(id) { "save {id}" } else { "the start" })
+    if drawn.rejects[@time_at(restart) % 5] {
+      failed.push(restart else return tried)
+    } else {
+      steps = drawn.steps else return tried
+      @load(restart, failed)
+      @add_line(restart, steps, :usable)
+      return tried
+    }
+  }
+}
+
+test "any slots try, list and abandon the same saves as the plain rules do" (slots: DrawnSlots) {
+  set_time_limit(120s)
+  with_suspects(() => {
+    var plain = PlainRun {}
+    plain.add_line(none, 3, :suspect)
+    plain.add_line(none, 2, :usable)
+    for drawn in slots {
+      var quirks: Text = if drawn.steps is none { "--defect hangs" } else { "" }
+      for time in 0..=plain.saves.size {
+        if drawn.rejects[time % 5] { quirks += " --reject {time}" }
+      }
+
+      steps = drawn.steps else 0
+      wrapper = start_command(command(steps, quirks))
+      wait(62s * steps + 35s)
+      if drawn.is_killed {
+        kill()
+        expect run_command("resume r").exit_code == 0
+      } else {
+        expect wrapper.wait_for_exit(15s) == 75
+      }
+
+      expect origins(wrapper.stderr()) == plain.play(drawn)
+      expect standings() == plain.saves.map(save => save.fate.name).join(" ")
+      expect run_command("segments r").stdout.lines().size
+        == plain.time_at(plain.furthest(:usable, []))
+    }
+  })
+}
