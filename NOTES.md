@@ -20,6 +20,7 @@ None.
 14. A run's end changes only when I give `--until`, and only to the time that I gave.
 15. Moving the end changes nothing else, so it costs me no good save.
 16. `run` and `segments` report a finished run only if their list reaches its current end.
+17. A suspect that outlasts its slot is never listed until my model has loaded it or a descendant.
 
 ## Other rules that a user would notice
 The owner has settled these:
@@ -38,13 +39,15 @@ The owner has settled these:
 The rest:
 - Old restart files may be deleted by hand, which only leaves fewer to back up to.
 - Output may be moved away during a run. It's looked for only when the segments are listed, and its loss never makes the wrapper redo work unasked.
-- A slot that retries the suspects is still judged from where the last one left the run.
+- A slot that retries the suspects is still judged from where the last one left the run, and stalls if it loads one but saves nothing.
 - A model that ends early, having made a new save, is started again in the same slot. One that made none ends the slot.
 - A model that loads and then crashes isn't held against its save. If it keeps doing so the chain ends, and the operator can `abandon` that save.
 - A model that reports `loaded` at the wrong time has failed to load. One that's still loading when time is up is killed, and its save isn't blamed. Nor is a save whose check is cut short.
-- If the model fails even from the start, the suspects are cleared. If it gets going from the start, they outlast the slot, and are abandoned when it loads another restart file. But a slot first tries them again, if one of them is further on than the new branch.
+- If the model fails even from the start, every save that was usable at some point in that slot and then failed is given back, even if the model had got going from the start earlier in the slot. An earlier slot's suspects stay so.
+- A suspect is retried even if it's past the run's end, and loading it then finishes the run. A run that its usable saves have finished retries none.
+- Only an earlier release leaves usable saves on a side branch. Nothing shows whether they once crashed, so they stay usable.
 - A slot's explanation names the furthest save that failed after the model last loaded. If the slot stalled, it also names the furthest that it backed up from. It gives the reasons too, which may be that the scheduler killed the model as it loaded.
-- `resume` clears the suspects too, and measures progress from where the run now is.
+- `resume` changes no save, and measures progress from where the run now is.
 - A report that breaks the rules, or names a missing file, kills the model and ends the slot. Its earlier saves are kept, apart from any from the first whose file name it used again.
 - A save at the same time as the one before is ignored. One that's past the run's end finishes the run, and its segment is listed whole.
 - The report and the ledger each have their own spells of trouble. Nothing is said when one clears, and a save is announced only once it's on disk.

@@ -53,10 +53,14 @@ chain has given up. Any command exits with 1 for an error, and 2 for a wrong com
   that's sooner, `run` exits with 1.
 - **Backing up.** A save becomes *suspect* if its restart file can't be read or has changed, or the
   model ends while loading it. The next best is then tried in the same slot, and if the model loads
-  that, the suspects are *abandoned*. If the slot ends in any way with nothing loaded since a save
-  failed, the model may be what's broken. So that save is back in the history, and the next slot
-  tries the furthest save again. If the wrapper was killed, or couldn't write to DIR, `status` and
-  `segments` show this only after the next `run`, `prune`, `abandon` or `resume`.
+  any restart file, all the other suspects are *abandoned*. If the slot ends in any way with nothing
+  loaded since a usable save failed, the model may be what's broken. So that save is back in the
+  history, and the next slot tries it again. If the wrapper was killed, or couldn't write to DIR,
+  `status` and `segments` show this only after the next `run`, `prune`, `abandon` or `resume`.
+- **Retrying suspects.** If the model gets going from the start, the suspects outlast the slot. Each
+  then stays suspect, and unlisted, until the model loads it or a descendant, or it's abandoned.
+  Whenever a restart is chosen, those that are further on than every usable save are retried first,
+  furthest first, and once each in a slot.
 - **Giving up.** A slot *stalls* if it saves nothing, or ends no further on than it began. The chain
   ends after `--max-stalls` of those, and says why each one stalled. Getting further than ever
   before clears the count.
@@ -166,8 +170,8 @@ Two gaps apply throughout:
 - **The proofs assume that a run has its folders to itself,** and nothing checks that. If DIR comes to
   name another run during a slot, or two runs share an `attempts` folder, one run's ledger can be
   overwritten, its restart files deleted, or its output listed as the other's. REVIEWS.md has examples.
-- **Usable doesn't mean that it loads.** `resume` and a move of the end make suspects usable again,
-  even those that crashed the model. If one of them reaches the end, its branch is listed untried.
+- **Usable doesn't mean that it loads.** A save is usable before it has been tried, and is so again if
+  it fails in a slot that loads nothing afterward.
 
 **The list (1, 2, 16)**
 - What `run` or `segments` prints is one line for each save from the start to the furthest usable

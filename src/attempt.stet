@@ -93,6 +93,9 @@ pub fn make(
     restart is not none and reports.Reader.read returned :loaded
   }
 
+  // A suspect is acquitted only once the model has loaded it.
+  claim before saves.Saves.acquit(_, id) { restart == id and reports.Reader.read returned :loaded }
+
   // It's started only from saves that are on disk.
   claim before Model.start(_, _, _) {
     last Run.commit(saved) returned _ and saved.ledger.saves == old run.ledger.saves

@@ -53,10 +53,14 @@ pub fn Ledger.begin_slot(edit self, now: Moment) {
 
 // Every slot ends here, even one whose wrapper was killed. Returns the slot's explanation.
 pub fn Ledger.end_slot(edit self, ending: Str) -> Text {
-  // No failure outlasts its slot, and no other save's standing changes.
+  // A save that merely failed is given back, and one that's in doubt is left as a suspect.
   claim @saves.all.size == old @saves.all.size and carries_on(old self, self)
   claim every id, was in old @saves.all {
-    @saves.all[id].standing == if was.standing is :failed(_) { :usable } else { was.standing }
+    @saves.all[id].standing == match was.standing {
+      :failed(_) => :usable
+      :doubted(why) | :failed_again(why) => :suspect(why)
+      else => was.standing
+    }
   }
 
   // The run is left at least as far on as any save that merely failed.
@@ -77,8 +81,8 @@ pub fn Ledger.end_slot(edit self, ending: Str) -> Text {
   slot = @slots.open else panic("a slot is open")
   var explanation = @explain(ending)
 
-  // With nothing loaded since these failures, the model itself may be broken.
-  @saves.forget_failures()
+  // With nothing loaded since a save failed, the model itself may be at fault.
+  @saves.settle()
   if @saves.position() <= slot.from and @furthest_loss(slot) is some((id, reason)) {
     explanation += "; it backed up from save {id}, at time {@saves.all[id].to}: {reason}"
   }
@@ -92,7 +96,7 @@ pub fn Ledger.end_slot(edit self, ending: Str) -> Text {
 pub fn Ledger.explain(self, ending: Str) -> Text {
   id = @saves.furthest_failure() else return ending
   save = @saves.all[id]
-  :failed(reason) = save.standing else panic("it has failed")
+  :failed(reason) | :failed_again(reason) = save.standing else panic("it has failed")
   "{ending}; the furthest save that failed was save {id}, at time {save.to}: {reason}"
 }
 
@@ -110,12 +114,6 @@ fn Ledger.furthest_loss(self, slot: OpenSlot) -> (SaveId, Text)? {
   }
 
   found
-}
-
-// Lets a chain that has given up go on. The operator may have mended whatever made saves fail.
-pub fn Ledger.resume(edit self) {
-  @saves.clear_suspects()
-  @slots.resume(@saves.position())
 }
 
 // A command can't be carried out. The message is for the operator.

@@ -95,6 +95,9 @@ claim never uses files except [
 
 claim never uses seals.Seal.delete except [Pruner.prune]
 
+// Only an attempt can make a suspect usable.
+claim never uses saves.Saves.acquit except [attempt.make]
+
 // Only `resume` revives a chain.
 claim never uses slots.Slots.resume except [resume]
 
@@ -303,7 +306,7 @@ fn abandon(dir: Path, id: SaveId) {
 
 fn resume(dir: Path) {
   var run = ledger.open(dir)
-  run.ledger.resume()
+  run.ledger.slots.resume(run.ledger.saves.position())
   run.commit()
 }
 

@@ -393,7 +393,8 @@ test "a model that can only ever begin at the start ends the chain, and loses no
     save_twice()
     for code in [75, 75, 3] { expect short_slot("--ignore-restart").exit_code == code }
     expect run_command("resume r").exit_code == 0
-    expect first_status_line() == "at time 20 of 30, and needs another slot"
+    expect first_status_line() == "at time 15 of 30, and needs another slot"
+    expect slot().stdout.starts_with(first_segments.cut_text("20\t30").0)
   })
 }
 

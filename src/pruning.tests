@@ -1,12 +1,14 @@
 // Pruning, through the real main on a simulated machine.
 import file_details
 import io
+import json
 import system
 import server/scenarios {
   CommandResult, check_concurrent, kill, main_host, read_file, remove_file, run_command,
   set_disk_fault, start_command, wait, write_file,
 }
 import ./fake_model
+import ./ledger { Ledger }
 import ./main
 
 with scenarios
@@ -97,13 +99,22 @@ test "--every keeps saves in the history, but none that are abandoned" {
   })
 }
 
+// Makes the first attempt's suspects a side branch, as an earlier release's `resume` did.
+fn leave_side_branch() {
+  on_machine(() => {
+    var saved = json.try_decode<Ledger>(io.read_text("r/ledger.json")) else panic("it's a ledger")
+    saved.saves.acquit(2)
+    io.save("r/ledger.json", json.encode(saved))
+  })
+}
+
 test "suspects and side branches are left alone" {
   with_run(() => {
     for quirks in ["", "--ignore-restart"] {
       expect run_command("{slot()} {quirks}").exit_code == 75
     }
 
-    if each(true, false) { expect run_command("resume r").exit_code == 0 }
+    if each(true, false) { leave_side_branch() }
     expect prune("--keep 1") == [3, 4]
   })
 }
@@ -266,7 +277,8 @@ test "abandoning back to a pruned save says where the next slot restarts" {
 test "the restart that abandon names may be on a side branch" {
   with_run(() => {
     for quirks in ["", "--ignore-restart"] { _ = run_command("{slot()} {quirks}") }
-    expect run_command("resume r").exit_code == 0 and prune("--keep 2") == [3]
+    leave_side_branch()
+    expect prune("--keep 2") == [3]
     for id in [1, 5] { expect run_command("abandon r {id}") == CommandResult {} }
     expect run_command("abandon r 4").stderr.contains("restarts from save 0, at time 1")
     expect run_command(slot()).stderr.contains("running the model from save 0, at time 1")

@@ -83,6 +83,11 @@ pub fn Recorder.catch_up(edit self, edit run: Run, added: [u8]) {
     not old @has_loaded() and old @tip is not none and last Reader.read returned :loaded
   }
 
+  // And one is acquitted only as the model reports that it has loaded that very save.
+  claim before Saves.acquit(_, id) {
+    not old @has_loaded() and old @tip == id and last Reader.read returned :loaded
+  }
+
   // No save is entered after one that couldn't be sealed, and that one's time is remembered.
   claim before Saves.add(_, _, _, _) { old @first_dropped is none and seals.seal never failed _ }
   claim if succeeds and seals.seal failed _ { @first_dropped is not none }
@@ -115,7 +120,7 @@ pub fn Recorder.catch_up(edit self, edit run: Run, added: [u8]) {
       :saved(save) => @record(edit run, save) catch TooLate(_) { @first_dropped = save.time }
       :loaded => {
         @uphold_failures(edit run)
-        if @tip is not none { @abandon_suspects(edit run) }
+        if @tip is some(restart) { @judge_suspects(edit run, restart) }
       }
       :nothing_new => {}
     }
@@ -155,20 +160,28 @@ pub fn Recorder.retry_read(edit self, edit limit: Deadline) -> List<u8>? {
 fn Recorder.uphold_failures(edit self, edit run: Run) {
   claim keeps_usable(old run.ledger.saves, run.ledger.saves)
 
-  if not run.ledger.saves.all.any(save => save.standing is :failed(_)) { return }
+  if not run.ledger.saves.all.any(save => save.has_just_failed()) { return }
   run.ledger.saves.uphold_failures()
   @backlog.try_commit(run)
 }
 
-// The model has loaded a restart file, so those that it couldn't load were themselves at fault.
-fn Recorder.abandon_suspects(edit self, edit run: Run) {
+// The model has loaded a restart file. So that save's line is sound, and the other suspects were
+// themselves at fault.
+fn Recorder.judge_suspects(edit self, edit run: Run, loaded: SaveId) {
   claim keeps_usable(old run.ledger.saves, run.ledger.saves)
 
-  count = run.ledger.saves.all.count(save => save.standing is :suspect(_))
-  if count == 0 { return }
+  if count_suspects(run.ledger.saves) == 0 { return }
+  run.ledger.saves.acquit(loaded)
+  count = count_suspects(run.ledger.saves)
   run.ledger.saves.abandon_suspects()
   @backlog.try_commit(run)
-  @backlog.announce("abandoned {count.with_noun("save", "saves")} that couldn't be loaded")
+  if count > 0 {
+    @backlog.announce("abandoned {count.with_noun("save", "saves")} that couldn't be loaded")
+  }
+}
+
+fn count_suspects(saves: Saves) -> Int {
+  saves.all.count(save => save.standing is :doubted(_) | :suspect(_))
 }
 
 // A save whose file has been written over has lost its restart state or its output. That may have

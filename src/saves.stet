@@ -9,18 +9,22 @@ pub type Time = Int
 // A save's position in `Saves.all`.
 pub type SaveId = Size
 
-// Only a usable save is restarted from or listed. The texts say what went wrong.
+// Only a usable save is listed. The texts say what went wrong. Between slots, every save is usable,
+// suspect or abandoned.
 pub type Standing =
   | usable
-  | failed(Text)   // It failed in the open slot, and the model hasn't loaded anything since.
-  | suspect(Text)  // It failed, and the model then got going from the start.
+  | failed(Text)        // It failed in the open slot, and the model hasn't loaded anything since.
+  | doubted(Text)       // It failed in the open slot, and the model then got going from the start.
+  | suspect(Text)       // It was still doubted when its slot ended.
+  | failed_again(Text)  // It's a suspect that failed its retry, and nothing has loaded since.
   | abandoned(Text)
 
 table severity(standing: Standing) -> Int {
-  :usable       => 0
-  :failed(_)    => 1
-  :suspect(_)   => 2
-  :abandoned(_) => 3
+  :usable                         => 0
+  :failed(_)                      => 1
+  :doubted(_)                     => 2
+  :suspect(_) or :failed_again(_) => 3
+  :abandoned(_)                   => 4
 }
 
 // A save holds the model's state at `to`, and its output since `from`. One with no parent descends
@@ -34,6 +38,8 @@ pub data Save {
   // This is set before the restart file is deleted, so after a kill, that may still be there.
   is_pruned: Bool = false,
 }
+
+pub fn Save.has_just_failed(self) -> Bool { @standing is :failed(_) | :failed_again(_) }
 
 pub data Files { restart: Seal, output: Seal }
 
@@ -50,7 +56,7 @@ pub type Saves { pub readonly start: Time, pub readonly all: List<Save> = [] }
     if save.parent is some(parent) { severity(@all[parent].standing) <= severity(save.standing) }
   }
   claim every method { carries_on(old self, self) }
-  claim every method { keeps_suspects(old self, self) }
+  claim every method except [acquit] { keeps_suspects(old self, self) }
 
 // No save is forgotten or rewritten, and one that's abandoned stays so.
 pub spec fn carries_on(before: Saves, now: Saves) -> Bool {
@@ -63,7 +69,9 @@ pub spec fn carries_on(before: Saves, now: Saves) -> Bool {
 // No suspect has become usable, or will when the slot ends.
 pub spec fn keeps_suspects(before: Saves, now: Saves) -> Bool {
   now.all.size >= before.all.size and every id, was in before.all {
-    if was.standing is :suspect(_) { now.all[id].standing is not :usable | :failed(_) }
+    if was.standing is :suspect(_) | :failed_again(_) {
+      now.all[id].standing is :suspect(_) | :failed_again(_) | :abandoned(_)
+    }
   }
 }
 
@@ -152,50 +160,91 @@ pub fn Saves.demote(edit self, root: SaveId, standing: Standing) {
   }
 }
 
-// The model has loaded, so the failures before that may have been the saves' own fault.
-pub fn Saves.uphold_failures(edit self) {
-  claim @all.size == old @all.size
-  claim every id, was in old @all {
-    @all[id].standing == if was.standing is :failed(why) { :suspect(why) } else { was.standing }
+// Notes that a save has failed its check, or that the model couldn't load it.
+pub fn Saves.note_failure(edit self, id: SaveId, reason: Str) {
+  require id < @all.size and @all[id].standing is :usable | :suspect(_)
+  proved require every save in @all {
+    if save.standing is :usable { save.to <= @all[id].to }
   }
 
-  for edit save in @all {
-    if save.standing is :failed(why) { save.standing = :suspect(why) }
+  claim @all.size == old @all.size
+  claim every other, was in old @all {
+    if other != id { @all[other].standing == was.standing }
+  }
+
+  claim @all[id].standing
+    == if old @all[id].standing is :usable { :failed(reason) } else { :failed_again(reason) }
+
+  // No usable save is further on, so it has no descendant that this could change.
+  @all[id].standing = if @all[id].standing is :usable {
+    :failed(reason)
+  } else {
+    :failed_again(reason)
   }
 }
 
-pub fn Saves.forget_failures(edit self) {
+pub table upheld(standing: Standing) -> Standing {
+  :failed(why)       => :doubted(why)
+  :failed_again(why) => :suspect(why)
+  else               => standing
+}
+
+// The model has loaded, so the failures before that may have been the saves' own fault.
+pub fn Saves.uphold_failures(edit self) {
+  claim @all.size == old @all.size
+  claim every id, was in old @all { @all[id].standing == upheld(was.standing) }
+
+  for edit save in @all { save.standing = upheld(save.standing) }
+}
+
+pub table settled(standing: Standing, is_model_broken: Bool) -> Standing {
+  :failed(_)         | _     => :usable
+  :doubted(_)        | true  => :usable
+  :doubted(why)      | false => :suspect(why)
+  :failed_again(why) | _     => :suspect(why)
+  _                  | _     => standing
+}
+
+// Decides which of the slot's failures outlast it.
+pub fn Saves.settle(edit self, is_model_broken: Bool = false) {
+  claim @all.size == old @all.size
+  claim every id, was in old @all { @all[id].standing == settled(was.standing, is_model_broken) }
+
+  for edit save in @all { save.standing = settled(save.standing, is_model_broken) }
+}
+
+// The model has loaded this save, which makes it usable, with all that it descends from.
+pub fn Saves.acquit(edit self, loaded: SaveId) {
+  require loaded < @all.size and @all[loaded].standing is not :abandoned(_)
   claim @all.size == old @all.size
   claim every id, was in old @all {
-    @all[id].standing == if was.standing is :failed(_) { :usable } else { was.standing }
+    @all[id].standing == if is_in_branch(old @all, id, loaded) { :usable } else { was.standing }
   }
 
-  for edit save in @all {
-    if save.standing is :failed(_) { save.standing = :usable }
+  var next: SaveId? = loaded
+  for id in reverse 0..@all.size {
+    if id == next {
+      @all[id].standing = :usable
+      next = @all[id].parent
+    }
   }
 }
 
 pub fn Saves.abandon_suspects(edit self) {
   claim @all.size == old @all.size
   claim every id, was in old @all {
-    @all[id].standing == if was.standing is :suspect(why) { :abandoned(why) } else { was.standing }
-  }
-
-  for edit save in @all {
-    if save.standing is :suspect(why) { save.standing = :abandoned(why) }
-  }
-}
-
-// Makes every save usable that hasn't been abandoned.
-pub fn Saves.clear_suspects(edit self) {
-  claim @all.size == old @all.size
-  claim every id, was in old @all {
     @all[id].standing
-      == if was.standing is :failed(_) | :suspect(_) { :usable } else { was.standing }
+      == if was.standing is :doubted(why) | :suspect(why) | :failed_again(why) {
+        :abandoned(why)
+      } else {
+        was.standing
+      }
   }
 
   for edit save in @all {
-    if save.standing is :failed(_) | :suspect(_) { save.standing = :usable }
+    if save.standing is :doubted(why) | :suspect(why) | :failed_again(why) {
+      save.standing = :abandoned(why)
+    }
   }
 }
 
@@ -209,8 +258,7 @@ pub fn Saves.set_pruned(edit self, id: SaveId, is_pruned: Bool) {
   @all[id].is_pruned = is_pruned
 }
 
-// The save to restart from, which is the usable one that's furthest in simulated time. It's none if
-// the model has to begin at the start.
+// The usable save that's furthest in simulated time, if there is one.
 pub fn Saves.best(self) -> SaveId? {
   claim if result is some(id) { id < @all.size and @all[id].standing is :usable }
   claim every save in @all {
@@ -229,16 +277,48 @@ pub fn Saves.best(self) -> SaveId? {
   best
 }
 
-// The failed save that would be chosen first, if the failures were forgotten.
+pub fn Save.may_be_tried(self, retries_suspects: Bool) -> Bool {
+  @standing is :usable or (retries_suspects and @standing is :suspect(_))
+}
+
+// Whether this is the furthest save that may be tried, or the start if there's none. A suspect has
+// to be further on than every usable save.
+pub spec fn is_next_restart(saves: Saves, retries_suspects: Bool, restart: SaveId?) -> Bool {
+  id = restart else return every save in saves.all { not save.may_be_tried(retries_suspects) }
+  id < saves.all.size and saves.all[id].may_be_tried(retries_suspects) and every save in saves.all {
+    chosen = saves.all[id]
+    if save.standing is :usable and chosen.standing is not :usable {
+      save.to < chosen.to
+    } else {
+      save.to <= chosen.to or not save.may_be_tried(retries_suspects)
+    }
+  }
+}
+
+// The save to restart from, or none if the model has to begin at the start.
+pub fn Saves.next_restart(self, retries_suspects: Bool) -> SaveId? {
+  claim is_next_restart(self, retries_suspects, result)
+
+  var found = @best()
+  position = @time_at(found)
+  for id, save in @all {
+    is_owed_a_try = retries_suspects and save.standing is :suspect(_) and save.to > position
+    if is_owed_a_try and @time_at(found) <= save.to { found = id }
+  }
+
+  found
+}
+
+// The furthest save that has failed since the model last loaded.
 pub fn Saves.furthest_failure(self) -> SaveId? {
-  claim if result is some(id) { id < @all.size and @all[id].standing is :failed(_) }
+  claim if result is some(id) { id < @all.size and @all[id].has_just_failed() }
   claim every save in @all {
-    if save.standing is :failed(_) { result is some(id) and save.to <= @all[id].to }
+    if save.has_just_failed() { result is some(id) and save.to <= @all[id].to }
   }
 
   var found: SaveId? = none
   for id, save in @all {
-    if save.standing is :failed(_) and (found is none or @time_at(found) <= save.to) { found = id }
+    if save.has_just_failed() and (found is none or @time_at(found) <= save.to) { found = id }
   }
 
   found

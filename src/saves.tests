@@ -40,19 +40,21 @@ test "abandoning a save abandons its descendants, and no others" {
   expect saves.history() == [0, 3]
 }
 
-test "a suspect is passed over until it's cleared" {
+test "a suspect is passed over until it or a descendant is loaded" {
   var saves = forked()
   saves.demote(0, :suspect("crashed"))
   expect saves.best() is none and saves.history() == []
-  saves.clear_suspects()
+  saves.acquit(1)
+  expect saves.all.map(save => save.standing is :usable) == [true, true, false, false]
+  saves.acquit(2)
   expect saves.history() == [0, 1, 2]
 }
 
-test "clearing the suspects brings back nothing that was abandoned" {
+test "blaming the model brings back nothing that was abandoned" {
   var saves = forked()
   saves.demote(2, :suspect("crashed"))
   saves.abandon_suspects()
-  saves.demote(0, :suspect("missing"))
-  saves.clear_suspects()
+  saves.demote(0, :doubted("missing"))
+  saves.settle(is_model_broken: true)
   expect saves.all[2].standing == :abandoned("crashed") and saves.history() == [0, 1]
 }

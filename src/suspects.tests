@@ -1,5 +1,5 @@
 // Suspects that outlast their slot, through the real main on a simulated machine.
-import server/scenarios { CommandResult, kill, run_command, start_command, wait }
+import server/scenarios { CommandResult, kill, remove_file, run_command, start_command, wait }
 import ./fake_model
 import ./main
 
@@ -61,6 +61,24 @@ test "a suspect that fails again is named in the explanation, even of a killed s
     expect run_command("resume r").exit_code == 0 and standings() == at_first
     expect run_command("status r").stdout
       .contains("the furthest save that failed was save 2, at time 3: the model exited with code 0")
+  })
+}
+
+test "a suspect is retried once the usable saves that were as far on have failed" {
+  with_suspects(() => {
+    remove_file("r/attempts/5/restart-2")
+    expect origins(slot(0, "--reject 3").stderr) == ["save 2", "save 1"]
+    expect standings() == "usable usable abandoned usable abandoned"
+  })
+}
+
+test "no suspect is tried twice in a slot, though the model is started again" {
+  with_suspects(() => {
+    remove_file("r/attempts/1/restart-1")
+    expect run_command("abandon r 3").exit_code == 0
+    result = slot(5, "--reject 3 --reject 2 --crash-at 2")
+    expect origins(result.stderr) == ["save 2", "save 1", "the start", "save 5"]
+    expect result.stderr.count("passing over save 0") == 1
   })
 }
 

@@ -95,7 +95,8 @@ fn save_rows(saves: Saves, dir: Path) -> List<List<Text>> {
     parent = if save.parent is some(number) { "{number}" } else { "start" }
     standing = match save.standing {
       :usable => if history.has(id) { "in the history" } else { "on a side branch" }
-      :failed(reason) | :suspect(reason) => "suspect: {reason}"
+      :failed(reason) | :doubted(reason) | :suspect(reason) | :failed_again(reason) =>
+        "suspect: {reason}"
       :abandoned(reason) => "abandoned: {reason}"
     }
 

@@ -85,10 +85,7 @@ pub fn use_slot(edit run: Run, the_model: Model, edit limit: Deadline, edit keep
 
   if run.ledger.phase() is not :unfinished { return }
 
-  // The slot is judged from where the last one left the run, and not from a suspect that it
-  // retries.
   run.ledger.begin_slot(Clock.now())
-  if deserves_retry(run.ledger) { run.ledger.saves.clear_suspects() }
 
   // This is saved first, so that the slot counts even if the wrapper is killed.
   run.commit()
@@ -115,13 +112,6 @@ spec fn is_nearer_the_end(before: Ledger, now: Ledger) -> Bool {
     and now.slots.furthest >= before.slots.furthest
     and (has_stalled
       or (has_moved_on and (has_new_ground or now.slots.stalls == before.slots.stalls)))
-}
-
-// Suspects are left by a slot that went all the way back to the start, and loaded no restart file
-// after that. The fault may have been the model's or the machine's, and mustn't cost the whole run.
-fn deserves_retry(ledger: Ledger) -> Bool {
-  position = ledger.saves.position()
-  ledger.saves.all.any(save => save.standing is :suspect(_) and save.to > position)
 }
 
 type Verdict = failed_to_load | try_again | end_slot
@@ -200,6 +190,9 @@ fn run_until_stopped(
     if not recorder.has_ever_loaded() { can_be_restored(old run.ledger.saves, saved.ledger.saves) }
   }
 
+  // A suspect may have failed by the model's fault or the machine's, which mustn't cost the whole
+  // run. But once the model has loaded, any suspect that's left has had its try in this slot.
+  var retries_suspects = true
   loop {
     invariant run.ledger.slots == old run.ledger.slots
     invariant ledger.carries_on(old run.ledger, run.ledger)
@@ -208,7 +201,7 @@ fn run_until_stopped(
       can_be_restored(old run.ledger.saves, run.ledger.saves)
     }
 
-    restart = choose_restart(edit run, edit limit) catch TimeIsUp(_) {
+    restart = choose_restart(edit run, retries_suspects, edit limit) catch TimeIsUp(_) {
       return "time was up while a restart file was being checked"
     }
 
@@ -216,6 +209,7 @@ fn run_until_stopped(
     save_count = run.ledger.saves.all.size
     outcome = attempt.make(edit run, the_model, restart, edit limit, edit keeper)
     prove ledger.carries_on(old run.ledger, run.ledger)
+    if outcome.has_loaded { retries_suspects = false }
     explanation = outcome.explanation()
     verdict = judge(outcome, run.ledger.saves.all.size > save_count)
     if verdict is :end_slot or run.ledger.phase() is :finished { return explanation }
@@ -229,9 +223,9 @@ fn run_until_stopped(
     } else if restart is some(id) {
       say_passed_over(id, explanation)
     } else {
-      // It can't even begin at the start, so its other failures say nothing about the saves.
+      // It can't even begin at the start, so this slot's failures say nothing about the saves.
       ending = run.ledger.explain(explanation)
-      run.ledger.saves.clear_suspects()
+      run.ledger.saves.settle(is_model_broken: true)
       return ending
     }
   }
@@ -240,7 +234,7 @@ fn run_until_stopped(
 type TimeIsUp {}
 
 // Returns the best save whose restart file is still as it was sealed, or none for the start.
-fn choose_restart(edit run: Run, edit limit: Deadline) -> SaveId? {
+fn choose_restart(edit run: Run, retries_suspects: Bool, edit limit: Deadline) -> SaveId? {
   // A check that the slot's end cut short is never held against its save, and ends the search.
   claim before record_failure(_, _, _, _) { Deadline.comes_within never returned true }
   claim if Deadline.comes_within returned true { fails TimeIsUp }
@@ -248,7 +242,10 @@ fn choose_restart(edit run: Run, edit limit: Deadline) -> SaveId? {
   claim can_be_restored(old run.ledger.saves, run.ledger.saves)
   claim loses_only_bad_saves(old run.ledger.saves, run.ledger.saves)
   claim ledger.carries_on(old run.ledger, run.ledger)
-  claim if succeeds { result == run.ledger.saves.best() }
+  claim if succeeds {
+    saves.is_next_restart(run.ledger.saves, retries_suspects, result)
+  }
+
   claim if succeeds and result is some(id) {
     last seals.Seal.flaw(seal, dir, depth) returned none
       and seal == run.ledger.saves.all[id].files.restart
@@ -261,7 +258,7 @@ fn choose_restart(edit run: Run, edit limit: Deadline) -> SaveId? {
     invariant can_be_restored(old run.ledger.saves, run.ledger.saves)
     invariant loses_only_bad_saves(old run.ledger.saves, run.ledger.saves)
 
-    id = try run.ledger.saves.best()
+    id = try run.ledger.saves.next_restart(retries_suspects)
 
     // Reading a huge file can take longer than the slot has left.
     (is_time_up, found) = tasks.race(
@@ -278,14 +275,7 @@ fn choose_restart(edit run: Run, edit limit: Deadline) -> SaveId? {
 }
 
 fn record_failure(edit run: Run, id: SaveId, reason: Str, edit limit: Deadline) {
-  proved require run.ledger.saves.best() == id
-  claim ledger.carries_on(old run.ledger, run.ledger)
-  claim run.ledger.saves.all.size == old run.ledger.saves.all.size
-  claim every other, was in old run.ledger.saves.all {
-    run.ledger.saves.all[other].standing == if other == id { :failed(reason) } else { was.standing }
-  }
-
-  run.ledger.saves.demote(id, :failed(reason))
+  run.ledger.saves.note_failure(id, reason)
   backlog.commit(run, edit limit)
 }
 

@@ -30,3 +30,16 @@ expect_text err 'abandoned 3 saves'
 printf '%s\t%s\tb/attempts/%s\n' 0 25 5/o25 25 100 8/o100 | diff - out
 expect_exit 0 prune b --keep 1
 printf '%s\t3\tb/attempts/1/%s\n' 0 r10 1 r20 2 r30 | diff - out
+
+# This gets going from the start just once, and fails on anything else. So it's what's broken, and
+# its slot gives back the saves that were usable, but not an earlier slot's suspect.
+cat > once.sh <<'END'
+[ -z "$LONGRUN_RESTART" ] && mkdir started && exec sh model.sh 't=-5; save; exit'
+END
+
+expect_exit 0 init c --until 100
+expect_exit 75 run c --slot 1m --margin 10s -- sh model.sh '[ $t = 0 ] && t=20 && save; exit'
+expect_exit 75 run c --slot 14s --margin 10s -- sh picky.sh save
+expect_exit 75 run c --slot 1m --margin 10s -- sh once.sh
+expect_text err 'save 2 is at time 5'
+expect_text err 'at time 10 of 100'
