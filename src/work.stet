@@ -239,6 +239,10 @@ fn choose_restart(edit run: Run, retries_suspects: Bool, edit limit: Deadline) -
   claim before record_failure(_, _, _, _) { Deadline.comes_within never returned true }
   claim if Deadline.comes_within returned true { fails TimeIsUp }
 
+  // However many saves it passes over, and for whatever reason, it writes the ledger only once.
+  claim backlog.commit.calls.size <= 1
+  claim never uses Run.commit except [backlog.commit]
+
   claim can_be_restored(old run.ledger.saves, run.ledger.saves)
   claim loses_only_bad_saves(old run.ledger.saves, run.ledger.saves)
   claim ledger.carries_on(old run.ledger, run.ledger)
@@ -275,6 +279,9 @@ fn choose_restart(edit run: Run, retries_suspects: Bool, edit limit: Deadline) -
 }
 
 fn record_failure(edit run: Run, id: SaveId, reason: Str, edit limit: Deadline) {
+  proved require id < run.ledger.saves.all.size
+    and run.ledger.saves.position() <= run.ledger.saves.all[id].to
+
   run.ledger.saves.note_failure(id, reason)
   backlog.commit(run, edit limit)
 }
