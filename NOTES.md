@@ -46,6 +46,7 @@ The rest:
 - If the model fails even from the start, every save that was usable at some point in that slot and then failed is given back, even if the model had got going from the start earlier in the slot. An earlier slot's suspects stay so.
 - A suspect is retried even if it's past the run's end, and loading it then finishes the run. A run that its usable saves have finished retries none.
 - Only an earlier release leaves usable saves on a side branch. Nothing shows whether they once crashed, so they stay usable.
+- When several saves in a row fail their checks, `status` shows the furthest as suspect at once, and the rest when the checking is over.
 - A slot's explanation names the furthest save that failed after the model last loaded. If the slot stalled, it also names the furthest that it backed up from. It gives the reasons too, which may be that the scheduler killed the model as it loaded.
 - `resume` changes no save, and measures progress from where the run now is.
 - A report that breaks the rules, or names a missing file, kills the model and ends the slot. Its earlier saves are kept, apart from any from the first whose file name it used again.

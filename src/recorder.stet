@@ -169,6 +169,11 @@ fn Recorder.uphold_failures(edit self, edit run: Run) {
 // themselves at fault.
 fn Recorder.judge_suspects(edit self, edit run: Run, loaded: SaveId) {
   claim keeps_usable(old run.ledger.saves, run.ledger.saves)
+  claim ledger.carries_on(old run.ledger, run.ledger)
+  claim before Run.commit(saved) {
+    keeps_usable(old run.ledger.saves, saved.ledger.saves)
+      and ledger.carries_on(old run.ledger, saved.ledger)
+  }
 
   if count_suspects(run.ledger.saves) == 0 { return }
   run.ledger.saves.acquit(loaded)

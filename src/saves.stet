@@ -223,6 +223,23 @@ pub fn Saves.acquit(edit self, loaded: SaveId) {
 
   var next: SaveId? = loaded
   for id in reverse 0..@all.size {
+    invariant if next is some(at) { at < id and old @all[at].standing is not :abandoned(_) }
+    invariant every root in 0..id {
+      is_in_branch(old @all, root, loaded)
+        == (next is some(at) and is_in_branch(old @all, root, at))
+    }
+
+    invariant every at, was in old @all {
+      is_done = at >= id and is_in_branch(old @all, at, loaded)
+      @all[at] == if is_done { Save { ..was, standing: :usable } } else { was }
+    }
+
+    invariant every at, was in old @all {
+      if at >= id and is_in_branch(old @all, at, loaded) and was.parent is some(parent) {
+        is_in_branch(old @all, parent, loaded)
+      }
+    }
+
     if id == next {
       @all[id].standing = :usable
       next = @all[id].parent
@@ -295,18 +312,46 @@ pub spec fn is_next_restart(saves: Saves, retries_suspects: Bool, restart: SaveI
   }
 }
 
-// The save to restart from, or none if the model has to begin at the start.
-pub fn Saves.next_restart(self, retries_suspects: Bool) -> SaveId? {
-  claim is_next_restart(self, retries_suspects, result)
-
-  var found = @best()
-  position = @time_at(found)
-  for id, save in @all {
-    is_owed_a_try = retries_suspects and save.standing is :suspect(_) and save.to > position
-    if is_owed_a_try and @time_at(found) <= save.to { found = id }
+// The saves to restart from, in the order to try them.
+pub fn Saves.restart_order(self, retries_suspects: Bool) -> List<SaveId> {
+  claim every id in result { id < @all.size and @all[id].may_be_tried(retries_suspects) }
+  claim every id, save in @all {
+    if save.may_be_tried(retries_suspects) { result.has(id) }
   }
 
-  found
+  claim every later in 0..result.size {
+    every sooner in 0..later { @rank(result[later]) < @rank(result[sooner]) }
+  }
+
+  var ids = List<SaveId>()
+  for id, save in @all {
+    invariant every found in ids { found < id and @all[found].may_be_tried(retries_suspects) }
+    invariant every later in 0..ids.size {
+      every sooner in 0..later { ids[sooner] < ids[later] }
+    }
+
+    invariant every other in 0..id {
+      if @all[other].may_be_tried(retries_suspects) { ids.has(other) }
+    }
+
+    if save.may_be_tried(retries_suspects) { ids.push(id) }
+  }
+
+  ids.sort_by(id => @rank(id))
+  prove every later in 0..ids.size {
+    every sooner in 0..later { ids[sooner] != ids[later] }
+  }
+
+  prove every later in 0..ids.size {
+    every sooner in 0..later { @rank(ids[sooner]) <= @rank(ids[later]) }
+  }
+
+  ids.reversed()
+}
+
+// The furthest save ranks highest. Of two at one time, it's the usable one, or else the newer.
+fn Saves.rank(self, id: SaveId) -> (Time, Bool, SaveId) {
+  (@all[id].to, @all[id].standing is :usable, id)
 }
 
 // The furthest save that has failed since the model last loaded.

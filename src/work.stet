@@ -214,7 +214,8 @@ fn run_until_stopped(
     verdict = judge(outcome, run.ledger.saves.all.size > save_count)
     if verdict is :end_slot or run.ledger.phase() is :finished { return explanation }
     if verdict is :failed_to_load and restart is some(id) {
-      record_failure(edit run, id, explanation, edit limit)
+      run.ledger.saves.note_failure(id, explanation)
+      backlog.commit(run, edit limit)
     }
 
     if limit.comes_within(settling_time) { return explanation }
@@ -236,7 +237,7 @@ type TimeIsUp {}
 // Returns the best save whose restart file is still as it was sealed, or none for the start.
 fn choose_restart(edit run: Run, retries_suspects: Bool, edit limit: Deadline) -> SaveId? {
   // A check that the slot's end cut short is never held against its save, and ends the search.
-  claim before record_failure(_, _, _, _) { Deadline.comes_within never returned true }
+  claim before Saves.note_failure(_, _, _) { Deadline.comes_within never returned true }
   claim if Deadline.comes_within returned true { fails TimeIsUp }
 
   // However many saves it passes over, and for whatever reason, it writes the ledger only once.
@@ -257,12 +258,16 @@ fn choose_restart(edit run: Run, retries_suspects: Bool, edit limit: Deadline) -
       and depth is :contents
   }
 
-  loop {
+  order = run.ledger.saves.restart_order(retries_suspects)
+  for passed, id in order {
+    invariant every other, was in old run.ledger.saves.all {
+      now = run.ledger.saves.all[other]
+      if order[..passed].has(other) { now.has_just_failed() } else { now.standing == was.standing }
+    }
+
     invariant ledger.carries_on(old run.ledger, run.ledger)
     invariant can_be_restored(old run.ledger.saves, run.ledger.saves)
     invariant loses_only_bad_saves(old run.ledger.saves, run.ledger.saves)
-
-    id = try run.ledger.saves.next_restart(retries_suspects)
 
     // Reading a huge file can take longer than the slot has left.
     (is_time_up, found) = tasks.race(
@@ -273,17 +278,15 @@ fn choose_restart(edit run: Run, retries_suspects: Bool, edit limit: Deadline) -
     flaw = found else return id
     is_pruned = pruner.has_deleted(run.ledger.saves.all[id], run.dir)
     reason: Text = if is_pruned { "its restart file was pruned" } else { flaw }
-    record_failure(edit run, id, reason, edit limit)
+    run.ledger.saves.note_failure(id, reason)
+
+    // A killed slot's explanation names only the furthest failure, so the rest can wait for the
+    // next write.
+    if passed == 0 { backlog.commit(run, edit limit) }
     say_passed_over(id, reason)
   }
-}
 
-fn record_failure(edit run: Run, id: SaveId, reason: Str, edit limit: Deadline) {
-  proved require id < run.ledger.saves.all.size
-    and run.ledger.saves.position() <= run.ledger.saves.all[id].to
-
-  run.ledger.saves.note_failure(id, reason)
-  backlog.commit(run, edit limit)
+  none
 }
 
 fn say_passed_over(id: SaveId, reason: Str) { views.say("passing over save {id}: {reason}") }
