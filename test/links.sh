@@ -37,3 +37,17 @@ test -f far/q/2/o20
 # That holds however the run's folder is spelled.
 expect_exit 0 abandon q/. 1
 expect_exit 0 run q/. --slot 1m --margin 2s -- sh "$model" save
+
+# Two runs share an attempts folder, and their slots start together. The second's model never loads.
+for try in 1 2 3 4 5; do
+  mkdir shared$try
+  for dir in x$try y$try; do
+    expect_exit 0 init $dir --until 10
+    ln -s ../shared$try $dir/attempts
+  done
+
+  "$PROGRAM" run x$try --slot 1m --margin 2s -- sh "$model" save > listed 2> x.err &
+  expect_exit 75 run y$try --slot 1m --margin 2s -- sleep 0.2
+  wait $!
+  [ "$(cd shared$try; echo *)" = '1 1.log 1.report 2 2.log 2.report' ] || fail "an attempt was shared"
+done
