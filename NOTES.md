@@ -60,6 +60,7 @@ The rest:
 - While the model runs, messages that nobody reads are kept for later, up to 1 MB, and then dropped. At other times the wrapper waits for its reader.
 - A slot that ends with an error, or whose wrapper was killed, counts like any other, by the saves that it recorded.
 - Of two usable saves at the same time, the newer is chosen. Saves are numbered from 0, and slots and attempts from 1.
+- An attempt takes the next number that has no folder, report or log, so runs that share `attempts` have gaps in their numbers.
 - While a slot is running, `status` and `segments` work, and `run`, `prune`, `abandon` and `resume` are refused.
 - A restart file that can't be looked at, as in a folder that's closed to this user, doesn't count among the N. If it's due to go, it counts as one that can't be deleted, even in a dry run.
 - A pruned file that's back at its right size is like any other: `status` names it, the model may be restarted from it, and it may be pruned again.

@@ -124,10 +124,7 @@ pub fn make(
   }
 
   report: Path = "{attempts_folder(run)}/{number}.report"
-  io.make_folders("{attempts_folder(run)}/{number}")
-  io.save(report, "")
   log_file: Path = "{attempts_folder(run)}/{number}.log"
-  io.save(log_file, "")  // If the child's start made it, colleagues couldn't read it.
 
   top = io.real_path(run.dir)
   briefing = Briefing {
@@ -171,12 +168,28 @@ fn attempts_folder(run: Run) -> Path {
   folder.any_links()
 }
 
-// A folder can be ahead of the ledger, if that was restored from a backup.
+// Makes a new attempt's folder, report and log. A number may be taken by another run that shares
+// the attempts folder, or be ahead of a ledger that was restored from a backup.
 fn claim_number(edit run: Run, edit limit: Deadline) -> Size {
+  io.make_folders(attempts_folder(run))
+  attempts = io.Folder.open_to_edit(attempts_folder(run))
   run.ledger.attempts += 1
-  while io.exists("{attempts_folder(run)}/{run.ledger.attempts}") { run.ledger.attempts += 1 }
+  while not try_to_claim(attempts, run.ledger.attempts) { run.ledger.attempts += 1 }
   backlog.commit(run, edit limit)
   run.ledger.attempts
+}
+
+// Of several slots that want one number, only one can create its report.
+fn try_to_claim(attempts: io.Folder, number: Size) -> Bool {
+  if ["", ".report", ".log"].any(suffix => attempts.exists("{number}{suffix}")) { return false }
+  _ = attempts.create_new("{number}.report", none) catch io.Error { reason: :exists, .. } {
+    return false
+  }
+
+  // If the child's start made the log, colleagues couldn't read it.
+  _ = attempts.create_new("{number}.log", none)
+  attempts.make_folders("{number}")
+  true
 }
 
 // Sees the model to its end, and its saves onto the disk. Returns what was wrong with its report,

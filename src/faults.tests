@@ -474,9 +474,9 @@ fn reported_times() -> List<Int> {
 }
 
 // A simulated disk reads in no time, so a sync that's held up stands in for a huge file. The first
-// slot makes 11 syncs before the model starts, and then 4 to seal each save and 2 to record it.
+// slot makes 8 syncs before the model starts, and then 4 to seal each save and 2 to record it.
 fn slow_seal(save: Int, time: Duration) -> Text {
-  "slow(Disk.sync_yielding, {12 + 6 * save}, {time})"
+  "slow(Disk.sync_yielding, {9 + 6 * save}, {time})"
 }
 
 type Delay = Int where 1 <= it <= 200

@@ -84,6 +84,9 @@ claim before ledger.Run.commit(run) {
 claim never uses files except [
   files.read,
   io.make_folders,
+  io.Folder.open_to_edit,
+  io.Folder.make_folders,
+  io.Folder.create_new,
   io.save,
   io.save_new,
   io.lock,
