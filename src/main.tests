@@ -667,3 +667,25 @@ test "a chain that ends because its saves won't load says so" {
     }
   })
 }
+
+// Plays a scene whose model just writes its arguments to the file "given", a line for each.
+fn with_echo(scene: fn()) {
+  scenarios.run(main, autostart: false, other_programs: echo, () => {
+    expect run_command("init r --until 30").exit_code == 0
+    scene()
+  })
+}
+
+fn echo(_program: Str) -> u8 {
+  io.save("given", Env.args().map(word => Text("{word}\n")).join("")) catch e { panic("{e}") }
+  0
+}
+
+test "without --, the model's options are still its own" {
+  with_echo(() => {
+    words = each("--until 50 --keep 1", "-h 0.5")
+    expect run_command("run --slot 9s --margin 1s r model {words}").exit_code == 75
+    expect read_file("given") == words.replace(" ", "\n") + "\n"
+    expect first_status_line() == "at time 0 of 30, and needs another slot"
+  })
+}

@@ -13,7 +13,9 @@ exec sh model.sh "$1"
 END
 
 expect_exit 0 init b --until 100 --max-stalls 2
-expect_exit 75 $slot -- sh model.sh 'save; save; save'
+expect_exit 75 $slot sh model.sh \
+  'shift 2; if [ "$*" = "--until 20 --keep 1 -- -h" ]; then save; save; save; fi' : \
+  --until 20 --keep 1 -- -h
 expect_text err 'at time 30 of 100'
 expect_exit 75 run b --slot 17s --margin 10s -- sh picky.sh 't=15; save'
 expect_text err 'at time 25 of 100'
