@@ -689,3 +689,42 @@ test "without --, the model's options are still its own" {
     expect first_status_line() == "at time 0 of 30, and needs another slot"
   })
 }
+
+table Word   | spelling: Str {
+  dashes     | "--"
+  dash       | "-"
+  short_help | "-h"
+  long_help  | "--help"
+  known      | "--until"
+  joined     | "--keep=1"
+  unknown    | "--rain"
+  number     | "-5"
+  command    | "run"
+  empty      | ""
+}
+
+type Words = List<Word> where it.size <= 6
+
+test "every word after MODEL goes to the model unchanged" (words: Words) {
+  set_time_limit(120s)
+  with_echo(() => {
+    start = each(
+      "r --slot 9s --margin 1s",
+      "--slot=9s r --margin 1s",
+      "--slot 9s --margin 1s r",
+      "r --slot 9s --margin 1s --",
+      "--slot 9s --margin 1s -- r",
+    )
+    line = "run {start} model {words.map(word => "'{word.spelling}'").join(" ")}"
+    expect run_command(line).exit_code == 75
+    expect read_file("given") == words.map(word => "{word.spelling}\n").join("")
+    expect first_status_line() == "at time 0 of 30, and needs another slot"
+  })
+}
+
+test "no word after MODEL makes up for a mistake before it" {
+  with_echo(() => {
+    start = each("r", "r --slot 9s", "r --slot soon --margin 1s", "r --rain")
+    expect run_command("run {start} model {each("-h", "--slot 9s --margin 1s")}").exit_code == 2
+  })
+}
