@@ -34,6 +34,9 @@ with 75.
 `run` and `segments` exit with 0 if the run has finished, 75 if it needs another slot, and 3 if the
 chain has given up. Any command exits with 1 for an error, and 2 for a wrong command line.
 
+The wrapper's options go before MODEL, and the `--` may be left out. Every word after MODEL, even
+`--`, goes to the model unchanged.
+
 ## What happens in a slot
 
 - **Stopping.** At `--margin` before the end, the model gets SIGUSR1, or what `--signal` names. If

@@ -20,13 +20,19 @@ import ./work
 
 // Carries a long simulation across short slots of machine time.
 type Longrun =
-  | init(dir: cli.File, Plan)  // begin a run in a folder
-  | run(dir: cli.File, model: cli.Setting, arguments: List<Text>, SlotOptions)  // use one slot
-  | status(dir: cli.File)  // show the run's slots and saves
-  | segments(dir: cli.File, Listing)  // list the output that makes up the history
-  | prune(dir: cli.File, Pruning)  // delete old restart files
-  | abandon(dir: cli.File, save: SaveId)  // abandon a save, and all that descend from it
-  | resume(dir: cli.File)  // let a chain that has given up go on
+  | init(dir: Dir, Plan)  // begin a run in a folder
+  | run(dir: Dir, model: Text, arguments: List<Text>, SlotOptions)  // use one slot
+  | status(dir: Dir)  // show the run's slots and saves
+  | segments(dir: Dir, Listing)  // list the output that makes up the history
+  | prune(dir: Dir, Pruning)  // delete old restart files
+  | abandon(dir: Dir, save: SaveId)  // abandon a save, and all that descend from it
+  | resume(dir: Dir)  // let a chain that has given up go on
+
+type Dir = Text
+  where it != "", "the path is empty",
+    it != "-", "- isn't accepted in place of a file. For a file with that name, write ./-"
+
+fn path_of(dir: Dir) -> Path { system.any_path(dir) }
 
 data Plan {
   from: Time = 0,             // the simulated time at which the model starts
@@ -74,7 +80,7 @@ claim before ledger.Run.commit(run) {
 
 // The end that's written is the one that was read, or else the one that `run --until` gave.
 claim before ledger.Run.commit(run) {
-  last ledger.load returned found and any cli.read<Longrun>(_, _, _, _, _) returned command {
+  last ledger.load returned found and any read_command returned command {
     run.ledger.until == found.until
       or (command is :run(_, _, _, options) and run.ledger.until == options.until)
   }
@@ -132,18 +138,18 @@ fn conclude(ledger: Ledger) -> u8 {
 }
 
 // Whether all that has been printed is the list of this ledger's segments, and they're one history.
-spec fn has_printed_history(dir: cli.File, ledger: Ledger) -> Bool {
+spec fn has_printed_history(dir: Dir, ledger: Ledger) -> Bool {
   ids = ledger.saves.history()
   segments.is_one_history(ledger.saves, ids) and any segments.list returned lines {
-    lines.bytes == segments.lines_for(ledger.saves, ids, dir.text())
+    lines.bytes == segments.lines_for(ledger.saves, ids, dir)
       and io.printed() == system.raw_name_bytes(lines)
   }
 }
 
-fn print_segments(dir: cli.File, ledger: Ledger, depth: Depth) {
+fn print_segments(dir: Dir, ledger: Ledger, depth: Depth) {
   claim if succeeds { has_printed_history(dir, ledger) }
 
-  io.write_stdout(system.raw_name_bytes(segments.list(ledger.saves, dir.path(), dir.text(), depth)))
+  io.write_stdout(system.raw_name_bytes(segments.list(ledger.saves, path_of(dir), dir, depth)))
 }
 
 // Opens the run, and records its new end, if the operator gave one.
@@ -183,7 +189,7 @@ fn open_for_slot(dir: Path, new_end: Time?) -> ledger.Run {
   run
 }
 
-fn run_slot(dir: cli.File, model: Model, options: SlotOptions) -> u8 {
+fn run_slot(dir: Dir, model: Model, options: SlotOptions) -> u8 {
   // Exit code 0 means that the operator has the whole history. With any other, nothing is printed.
   claim if succeeds and result == 0 {
     any work.use_slot(run, _, _, _) returned _ {
@@ -224,7 +230,7 @@ fn run_slot(dir: cli.File, model: Model, options: SlotOptions) -> u8 {
 
   sockets.receive_signals(deadline.warnings, signals => {
     var limit = Deadline.new(options.slot, options.margin, signals)
-    var run = open_for_slot(dir.path(), options.until)
+    var run = open_for_slot(path_of(dir), options.until)
     var keeper = Housekeeper.new(options.keep.map(keep => Policy { keep, every: options.every }))
     work.use_slot(edit run, model, edit limit, edit keeper)
     if run.ledger.phase() is :finished { print_segments(dir, run.ledger, :size) }
@@ -232,7 +238,7 @@ fn run_slot(dir: cli.File, model: Model, options: SlotOptions) -> u8 {
   })
 }
 
-fn list_segments(dir: cli.File, listing: Listing) -> u8 {
+fn list_segments(dir: Dir, listing: Listing) -> u8 {
   // The history is printed as far as it goes, and exit code 0 means that it's whole.
   claim if succeeds {
     any ledger.load returned saved {
@@ -242,23 +248,23 @@ fn list_segments(dir: cli.File, listing: Listing) -> u8 {
 
   claim before segments.list(_, _, _, depth) { (depth is :contents) == listing.verify }
 
-  saved = ledger.load(dir.path())
+  saved = ledger.load(path_of(dir))
   print_segments(dir, saved, if listing.verify { :contents } else { :size })
   conclude(saved)
 }
 
-fn prune(dir: cli.File, options: Pruning) -> u8 {
+fn prune(dir: Dir, options: Pruning) -> u8 {
   claim if options.dry_run {
     seals.Seal.delete never called and ledger.Run.commit never called
   }
 
   var the_pruner = Pruner.new(Policy { keep: options.keep, every: options.every })
   if options.dry_run {
-    run = ledger.preview(dir.path())
+    run = ledger.preview(path_of(dir))
     return print_tally(dir, run.ledger, the_pruner.preview(run), "would prune")
   }
 
-  var run = ledger.open(dir.path())
+  var run = ledger.open(path_of(dir))
   tally = the_pruner.prune(edit run)
   pruner.sync_deletions(run)
 
@@ -273,9 +279,9 @@ fn prune(dir: cli.File, options: Pruning) -> u8 {
   print_tally(dir, run.ledger, tally, "pruned")
 }
 
-fn print_tally(dir: cli.File, ledger: Ledger, tally: pruner.Tally, verb: Str) -> u8 {
+fn print_tally(dir: Dir, ledger: Ledger, tally: pruner.Tally, verb: Str) -> u8 {
   for failure in tally.failures { views.say(failure.message()) }
-  io.write_stdout(system.raw_name_bytes(tally.list(ledger.saves, dir.text())))
+  io.write_stdout(system.raw_name_bytes(tally.list(ledger.saves, dir)))
   views.say("{verb} {tally.totals(ledger.saves)}")
   if tally.failures.is_empty() { 0 } else { 1 }
 }
@@ -349,17 +355,36 @@ fn carry_out(command: Longrun) -> u8 {
 
   match command {
     :init(dir, plan) =>
-      ledger.create(dir.path(), Ledger.new(plan.from, plan.until, plan.max_stalls))
+      ledger.create(path_of(dir), Ledger.new(plan.from, plan.until, plan.max_stalls))
     :run(dir, program, arguments, options) =>
       return run_slot(dir, Model { program, arguments, save_signal: options.signal }, options)
-    :status(dir) => io.write_stdout(views.status(ledger.load(dir.path()), dir.path()))
+    :status(dir) => io.write_stdout(views.status(ledger.load(path_of(dir)), path_of(dir)))
     :segments(dir, listing) => return list_segments(dir, listing)
     :prune(dir, options) => return prune(dir, options)
-    :abandon(dir, id) => abandon(dir.path(), id)
-    :resume(dir) => resume(dir.path())
+    :abandon(dir, id) => abandon(path_of(dir), id)
+    :resume(dir) => resume(path_of(dir))
   }
 
   0
+}
+
+// Every word after MODEL is the model's. std/cli can end the options only at a first operand, so
+// it's given one more word at a time, until it has found MODEL.
+fn read_command() -> Longrun {
+  given = Env.args()
+  words: List<Str> = given.map(word => word[..])
+  for count in 1..words.size {
+    command = cli.parse<Longrun>("longrun", words[..count]) catch error {
+      if error.command == "run" and error.operand_count >= 2 { fail error }
+      continue
+    }
+
+    if command is :run(dir, program, _, options) {
+      return :run(dir, program, words[count..].map(word => Text(word)), options)
+    }
+  }
+
+  cli.parse<Longrun>("longrun", words)
 }
 
 fn main() -> u8 {
@@ -368,7 +393,7 @@ fn main() -> u8 {
   claim every carry_out returned code { result == code }
   claim if carry_out failed _ { result == 1 }
 
-  command = cli.read<Longrun>("longrun") catch e { return cli.report(e) }
+  command = read_command() catch e { return cli.report(e) }
   carry_out(command) catch e {
     message = match e {
       Refused(refused) => refused.message

@@ -1,5 +1,4 @@
 // Starts the model's process, and says how it ended.
-import cli
 import exec
 import unix
 import ./saves { Time }
@@ -13,7 +12,7 @@ pub table SaveSignal | kind: unix.SignalKind {
   hup                | :hup
 }
 
-pub data Model { program: cli.Setting, arguments: List<Text>, save_signal: SaveSignal }
+pub data Model { program: Text, arguments: List<Text>, save_signal: SaveSignal }
 
 // What the model is told. The paths are absolute, since it may change its working folder. `restart`
 // is empty if it has to begin at the start.
@@ -50,10 +49,10 @@ pub fn Model.start(self, briefing: Briefing, log: Path) -> exec.Child {
     ],
   }
 
-  match exec.start(exec.any_program(@program.setting(), @arguments), options) {
+  match exec.start(exec.any_program(@program, @arguments), options) {
     :started(child) => child
-    :not_runnable => fail CannotStart { reason: "{@program.text()}: it isn't a program" }
-    :failed(cause) => fail CannotStart { reason: "{@program.text()}: {cause}" }
+    :not_runnable => fail CannotStart { reason: "{@program}: it isn't a program" }
+    :failed(cause) => fail CannotStart { reason: "{@program}: {cause}" }
   }
 }
 
