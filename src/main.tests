@@ -728,3 +728,28 @@ test "no word after MODEL makes up for a mistake before it" {
     expect run_command("run {start} model {each("-h", "--slot 9s --margin 1s")}").exit_code == 2
   })
 }
+
+test "every command refuses a DIR with a tab or a newline, and changes nothing" {
+  with_run(() => {
+    dir = each("a\tb", "a\nb", "a\n")
+    saved = if each(true, false) { read_file("r/ledger.json") } else { none }
+    if saved is some(text) { write_file("{dir}/ledger.json", text) }
+
+    for line in [
+      "init DIR --until 5",
+      "run DIR --slot 1h --margin 1m --until 5 model -h",
+      "status DIR",
+      "segments DIR",
+      "prune DIR --keep 1",
+      "abandon DIR 0",
+      "resume DIR",
+    ] {
+      expect run_command(line.replace("DIR", "'{dir}'")) == CommandResult {
+        exit_code: 2,
+        stderr: "longrun: DIR: it can't have a tab or a newline (see --help)\n",
+      }
+    }
+
+    expect read_file("{dir}/ledger.json") == saved and read_file("{dir}/lock") is none
+  })
+}
