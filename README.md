@@ -35,7 +35,7 @@ with 75.
 chain has given up. Any command exits with 1 for an error, and 2 for a wrong command line.
 
 The wrapper's options go before MODEL, and the `--` may be left out. Every word after MODEL, even
-`--`, goes to the model unchanged.
+`--`, goes to the model unchanged. DIR can't have a tab or a newline, which would split the lists.
 
 ## What happens in a slot
 

@@ -28,9 +28,11 @@ type Longrun =
   | abandon(dir: Dir, save: SaveId)  // abandon a save, and all that descend from it
   | resume(dir: Dir)  // let a chain that has given up go on
 
+// DIR begins each printed path, in lists that are split at tabs and newlines.
 type Dir = Text
   where it != "", "the path is empty",
-    it != "-", "- isn't accepted in place of a file. For a file with that name, write ./-"
+    it != "-", "- isn't accepted in place of a file. For a file with that name, write ./-",
+    not it.has('\t') and not it.has('\n'), "it can't have a tab or a newline"
 
 fn path_of(dir: Dir) -> Path { system.any_path(dir) }
 
