@@ -48,7 +48,8 @@ test "a seal is the same as an earlier release's" {
 test "only a plain file can be sealed" {
   _ = sealed_file()
   file_details.make_symlink("restart", "r/1/link")
-  expect seal("r", each("1", "1/link")) fails io.Error { reason: :not_file, .. }
+  expect seal("r", "1") fails io.Error { reason: :is_folder, .. }
+  expect seal("r", "1/link") fails io.Error { reason: :link, .. }
   expect seal("r", "1/other") fails io.Error { reason: :missing, .. }
 }
 
@@ -64,8 +65,8 @@ test "a link is followed if it stands for a folder, and never if it stands for t
 
   io.rename("far/{file}", "far/moved")
   file_details.make_symlink("moved", "far/{file}")
-  expect sealed.flaw("r", each(Depth.all)) is not none
-  expect seal("r", sealed.name) fails io.Error { reason: :not_file, .. }
+  expect sealed.flaw("r", each(Depth.all))?.contains("it's a symbolic link") == true
+  expect seal("r", sealed.name) fails io.Error { reason: :link, .. }
 }
 
 test "a name can't leave the run's folder" {

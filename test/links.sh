@@ -24,7 +24,15 @@ diff expected out
 mv far/2/o40 far/2/moved
 ln -s moved far/2/o40
 expect_exit 1 segments r
-expect_text err 'the output from time 30 to 40 is lost (r/attempts/2/o40: '
+expect_text err "the output from time 30 to 40 is lost (r/attempts/2/o40: it's a symbolic link"
+
+# So is one that the model reports, and a pipe.
+expect_exit 0 init odd --until 10
+for kind in 'ln -s o:a symbolic link' 'mkfifo:a pipe'; do
+  expect_exit 75 run odd --slot 1m --margin 2s -- sh "$model" \
+    'cd "$LONGRUN_FOLDER"; touch o; $3 r; echo saved 10 r o >> "$LONGRUN_REPORT"' : "${kind%:*}"
+  expect_text err "/r: it's ${kind#*:}"
+done
 
 # New attempts are made through a link too.
 expect_exit 0 init q --until 20
