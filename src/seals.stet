@@ -100,7 +100,7 @@ pub fn Seal.is_there(self, dir: Path) -> Bool {
   claim if succeeds { result == was_seen_with_size(path_of(dir, @name), @size) }
 
   size = stat_file(path_of(dir, @name)).size catch error {
-    if error.reason is :missing | :not_file | :not_folder { return false }
+    if error.reason is :missing | :link | :is_folder | :not_file | :not_folder { return false }
     fail error
   }
 
@@ -128,8 +128,12 @@ pub fn Seal.sync_folder(self, dir: Path) { io.sync_parent(path_of(dir, @name)) }
 // A link could come to lead to another file, and reading a pipe could wait for ever.
 fn stat_file(path: Path) -> io.Stat {
   stat = io.stat_no_follow(path) else fail io.error(path, :missing)
-  if stat.kind is not :file { fail io.error(path, :not_file) }
-  stat
+  match stat.kind {
+    :file => stat
+    :link => fail io.error(path, :link)
+    :folder => fail io.error(path, :is_folder)
+    else => fail io.error(path, :not_file)
+  }
 }
 
 fn checksum_of(path: Path) -> Text {
