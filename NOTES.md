@@ -1,7 +1,7 @@
 # Notes
 
 ## Open questions
-None.
+- **Should the model be given paths that stop working once its run is moved?** It's still given DIR/attempts/N. So if another run takes DIR's place, the model can write into that run, whose own slot may then take those saves for its own, against rule 18. The wrapper can't redirect a model. Closing this would take a path that's special to each slot, such as a link with a random name, in the three variables that hold paths. README.md gives the gap.
 
 ## Rules that must always hold
 1. The segments that I'm given cover simulated time from start to end, with no gap and no overlap, and each carries on from the one before it.
@@ -21,6 +21,9 @@ None.
 15. Moving the end changes nothing else, so it costs me no good save.
 16. `run` and `segments` report a finished run only if their list reaches its current end.
 17. A suspect that outlasts its slot is never listed until my model has loaded it or a descendant.
+18. A command never writes, deletes or lists anything of another run, or takes another run's saves for its own.
+19. Each attempt has a folder, a report and a log of its own.
+20. Every word after MODEL goes to my model unchanged.
 
 ## Other rules that a user would notice
 The owner has settled these:
@@ -69,3 +72,7 @@ The rest:
 - `abandon` names the restart by the usable saves alone, even if the next slot will first retry a suspect, or the run is still finished.
 - A chain that has given up is still so if you move its end back to finish the run, and then on again.
 - A `run` whose `--until` is refused doesn't judge a killed slot, or make the lock file. It gives that reason even if a slot is running.
+- If another run takes DIR's place, the model is asked to save at the usual time, and not at once, since its own run may yet be put back.
+- A save whose sealing ends while the run is out of its place is dropped, with the attempt's later ones, even if the run is put back.
+- A ledger that's replaced during a slot counts as another run's, unless it has that very slot as its latest, or can't be read.
+- If DIR is reached through a link, a message about one of the run's files gives its real path.

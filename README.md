@@ -90,6 +90,8 @@ this slot is killed. Nothing else changes. A run that had finished goes on from 
   is listed, even what lies past the end, and `run` exits with 0.
 - **Stalls still count,** whatever end each slot gives. A chain that has given up records the new end,
   starts no model, and exits with 3, or with 0 if its history reaches that end. Only `resume` revives it.
+- **Extending a run with no restart files left begins again** from the start, and gives up its old
+  list, even though the output is intact. Moving the end back doesn't restore it.
 
 ## What the model has to do
 
@@ -112,7 +114,8 @@ It gets these variables, and what it prints goes to DIR/attempts/N.log.
 Only the command itself gets the signal, so a script around the model has to `exec` it, or pass the
 signal on and wait. The model inherits the signals that the job script ignores, and a shell script
 can't trap those. So to shield the job script, write `trap : USR1`, and not `trap '' USR1`. The
-model's standard input is empty.
+model's standard input is empty, and it doesn't get the job script's open descriptors, so an argument
+such as `<(zcat rain.gz)` won't work.
 
 ## Pruning old restart files
 
@@ -150,6 +153,33 @@ symbolic link in its place. Every command follows such a link, and prints paths 
 or output file that's itself a link is turned down, so move whole folders. Have the other disk
 mounted wherever a slot runs, since saves behind a link that leads nowhere count as missing.
 
+Two runs may share an `attempts` folder, and each attempt still gets a folder, report and log of its
+own. But a copy of a run that shares `attempts` with it, as after `cp -a`, shares its saves too.
+**Pruning the copy deletes the original's files.**
+
+## If DIR comes to name another run
+
+A command keeps to the run that DIR named when it began.
+
+- **If you repoint a link,** the slot carries on with its own run. A command that has a list or a status
+  to print exits with 1 instead, since the paths would lead to the other run. Use `segments` with the
+  run's real folder.
+- **If you move DIR away and put another run there,** or replace its ledger, the slot records and prunes
+  no more, and says why. As in other disk trouble, its model is still asked to save, and `run` exits
+  with 1 unless the run is back by then.
+
+Three gaps remain, so stop a slot before you move its run:
+
+- **The model writes by the paths that it was given.** After a move, those lead into the other run. If
+  that has an attempt with the same number, the model can overwrite its files and add to its report,
+  and a slot that's running that attempt can take those saves for its own.
+- **A few steps go by path,** just after a check that the run is in place. If two runs change places in
+  that instant, the other may get an empty lock file or `attempts` folder, or the model's log. It can
+  lose its ledger only if the first run's ledger.json is itself a link. Likewise, a list is right only
+  as DIR was just before it was printed.
+- **Only DIR and its ledger are checked.** Nothing notices if `attempts`, or a folder in it, is pointed
+  at another run's.
+
 ## Handing a run over
 
 DIR/lock is made for its first user alone, so at first a colleague can use only `status` and
@@ -170,9 +200,8 @@ The numbers are those of the rules in NOTES.md. The *ledger* is the run's record
 
 Two gaps apply throughout:
 
-- **The proofs assume that a run has its folders to itself,** and nothing checks that. If DIR comes to
-  name another run during a slot, or two runs share an `attempts` folder, one run's ledger can be
-  overwritten, its restart files deleted, or its output listed as the other's. REVIEWS.md has examples.
+- **The proofs assume that a run has its folders to itself.** Keeping to its own run when DIR comes to
+  name another, or when `attempts` is shared, is only tested (18, 19).
 - **Usable doesn't mean that it loads.** A save is usable before it has been tried, and is so again if
   it fails in a slot that loads nothing afterward.
 

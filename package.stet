@@ -7,6 +7,6 @@ limits src/main.stet
   // The operator names the model, which may be a launcher such as mpirun.
   may run anything
   only src/model may use exec.any_program
-  only src/main may use system.any_path
+  only src/home may use system.any_path
   only src/attempt, src/seals may use system.Path.any_links
   only src/recorder may use src/saves.Saves.add

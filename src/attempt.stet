@@ -6,12 +6,13 @@ import serving
 import tasks
 import ./backlog
 import ./deadline { Deadline }
+import ./home { Home }
 import ./housekeeper { Housekeeper }
 import ./ledger { Run }
 import ./model { Briefing, Model }
-import ./recorder { BadReport, Recorder }
+import ./recorder { BadReport, Dropped, Recorder }
 import ./reports
-import ./saves { SaveId, Time }
+import ./saves { SaveId }
 import ./seals
 import ./views
 
@@ -27,8 +28,7 @@ pub type Ending =
 // What happened when time was up.
 pub type Stop = still_loading | obeyed(exec.StopResult) | too_slow
 
-// `first_dropped` is the time of the first save that couldn't be sealed before the slot's end.
-pub data Outcome { has_loaded: Bool, ending: Ending, log: Text, first_dropped: Time? = none }
+pub data Outcome { has_loaded: Bool, ending: Ending, log: Text, first_dropped: Dropped? = none }
 
 pub fn Outcome.explanation(self) -> Text {
   what = match @ending {
@@ -42,9 +42,12 @@ pub fn Outcome.explanation(self) -> Text {
   }
 
   ending = "{what} (see {@log})"
-  time = @first_dropped else return ending
-  "{ending}; the save at time {time} couldn't be sealed before the slot's end, so it was dropped, "
-    + "with any after it: try a larger --margin"
+  dropped = @first_dropped else return ending
+  "{ending}; the save at time {dropped.time} couldn't be sealed " + match dropped.cause {
+    :too_late =>
+      "before the slot's end, so it was dropped, with any after it: try a larger --margin"
+    :displaced => "while the run was out of its place, so it was dropped, with any after it"
+  }
 }
 
 spec fn has_model_ended() -> Bool { Exec.has_ended returned true }
@@ -66,7 +69,7 @@ pub fn make(
   claim succeeds or Model.start never returned _ or Deadline.wait_to_retry returned false
 
   // It's asked to save by its own signal.
-  claim before keep_time(_, signal, _, _) { signal == the_model.save_signal }
+  claim before keep_time(_, signal, _, _, _) { signal == the_model.save_signal }
 
   // An attempt in which the model never loads changes no save.
   claim if succeeds { result.has_loaded == recorder.has_ever_loaded() }
@@ -108,7 +111,7 @@ pub fn make(
       some(id) => id < saves.all.size
         and told.from == saves.all[id].to
         and any io.real_path(dir) returned top {
-          dir == old run.dir and told.restart == "{top}/{saves.all[id].files.restart.name}"
+          dir == old run.home.path and told.restart == "{top}/{saves.all[id].files.restart.name}"
         }
       none => told.from == saves.start and told.restart == ""
     }
@@ -126,7 +129,7 @@ pub fn make(
   report: Path = "{attempts_folder(run)}/{number}.report"
   log_file: Path = "{attempts_folder(run)}/{number}.log"
 
-  top = io.real_path(run.dir)
+  top = io.real_path(run.home.path)
   briefing = Briefing {
     restart: if restart is some(id) {
       "{top}/{run.ledger.saves.all[id].files.restart.name}"
@@ -140,6 +143,7 @@ pub fn make(
   }
 
   views.say("running the model from {views.origin(run.ledger.saves, restart)}")
+  run.confirm()
   child = the_model.start(briefing, log_file) catch e {
     return Outcome { has_loaded: false, ending: :cannot_start(e.reason), log }
   }
@@ -164,18 +168,20 @@ pub fn make(
 
 // This may be a link to another disk.
 fn attempts_folder(run: Run) -> Path {
-  folder: Path = "{run.dir}/attempts"
+  folder: Path = "{run.home.path}/attempts"
   folder.any_links()
 }
 
 // Makes a new attempt's folder, report and log. A number may be taken by another run that shares
 // the attempts folder, or be ahead of a ledger that was restored from a backup.
 fn claim_number(edit run: Run, edit limit: Deadline) -> Size {
+  run.confirm()
   io.make_folders(attempts_folder(run))
   attempts = io.Folder.open_to_edit(attempts_folder(run))
+  run.confirm()
   run.ledger.attempts += 1
   while not try_to_claim(attempts, run.ledger.attempts) { run.ledger.attempts += 1 }
-  backlog.commit(run, edit limit)
+  backlog.commit(edit run, edit limit)
   run.ledger.attempts
 }
 
@@ -207,7 +213,7 @@ fn watch(
   claim ledger.carries_on(old run.ledger, run.ledger)
   claim recorder.spares_saves(old run.ledger.saves, run.ledger.saves, old record.first_save)
 
-  report = record.report
+  (home, report) = (run.home, record.report)
 
   // Sealing a large save takes a while, so the clock is watched by a task of its own, which cancels
   // the sealing at the slot's end. A task can't edit `limit`, so it hands back a copy.
@@ -215,7 +221,7 @@ fn watch(
     () => follow(edit run, edit record, child, edit keeper),
     () => {
       var own = limit
-      how = tasks.uncanceled(forever, () => keep_time(child, signal, edit own, report))
+      how = tasks.uncanceled(forever, () => keep_time(child, signal, edit own, home, report))
       own.note_end_of_work(Clock.monotonic())
       (how, own.wait_for_cutoff())
     },
@@ -225,7 +231,7 @@ fn watch(
   if record.sealed_at is some(time) { limit.note_end_of_work(time) }
 
   // Any trouble that has outlasted the model and the sealing gets a little longer to clear.
-  if record.retry_read(edit limit) is some(added) {
+  if record.retry_read(run, edit limit) is some(added) {
     (bad_report, limit) = tasks.race(
       () => {
         record.catch_up(edit run, added) catch BadReport(bad) { return some(bad.explanation) }
@@ -236,7 +242,7 @@ fn watch(
     if record.sealed_at is some(time) { limit.note_end_of_work(time) }
   }
 
-  record.backlog.finish(run, edit limit)
+  record.backlog.finish(edit run, edit limit)
   keeper.finish(edit run, edit record, edit limit)
   (bad_report, ending)
 }
@@ -271,8 +277,8 @@ fn follow(
 
     // The report is read after this wait, so the last read has all that the model wrote.
     has_ended = ends_within(child, if is_behind { 0s } else { poll_interval })
-    record.backlog.retry(run)
-    added = record.read_added()
+    record.backlog.retry(edit run)
+    added = record.read_added(run)
 
     // Pruning gets a turn after each save. But once the model has ended, its saves all come first.
     lines = if keeper.is_wanted() and not has_ended { reports.first_line(added) } else { added[..] }
@@ -284,10 +290,10 @@ fn follow(
 
     if has_ended { return none }
     if keeper.is_due(run, record) {
-      (report, bytes_read) = (record.report, record.bytes_read)
+      (home, report, bytes_read) = (run.home, record.report, record.bytes_read)
       tasks.cancel_when(
         () => keeper.prune(edit run, edit record.backlog),
-        () => wait_for_news(child, report, bytes_read),
+        () => wait_for_news(child, home, report, bytes_read),
       )
       is_behind = true
     }
@@ -295,9 +301,9 @@ fn follow(
 }
 
 // Waits until the model has ended or added to its report, or the task is canceled.
-fn wait_for_news(child: exec.Child, report: Path, bytes_read: Size) {
+fn wait_for_news(child: exec.Child, home: Home, report: Path, bytes_read: Size) {
   while not ends_within(child, poll_interval) and not tasks.is_canceled() {
-    if not is_silent(report, bytes_read) { return }
+    if not is_silent(home, report, bytes_read) { return }
   }
 }
 
@@ -306,6 +312,7 @@ fn keep_time(
   child: exec.Child,
   signal: model.SaveSignal,
   edit limit: Deadline,
+  home: Home,
   report: Path,
 ) -> Ending {
   claim has_model_ended()
@@ -314,7 +321,7 @@ fn keep_time(
   // it's then asked to save, and is killed only after another wait.
   claim before Exec.signal(_, _, _) { Deadline.comes_within returned _ }
   claim before kill(_) {
-    is_silent(report, 0) returned true
+    is_silent(home, report, 0) returned true
       or (Exec.signal(kind: signal.kind) called
         and any Deadline.time_to_save returned time { ends_within(time: time) returned false })
   }
@@ -327,7 +334,7 @@ fn keep_time(
   if has_ended and not is_time_up { return :ended(exec.wait_for_end(child)) }
 
   // A model that's still loading has nothing to save, and may not be ready for the signal.
-  if is_silent(report, 0) {
+  if is_silent(home, report, 0) {
     kill(child)
     return :stopped(:still_loading)
   }
@@ -342,11 +349,13 @@ fn keep_time(
 // Whether the report has nothing from byte `at` on. This asks the file, since the task that
 // follows it may be far behind. If that can't be read, it's better to ask the model to save than to
 // kill it.
-fn is_silent(report: Path, at: Size) -> Bool {
+fn is_silent(home: Home, report: Path, at: Size) -> Bool {
   claim before io.open(path) { path == report }
   claim if result { io.File.read_exact(_, at, 1) returned none }
 
-  (io.open(report).read_exact(at, 1) is none) catch _ { false }
+  is_empty = (io.open(report).read_exact(at, 1) is none) catch _ { return false }
+  home.confirm() catch _ { return false }
+  is_empty
 }
 
 // The signal fails only if the model has just ended. A cancel mustn't cut the wait short.

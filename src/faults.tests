@@ -528,6 +528,24 @@ test "a save that was written over is abandoned, even if that's reported after a
   })
 }
 
+test "a model whose run is out of its place during a seal loses saves, but isn't killed" {
+  with_run(() => {
+    messages = simulate(replay: slow_seal(1, 20s), () => {
+      wrapper = start_command("run r --slot 4m --margin 30s -- model --every 1")
+      wait(130s)
+      main_host().run_function(() => io.rename("r", "aside", false) catch e { panic("{e}") })
+      wait(30s)
+      main_host().run_function(() => io.rename("aside", "r", false) catch e { panic("{e}") })
+      expect wrapper.wait_for_exit(80s) == 75
+      wrapper.stderr()
+    })
+
+    expect messages.contains("time was up, and the model exited with code 0")
+    expect messages.contains("time 2 couldn't be sealed while the run was out of its place")
+    expect check_history() == 1
+  })
+}
+
 fn chmod(path: Path, mode: Int) {
   main_host().run_function(() => file_details.chmod(path, mode) catch e { panic("{e}") })
 }

@@ -58,6 +58,6 @@ pub fn Housekeeper.finish(edit self, edit run: Run, edit record: Recorder, edit 
 
     (_, limit) =
       tasks.race(() => @prune(edit run, edit record.backlog), () => limit.wait_while_pruning())
-    record.backlog.finish(run, edit limit)
+    record.backlog.finish(edit run, edit limit)
   }
 }

@@ -2,6 +2,7 @@
 // and is replaced whole, so a reader needs no lock and a kill can't tear it.
 import io
 import json { Json }
+import ./home { Home }
 import ./saves { SaveId, Saves, Time }
 import ./slots { MaxStalls, OpenSlot, Slots }
 
@@ -119,7 +120,9 @@ fn Ledger.furthest_loss(self, slot: OpenSlot) -> (SaveId, Text)? {
 // A command can't be carried out. The message is for the operator.
 pub data Refused { message: Text }
 
-fn ledger_file(dir: Path) -> Path { "{dir}/ledger.json" }
+const ledger_name: Literal = "ledger.json"
+
+fn ledger_file(dir: Path) -> Path { "{dir}/{ledger_name}" }
 fn lock_file(dir: Path) -> Path { "{dir}/lock" }
 
 pub fn create(dir: Path, ledger: Ledger) {
@@ -129,29 +132,43 @@ pub fn create(dir: Path, ledger: Ledger) {
   }
 }
 
-pub fn load(dir: Path) -> Ledger {
-  bytes = io.read(ledger_file(dir)) catch io.Error { reason: :missing, .. } {
-    fail Refused { message: "{dir.display()} holds no run: begin one with `longrun init`" }
+pub fn locate(dir: Str) -> Home { home.find(dir) else fail no_run(home.path_of(dir)) }
+
+fn no_run(dir: Path) -> Refused {
+  Refused { message: "{dir.display()} holds no run: begin one with `longrun init`" }
+}
+
+pub fn load(home: Home) -> Ledger {
+  bytes = io.read(ledger_file(home.path)) catch io.Error { reason: :missing, .. } {
+    fail no_run(home.given)
   }
 
+  home.confirm()
   json.decode_saved<Ledger>(bytes) catch e {
-    fail Refused { message: "{ledger_file(dir).display()} is damaged: {e}" }
+    fail Refused { message: "{ledger_file(home.given).display()} is damaged: {e}" }
   }
 }
 
 // A run that this process alone may change, for as long as it keeps this value.
-pub type Run { pub readonly dir: Path, pub ledger: Ledger, lock: io.Lock }
+pub type Run {
+  pub readonly home: Home,
+  pub ledger: Ledger,
+  lock: io.Lock,
+  // This stays with the run if that's moved. While it's open, no new folder can get its identity.
+  folder: io.Folder,
+  last_seen: io.Stat?,  // the ledger's file, as this process last read or wrote it
+}
 
 pub spec fn was_read_under_lock() -> Bool {
   io.lock returned _ and after io.lock returned _ { load returned _ }
 }
 
-pub fn open(dir: Path) -> Run {
+pub fn open(home: Home) -> Run {
   // The run holds its folder's lock, and its ledger was read after that was taken.
-  claim before io.lock(path, _, is_shared) { path == lock_file(dir) and not is_shared }
-  claim before load(from) { from == dir }
+  claim before io.lock(path, _, is_shared) { path == lock_file(home.path) and not is_shared }
+  claim before load(from) { from == home }
   claim before Run.commit(_) { was_read_under_lock() }
-  claim if succeeds { result.dir == dir and was_read_under_lock() }
+  claim if succeeds { result.home == home and was_read_under_lock() }
 
   // Nothing that it held is lost.
   claim before Run.commit(run) { last load returned found and carries_on(found, run.ledger) }
@@ -183,28 +200,30 @@ pub fn open(dir: Path) -> Run {
       }
   }
 
-  var run = lock_and_load(dir)
+  var run = lock_and_load(home)
   if run.end_killed_slot() { run.commit() }
   run
 }
 
 // The run as `open` would leave it, but with nothing written to the ledger.
-pub fn preview(dir: Path) -> Run {
-  var run = lock_and_load(dir)
+pub fn preview(home: Home) -> Run {
+  var run = lock_and_load(home)
   _ = run.end_killed_slot()
   run
 }
 
-fn lock_and_load(dir: Path) -> Run {
-  _ = load(dir)  // A mistyped folder shouldn't get a lock file.
+fn lock_and_load(home: Home) -> Run {
+  _ = load(home)  // A mistyped folder shouldn't get a lock file.
+  folder = io.Folder.open_to_edit(home.path)
 
   // This locks a file, since a lock on a folder may not reach other machines. The system releases
   // it however this process ends.
-  lock = io.lock(lock_file(dir), 0s) catch io.Error { reason: :busy, .. } {
-    fail Refused { message: "another longrun is working on {dir.display()}" }
+  lock = io.lock(lock_file(home.path), 0s) catch io.Error { reason: :busy, .. } {
+    fail Refused { message: "another longrun is working on {home.given.display()}" }
   }
 
-  Run { dir, ledger: load(dir), lock }
+  last_seen = folder.stat(ledger_name)
+  Run { home, ledger: load(home), lock, folder, last_seen }
 }
 
 // Nobody else has the lock, so an open slot is over. It's judged by the saves that it recorded.
@@ -215,18 +234,57 @@ fn Run.end_killed_slot(edit self) -> Bool {
   true
 }
 
-pub fn Run.commit(self) {
+// Fails if another run has taken this one's place, or has been put into its folder.
+pub fn Run.confirm(self) {
+  @home.confirm()
+  @confirm_ledger()
+}
+
+// A ledger that has merely been touched or put back still has this slot in it. One that's missing
+// or damaged is no run's.
+fn Run.confirm_ledger(self) {
+  if @folder.stat(ledger_name) == @last_seen { return }
+  found = json.decode_saved<Ledger>(io.read(ledger_file(@home.path))) catch _ { return }
+  if found.slots.latest_start() is some(began) and began == @ledger.slots.latest_start() { return }
+  fail @home.displaced()
+}
+
+pub fn Run.commit(edit self) {
+  claim @ledger == old @ledger and @home == old @home
+
   // The ledger is replaced in one step, which outlasts a power cut.
-  claim never uses files except [io.save]
-  claim before io.save(path, saved, is_durable) {
-    path == ledger_file(@dir)
+  claim never uses files except [files.read, io.save, io.Folder.save]
+  claim before io.Folder.save(folder, name, saved, _, is_durable) {
+    folder.name == old @folder.name
+      and name == ledger_name
       and is_durable
-      and any encode(ledger) returned text { ledger == @ledger and saved == text.bytes }
+      and is_encoding_of(old @ledger, saved)
+      and Run.confirm_ledger returned _
   }
 
-  claim if succeeds { io.save returned _ }
+  claim before io.save(path, saved, is_durable) {
+    path == ledger_file(old @home.path)
+      and is_durable
+      and is_encoding_of(old @ledger, saved)
+      and Run.confirm returned _
+  }
 
-  io.save(ledger_file(@dir), encode(@ledger))
+  claim if succeeds { io.Folder.save returned _ or io.save returned _ }
+
+  text = encode(@ledger)
+  if @folder.stat(ledger_name)?.kind == :link {
+    @confirm()
+    io.save(ledger_file(@home.path), text)  // An open folder follows no link.
+  } else {
+    @confirm_ledger()
+    @folder.save(ledger_name, text)
+  }
+
+  @last_seen = @folder.stat(ledger_name)
+}
+
+spec fn is_encoding_of(ledger: Ledger, saved: [u8]) -> Bool {
+  any encode(encoded) returned text { encoded == ledger and saved == text.bytes }
 }
 
 fn encode(ledger: Ledger) -> Text { json.pretty(json.encode(ledger)) + "\n" }

@@ -19,8 +19,8 @@ test "a ledger reads back as it was written" (
   }
 
   create("r", written)
-  expect load("r") == written
+  expect load(locate("r")) == written
   _ = written.end_slot(ending)
   create("later", written)
-  expect load("later") == written
+  expect load(locate("later")) == written
 }

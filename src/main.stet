@@ -6,6 +6,7 @@ import sockets
 import system
 import ./attempt
 import ./deadline { Deadline }
+import ./home { Home }
 import ./housekeeper { Housekeeper }
 import ./ledger { Ledger, Refused }
 import ./model { Model, SaveSignal }
@@ -33,8 +34,6 @@ type Dir = Text
   where it != "", "the path is empty",
     it != "-", "- isn't accepted in place of a file. For a file with that name, write ./-",
     not it.has('\t') and not it.has('\n'), "it can't have a tab or a newline"
-
-fn path_of(dir: Dir) -> Path { system.any_path(dir) }
 
 data Plan {
   from: Time = 0,             // the simulated time at which the model starts
@@ -95,6 +94,7 @@ claim never uses files except [
   io.Folder.open_to_edit,
   io.Folder.make_folders,
   io.Folder.create_new,
+  io.Folder.save,
   io.save,
   io.save_new,
   io.lock,
@@ -148,14 +148,26 @@ spec fn has_printed_history(dir: Dir, ledger: Ledger) -> Bool {
   }
 }
 
-fn print_segments(dir: Dir, ledger: Ledger, depth: Depth) {
+fn print_segments(dir: Dir, home: Home, ledger: Ledger, depth: Depth) {
   claim if succeeds { has_printed_history(dir, ledger) }
 
-  io.write_stdout(system.raw_name_bytes(segments.list(ledger.saves, path_of(dir), dir, depth)))
+  lines = segments.list(ledger.saves, home.path, dir, depth) catch lost {
+    home.confirm_given()  // Otherwise, its advice would be to abandon a save of another run.
+    fail lost
+  }
+
+  home.confirm_given()
+  io.write_stdout(system.raw_name_bytes(lines))
+}
+
+fn print_status(home: Home) {
+  text = views.status(ledger.load(home), home.path)
+  home.confirm_given()
+  io.write_stdout(text)
 }
 
 // Opens the run, and records its new end, if the operator gave one.
-fn open_for_slot(dir: Path, new_end: Time?) -> ledger.Run {
+fn open_for_slot(home: Home, new_end: Time?) -> ledger.Run {
   // An end that isn't past the start is refused before anything is written, even the lock file.
   claim before ledger.open(_) {
     if new_end is some(until) {
@@ -176,14 +188,14 @@ fn open_for_slot(dir: Path, new_end: Time?) -> ledger.Run {
     }
   }
 
-  until = new_end else return ledger.open(dir)
+  until = new_end else return ledger.open(home)
 
   // This comes first, since opening a run may make its lock file, or judge a killed slot.
-  if until <= ledger.load(dir).saves.start {
+  if until <= ledger.load(home).saves.start {
     fail Refused { message: "--until has to be later than the run's start" }
   }
 
-  var run = ledger.open(dir)
+  var run = ledger.open(home)
   run.ledger.until = until
 
   // Even the same end is written, since the slot that moved it may have failed to sync it.
@@ -227,15 +239,16 @@ fn run_slot(dir: Dir, model: Model, options: SlotOptions) -> u8 {
   }
 
   // The slot's time is counted from before any file is touched.
-  claim before ledger.load(_) { Deadline.new(options.slot, options.margin, _) returned _ }
+  claim before ledger.locate(_) { Deadline.new(options.slot, options.margin, _) returned _ }
   claim Deadline.new.calls.size <= 1
 
   sockets.receive_signals(deadline.warnings, signals => {
     var limit = Deadline.new(options.slot, options.margin, signals)
-    var run = open_for_slot(path_of(dir), options.until)
+    home = ledger.locate(dir)
+    var run = open_for_slot(home, options.until)
     var keeper = Housekeeper.new(options.keep.map(keep => Policy { keep, every: options.every }))
     work.use_slot(edit run, model, edit limit, edit keeper)
-    if run.ledger.phase() is :finished { print_segments(dir, run.ledger, :size) }
+    if run.ledger.phase() is :finished { print_segments(dir, home, run.ledger, :size) }
     conclude(run.ledger)
   })
 }
@@ -250,8 +263,9 @@ fn list_segments(dir: Dir, listing: Listing) -> u8 {
 
   claim before segments.list(_, _, _, depth) { (depth is :contents) == listing.verify }
 
-  saved = ledger.load(path_of(dir))
-  print_segments(dir, saved, if listing.verify { :contents } else { :size })
+  home = ledger.locate(dir)
+  saved = ledger.load(home)
+  print_segments(dir, home, saved, if listing.verify { :contents } else { :size })
   conclude(saved)
 }
 
@@ -262,33 +276,35 @@ fn prune(dir: Dir, options: Pruning) -> u8 {
 
   var the_pruner = Pruner.new(Policy { keep: options.keep, every: options.every })
   if options.dry_run {
-    run = ledger.preview(path_of(dir))
-    return print_tally(dir, run.ledger, the_pruner.preview(run), "would prune")
+    run = ledger.preview(ledger.locate(dir))
+    return print_tally(dir, run, the_pruner.preview(run), "would prune")
   }
 
-  var run = ledger.open(path_of(dir))
+  var run = ledger.open(ledger.locate(dir))
   tally = the_pruner.prune(edit run)
   pruner.sync_deletions(run)
 
   // What went is listed even if this write fails.
   if the_pruner.has_unmarked {
     run.commit() catch error {
-      _ = print_tally(dir, run.ledger, tally, "pruned")
+      _ = print_tally(dir, run, tally, "pruned")
       fail error
     }
   }
 
-  print_tally(dir, run.ledger, tally, "pruned")
+  print_tally(dir, run, tally, "pruned")
 }
 
-fn print_tally(dir: Dir, ledger: Ledger, tally: pruner.Tally, verb: Str) -> u8 {
+fn print_tally(dir: Dir, run: ledger.Run, tally: pruner.Tally, verb: Str) -> u8 {
+  run.confirm()
+  run.home.confirm_given()
   for failure in tally.failures { views.say(failure.message()) }
-  io.write_stdout(system.raw_name_bytes(tally.list(ledger.saves, dir)))
-  views.say("{verb} {tally.totals(ledger.saves)}")
+  io.write_stdout(system.raw_name_bytes(tally.list(run.ledger.saves, dir)))
+  views.say("{verb} {tally.totals(run.ledger.saves)}")
   if tally.failures.is_empty() { 0 } else { 1 }
 }
 
-fn abandon(dir: Path, id: SaveId) {
+fn abandon(home: Home, id: SaveId) {
   claim if succeeds {
     last ledger.Run.commit(saved) returned _
       and saved.ledger.saves.all.get(id)?.standing is some(:abandoned(_))
@@ -304,19 +320,19 @@ fn abandon(dir: Path, id: SaveId) {
     }
   }
 
-  var run = ledger.open(dir)
+  var run = ledger.open(home)
   if id >= run.ledger.saves.all.size { fail Refused { message: "there's no save {id}" } }
   run.ledger.saves.demote(id, :abandoned("the operator abandoned save {id}"))
   run.commit()
 
   left = run.ledger.saves
-  if left.best() is some(furthest) and pruner.has_deleted(left.all[furthest], dir) {
+  if left.best() is some(furthest) and pruner.has_deleted(left.all[furthest], home.path) {
     views.say("the next slot restarts from {views.origin(left, pruner.furthest_remaining(run))}")
   }
 }
 
-fn resume(dir: Path) {
-  var run = ledger.open(dir)
+fn resume(home: Home) {
+  var run = ledger.open(home)
   run.ledger.slots.resume(run.ledger.saves.position())
   run.commit()
 }
@@ -357,14 +373,14 @@ fn carry_out(command: Longrun) -> u8 {
 
   match command {
     :init(dir, plan) =>
-      ledger.create(path_of(dir), Ledger.new(plan.from, plan.until, plan.max_stalls))
+      ledger.create(home.path_of(dir), Ledger.new(plan.from, plan.until, plan.max_stalls))
     :run(dir, program, arguments, options) =>
       return run_slot(dir, Model { program, arguments, save_signal: options.signal }, options)
-    :status(dir) => io.write_stdout(views.status(ledger.load(path_of(dir)), path_of(dir)))
+    :status(dir) => print_status(ledger.locate(dir))
     :segments(dir, listing) => return list_segments(dir, listing)
     :prune(dir, options) => return prune(dir, options)
-    :abandon(dir, id) => abandon(path_of(dir), id)
-    :resume(dir) => resume(path_of(dir))
+    :abandon(dir, id) => abandon(ledger.locate(dir), id)
+    :resume(dir) => resume(ledger.locate(dir))
   }
 
   0

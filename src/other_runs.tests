@@ -164,7 +164,8 @@ fn check_swap(swap: Swap, command: Str, delay: Duration) {
     expect read_file("a.state") == "asked"
     own = run_command("segments {swap.own} --verify").stdout.lines()
     expect own.size >= 3 and own.all(line => read_file(line.cut_last('\t').1 else "") == "a")
-    expect run_command("status {swap.own}").stdout.count("/r") == own.size
+    status = run_command("status {swap.own}").stdout
+    expect not ["failed", "suspect", "abandoned"].any(word => status.contains(word))
   })
 }
 

@@ -58,7 +58,7 @@ fn Pruner.plan(self, saves: Saves, found: Survey) -> Tally {
 
 // What `prune` would do, if every deletion worked.
 pub fn Pruner.preview(self, run: Run) -> Tally {
-  @plan(run.ledger.saves, survey(run.ledger.saves, run.dir, @has_checked_marks))
+  @plan(run.ledger.saves, survey(run.ledger.saves, run.home.path, @has_checked_marks))
 }
 
 pub spec fn changes_only_marks(before: Ledger, now: Ledger) -> Bool {
@@ -79,8 +79,8 @@ pub fn Pruner.prune(edit self, edit run: Run) -> Tally {
     policy == old @policy and judged == old run.ledger.saves
   }
 
-  claim before seals.Seal.delete(file, dir) {
-    dir == old run.dir
+  claim before seals.Seal.delete(file, dir, _) {
+    dir == old run.home.path
       and last Run.commit(saved) returned _
       and last Policy.unwanted returned is_unwanted
       and any id, save in saved.ledger.saves.all {
@@ -89,11 +89,12 @@ pub fn Pruner.prune(edit self, edit run: Run) -> Tally {
   }
 
   found = cores.without_blocking(
-    () => survey(run.ledger.saves, run.dir, @has_checked_marks)
+    () => survey(run.ledger.saves, run.home.path, @has_checked_marks)
   ) catch cores.Interrupted(_) {
     return Tally {}
   }
 
+  run.confirm() catch _ { return Tally {} }  // Those may have been another run's files.
   plan = @plan(run.ledger.saves, found)
 
   // A pruning that was killed may have left marks on files that are now to be kept.
@@ -117,15 +118,18 @@ pub fn Pruner.prune(edit self, edit run: Run) -> Tally {
 }
 
 fn Pruner.delete_files(edit self, run: Run, plan: Tally) -> Tally {
-  claim before seals.Seal.delete(file, dir) {
-    dir == run.dir and any id in plan.pruned { run.ledger.saves.all.get(id)?.files.restart == file }
+  claim before seals.Seal.delete(file, dir, _) {
+    dir == run.home.path
+      and any id in plan.pruned { run.ledger.saves.all.get(id)?.files.restart == file }
   }
 
   var tally = Tally { failures: plan.failures }
   for id in plan.pruned {
     if tasks.is_canceled() { break }
     file = run.ledger.saves.all[id].files.restart
-    is_deleted = cores.without_blocking(() => file.delete(run.dir)) catch e {
+    is_deleted = cores.without_blocking(
+      () => file.delete(run.home.path, () => run.confirm())
+    ) catch e {
       match e {
         cores.Interrupted(_) => _ = @interrupted.add(id)
         io.Error(error) => tally.failures.push(Failure { id, error })
@@ -169,7 +173,7 @@ pub fn sync_deletions(run: Run) {
 
     // An old folder may be gone or closed by now. At worst, a file has to be pruned again.
     if save.is_pruned and folders.add(file.folder()) {
-      file.sync_folder(run.dir) catch _ {}
+      file.sync_folder(run.home.path) catch _ {}
     }
   }
 }
@@ -186,7 +190,7 @@ pub fn furthest_remaining(run: Run) -> SaveId? {
   var found: SaveId? = none
   for id, save in saves.all {
     is_better = save.standing is :usable and saves.time_at(found) <= save.to
-    if is_better and save.files.restart.flaw(run.dir, :size) is none { found = id }
+    if is_better and save.files.restart.flaw(run.home.path, :size) is none { found = id }
   }
 
   found

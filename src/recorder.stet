@@ -12,17 +12,19 @@ import ./views
 // The model broke its side of the bargain, or reported a file that can't be sealed.
 pub data BadReport { explanation: Text }
 
-type TooLate {}
+// A save that couldn't be sealed, by no fault of the model's.
+pub data Dropped { time: Time, cause: DropCause }
+pub type DropCause = too_late | displaced
 
 pub type Recorder {
   pub readonly report: Path,
   folder: Text,  // where the model writes, below the run's folder
   reader: Reader,
   pub readonly bytes_read: Size = 0,
-  pub readonly tip: SaveId?,  // the parent of the next save
+  pub readonly tip: SaveId?,        // the parent of the next save
   pub readonly first_save: SaveId,  // Those before this one were made by other attempts.
-  read_error: io.Error? = none,  // that of the latest read of the report, if it failed
-  pub readonly first_dropped: Time? = none,  // that of the save that time ran out on
+  read_error: io.Error? = none,     // that of the latest read of the report, if it failed
+  pub readonly first_dropped: Dropped? = none,
   pub readonly sealed_at: MonotonicTime? = none,  // when the latest seal ended, even if it failed
   pub backlog: Backlog = Backlog.new(),
 }
@@ -93,7 +95,7 @@ pub fn Recorder.catch_up(edit self, edit run: Run, added: [u8]) {
   claim if succeeds and seals.seal failed _ { @first_dropped is not none }
   claim @first_dropped == old @first_dropped
     or (old @first_dropped is none
-      and any Recorder.record(_, _, save) failed _ { @first_dropped == save.time })
+      and any Recorder.record(_, _, save) failed _ { @first_dropped?.time == save.time })
 
   whole = reports.whole_lines(added)
   @bytes_read += whole.size
@@ -106,7 +108,7 @@ pub fn Recorder.catch_up(edit self, edit run: Run, added: [u8]) {
     invariant if seals.seal failed _ { @first_dropped is not none }
     invariant @first_dropped == old @first_dropped
       or (old @first_dropped is none
-        and any Recorder.record(_, _, save) failed _ { @first_dropped == save.time })
+        and any Recorder.record(_, _, save) failed _ { @first_dropped?.time == save.time })
 
     if line.trim().is_empty() { continue }
     event = @reader.read(line) catch breach {
@@ -117,7 +119,9 @@ pub fn Recorder.catch_up(edit self, edit run: Run, added: [u8]) {
     match event {
       // Later lines are still read, since one may show that an earlier save was written over.
       :saved(_) if @first_dropped is not none => {}
-      :saved(save) => @record(edit run, save) catch TooLate(_) { @first_dropped = save.time }
+      :saved(save) => @record(edit run, save) catch DropCause(cause) {
+        @first_dropped = Dropped { time: save.time, cause }
+      }
       :loaded => {
         @uphold_failures(edit run)
         if @tip is some(restart) { @judge_suspects(edit run, restart) }
@@ -128,12 +132,17 @@ pub fn Recorder.catch_up(edit self, edit run: Run, added: [u8]) {
 }
 
 // Returns the rest of the report, or nothing if it can't be read just now.
-pub fn Recorder.read_added(edit self) -> List<u8> {
+pub fn Recorder.read_added(edit self, run: Run) -> List<u8> {
   // The file is opened afresh each time, which is what makes NFS show another machine's writes.
-  added = tasks.uncanceled(
-    forever,
-    () => io.open(@report).reader(at: @bytes_read).read_all(),
-  ) catch error {
+  added = tasks.uncanceled(forever, () => {
+    rest = io.open(@report).reader(at: @bytes_read).read_all() catch error {
+      run.confirm()  // If this fails, it's the better explanation.
+      fail error
+    }
+
+    run.confirm()
+    rest
+  }) catch error {
     if @read_error is none {
       views.say("can't read the report, and will keep trying: {error.unquoted()}")
     }
@@ -147,11 +156,11 @@ pub fn Recorder.read_added(edit self) -> List<u8> {
 }
 
 // If the last read failed, tries it again for as long as the deadline allows.
-pub fn Recorder.retry_read(edit self, edit limit: Deadline) -> List<u8>? {
+pub fn Recorder.retry_read(edit self, run: Run, edit limit: Deadline) -> List<u8>? {
   var added: List<u8>? = none
   while @read_error is some(error) {
     if not limit.wait_to_retry() { fail error }
-    added = @read_added()
+    added = @read_added(run)
   }
 
   added
@@ -162,7 +171,7 @@ fn Recorder.uphold_failures(edit self, edit run: Run) {
 
   if not run.ledger.saves.all.any(save => save.has_just_failed()) { return }
   run.ledger.saves.uphold_failures()
-  @backlog.try_commit(run)
+  @backlog.try_commit(edit run)
 }
 
 // The model has loaded a restart file. So that save's line is sound, and the other suspects were
@@ -179,7 +188,7 @@ fn Recorder.judge_suspects(edit self, edit run: Run, loaded: SaveId) {
   run.ledger.saves.acquit(loaded)
   count = count_suspects(run.ledger.saves)
   run.ledger.saves.abandon_suspects()
-  @backlog.try_commit(run)
+  @backlog.try_commit(edit run)
   if count > 0 {
     @backlog.announce("abandoned {count.with_noun("save", "saves")} that couldn't be loaded")
   }
@@ -204,7 +213,7 @@ fn Recorder.abandon_overwritten(edit self, edit run: Run, files: [Text]) {
   )
   id = @first_save + (first else return)
   run.ledger.saves.demote(id, :abandoned("the model wrote over a file of save {id}"))
-  @backlog.try_commit(run)
+  @backlog.try_commit(edit run)
 }
 
 fn Recorder.record(edit self, edit run: Run, save: Announced) {
@@ -228,18 +237,20 @@ fn Recorder.record(edit self, edit run: Run, save: Announced) {
   files = Files { restart: @seal(run, save.restart), output: @seal(run, save.output) }
   id = run.ledger.saves.add(@tip, save.time, files)
   @tip = id
-  @backlog.try_commit(run)
+  @backlog.try_commit(edit run)
   @backlog.announce("save {id} is at time {save.time}")
 }
 
 fn Recorder.seal(edit self, run: Run, file: reports.FileName) -> Seal {
-  sealed = seals.seal(run.dir, @name_of(file)) catch e {
+  sealed = seals.seal(run.home.path, @name_of(file)) catch e {
     @sealed_at = Clock.monotonic()
-    if tasks.is_canceled() { fail TooLate {} }
+    if tasks.is_canceled() { fail DropCause.too_late }
+    run.confirm() catch _ { fail DropCause.displaced }
     fail BadReport { explanation: "the model reported a save that can't be kept: {e.unquoted()}" }
   }
 
   @sealed_at = Clock.monotonic()
+  run.confirm() catch _ { fail DropCause.displaced }
   sealed
 }
 

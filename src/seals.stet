@@ -20,9 +20,15 @@ fn is_relative(name: Str) -> Bool {
 pub fn Seal.folder(self) -> Str { @name.cut_last('/').0 }
 
 // The operator may have moved any folder on the way to another disk, and left a link.
+fn folder_of(dir: Path, name: Name) -> Path {
+  (folder, some(_)) = name.cut_last('/') else return dir
+  dir.inside(folder)?.any_links() else panic("a Name is relative")
+}
+
+fn file_of(name: Name) -> Str { name.cut_last('/').1 else name }
+
 fn path_of(dir: Path, name: Name) -> Path {
-  (folder, some(file)) = name.cut_last('/') else return "{dir}/{name}"
-  dir.inside(folder)?.any_links().inside(file) else panic("a Name is relative")
+  folder_of(dir, name).inside(file_of(name)) else panic("a Name is relative")
 }
 
 spec fn checksum_for(contents: [u8]) -> [u8] { xxh.xxh64_spec(contents, 0).hex(16).bytes }
@@ -109,14 +115,21 @@ pub fn Seal.is_there(self, dir: Path) -> Bool {
 
 // Deletes the file, or returns false if it's no longer there at its sealed size. Until its folder
 // is synced, a power cut may bring it back, as if a kill had come just before this.
-pub fn Seal.delete(self, dir: Path) -> Bool {
-  claim never uses files except [files.read, io.remove]
-  claim before io.remove(path, _) {
-    path == path_of(dir, @name) and was_seen_with_size(path, @size)
+// `confirm` is called once that folder is open, and has to fail if `dir` has come to lead
+// elsewhere.
+pub fn Seal.delete(self, dir: Path, confirm: fn() fails io.Error) -> Bool {
+  claim never uses files except [files.read, io.Folder.open_to_edit, io.Folder.remove]
+  claim before io.Folder.remove(_, file, _) {
+    last io.Folder.open_to_edit(opened) returned _
+      and opened == folder_of(dir, @name)
+      and file == file_of(@name)
+      and was_seen_with_size(path_of(dir, @name), @size)
   }
 
   if not @is_there(dir) { return false }
-  io.remove(path_of(dir, @name), durable: false) catch error {
+  folder = io.Folder.open_to_edit(folder_of(dir, @name))
+  confirm()
+  folder.remove(file_of(@name), durable: false) catch error {
     if @is_there(dir) { fail error }  // A removal can take effect and still report an error.
   }
 

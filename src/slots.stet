@@ -38,6 +38,8 @@ pub fn Slots.new(start: Time, max_stalls: MaxStalls) -> Slots {
 
 pub fn Slots.has_given_up(self) -> Bool { @stalls == @max_stalls }
 
+pub fn Slots.latest_start(self) -> Moment? { @open?.began else @past.last()?.began }
+
 pub fn Slots.begin(edit self, slot: OpenSlot) {
   require @open is none and not @has_given_up()
   claim self == Slots { ..old self, open: slot }

@@ -99,7 +99,7 @@ pub fn use_slot(edit run: Run, the_model: Model, edit limit: Deadline, edit keep
   }
 
   explanation = run.ledger.end_slot(ending)
-  backlog.commit(run, edit limit)
+  backlog.commit(edit run, edit limit)
   views.say(explanation)
 }
 
@@ -215,7 +215,7 @@ fn run_until_stopped(
     if verdict is :end_slot or run.ledger.phase() is :finished { return explanation }
     if verdict is :failed_to_load and restart is some(id) {
       run.ledger.saves.note_failure(id, explanation)
-      backlog.commit(run, edit limit)
+      backlog.commit(edit run, edit limit)
     }
 
     if limit.comes_within(settling_time) { return explanation }
@@ -254,7 +254,7 @@ fn choose_restart(edit run: Run, retries_suspects: Bool, edit limit: Deadline) -
   claim if succeeds and result is some(id) {
     last seals.Seal.flaw(seal, dir, depth) returned none
       and seal == run.ledger.saves.all[id].files.restart
-      and dir == run.dir
+      and dir == run.home.path
       and depth is :contents
   }
 
@@ -272,17 +272,18 @@ fn choose_restart(edit run: Run, retries_suspects: Bool, edit limit: Deadline) -
     // Reading a huge file can take longer than the slot has left.
     (is_time_up, found) = tasks.race(
       () => limit.comes_within(forever),
-      () => run.ledger.saves.all[id].files.restart.flaw(run.dir, :contents),
+      () => run.ledger.saves.all[id].files.restart.flaw(run.home.path, :contents),
     )
     if is_time_up { fail TimeIsUp {} }
+    run.confirm()
     flaw = found else return id
-    is_pruned = pruner.has_deleted(run.ledger.saves.all[id], run.dir)
+    is_pruned = pruner.has_deleted(run.ledger.saves.all[id], run.home.path)
     reason: Text = if is_pruned { "its restart file was pruned" } else { flaw }
     run.ledger.saves.note_failure(id, reason)
 
     // A killed slot's explanation names only the furthest failure, so the rest can wait for the
     // next write.
-    if passed == 0 { backlog.commit(run, edit limit) }
+    if passed == 0 { backlog.commit(edit run, edit limit) }
     say_passed_over(id, reason)
   }
 
