@@ -54,6 +54,8 @@ pub fn Ledger.begin_slot(edit self, now: Moment) {
 
 // Every slot ends here, even one whose wrapper was killed. Returns the slot's explanation.
 pub fn Ledger.end_slot(edit self, ending: Str) -> Text {
+  claim slots.has_one_more_verdict(old @slots, @slots)
+
   // A save that merely failed is given back, and one that's in doubt is left as a suspect.
   claim @saves.all.size == old @saves.all.size and carries_on(old self, self)
   claim every id, was in old @saves.all {

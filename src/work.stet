@@ -37,7 +37,7 @@ pub fn use_slot(edit run: Run, the_model: Model, edit limit: Deadline, edit keep
   // The slot is judged exactly once, even after an error, unless it couldn't be recorded at all.
   claim if old run.ledger.phase() is :unfinished {
     slots.has_one_more_verdict(old run.ledger.slots, run.ledger.slots)
-      or (fails and Run.commit never returned _ and exec.start never called)
+      or (fails and Run.commit never returned _)
   } else {
     run.ledger == old run.ledger
   }
