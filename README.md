@@ -164,8 +164,8 @@ A command keeps to the run that DIR named when it began.
 - **If you repoint a link,** the slot carries on with its own run. A command that has a list or a status
   to print exits with 1 instead, since the paths would lead to the other run. Use `segments` with the
   run's real folder.
-- **If you move DIR away and put another run there,** or replace its ledger, the slot records and prunes
-  no more, and says why. As in other disk trouble, its model is still asked to save, and `run` exits
+- **If you move DIR away and put another run there,** or replace its ledger, the slot takes no more
+  saves, and says why. As in other disk trouble, its model is still asked to save, and `run` exits
   with 1 unless the run is back by then.
 
 Three gaps remain, so stop a slot before you move its run:
@@ -173,10 +173,10 @@ Three gaps remain, so stop a slot before you move its run:
 - **The model writes by the paths that it was given.** After a move, those lead into the other run. If
   that has an attempt with the same number, the model can overwrite its files and add to its report,
   and a slot that's running that attempt can take those saves for its own.
-- **A few steps go by path,** just after a check that the run is in place. If two runs change places in
-  that instant, the other may get an empty lock file or `attempts` folder, or the model's log. It can
-  lose its ledger only if the first run's ledger.json is itself a link. Likewise, a list is right only
-  as DIR was just before it was printed.
+- **A check and a step aren't one instant.** If two runs change places in between, the other may get
+  an empty lock file or `attempts` folder, or the model's log. It can lose its ledger only if that's
+  copied into DIR during a write, or the first run's ledger.json is itself a link. A swap that's undone
+  before the next check isn't noticed, and a list is right only as DIR was just before it was printed.
 - **Only DIR and its ledger are checked.** Nothing notices if `attempts`, or a folder in it, is pointed
   at another run's.
 
@@ -217,8 +217,9 @@ Two gaps apply throughout:
 - A save is recorded only after both its files have been synced and sealed. The checksum is the XXH64
   of the whole file, provided that it didn't change as it was read.
 - A model is started only from a save that's in the ledger on disk, and `run` lists only such saves.
-- Each attempt is given the furthest usable save's restart file, and only after that has been found
-  to have its sealed size and checksum. A plain, readable file that has both always passes.
+- Each attempt is given the furthest usable save's restart file, or that of a suspect that's further
+  on, and only after that has been found to have its sealed size and checksum. A plain, readable file
+  that has both always passes.
 - Splitting the report into lines holds back a last line that's cut short. An attempt records no save
   after one that it couldn't seal. Parsing the lines, that every other save is recorded once, and the
   explanation of a dropped one are only tested.
@@ -240,7 +241,7 @@ Two gaps apply throughout:
   the request to save, and that the model dies with a killed wrapper are only tested. If the wrapper's
   helper process, stet-exec, gets SIGKILL too, what the model started may live on.
 
-**Backing up (5)**
+**Backing up (5, 17)**
 - Each ledger that a slot writes keeps every usable save usable, and every new one, unless that very
   save failed its check or the model failed to load it. The one other exception is for the slot's own
   saves, if the model used a file name twice.
@@ -248,8 +249,12 @@ Two gaps apply throughout:
 - Suspects are abandoned only once the model has reported loading a restart file.
 - A slot in which the model never loads costs no usable save, even after an error. After a kill, the
   next command that changes the run gives back those that had failed.
-- Telling how an attempt ended, retrying the suspects of an earlier slot, and which save an
-  explanation names are only tested.
+- No change to the saves makes a suspect of an earlier slot usable, but one. That's made only once the
+  model has reported loading the save that it was given, and is just to that save and its ancestors.
+- Choosing a restart saves the ledger at most once, apart from retries, however many files fail their
+  checks. How long it takes is only tested.
+- Telling how an attempt ended, that each suspect gets its one retry, that a load abandons all the
+  others, and which save an explanation names are only tested.
 
 **Giving up (6)**
 - A slot that finds the run finished, or the chain ended, after any move of its end, starts no model.
@@ -291,11 +296,13 @@ Two gaps apply throughout:
 
 ## What's only tested
 
-All the rest, including that a run with a working model gets to its end, and that links are followed
-(8). src/faults.tests plays whole runs with simulated kills, power cuts, failing disks and moved
-folders. It checks that the listed files hold each step once, and that no good save is thrown away
-or computed again. src/trouble.tests checks that a slot whose disk trouble clears goes just as an
-untroubled one does. src/pruning.tests kills prunings, and hangs the disk that holds the old files.
+All the rest, including that a run with a working model gets to its end, that links are followed (8),
+and reading the command line (20). src/faults.tests plays whole runs with simulated kills, power cuts,
+failing disks and moved folders. It checks that the listed files hold each step once, and that no good
+save is thrown away or computed again. src/trouble.tests checks that a slot whose disk trouble clears
+goes just as an untroubled one does. src/pruning.tests kills prunings, and hangs the disk that holds
+the old files. src/suspects.tests compares drawn slots with a plain version of the rules on backing
+up, and src/other_runs.tests puts another run in DIR's place at each moment of a command.
 src/main.tests and src/moving_end.tests run pairs of commands at the same time. The scripts in test/
 use real processes. It hasn't been tried under a real scheduler, with MPI, or on a network file
 system. A disk that hangs can hold up the request to save.
