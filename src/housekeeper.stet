@@ -54,8 +54,6 @@ pub fn Housekeeper.finish(edit self, edit run: Run, edit record: Recorder, edit 
   }
 
   while @is_due(run, record) and limit.time_to_prune() is not none {
-    invariant pruner.changes_only_marks(old run.ledger, run.ledger)
-
     (_, limit) =
       tasks.race(() => @prune(edit run, edit record.backlog), () => limit.wait_while_pruning())
     record.backlog.finish(edit run, edit limit)

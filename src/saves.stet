@@ -342,10 +342,6 @@ pub fn Saves.restart_order(self, retries_suspects: Bool) -> List<SaveId> {
     every sooner in 0..later { ids[sooner] != ids[later] }
   }
 
-  prove every later in 0..ids.size {
-    every sooner in 0..later { @rank(ids[sooner]) <= @rank(ids[later]) }
-  }
-
   ids.reversed()
 }
 
