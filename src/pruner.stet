@@ -124,12 +124,11 @@ fn Pruner.delete_files(edit self, run: Run, plan: Tally) -> Tally {
   }
 
   var tally = Tally { failures: plan.failures }
+  var held: seals.OpenFolder? = none
   for id in plan.pruned {
     if tasks.is_canceled() { break }
     file = run.ledger.saves.all[id].files.restart
-    is_deleted = cores.without_blocking(
-      () => file.delete(run.home.path, () => run.confirm())
-    ) catch e {
+    is_deleted = delete(run, file, edit held) catch e {
       match e {
         cores.Interrupted(_) => _ = @interrupted.add(id)
         io.Error(error) => tally.failures.push(Failure { id, error })
@@ -143,6 +142,23 @@ fn Pruner.delete_files(edit self, run: Run, plan: Tally) -> Tally {
   }
 
   tally
+}
+
+// An open folder can't turn into another run's. Opening and confirming one takes longer than a
+// deletion, so it's held for the next file.
+fn delete(run: Run, file: seals.Seal, edit held: seals.OpenFolder?) -> Bool {
+  if held?.name != file.folder() {
+    held = cores.without_blocking(() => {
+      opened = file.open_folder(run.home.path)
+      run.confirm()
+      some(opened)
+    }) catch io.Error { reason: :missing | :not_folder, .. } {
+      none
+    }
+  }
+
+  folder = held else return false
+  cores.without_blocking(() => file.delete(run.home.path, folder))
 }
 
 fn mark(edit run: Run, ids: [SaveId]) {

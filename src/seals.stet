@@ -113,23 +113,27 @@ pub fn Seal.is_there(self, dir: Path) -> Bool {
   size == @size
 }
 
+// The folder that some sealed files are in. It stays the same one, wherever its path comes to lead.
+pub type OpenFolder { pub readonly name: Text, handle: io.Folder }
+
+pub fn Seal.open_folder(self, dir: Path) -> OpenFolder {
+  claim before io.Folder.open_to_edit(path) { path == folder_of(dir, @name) }
+  claim if succeeds { result.name == @folder() }
+
+  OpenFolder { name: @folder(), handle: io.Folder.open_to_edit(folder_of(dir, @name)) }
+}
+
 // Deletes the file, or returns false if it's no longer there at its sealed size. Until its folder
 // is synced, a power cut may bring it back, as if a kill had come just before this.
-// `confirm` is called once that folder is open, and has to fail if `dir` has come to lead
-// elsewhere.
-pub fn Seal.delete(self, dir: Path, confirm: fn() fails io.Error) -> Bool {
-  claim never uses files except [files.read, io.Folder.open_to_edit, io.Folder.remove]
+pub fn Seal.delete(self, dir: Path, folder: OpenFolder) -> Bool {
+  require folder.name == @folder()
+  claim never uses files except [files.read, io.Folder.remove]
   claim before io.Folder.remove(_, file, _) {
-    last io.Folder.open_to_edit(opened) returned _
-      and opened == folder_of(dir, @name)
-      and file == file_of(@name)
-      and was_seen_with_size(path_of(dir, @name), @size)
+    file == file_of(@name) and was_seen_with_size(path_of(dir, @name), @size)
   }
 
   if not @is_there(dir) { return false }
-  folder = io.Folder.open_to_edit(folder_of(dir, @name))
-  confirm()
-  folder.remove(file_of(@name), durable: false) catch error {
+  folder.handle.remove(file_of(@name), durable: false) catch error {
     if @is_there(dir) { fail error }  // A removal can take effect and still report an error.
   }
 
