@@ -63,7 +63,8 @@ The wrapper's options go before MODEL, and the `--` may be left out. Every word 
 - **Retrying suspects.** If the model gets going from the start, the suspects outlast the slot. Each
   then stays suspect, and unlisted, until the model loads it or a descendant, or it's abandoned.
   Whenever a restart is chosen, those that are further on than every usable save are retried first,
-  furthest first, and once each in a slot.
+  furthest first, and once each in a slot. But if the model then fails even from the start in that
+  same slot, every save that the slot made suspect is usable again. An earlier slot's suspects stay so.
 - **Giving up.** A slot *stalls* if it saves nothing, or ends no further on than it began. The chain
   ends after `--max-stalls` of those, and says why each one stalled. Getting further than ever
   before clears the count.
@@ -201,11 +202,11 @@ The numbers are those of the rules in NOTES.md. The *ledger* is the run's record
 Two gaps apply throughout:
 
 - **The proofs assume that a run has its folders to itself.** Keeping to its own run when DIR comes to
-  name another, or when `attempts` is shared, is only tested (18, 19).
+  name another, or when `attempts` is shared, is only tested (11, 12).
 - **Usable doesn't mean that it loads.** A save is usable before it has been tried, and is so again if
   it fails in a slot that loads nothing afterward.
 
-**The list (1, 2, 16)**
+**The list (1, 2)**
 - What `run` or `segments` prints is one line for each save from the start to the furthest usable
   one. There's no gap or overlap, each carries on from the one before, and all are usable.
 - Each listed file has its sealed size. Its checksum is compared only by `segments --verify`.
@@ -213,7 +214,7 @@ Two gaps apply throughout:
   the run's current end, which for `run --until` is the one that you gave.
 - Abandoning a save abandons just that save and its descendants, and no later command brings one back.
 
-**Restart files (3, 10)**
+**Restart files (3)**
 - A save is recorded only after both its files have been synced and sealed. The checksum is the XXH64
   of the whole file, provided that it didn't change as it was read.
 - A model is started only from a save that's in the ledger on disk, and `run` lists only such saves.
@@ -224,7 +225,7 @@ Two gaps apply throughout:
   after one that it couldn't seal. Parsing the lines, that every other save is recorded once, and the
   explanation of a dropped one are only tested.
 
-**Stopping (4, 9)**
+**Stopping (4)**
 - The deadline is `--margin` before the slot's end, and the wrapper never sets out to wait past it.
   The model then gets the first three quarters of the margin to save.
 - At the deadline, a model is sent its signal before it's killed, unless its report has been
@@ -241,7 +242,7 @@ Two gaps apply throughout:
   the request to save, and that the model dies with a killed wrapper are only tested. If the wrapper's
   helper process, stet-exec, gets SIGKILL too, what the model started may live on.
 
-**Backing up (5, 17)**
+**Backing up (2, 5)**
 - Each ledger that a slot writes keeps every usable save usable, and every new one, unless that very
   save failed its check or the model failed to load it. The one other exception is for the slot's own
   saves, if the model used a file name twice.
@@ -273,7 +274,7 @@ Two gaps apply throughout:
 - The ledger is written by the library's atomic, durable save. That this outlasts a kill or a power
   cut, that the lock keeps others out, and that a ledger reads back as it was written are only tested.
 
-**Pruning (11, 12, 13)**
+**Pruning (4, 9)**
 - Only `prune` and `run --keep` delete anything, and they go by the numbers that you gave. A dry run
   neither deletes nor writes the ledger.
 - A file is deleted only if it's a restart file that the rules let go, going by the ledger on disk. It
@@ -287,7 +288,7 @@ Two gaps apply throughout:
 - That all that should go does go, what's printed and shown, and that pruning holds up no request, save
   or exit are only tested.
 
-**Moving the end (6, 14, 15)**
+**Moving the end (6, 10)**
 - Once a run has begun, each ledger that's written has the end that was read, or else the one that you
   gave to `run --until`. The model is told the end that you gave, and only once that's on disk.
 - An end that isn't past the start never gets as far as taking the lock, or writing the ledger.
@@ -297,7 +298,7 @@ Two gaps apply throughout:
 ## What's only tested
 
 All the rest, including that a run with a working model gets to its end, that links are followed (8),
-and reading the command line (20). src/faults.tests plays whole runs with simulated kills, power cuts,
+and reading the command line (13). src/faults.tests plays whole runs with simulated kills, power cuts,
 failing disks and moved folders. It checks that the listed files hold each step once, and that no good
 save is thrown away or computed again. src/trouble.tests checks that a slot whose disk trouble clears
 goes just as an untroubled one does. src/pruning.tests kills prunings, and hangs the disk that holds
