@@ -8,21 +8,15 @@ import server/scenarios {
   kill, main_host, power_loss, read_file, remove_file, run_command, start_command, wait, write_file,
 }
 import ./fake_model
-import ./main
+import ./scenes { Row, chmod, on_machine, save_rows, with_run }
 
 with scenarios
 
 const until = 8
+const plan: Text = "--until {until} --max-stalls 1000"
 
 // There's time for three steps in a slot, and the model saves after every second one.
-const slot: Literal = "run r --slot 4m --margin 30s -- model --every 2"
-
-fn with_run(scene: fn()) {
-  scenarios.run(main.main, autostart: false, other_programs: fake_model.play, () => {
-    expect run_command("init r --until {until} --max-stalls 1000").exit_code == 0
-    scene()
-  })
-}
+const slot_command: Literal = "run r --slot 4m --margin 30s -- model --every 2"
 
 // A scene's read_file, write_file and remove_file follow no links, so they need this path.
 fn resolved(path: Str) -> Text {
@@ -52,31 +46,9 @@ fn check_history() -> Int {
   reached
 }
 
-// A save, as `status` shows it.
-data Row { parent: Int?, from: Int, to: Int, restart: Text, standing: Text }
+fn moved_end_command(time: Int) -> Text { slot_command.replace(" -- ", " --until {time} -- ") }
 
-fn Row.is_usable(self) -> Bool { @standing is "in the history" | "on a side branch" }
-fn Row.is_pruned(self) -> Bool { @restart == "r/pruned" }
-fn Row.is_abandoned(self) -> Bool { @standing.starts_with("abandoned: ") }
-
-fn save_rows() -> List<Row> {
-  status = run_command("status r")
-  expect status.exit_code == 0
-  (status.stdout.cut_text("STANDING\n").1 else "").lines().map(line => {
-    words = line.words().list()
-    Row {
-      parent: words[1].to_int(),
-      from: words[2].to_int() else panic("a time is a number"),
-      to: words[3].to_int() else panic("a time is a number"),
-      restart: "r/{words[4]}",
-      standing: words[5..].join(" "),
-    }
-  })
-}
-
-fn slot_until(time: Int) -> Text { slot.replace(" -- ", " --until {time} -- ") }
-
-fn finish(command: Str = slot) {
+fn finish(command: Str = slot_command) {
   for _ in 0..until {
     if run_command(command).exit_code != 75 { break }
   }
@@ -86,9 +58,9 @@ fn finish(command: Str = slot) {
 
 test "a kill, a power cut or a full disk never costs an earlier save" {
   set_time_limit(120s)
-  with_run(() => {
-    expect run_command(slot).exit_code == 75
-    _ = simulate(only: [:crash, :power_loss, :disk_full], () => run_command(slot))
+  with_run(plan, () => {
+    expect run_command(slot_command).exit_code == 75
+    _ = simulate(only: [:crash, :power_loss, :disk_full], () => run_command(slot_command))
     expect check_history() >= 3
     finish()
     expect run_command("segments r").stdout.contains("attempts/1/out-3")
@@ -108,9 +80,9 @@ fn check_reasons_for_backing_up() {
 
 test "whatever fails in a slot, the run backs up only from a restart that failed, and can finish" {
   set_time_limit(120s)
-  with_run(() => {
-    expect run_command(slot).exit_code == 75
-    _ = simulate(() => run_command(slot))
+  with_run(plan, () => {
+    expect run_command(slot_command).exit_code == 75
+    _ = simulate(() => run_command(slot_command))
     _ = check_history()
     check_reasons_for_backing_up()
     finish()
@@ -119,14 +91,14 @@ test "whatever fails in a slot, the run backs up only from a restart that failed
 }
 
 test "a fault that strikes one restart makes the run back up by one save, and no more" {
-  with_run(() => {
-    expect run_command(slot).exit_code == 75
+  with_run(plan, () => {
+    expect run_command(slot_command).exit_code == 75
     is_unreadable = each(true, false)
     result = if is_unreadable {
       main_host().edit_disk(disk => disk.denied = ["r/attempts/1/restart-3"])
-      run_command(slot)
+      run_command(slot_command)
     } else {
-      simulate(replay: "killed(child_halfway, 1)", () => run_command(slot))
+      simulate(replay: "killed(child_halfway, 1)", () => run_command(slot_command))
     }
 
     expect result.stderr.contains("running the model from save 0, at time 2")
@@ -143,10 +115,10 @@ test "a fault that strikes one restart makes the run back up by one save, and no
 
 test "whatever fails while backing up, the bad save isn't in the history" {
   set_time_limit(120s)
-  with_run(() => {
-    expect run_command(slot).exit_code == 75
+  with_run(plan, () => {
+    expect run_command(slot_command).exit_code == 75
     write_file("r/attempts/1/restart-3", "damaged")
-    _ = simulate(() => run_command(slot))
+    _ = simulate(() => run_command(slot_command))
     finish()
     expect not run_command("segments r").stdout.contains("attempts/1/out-3")
   })
@@ -154,10 +126,10 @@ test "whatever fails while backing up, the bad save isn't in the history" {
 
 test "a kill or a power cut in the middle of a save loses that save alone" {
   set_time_limit(120s)
-  with_run(() => {
+  with_run(plan, () => {
     // The save at time 2 is written from 120 s to 122 s, and recorded within half a second.
     moment = 119s + 250ms * each(0..20)
-    _ = start_command(slot)
+    _ = start_command(slot_command)
     wait(moment)
     if each(true, false) { kill() } else { power_loss() }
     reached = check_history()
@@ -197,30 +169,26 @@ type Mishaps = List<Mishap> where it.size <= 6
 
 // Moves a folder, if it's there, out of the run, and leaves a link. It may already be a link.
 fn move_and_link(folder: Path) {
-  main_host().run_function(() => {
-    {
-      if not io.exists(folder) { return }
-      io.make_folders("/big")
-      place: Path = "/big/{io.list_names("/big").size}"
-      io.rename(folder, place)
-      file_details.make_symlink(place.any_links(), folder)
-      io.sync_parent(folder)  // Otherwise a power cut could take the link away.
-    } catch e {
-      panic("{e}")
-    }
+  on_machine(() => {
+    if not io.exists(folder) { return }
+    io.make_folders("/big")
+    place: Path = "/big/{io.list_names("/big").size}"
+    io.rename(folder, place)
+    file_details.make_symlink(place.any_links(), folder)
+    io.sync_parent(folder)  // Otherwise a power cut could take the link away.
   })
 }
 
 fn suffer(mishap: Mishap) {
   match mishap {
-    :nothing => _ = run_command(slot)
-    :crashes_loading(time) => _ = run_command("{slot} --reject {time} --reject {time + 1}")
-    :crashes_at(time) => _ = run_command("{slot} --crash-at {time}")
-    :ignores_restart => _ = run_command("{slot} --ignore-restart")
-    :saves_too_slowly => _ = run_command("{slot} --save-time 70s")
-    :is_deaf => _ = run_command("{slot} --deaf")
+    :nothing => _ = run_command(slot_command)
+    :crashes_loading(time) => _ = run_command("{slot_command} --reject {time} --reject {time + 1}")
+    :crashes_at(time) => _ = run_command("{slot_command} --crash-at {time}")
+    :ignores_restart => _ = run_command("{slot_command} --ignore-restart")
+    :saves_too_slowly => _ = run_command("{slot_command} --save-time 70s")
+    :is_deaf => _ = run_command("{slot_command} --deaf")
     :killed(seconds) | :power_cut(seconds) => {
-      _ = start_command(slot)
+      _ = start_command(slot_command)
       wait(Duration.from_seconds(seconds))
       if mishap is :killed(_) { kill() } else { power_loss() }
     }
@@ -238,11 +206,11 @@ fn suffer(mishap: Mishap) {
       expect run_command("prune r --keep 1").exit_code == 0 and furthest_intact() == restart
     }
     :prunes_as_it_goes(seconds) => {
-      wrapper = start_command(slot.replace(" -- ", " --keep 1 -- "))
+      wrapper = start_command(slot_command.replace(" -- ", " --keep 1 -- "))
       if wrapper.wait_for_exit(Duration.from_seconds(seconds)) is none { kill() }
     }
     :moved_end(time) => {
-      code = run_command(slot_until(time)).exit_code
+      code = run_command(moved_end_command(time)).exit_code
       expect code == if time == 0 { 1 } else if check_history() >= time { 0 } else { 75 }
     }
   }
@@ -310,7 +278,7 @@ fn check_explanation(before: [Row]) {
 }
 
 fn check_mishaps(mishaps: [Mishap]) {
-  with_run(() => {
+  with_run(plan, () => {
     for mishap in mishaps {
       before = save_rows()
       suffer(mishap)
@@ -328,7 +296,13 @@ fn check_mishaps(mishaps: [Mishap]) {
     }
 
     before = save_rows()
-    finish(if mishaps.any(mishap => mishap is :moved_end(_)) { slot_until(until) } else { slot })
+    finish(
+      if mishaps.any(mishap => mishap is :moved_end(_)) {
+        moved_end_command(until)
+      } else {
+        slot_command
+      }
+    )
     check_losses(before, :nothing)
   })
 }
@@ -382,10 +356,10 @@ test "saves behind a link outlast a power cut" {
 }
 
 test "moving folders changes nothing that a run does or prints, even in the middle of a slot" {
-  with_run(() => {
-    expect run_command(slot).exit_code == 75
+  with_run(plan, () => {
+    expect run_command(slot_command).exit_code == 75
     moves: List<Mishap> = [:moved_attempt(1), :moved_attempt(2), :moved_all_attempts]
-    wrapper = start_command(slot)
+    wrapper = start_command(slot_command)
     wait(each(1m, 5m))
     suffer(each(moves))
     expect wrapper.wait_for_exit(5m) == 75
@@ -436,8 +410,8 @@ fn BrokenSlot.play(self, furthest: Int) {
 
 test "slots in which the model never loads cost no save, however they end" (slots: BrokenSlots) {
   set_time_limit(120s)
-  with_run(() => {
-    for _ in 0..2 { expect run_command(slot).exit_code == 75 }
+  with_run(plan, () => {
+    for _ in 0..2 { expect run_command(slot_command).exit_code == 75 }
     furthest = check_history()
     before = run_command("segments r")
     for broken in slots {
@@ -452,8 +426,8 @@ test "slots in which the model never loads cost no save, however they end" (slot
 
 test "wherever a slot that falls back to the start is cut off, the next tries the furthest save" {
   set_time_limit(120s)
-  with_run(() => {
-    expect run_command(slot).exit_code == 75
+  with_run(plan, () => {
+    expect run_command(slot_command).exit_code == 75
     model = "model --reject 2 --reject 3 --every 1 --crash-at 2 --load-time 10s"
     wrapper = start_command("run r --slot 1h --margin 1m -- {model} {each("", "--reject 1")}")
     wait(10s * each(1..=20))
@@ -463,7 +437,7 @@ test "wherever a slot that falls back to the start is cut off, the next tries th
     // The old saves are abandoned only if the model got as far as loading its new one.
     has_loaded_restart = read_file("r/attempts/5.report") == "loaded 1\n"
     origin = if has_loaded_restart { "save 2, at time 1" } else { "save 1, at time 3" }
-    expect run_command(slot).stderr.starts_with("longrun: running the model from {origin}")
+    expect run_command(slot_command).stderr.starts_with("longrun: running the model from {origin}")
   })
 }
 
@@ -488,7 +462,7 @@ test "however long a seal takes, the slot ends in time, and keeps what it could"
   does_crash: Bool,
 ) {
   set_time_limit(120s)
-  with_run(() => {
+  with_run(plan, () => {
     // The model reports a save every 62 s. Any warning comes after the second.
     slow_save = if is_second_save { 1 } else { 0 }
     sealed_at = 62s * (slow_save + 1) + 1s * delay
@@ -512,7 +486,7 @@ test "however long a seal takes, the slot ends in time, and keeps what it could"
 }
 
 test "a save that was written over is abandoned, even if that's reported after a dropped save" {
-  with_run(() => {
+  with_run(plan, () => {
     messages = simulate(replay: slow_seal(1, 5m), () => {
       wrapper = start_command("run r --slot 4m --margin 30s -- model --every 1")
       wait(200s)
@@ -529,13 +503,13 @@ test "a save that was written over is abandoned, even if that's reported after a
 }
 
 test "a model whose run is out of its place during a seal loses saves, but isn't killed" {
-  with_run(() => {
+  with_run(plan, () => {
     messages = simulate(replay: slow_seal(1, 20s), () => {
       wrapper = start_command("run r --slot 4m --margin 30s -- model --every 1")
       wait(130s)
-      main_host().run_function(() => io.rename("r", "aside", false) catch e { panic("{e}") })
+      on_machine(() => io.rename("r", "aside", false))
       wait(30s)
-      main_host().run_function(() => io.rename("aside", "r", false) catch e { panic("{e}") })
+      on_machine(() => io.rename("aside", "r", false))
       expect wrapper.wait_for_exit(80s) == 75
       wrapper.stderr()
     })
@@ -546,15 +520,11 @@ test "a model whose run is out of its place during a seal loses saves, but isn't
   })
 }
 
-fn chmod(path: Path, mode: Int) {
-  main_host().run_function(() => file_details.chmod(path, mode) catch e { panic("{e}") })
-}
-
 test "trouble that clears before or during a slow seal doesn't change how the slot ends" {
-  with_run(() => {
+  with_run(plan, () => {
     simulate(replay: slow_seal(1, 5m), () => {
       // Both saves are read at once, after the model has ended. The first can't be recorded yet.
-      wrapper = start_command(slot)
+      wrapper = start_command(slot_command)
       wait(1s)
       chmod("r/attempts/1.report", 0o200)
       chmod("r/ledger.json", 0o444)
@@ -570,7 +540,7 @@ test "trouble that clears before or during a slow seal doesn't change how the sl
 }
 
 test "trouble gets 30 seconds from the end of a slow seal, unless the slot ends first" {
-  with_run(() => {
+  with_run(plan, () => {
     // The model saves and ends after 92 s, and that save is sealed a minute later.
     (margin, cleared_at, code) = each((5m, 181s, 75), (5m, 183s, 1), (80s, 170s, 1))
     simulate(replay: slow_seal(0, 1m), () => {

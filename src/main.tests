@@ -1,52 +1,14 @@
 // These tests run the real main on a simulated machine.
-import json
 import server/scenarios {
   CommandResult, check_all_or_nothing, check_concurrent, kill, move_clock, read_file, remove_file,
   run_command, start_command, wait, write_file,
 }
-import ./fake_model
+import ./scenes {
+  first_status_line, long_slot, refusal, save_twice, short_command, short_slot, standings, with_run,
+  with_tool,
+}
 
 with scenarios
-
-fn with_tool(scene: fn()) {
-  scenarios.run(main, autostart: false, other_programs: fake_model.play, scene)
-}
-
-// Plays a scene in which the folder r has a new run, from time 0 to 30.
-fn with_run(scene: fn()) {
-  with_tool(() => {
-    expect run_command("init r --until 30").exit_code == 0
-    scene()
-    expect read_file(fake_model.torn_marker) is none
-  })
-}
-
-fn slot(quirks: Str = "") -> CommandResult {
-  run_command("run r --slot 1h --margin 1m -- model {quirks}")
-}
-
-// The model is asked to save after 15.5 minutes, and is killed 3 minutes later.
-const short: Literal = "run r --slot 19m30s --margin 4m -- model"
-
-// Runs a short slot, which has to end in time.
-fn short_slot(quirks: Str = "") -> CommandResult {
-  began = Clock.monotonic()
-  result = run_command("{short} {quirks}")
-  expect Clock.monotonic() - began < 19m
-  result
-}
-
-// The standing of each save in the ledger, as in "10 usable, 20 abandoned".
-fn standings() -> Text {
-  saved = json.decode<Ledger>(read_file("r/ledger.json") else panic("init wrote it"))
-  saved.saves.all.map(save => "{save.to} {"{save.standing}".cut('(').0}").join(", ")
-}
-
-fn first_status_line() -> Text { run_command("status r").stdout.cut('\n').0 }
-
-fn refusal(message: Str) -> CommandResult {
-  CommandResult { exit_code: 1, stderr: "longrun: {message}\n" }
-}
 
 test "init begins a run, and never replaces one" {
   with_tool(() => {
@@ -92,7 +54,7 @@ const first_segments: Literal = """
 
 test "a model that ends within one slot finishes the run" {
   with_run(() => {
-    expect slot() == CommandResult {
+    expect long_slot() == CommandResult {
       stdout: first_segments,
       stderr: """
         longrun: running the model from the start, at time 0
@@ -105,16 +67,16 @@ test "a model that ends within one slot finishes the run" {
         """,
     }
 
-    expect slot()
+    expect long_slot()
       == CommandResult { stdout: first_segments, stderr: "longrun: finished at time 30\n" }
   })
 }
 
 test "the next slot carries on from the last save" {
   with_run(() => {
-    expect slot("--crash-at 25").exit_code == 75
+    expect long_slot("--crash-at 25").exit_code == 75
     expect first_status_line() == "at time 20 of 30, and needs another slot"
-    result = slot()
+    result = long_slot()
     expect result.exit_code == 0 and result.stderr.contains("from save 1, at time 20")
   })
 }
@@ -126,7 +88,7 @@ test "a report that can't be trusted stops the model, and keeps the saves before
       ("saved 5 a b", "went back from time 10 to 5"),
       ("all is well", "makes no sense: all is well"),
     )
-    result = slot("--say '{line}'")
+    result = long_slot("--say '{line}'")
     expect result.exit_code == 75 and result.stderr.contains(explanation)
     wait(1h)
     expect read_file("r/attempts/1/out-20") is none
@@ -138,7 +100,7 @@ test "a second wrapper is turned away while one is running" {
   with_run(() => {
     first = start_command("run r --slot 1h --margin 1m -- model")
     wait(1m)
-    expect slot() == refusal("another longrun is working on r")
+    expect long_slot() == refusal("another longrun is working on r")
     expect first.wait_for_exit(1h) == 0
   })
 }
@@ -146,7 +108,7 @@ test "a second wrapper is turned away while one is running" {
 test "of two commands that change the ledger at once, neither undoes the other" {
   set_time_limit(120s)
   with_run(() => {
-    expect slot("--every 1 --crash-at 3").exit_code == 75
+    expect long_slot("--every 1 --crash-at 3").exit_code == 75
     (first, second) = each(
       ("resume r", "abandon r 1"),
       ("abandon r 1", "abandon r 0"),
@@ -161,7 +123,7 @@ test "of two commands that change the ledger at once, neither undoes the other" 
 test "whatever fails, abandoning a save happens completely or not at all" {
   set_time_limit(120s)
   with_run(() => {
-    expect slot("--every 1 --crash-at 3").exit_code == 75
+    expect long_slot("--every 1 --crash-at 3").exit_code == 75
     check_all_or_nothing("abandon r 0", reads: ["status r"])
   })
 }
@@ -209,7 +171,7 @@ test "a save that the kill interrupts is never chosen" {
   with_run(() => {
     expect short_slot("--every 100 --save-time 5m").exit_code == 75
     expect read_file("r/attempts/1/restart-15") is some(text) and not text.ends_with("end")
-    expect slot().stderr.starts_with("longrun: running the model from the start")
+    expect long_slot().stderr.starts_with("longrun: running the model from the start")
   })
 }
 
@@ -221,7 +183,7 @@ test "a model that's still loading when time is up is just killed" {
 
 test "a warning from the scheduler brings the save forward" {
   with_run(() => {
-    wrapper = start_command(short)
+    wrapper = start_command(short_command)
     wait(3m + 30s)
     wrapper.signal(each(deadline.warnings))
     wrapper.signal(:term)
@@ -239,7 +201,7 @@ test "the model is asked by the signal that the operator chose" {
 
 test "changing the machine's date doesn't move the deadline" {
   with_run(() => {
-    wrapper = start_command(short)
+    wrapper = start_command(short_command)
     wait(1m)
     move_clock(each(-2h, 2h))
     expect wrapper.wait_for_exit(15m) == 75
@@ -253,13 +215,10 @@ test "a margin that doesn't fit in the slot is rejected" {
   })
 }
 
-// Leaves the run with saves at 10 and 20.
-fn save_twice() { expect slot("--crash-at 25").exit_code == 75 }
-
 test "a save that crashes the model on loading is abandoned for an older one" {
   with_run(() => {
     save_twice()
-    expect slot("--reject 20") == CommandResult {
+    expect long_slot("--reject 20") == CommandResult {
       stdout: """
         0\t10\tr/attempts/1/out-10
         10\t20\tr/attempts/4/out-20
@@ -290,7 +249,7 @@ test "a restart file that has changed or gone is never given to the model" {
     good = read_file(path) else panic("it was saved")
     damaged: Text? = each(none, good[..9], good.replace("end", "bad"))
     if damaged is some(text) { write_file(path, text) } else { remove_file(path) }
-    result = slot()
+    result = long_slot()
     expect result.exit_code == 0 and not result.stderr.contains("from save 1")
     expect standings() == "10 usable, 20 abandoned, 20 usable, 30 usable"
   })
@@ -299,7 +258,7 @@ test "a restart file that has changed or gone is never given to the model" {
 test "a model that can't load anything costs no saves" {
   with_run(() => {
     save_twice()
-    expect slot("--reject 0 --reject 10 --reject 20").exit_code == 75
+    expect long_slot("--reject 0 --reject 10 --reject 20").exit_code == 75
     expect standings() == "10 usable, 20 usable"
   })
 }
@@ -309,7 +268,7 @@ test "saves get another chance after a slot that went back to the start" {
     save_twice()
     expect short_slot(each("--reject 10 --reject 20", "--ignore-restart")).exit_code == 75
     expect standings() == "10 suspect, 20 suspect, 10 usable, 15 usable"
-    expect slot().stderr.starts_with("longrun: running the model from save 1, at time 20")
+    expect long_slot().stderr.starts_with("longrun: running the model from save 1, at time 20")
   })
 }
 
@@ -317,7 +276,7 @@ test "a bad first save is abandoned once a new one loads" {
   with_run(() => {
     expect short_slot("--every 100").exit_code == 75
     expect short_slot("--every 100 --reject 15").exit_code == 75
-    expect slot("--every 100").exit_code == 0
+    expect long_slot("--every 100").exit_code == 0
     expect standings() == "15 abandoned, 15 usable, 30 usable"
   })
 }
@@ -327,7 +286,7 @@ test "a slow crash on loading is forgotten if its slot loads nothing afterward" 
     save_twice()
     expect short_slot("--load-time 10m --reject 20").exit_code == 75
     expect standings() == "10 usable, 20 usable"
-    expect slot().stderr.starts_with("longrun: running the model from save 1")
+    expect long_slot().stderr.starts_with("longrun: running the model from save 1")
   })
 }
 
@@ -335,7 +294,7 @@ test "a save isn't blamed when time runs out, or the job is ended, while it load
   with_run(() => {
     save_twice()
     expect short_slot("--load-time 1h").exit_code == 75
-    wrapper = start_command("{short} --load-time 1m --reject 20")
+    wrapper = start_command("{short_command} --load-time 1m --reject 20")
     wait(1m + 500ms)
     wrapper.signal(:term)
     expect wrapper.wait_for_exit(1s) == 75
@@ -345,14 +304,14 @@ test "a save isn't blamed when time runs out, or the job is ended, while it load
 
 test "a model that crashes after saving is started again in the same slot, but not for ever" {
   with_run(() => {
-    expect slot("--crash-at 25").stderr.count("running the model") == 2
+    expect long_slot("--crash-at 25").stderr.count("running the model") == 2
   })
 }
 
 test "repeated slots without progress end the chain, with an explanation" {
   with_run(() => {
     save_twice()
-    expect slot("--crash-at 25").exit_code == 75
+    expect long_slot("--crash-at 25").exit_code == 75
     expect short_slot("--load-time 1h").exit_code == 75
     explanation = """
       longrun: gave up at time 20 of 30, after 3 slots without progress:
@@ -367,22 +326,22 @@ test "repeated slots without progress end the chain, with an explanation" {
     expect last.exit_code == 3 and last.stderr.ends_with(explanation)
     Exec.only_scripts = false
 
-    expect slot() == CommandResult { exit_code: 3, stderr: explanation }
+    expect long_slot() == CommandResult { exit_code: 3, stderr: explanation }
     expect run_command("resume r") == CommandResult {}
-    expect slot().exit_code == 0
+    expect long_slot().exit_code == 0
   })
 }
 
 test "a slot whose wrapper is killed is judged by what it saved" {
   with_run(() => {
     for time in [12m, 1m, 1m, 1m] {
-      wrapper = start_command(short)
+      wrapper = start_command(short_command)
       wait(time)
       expect wrapper.exit_code() is none
       kill()
     }
 
-    result = slot()
+    result = long_slot()
     expect result.exit_code == 3
     expect result.stderr.contains("slot 4, from time 10 to 10: the wrapper was killed")
   })
@@ -394,14 +353,14 @@ test "a model that can only ever begin at the start ends the chain, and loses no
     for code in [75, 75, 3] { expect short_slot("--ignore-restart").exit_code == code }
     expect run_command("resume r").exit_code == 0
     expect first_status_line() == "at time 15 of 30, and needs another slot"
-    expect slot().stdout.starts_with(first_segments.cut_text("20\t30").0)
+    expect long_slot().stdout.starts_with(first_segments.cut_text("20\t30").0)
   })
 }
 
 test "status shows the slots, and which saves descend from which" {
   with_run(() => {
     save_twice()
-    _ = start_command("{short} --reject 20")
+    _ = start_command("{short_command} --reject 20")
     wait(11m)
     expect run_command("status r").stdout == """
       at time 20 of 30, and needs another slot
@@ -433,24 +392,24 @@ test "the segments so far can be listed, and the exit code says that they aren't
 
 test "a history with a lost segment isn't listed, and can be computed again" {
   with_run(() => {
-    expect slot().exit_code == 0
+    expect long_slot().exit_code == 0
     remove_file("r/attempts/1/out-20")
     lost = refusal(
       "the output from time 10 to 20 is lost (r/attempts/1/out-20: no such file or folder). "
         + "Put it back, or have it computed again with `longrun abandon r 1`"
     )
-    expect run_command("segments r") == lost and slot() == lost
+    expect run_command("segments r") == lost and long_slot() == lost
 
     expect run_command("abandon r 3") == refusal("there's no save 3")
     expect run_command("abandon r 1") == CommandResult {}
-    expect slot().exit_code == 0
+    expect long_slot().exit_code == 0
     expect standings() == "10 usable, 20 abandoned, 30 abandoned, 20 usable, 30 usable"
   })
 }
 
 test "--verify notices a changed byte in a segment" {
   with_run(() => {
-    expect slot().exit_code == 0
+    expect long_slot().exit_code == 0
     expect run_command("segments r --verify").stdout == first_segments
     path = "r/attempts/1/out-10"
     write_file(path, (read_file(path) else panic("it was saved")).replace("5", "6"))
@@ -466,13 +425,13 @@ test "old restart files may be deleted, and output moved away for a while" {
     for name in ["restart-10", "out-20"] { remove_file("r/attempts/1/{name}") }
     expect short_slot("--every 100 --crash-at 29").stderr.contains("from save 1")
     write_file("r/attempts/1/out-20", output)
-    expect slot().exit_code == 0 and standings() == "10 usable, 20 usable, 30 usable"
+    expect long_slot().exit_code == 0 and standings() == "10 usable, 20 usable, 30 usable"
   })
 }
 
 test "a save whose file the model writes over is abandoned" {
   with_run(() => {
-    result = slot("--say 'saved 15 {each("restart-10 other", "other out-10")}'")
+    result = long_slot("--say 'saved 15 {each("restart-10 other", "other out-10")}'")
     expect result.exit_code == 75 and result.stderr.contains("used a file name twice")
     expect standings() == "10 abandoned"
   })
@@ -481,7 +440,7 @@ test "a save whose file the model writes over is abandoned" {
 test "writing over a save's file costs none of an earlier attempt's saves" {
   with_run(() => {
     save_twice()
-    result = slot("--every 2 --say 'saved 23 restart-23 out-22'")
+    result = long_slot("--every 2 --say 'saved 23 restart-23 out-22'")
     expect result.exit_code == 75 and result.stderr.contains("used a file name twice: out-22")
     expect standings() == "10 usable, 20 usable, 22 abandoned"
   })
@@ -492,7 +451,7 @@ test "a ledger that's restored from a backup doesn't lead to old files being wri
     backup = read_file("r/ledger.json") else panic("init wrote it")
     save_twice()
     write_file("r/ledger.json", backup)
-    expect slot().stdout == first_segments.replace("/1/", "/3/")
+    expect long_slot().stdout == first_segments.replace("/1/", "/3/")
   })
 }
 
@@ -500,7 +459,7 @@ test "a broken model costs no saves when time runs out before it has tried them 
   with_run(() => {
     save_twice()
     _ = short_slot("--load-time 10m --reject 0 --reject 10 --reject 20")
-    expect slot().exit_code == 0
+    expect long_slot().exit_code == 0
     expect standings() == "10 usable, 20 usable, 30 usable"
   })
 }
@@ -510,14 +469,14 @@ test "a slot that gets its saves back still stalls, however it ends" {
     save_twice()
     end = each("time", "cancel", "kill")
     for _ in 0..3 {
-      wrapper = start_command("{short} --reject 20 --defect hangs")
+      wrapper = start_command("{short_command} --reject 20 --defect hangs")
       wait(1m)
       expect run_command("status r").stdout.contains("restart-20  suspect: the model exited")
       if end == "cancel" { wrapper.signal(:term) } else if end == "kill" { kill() }
       wait(20m)
     }
 
-    result = slot()
+    result = long_slot()
     expect result.exit_code == 3 and result.stderr.contains("gave up at time 20 of 30")
     expect result.stderr.count("from time 20 to 20") == 3
     expect run_command("status r").stdout.count("in the history") == 2
@@ -527,7 +486,7 @@ test "a slot that gets its saves back still stalls, however it ends" {
 test "a slot that ends with an error is judged at once" {
   with_run(() => {
     save_twice()
-    expect slot("--reject 20 --defect removes-report").exit_code == 1
+    expect long_slot("--reject 20 --defect removes-report").exit_code == 1
     expect run_command("status r").stdout
       .contains("20    20  no progress  r/attempts/4.report: no such file or folder")
   })
@@ -543,7 +502,7 @@ test "a restart file that's missing in a slot that loads nothing is checked agai
 
     is_back = each(true, false)
     write_file(path, if is_back { good } else { good[..9] })
-    expect slot().stderr.contains("running the model from save 1") == is_back
+    expect long_slot().stderr.contains("running the model from save 1") == is_back
   })
 }
 
@@ -554,7 +513,7 @@ test "saves get another chance after going back to the start, whatever that slot
     // The model gets going from the start, saves, crashes, and is loading again when time is up.
     _ = short_slot("--reject 10 --reject 20 --every 5 --crash-at 7 --load-time 150s")
     expect standings() == "10 suspect, 20 suspect, 5 usable"
-    expect slot().exit_code == 0
+    expect long_slot().exit_code == 0
     expect standings() == "10 usable, 20 usable, 5 usable, 30 usable"
   })
 }
@@ -569,7 +528,7 @@ test "the suspects that a broken slot left in an earlier release's ledger are tr
       .replace(`"attempts": 2`, `"attempts": 2, "was_cold_start": false`)
     write_file("r/ledger.json", before + `"usable"` + rest)
     expect rest.contains("was_cold_start") and standings() == "10 usable, 20 suspect"
-    expect slot().exit_code == 0 and standings() == "10 usable, 20 usable, 30 usable"
+    expect long_slot().exit_code == 0 and standings() == "10 usable, 20 usable, 30 usable"
   })
 }
 
@@ -602,7 +561,7 @@ test "slow crashes on loading end the chain, and the operator is told which save
   with_run(() => {
     save_twice()
     quirks = "--load-time 10m --reject 20"
-    _ = start_command("{short} {quirks}")
+    _ = start_command("{short_command} {quirks}")
     wait(11m)
     kill()
     expect short_slot(quirks).exit_code == 75
@@ -612,7 +571,7 @@ test "slow crashes on loading end the chain, and the operator is told which save
     expect reasons.size == 3 and reasons.all(line => line.contains("failed was save 1, at time 20"))
 
     for command in ["abandon r 1", "resume r"] { expect run_command(command) == CommandResult {} }
-    expect slot(quirks).exit_code == 0
+    expect long_slot(quirks).exit_code == 0
   })
 }
 

@@ -3,39 +3,26 @@ import server/scenarios {
   CommandResult, check_all_or_nothing, check_concurrent, kill, power_loss, read_file, run_command,
   start_command, wait,
 }
-import ./fake_model
-import ./main
+import ./scenes { first_status_line, refusal, save_twice, with_run }
 
 with scenarios
 
-fn with_run(scene: fn()) {
-  scenarios.run(main.main, autostart: false, other_programs: fake_model.play, () => {
-    expect run_command("init r --until 30 --max-stalls 2").exit_code == 0
-    scene()
-  })
-}
+const plan: Literal = "--until 30 --max-stalls 2"
 
 // There's time for 35 steps, and the model saves after every tenth.
-fn command(options: Str, quirks: Str = "") -> Text {
+fn slot_command(options: Str, quirks: Str = "") -> Text {
   "run r --slot 36m30s --margin 1m {options} -- model {quirks}"
 }
 
-fn slot(options: Str, quirks: Str = "") -> CommandResult { run_command(command(options, quirks)) }
-
-fn first_status_line() -> Text { run_command("status r").stdout.cut('\n').0 }
-
-// Leaves the run with saves at 10 and 20.
-fn save_twice() { expect slot("", "--crash-at 25").exit_code == 75 }
-
-fn refusal(message: Str) -> CommandResult {
-  CommandResult { exit_code: 1, stderr: "longrun: {message}\n" }
+fn slot(options: Str, quirks: Str = "") -> CommandResult {
+  run_command(slot_command(options, quirks))
 }
 
 const broken: Literal = "--defect crashes"
 const too_early: Literal = "--until has to be later than the run's start"
 
 test "a finished run goes on from its last save to a later end, which later slots keep" {
-  with_run(() => {
+  with_run(plan, () => {
     first = slot(each("", "--keep 1"))
     expect first.exit_code == 0
     moved = slot("--until 68")
@@ -56,7 +43,7 @@ test "a finished run goes on from its last save to a later end, which later slot
 }
 
 test "an end that the history reaches finishes the run, with no model, and all of it is listed" {
-  with_run(() => {
+  with_run(plan, () => {
     save_twice()
     stalls = each(0, 2)
     for _ in 0..stalls { _ = slot("", broken) }
@@ -75,7 +62,7 @@ test "an end that the history reaches finishes the run, with no model, and all o
 }
 
 test "stalls from before a move still count, and a chain that has given up just records its end" {
-  with_run(() => {
+  with_run(plan, () => {
     save_twice()
     stalls = each(1, 2)
     for _ in 0..stalls { _ = slot("", broken) }
@@ -87,11 +74,11 @@ test "stalls from before a move still count, and a chain that has given up just 
 }
 
 test "a job script that gives the same end in every slot still gives up, until it's resumed" {
-  with_run(() => {
+  with_run(plan, () => {
     option = "--until {each(30, 33)}"
     (defect, is_killed) = each(("crashes", false), ("removes-report", false), ("hangs", true))
     for _ in 0..2 {
-      _ = start_command(command(option, "--defect {defect}"))
+      _ = start_command(slot_command(option, "--defect {defect}"))
       wait(1m)
       if is_killed { kill() }
     }
@@ -106,7 +93,7 @@ test "a job script that gives the same end in every slot still gives up, until i
 }
 
 test "a job script that gives a different end in every slot still gives up" {
-  with_run(() => {
+  with_run(plan, () => {
     for index, code in [75, 3, 3] {
       expect slot("--until {40 + index}", broken).exit_code == code
     }
@@ -117,7 +104,7 @@ test "a job script that gives a different end in every slot still gives up" {
 }
 
 test "a move leaves the suspects as they are" {
-  with_run(() => {
+  with_run(plan, () => {
     save_twice()
     _ = run_command("run r --slot 6m30s --margin 1m -- model --ignore-restart")
     expect first_status_line() == "at time 5 of 30, and needs another slot"
@@ -127,9 +114,9 @@ test "a move leaves the suspects as they are" {
 }
 
 test "the new end outlasts a slot that's killed before it saves" {
-  with_run(() => {
+  with_run(plan, () => {
     expect slot("").exit_code == 0
-    _ = start_command(command("--until 60", "--defect hangs"))
+    _ = start_command(slot_command("--until 60", "--defect hangs"))
     wait(1s)
     if each(true, false) { kill() } else { power_loss() }
     expect first_status_line() == "at time 30 of 60, and needs another slot"
@@ -138,9 +125,9 @@ test "the new end outlasts a slot that's killed before it saves" {
 }
 
 test "a killed slot is judged before the move, and gives back the saves that failed in it" {
-  with_run(() => {
+  with_run(plan, () => {
     save_twice()
-    _ = start_command(command("", "--reject 20 --defect hangs"))
+    _ = start_command(slot_command("", "--reject 20 --defect hangs"))
     wait(1m)
     kill()
     expect slot("--until 60", broken).exit_code == 3
@@ -150,10 +137,10 @@ test "a killed slot is judged before the move, and gives back the saves that fai
 }
 
 test "an end that isn't a whole number past the start changes nothing, even after a kill" {
-  with_run(() => {
+  with_run(plan, () => {
     was_killed = each(true, false)
     if was_killed {
-      _ = start_command(command(""))
+      _ = start_command(slot_command(""))
       wait(1m)
       kill()
     }
@@ -170,7 +157,7 @@ test "an end that isn't a whole number past the start changes nothing, even afte
 }
 
 test "the new end is compared with the run's own start" {
-  with_run(() => {
+  with_run(plan, () => {
     from = each(-5, 5)
     expect run_command("init q --from {from} --until 30").exit_code == 0
     line = "run q --slot 1h --margin 1m --until"
@@ -180,8 +167,8 @@ test "the new end is compared with the run's own start" {
 }
 
 test "the end isn't moved while a slot is running" {
-  with_run(() => {
-    wrapper = start_command(command(""))
+  with_run(plan, () => {
+    wrapper = start_command(slot_command(""))
     wait(1m)
     before = read_file("r/ledger.json")
     expect slot("--until 60") == refusal("another longrun is working on r")
@@ -192,17 +179,19 @@ test "the end isn't moved while a slot is running" {
 
 test "a move and another command at once don't undo each other" {
   set_time_limit(120s)
-  with_run(() => {
+  with_run(plan, () => {
     expect slot("", "--every 1 --crash-at 4").exit_code == 75
-    other = each("abandon r 2", "resume r", "segments r", command("--until 1"))
-    check_concurrent(command("--until 2"), other, reads: ["status r"], busy: ["another longrun"])
+    other = each("abandon r 2", "resume r", "segments r", slot_command("--until 1"))
+    check_concurrent(slot_command("--until 2"), other, reads: ["status r"], busy: [
+      "another longrun",
+    ])
   })
 }
 
 test "whatever fails, the end of a chain that has given up is moved completely or not at all" {
   set_time_limit(120s)
-  with_run(() => {
+  with_run(plan, () => {
     for code in [75, 75, 3] { expect slot("", "--every 1 --crash-at 3").exit_code == code }
-    check_all_or_nothing(command("--until 2"), reads: ["status r"])
+    check_all_or_nothing(slot_command("--until 2"), reads: ["status r"])
   })
 }

@@ -3,21 +3,11 @@ import file_details
 import io
 import sockets
 import system
-import server/scenarios {
-  main_host, read_file, run_command, set_disk_fault, start_command, wait, write_file,
-}
-import ./fake_model
+import server/scenarios { read_file, run_command, set_disk_fault, start_command, wait, write_file }
 import ./main
+import ./scenes { on_machine, with_tool }
 
 with scenarios
-
-fn with_tool(scene: fn()) {
-  scenarios.run(main.main, autostart: false, other_programs: fake_model.play, scene)
-}
-
-fn on_machine(action: fn() fails io.Error) {
-  main_host().run_function(() => action() catch e { panic("{e}") })
-}
 
 // Plays a scene in which x/attempts and y/attempts both lead to the folder far.
 fn with_shared_attempts(scene: fn()) {
@@ -32,13 +22,13 @@ fn with_shared_attempts(scene: fn()) {
   })
 }
 
-const working: Literal = "run x --slot 4m --margin 30s -- model"
-const hanging: Literal = "run y --slot 4m --margin 30s -- model --defect hangs"
+const working_command: Literal = "run x --slot 4m --margin 30s -- model"
+const hanging_command: Literal = "run y --slot 4m --margin 30s -- model --defect hangs"
 
 test "two runs whose slots start together in one attempts folder don't share an attempt" {
   with_shared_attempts(() => {
     set_disk_fault(:slow(100ms))
-    (x, y) = (start_command(working), start_command(hanging))
+    (x, y) = (start_command(working_command), start_command(hanging_command))
     expect x.wait_for_exit(4m) == 0 and y.wait_for_exit(4m) == 75
     expect y.stdout() == ""
   })
@@ -62,9 +52,9 @@ test "whatever is there, and whenever another slot starts, an attempt's files ar
     }
 
     set_disk_fault(:slow(100ms))
-    y = start_command(hanging)
+    y = start_command(hanging_command)
     wait(30ms * lag)
-    x = start_command(working)
+    x = start_command(working_command)
     expect x.wait_for_exit(4m) == 0 and y.wait_for_exit(4m) == 75
 
     next = leftovers.size + 1

@@ -4,38 +4,28 @@ import io
 import json
 import system
 import server/scenarios {
-  CommandResult, check_concurrent, kill, main_host, read_file, remove_file, run_command,
-  set_disk_fault, start_command, wait, write_file,
+  CommandResult, check_concurrent, kill, read_file, remove_file, run_command, set_disk_fault,
+  start_command, wait, write_file,
 }
-import ./fake_model
 import ./ledger { Ledger }
-import ./main
+import ./scenes { chmod, on_machine, refusal, save_rows, with_run }
 
 with scenarios
 
-fn with_run(scene: fn()) {
-  scenarios.run(main.main, autostart: false, other_programs: fake_model.play, () => {
-    expect run_command("init r --until 6").exit_code == 0
-    scene()
-  })
-}
+const plan: Literal = "--until 6"
 
 // The model saves every 62 s, so there's time for three saves.
-fn slot(options: Str = "") -> Text { "run r --slot 4m --margin 30s {options} -- model --every 1" }
+fn slot_command(options: Str = "") -> Text {
+  "run r --slot 4m --margin 30s {options} -- model --every 1"
+}
 
 // Plays a scene in which one attempt has saved at times 1 to 3, and another at 4 to 6.
 fn with_finished_run(scene: fn()) {
-  with_run(() => {
-    for code in [75, 0] { expect run_command(slot()).exit_code == code }
+  with_run(plan, () => {
+    for code in [75, 0] { expect run_command(slot_command()).exit_code == code }
     scene()
   })
 }
-
-fn on_machine(action: fn() fails io.Error) {
-  main_host().run_function(() => action() catch e { panic("{e}") })
-}
-
-fn chmod(path: Path, mode: Int) { on_machine(() => file_details.chmod(path, mode)) }
 
 // This and `remaining` suit a run whose attempts have made three saves each.
 fn restart_file(id: Int) -> Text { "r/attempts/{id / 3 + 1}/restart-{id + 1}" }
@@ -45,10 +35,7 @@ fn remaining() -> List<Int> {
 }
 
 fn shown_as_pruned() -> List<Int> {
-  rows = run_command("status r").stdout.cut_text("STANDING\n").1 else ""
-  rows.lines()
-    .filter(row => row.words().get(4) == "pruned")
-    .filter_map(row => row.cut(' ').0.to_int())
+  save_rows().filter(row => row.is_pruned()).map(row => row.id)
 }
 
 fn listed(result: CommandResult) -> List<Int> {
@@ -84,10 +71,10 @@ test "prune lists what it deletes, and status shows it" {
 }
 
 test "--keep and --every need whole numbers of at least 1, and --every needs --keep" {
-  with_run(() => {
+  with_run(plan, () => {
     options = each("", "--every 2", "--keep 0", "--keep -1", "--keep 1.5", "--keep 1 --every 0")
     expect run_command("prune r {options}").exit_code == 2
-    if options != "" { expect run_command(slot(options)).exit_code == 2 }
+    if options != "" { expect run_command(slot_command(options)).exit_code == 2 }
   })
 }
 
@@ -109,9 +96,9 @@ fn leave_side_branch() {
 }
 
 test "suspects and side branches are left alone" {
-  with_run(() => {
+  with_run(plan, () => {
     for quirks in ["", "--ignore-restart"] {
-      expect run_command("{slot()} {quirks}").exit_code == 75
+      expect run_command("{slot_command()} {quirks}").exit_code == 75
     }
 
     if each(true, false) { leave_side_branch() }
@@ -166,14 +153,13 @@ test "nothing is deleted if the ledger can't be written" {
 }
 
 test "prune is refused during a slot, and works once the chain has given up" {
-  with_run(() => {
-    wrapper = start_command(slot())
+  with_run(plan, () => {
+    wrapper = start_command(slot_command())
     wait(200s)
-    expect run_command("prune r --keep 1")
-      == CommandResult { exit_code: 1, stderr: "longrun: another longrun is working on r\n" }
+    expect run_command("prune r --keep 1") == refusal("another longrun is working on r")
     expect wrapper.wait_for_exit(1m) == 75
     for code in [75, 75, 3] {
-      expect run_command("{slot()} --defect hangs").exit_code == code
+      expect run_command("{slot_command()} --defect hangs").exit_code == code
     }
 
     expect prune("--keep 1") == [0, 1]
@@ -216,18 +202,18 @@ test "whatever fails, prune costs no kept file, and pruning again finishes the j
 
 test "prune can't get in the way of another command" {
   set_time_limit(120s)
-  with_run(() => {
-    expect run_command(slot()).exit_code == 75
+  with_run(plan, () => {
+    expect run_command(slot_command()).exit_code == 75
     other = each("abandon r 1", "prune r --keep 2", "segments r")
     check_concurrent("prune r --keep 1", other, reads: ["status r"], busy: ["another longrun"])
   })
 }
 
 test "a dry run prints the same list, and changes nothing, even after a killed slot" {
-  with_run(() => {
-    expect run_command(slot()).exit_code == 75
+  with_run(plan, () => {
+    expect run_command(slot_command()).exit_code == 75
     if each(true, false) {
-      _ = start_command("{slot()} --reject 3 --defect hangs")
+      _ = start_command("{slot_command()} --reject 3 --defect hangs")
       wait(1m)
       expect run_command("prune r --keep 1 --dry-run").stderr.contains("another longrun")
       kill()
@@ -239,7 +225,7 @@ test "a dry run prints the same list, and changes nothing, even after a killed s
     expect dry_run.stderr == "longrun: would prune 2 restart files, 18 bytes\n"
     expect read_file("r/ledger.json") == saved and remaining() == [0, 1, 2]
     expect run_command("prune r --keep 1").stdout == dry_run.stdout
-    expect run_command(slot()).stderr.starts_with("longrun: running the model from save 2,")
+    expect run_command(slot_command()).stderr.starts_with("longrun: running the model from save 2,")
   })
 }
 
@@ -249,7 +235,7 @@ test "backing up passes over pruned saves, and says why" {
     expect run_command("abandon r 5") == CommandResult {}
     remove_file(restart_file(4))
     expect run_command("abandon r 5") == CommandResult {}
-    result = run_command(slot())
+    result = run_command(slot_command())
     expect result.exit_code == 0 and result.stderr.lines()[..4].join("\n") == """
       longrun: passing over save 4: r/attempts/2/restart-5: no such file or folder
       longrun: passing over save 3: its restart file was pruned
@@ -270,24 +256,24 @@ test "abandoning back to a pruned save says where the next slot restarts" {
     if is_resized { write_file(restart_file(2), "cut") }
     expect run_command("abandon r {id}")
       == CommandResult { stderr: "longrun: the next slot restarts from {origin}\n" }
-    expect run_command(slot()).stderr.contains("running the model from {origin}")
+    expect run_command(slot_command()).stderr.contains("running the model from {origin}")
   })
 }
 
 test "the restart that abandon names may be on a side branch" {
-  with_run(() => {
-    for quirks in ["", "--ignore-restart"] { _ = run_command("{slot()} {quirks}") }
+  with_run(plan, () => {
+    for quirks in ["", "--ignore-restart"] { _ = run_command("{slot_command()} {quirks}") }
     leave_side_branch()
     expect prune("--keep 2") == [3]
     for id in [1, 5] { expect run_command("abandon r {id}") == CommandResult {} }
     expect run_command("abandon r 4").stderr.contains("restarts from save 0, at time 1")
-    expect run_command(slot()).stderr.contains("running the model from save 0, at time 1")
+    expect run_command(slot_command()).stderr.contains("running the model from save 0, at time 1")
   })
 }
 
 test "run --keep prunes at each save, including its last" {
-  with_run(() => {
-    expect run_command(slot("--keep 1")).stderr == """
+  with_run(plan, () => {
+    expect run_command(slot_command("--keep 1")).stderr == """
       longrun: running the model from the start, at time 0
       longrun: save 0 is at time 1
       longrun: save 1 is at time 2
@@ -298,24 +284,24 @@ test "run --keep prunes at each save, including its last" {
       longrun: at time 3 of 6, and needs another slot
 
       """
-    result = run_command(slot("--keep 1 --every 4"))
+    result = run_command(slot_command("--keep 1 --every 4"))
     expect result.exit_code == 0 and result.stdout.lines().size == 6
     expect remaining() == [2, 3, 5] and shown_as_pruned() == [0, 1, 4]
   })
 }
 
 test "a slot prunes nothing unless it's asked to, and records a save" {
-  with_run(() => {
-    expect run_command(slot("--keep 2")).exit_code == 75
-    expect run_command("{slot("--keep 1")} --crash-at 4").exit_code == 75
-    for options in ["", "--keep 1"] { expect run_command(slot(options)).exit_code == 0 }
+  with_run(plan, () => {
+    expect run_command(slot_command("--keep 2")).exit_code == 75
+    expect run_command("{slot_command("--keep 1")} --crash-at 4").exit_code == 75
+    for options in ["", "--keep 1"] { expect run_command(slot_command(options)).exit_code == 0 }
     expect shown_as_pruned() == [0] and prune("--keep 1") == [1, 3, 4]
   })
 }
 
 test "a save counts only once it's in the ledger on disk" {
-  with_run(() => {
-    wrapper = start_command(slot("--keep 1"))
+  with_run(plan, () => {
+    wrapper = start_command(slot_command("--keep 1"))
     wait(70s)
     chmod("r/ledger.json", 0o444)
     wait(each(130s, 150s))
@@ -329,10 +315,10 @@ test "a save counts only once it's in the ledger on disk" {
 }
 
 test "a file that can't be deleted is mentioned once in a slot, and changes nothing else" {
-  with_run(() => {
-    expect run_command(slot()).exit_code == 75
+  with_run(plan, () => {
+    expect run_command(slot_command()).exit_code == 75
     chmod("r/attempts/1", 0o555)
-    result = run_command(slot("--keep 1"))
+    result = run_command(slot_command("--keep 1"))
     expect result.exit_code == 0 and remaining() == [0, 1, 2, 5]
     for id in 0..2 {
       expect result.stderr.count("{restart_file(id)}: access is denied") == 1
@@ -346,8 +332,8 @@ test "a file that can't be deleted is mentioned once in a slot, and changes noth
 
 test "wherever a slot that prunes is cut off, the next restarts from its furthest save" {
   set_time_limit(120s)
-  with_run(() => {
-    expect run_command(slot()).exit_code == 75
+  with_run(plan, () => {
+    expect run_command(slot_command()).exit_code == 75
     _ = simulate(
       only: [:crash, :power_loss, :disk_full],
       () => run_command("run r --slot 3m --margin 30s --keep 1 -- model --every 1"),
@@ -356,7 +342,7 @@ test "wherever a slot that prunes is cut off, the next restarts from its furthes
     _ = prune("--keep 1")
     unwanted = List.filled_by(furthest, id => id).filter(id => id != 2)
     expect furthest >= 2 and shown_as_pruned() == unwanted and remaining().has(2)
-    expect run_command(slot()).stderr
+    expect run_command(slot_command()).stderr
       .starts_with("longrun: running the model from save {furthest},")
   })
 }
@@ -369,8 +355,8 @@ test "old files on a disk that hangs hold up no request, save or exit" (
   warned_at: Seconds?,
 ) {
   set_time_limit(120s)
-  with_run(() => {
-    expect run_command(slot()).exit_code == 75
+  with_run(plan, () => {
+    expect run_command(slot_command()).exit_code == 75
     began = Clock.monotonic()
     wrapper = start_command("run r --slot 3m --margin 30s --keep 1 -- model --every 4")
     end = min(warned_at else 150, 150) + 30
@@ -396,8 +382,8 @@ test "old files on a disk that hangs hold up no request, save or exit" (
 }
 
 test "saves that are read together are each pruned for, even if the last is slow to seal" {
-  with_run(() => {
-    wrapper = start_command(slot("--keep 1"))
+  with_run(plan, () => {
+    wrapper = start_command(slot_command("--keep 1"))
     wait(1s)
     chmod("r/attempts/1.report", 0o200)
     wait(190s)
@@ -411,8 +397,8 @@ test "saves that are read together are each pruned for, even if the last is slow
 }
 
 test "a long pruning doesn't use up the time for trouble to clear" {
-  with_run(() => {
-    expect run_command(slot()).exit_code == 75
+  with_run(plan, () => {
+    expect run_command(slot_command()).exit_code == 75
     wrapper = start_command("run r --slot 1h --margin 1m --keep 1 -- model")
     wait(1s)
     set_disk_fault(:stalled("r/attempts/1"))

@@ -1,32 +1,30 @@
 // Suspects that outlast their slot, through the real main on a simulated machine.
 import server/scenarios { CommandResult, kill, remove_file, run_command, start_command, wait }
-import ./fake_model
-import ./main
+import ./scenes { save_rows, with_run }
 
 with scenarios
 
 // The model saves after each step, which takes 62 s. There's time for some failures to load too.
-fn command(steps: Int, quirks: Str) -> Text {
+fn slot_command(steps: Int, quirks: Str) -> Text {
   "run r --slot {62s * steps + 50s} --margin 10s -- model --every 1 {quirks}"
 }
 
-fn slot(steps: Int, quirks: Str = "") -> CommandResult { run_command(command(steps, quirks)) }
+fn slot(steps: Int, quirks: Str = "") -> CommandResult { run_command(slot_command(steps, quirks)) }
 
 // Plays a scene in which the saves at 1, 2 and 3 have crashed the model, and a new branch is at 2.
 fn with_suspects(scene: fn()) {
-  scenarios.run(main.main, autostart: false, other_programs: fake_model.play, () => {
-    expect run_command("init r --until 100 --max-stalls 100").exit_code == 0
+  with_run("--until 100 --max-stalls 100", () => {
     expect slot(3).exit_code == 75 and slot(2, "--reject 1 --reject 2 --reject 3").exit_code == 75
-    expect standings() == at_first
+    expect shown_fates() == at_first
     scene()
   })
 }
 
 const at_first: Literal = "suspect suspect suspect usable usable"
 
-fn standings() -> Text {
-  rows = run_command("status r").stdout.cut_text("STANDING\n").1 else panic("there are saves")
-  rows.lines().map(row => row.words().get(5)?.strip_suffix(":") else "usable").join(" ")
+// What `status` calls each save, as in "suspect usable".
+fn shown_fates() -> Text {
+  save_rows().map(row => if row.is_usable() { "usable" } else { row.standing.cut(':').0 }).join(" ")
 }
 
 // Where the model was run from, as in "save 2" or "the start".
@@ -39,8 +37,10 @@ fn origins(messages: Str) -> List<Text> {
 test "neither resume nor a model that loads nothing brings back a branch that crashed" {
   with_suspects(() => {
     listed = run_command("segments r")
-    _ = run_command(each("resume r", command(0, "--defect crashes"), command(0, "--defect hangs")))
-    expect standings() == at_first and run_command("segments r") == listed
+    _ = run_command(
+      each("resume r", slot_command(0, "--defect crashes"), slot_command(0, "--defect hangs"))
+    )
+    expect shown_fates() == at_first and run_command("segments r") == listed
   })
 }
 
@@ -48,17 +48,17 @@ test "loading the new branch abandons every suspect, and not just the one that w
   with_suspects(() => {
     result = slot(0, "--reject 3")
     expect origins(result.stderr) == ["save 2", "save 4"]
-    expect standings() == "abandoned abandoned abandoned usable usable"
+    expect shown_fates() == "abandoned abandoned abandoned usable usable"
     expect result.stderr.contains("abandoned 3 saves")
   })
 }
 
 test "a suspect that fails again is named in the explanation, even of a killed slot" {
   with_suspects(() => {
-    _ = start_command(command(0, "--defect quits --load-time 30s"))
+    _ = start_command(slot_command(0, "--defect quits --load-time 30s"))
     wait(35s)
     if each(true, false) { kill() } else { wait(1m) }
-    expect run_command("resume r").exit_code == 0 and standings() == at_first
+    expect run_command("resume r").exit_code == 0 and shown_fates() == at_first
     expect run_command("status r").stdout
       .contains("the furthest save that failed was save 2, at time 3: the model exited with code 0")
   })
@@ -68,7 +68,7 @@ test "a suspect is retried once the usable saves that were as far on have failed
   with_suspects(() => {
     remove_file("r/attempts/5/restart-2")
     expect origins(slot(0, "--reject 3").stderr) == ["save 2", "save 1"]
-    expect standings() == "usable usable abandoned usable abandoned"
+    expect shown_fates() == "usable usable abandoned usable abandoned"
   })
 }
 
@@ -158,7 +158,7 @@ test "any slots try, list and abandon the same saves as the plain rules do" (slo
       }
 
       steps = drawn.steps else 0
-      wrapper = start_command(command(steps, quirks))
+      wrapper = start_command(slot_command(steps, quirks))
       wait(62s * steps + 35s)
       if drawn.is_killed {
         kill()
@@ -168,7 +168,7 @@ test "any slots try, list and abandon the same saves as the plain rules do" (slo
       }
 
       expect origins(wrapper.stderr()) == plain.play(drawn)
-      expect standings() == plain.saves.map(save => save.fate.name).join(" ")
+      expect shown_fates() == plain.saves.map(save => save.fate.name).join(" ")
       expect run_command("segments r").stdout.lines().size
         == plain.time_at(plain.furthest(:usable, []))
     }

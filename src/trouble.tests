@@ -1,22 +1,11 @@
 // Slots in which the report can't be read, or the ledger can't be written, for a while.
-import file_details
 import io
-import server/scenarios { main_host, read_file, run_command, start_command, wait }
-import ./fake_model
-import ./main
+import server/scenarios { read_file, run_command, start_command, wait }
+import ./scenes { chmod, on_machine, with_run }
 
 with scenarios
 
-fn with_run(scene: fn()) {
-  scenarios.run(main.main, autostart: false, other_programs: fake_model.play, () => {
-    expect run_command("init r --until 8").exit_code == 0
-    scene()
-  })
-}
-
-fn on_machine(action: fn() fails io.Error) {
-  main_host().run_function(() => action() catch e { panic("{e}") })
-}
+const plan: Literal = "--until 8"
 
 table File | complaint: Str {
   report   | "longrun: can't read the report, and will keep trying: r/attempts/1.report: access is denied\n"
@@ -25,14 +14,14 @@ table File | complaint: Str {
 
 // The model can still append to the report, and `segments` can still read the ledger.
 fn set_trouble(file: File, is_on: Bool) {
-  on_machine(() => match file {
-    :report => file_details.chmod("r/attempts/1.report", if is_on { 0o200 } else { 0o644 })
-    :ledger => file_details.chmod("r/ledger.json", if is_on { 0o444 } else { 0o644 })
-  })
+  match file {
+    :report => chmod("r/attempts/1.report", if is_on { 0o200 } else { 0o644 })
+    :ledger => chmod("r/ledger.json", if is_on { 0o444 } else { 0o644 })
+  }
 }
 
 // The model saves unasked after 122 s. It's asked to save after 190 s, and ends 2 s later.
-fn slot(margin: Duration) -> Text {
+fn slot_command(margin: Duration) -> Text {
   "run r --slot {190s + margin} --margin {margin} -- model --every 2"
 }
 
@@ -61,13 +50,13 @@ test "trouble never costs the model its save, and once it clears, it costs nothi
   is_margin_short: Bool,
 ) {
   set_time_limit(120s)
-  with_run(() => {
+  with_run(plan, () => {
     // The last save is sealed once the report can be read, unless the wrapper has given up by then.
     readable_at = max(report?.end() else 0, model_end)
     work_end = if readable_at <= model_end + 30 { readable_at } else { model_end }
     (margin, last_second) = if is_margin_short { (20s, 210) } else { (2m, work_end + 30) }
     began = Clock.monotonic()
-    wrapper = start_command(slot(margin))
+    wrapper = start_command(slot_command(margin))
     for second in 60..=last_second {
       wait(began + 1s * second - Clock.monotonic())
       set_trouble(:report, report?.covers(second) else false)
@@ -94,7 +83,7 @@ test "trouble never costs the model its save, and once it clears, it costs nothi
 }
 
 test "each spell gets one complaint, and its saves are recorded as soon as it clears" {
-  with_run(() => {
+  with_run(plan, () => {
     file = each(File.all)
     wrapper = start_command("run r --slot 1h --margin 1m -- model --every 1")
     wait(1s)
@@ -113,7 +102,7 @@ test "each spell gets one complaint, and its saves are recorded as soon as it cl
 }
 
 test "a signal shortens the wait for trouble to clear, even once the model has ended" {
-  with_run(() => {
+  with_run(plan, () => {
     wrapper = start_command("run r --slot 1h --margin 10s -- model --crash-at 2")
     wait(1s)
     set_trouble(each(File.all), true)
@@ -126,17 +115,17 @@ test "a signal shortens the wait for trouble to clear, even once the model has e
 }
 
 test "trouble before the model starts ends the slot at once" {
-  with_run(() => {
+  with_run(plan, () => {
     set_trouble(:ledger, true)
-    wrapper = start_command(slot(1m))
+    wrapper = start_command(slot_command(1m))
     expect wrapper.wait_for_exit(1s) == 1
     expect wrapper.stderr() == "longrun: r/ledger.json: access is denied\n"
   })
 }
 
 test "trouble between two attempts doesn't change what the slot does" {
-  with_run(() => {
-    expect run_command(slot(1m)).exit_code == 75
+  with_run(plan, () => {
+    expect run_command(slot_command(1m)).exit_code == 75
 
     // The model fails to load after 10 s, loads after 20 s, saves after 82 s, and crashes after 142
     // s.
@@ -163,8 +152,8 @@ test "trouble between two attempts doesn't change what the slot does" {
 }
 
 test "the model isn't started again if the trouble took the rest of the time" {
-  with_run(() => {
-    wrapper = start_command("{slot(1m)} --crash-at 3")
+  with_run(plan, () => {
+    wrapper = start_command("{slot_command(1m)} --crash-at 3")
     wait(180s)
     set_trouble(:ledger, true)
     wait(15s)
@@ -174,8 +163,8 @@ test "the model isn't started again if the trouble took the rest of the time" {
 }
 
 test "a report that breaks the rules stops the model, even while the ledger can't be written" {
-  with_run(() => {
-    wrapper = start_command("{slot(1m)} --say 'saved 3 restart-2 other'")
+  with_run(plan, () => {
+    wrapper = start_command("{slot_command(1m)} --say 'saved 3 restart-2 other'")
     wait(1s)
     set_trouble(:ledger, true)
     wait(130s)
@@ -186,8 +175,8 @@ test "a report that breaks the rules stops the model, even while the ledger can'
 }
 
 test "a model is asked to save even if a folder has taken its report's place" {
-  with_run(() => {
-    wrapper = start_command(slot(1m))
+  with_run(plan, () => {
+    wrapper = start_command(slot_command(1m))
     report: Path = "r/attempts/1.report"
     wait(189s)
     on_machine(() => {
