@@ -43,6 +43,14 @@ pub fn short_slot(quirks: Str = "") -> CommandResult {
   result
 }
 
+// The list after one slot has taken a run from time 0 to 30.
+pub const first_segments: Literal = """
+  0\t10\tr/attempts/1/out-10
+  10\t20\tr/attempts/1/out-20
+  20\t30\tr/attempts/1/out-30
+
+  """
+
 // Leaves the run with saves at 10 and 20.
 pub fn save_twice() { expect long_slot("--crash-at 25").exit_code == 75 }
 

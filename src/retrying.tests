@@ -1,8 +1,54 @@
 // Suspects that outlast their slot, through the real main on a simulated machine.
-import server/scenarios { CommandResult, kill, remove_file, run_command, start_command, wait }
-import ./scenes { save_rows, with_run }
+import server/scenarios {
+  CommandResult, kill, read_file, remove_file, run_command, start_command, wait, write_file,
+}
+import ./scenes { long_slot, save_rows, save_twice, short_slot, standings, with_run }
 
 with scenarios
+
+test "saves get another chance after a slot that went back to the start" {
+  with_run(() => {
+    save_twice()
+    expect short_slot(each("--reject 10 --reject 20", "--ignore-restart")).exit_code == 75
+    expect standings() == "10 suspect, 20 suspect, 10 usable, 15 usable"
+    expect long_slot().stderr.starts_with("longrun: running the model from save 1, at time 20")
+  })
+}
+
+test "saves get another chance after going back to the start, whatever that slot tried last" {
+  with_run(() => {
+    save_twice()
+
+    // The model gets going from the start, saves, crashes, and is loading again when time is up.
+    _ = short_slot("--reject 10 --reject 20 --every 5 --crash-at 7 --load-time 150s")
+    expect standings() == "10 suspect, 20 suspect, 5 usable"
+    expect long_slot().exit_code == 0
+    expect standings() == "10 usable, 20 usable, 5 usable, 30 usable"
+  })
+}
+
+test "a broken slot doesn't clear a suspect that a new branch from the start has caught up with" {
+  with_run(() => {
+    expect short_slot("--every 100").exit_code == 75
+    expect short_slot("--every 100 --reject 15").exit_code == 75
+    expect short_slot("--reject 15 --defect hangs").exit_code == 75
+    expect standings() == "15 suspect, 15 usable"
+  })
+}
+
+test "the suspects that a broken slot left in an earlier release's ledger are tried again" {
+  with_run(() => {
+    save_twice()
+    saved = read_file("r/ledger.json") else panic("init wrote it")
+    (before, after) = saved.cut_text(`"usable"`)
+    rest = (after else panic("there are two saves"))
+      .replace(`"usable"`, `{"suspect": "it crashed"}`)
+      .replace(`"attempts": 2`, `"attempts": 2, "was_cold_start": false`)
+    write_file("r/ledger.json", before + `"usable"` + rest)
+    expect rest.contains("was_cold_start") and standings() == "10 usable, 20 suspect"
+    expect long_slot().exit_code == 0 and standings() == "10 usable, 20 usable, 30 usable"
+  })
+}
 
 // The model saves after each step, which takes 62 s. There's time for some failures to load too.
 fn slot_command(steps: Int, quirks: Str) -> Text {
