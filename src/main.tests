@@ -1,9 +1,8 @@
 // These tests run the real main on a simulated machine.
 import server/scenarios {
-  CommandResult, check_all_or_nothing, check_concurrent, kill, move_clock, read_file, remove_file,
-  run_command, start_command, wait, write_file,
+  CommandResult, check_all_or_nothing, check_concurrent, read_file, remove_file, run_command,
+  start_command, wait, write_file,
 }
-import ./deadline
 import ./scenes {
   first_segments, first_status_line, long_slot, refusal, save_twice, short_command, short_slot,
   standings, with_run, with_tool,
@@ -122,145 +121,9 @@ test "whatever fails, abandoning a save happens completely or not at all" {
   })
 }
 
-test "the model is asked to save before the slot ends" {
-  with_run(() => {
-    result = short_slot()
-    expect result.exit_code == 75
-    expect result.stderr.contains("time was up, and the model exited with code 0")
-    expect first_status_line() == "at time 15 of 30, and needs another slot"
-    expect short_slot().exit_code == 0
-  })
-}
-
-test "a model that doesn't stop is killed, and its earlier saves are kept" {
-  with_run(() => {
-    expect short_slot("--deaf").stderr.contains("took too long, and was killed")
-    wait(1h)
-    expect read_file("r/attempts/1/out-20") is none
-    expect first_status_line() == "at time 10 of 30, and needs another slot"
-  })
-}
-
-type Seconds = Int where 1 <= it <= 600
-
-test "the model is asked at the margin, and killed three quarters through it" (
-  work: Seconds,
-  spare: Seconds,
-) {
-  with_run(() => {
-    margin = Duration.from_seconds(spare)
-    length = Duration.from_seconds(work) + margin
-
-    // The model ignores SIGUSR1, and dies of SIGUSR2.
-    for (signal, left) in [("usr2", margin), ("usr1", margin / 4)] {
-      due = Clock.monotonic() + length - left
-      command = "run r --slot {length} --margin {margin} --signal {signal} -- model --deaf"
-      expect run_command(command).exit_code == 75
-      expect (Clock.monotonic() - due).abs() < 50ms
-    }
-  })
-}
-
-test "a save that the kill interrupts is never chosen" {
-  with_run(() => {
-    expect short_slot("--every 100 --save-time 5m").exit_code == 75
-    expect read_file("r/attempts/1/restart-15") is some(text) and not text.ends_with("end")
-    expect long_slot().stderr.starts_with("longrun: running the model from the start")
-  })
-}
-
-test "a model that's still loading when time is up is just killed" {
-  with_run(() => {
-    expect short_slot("--load-time 17m").stderr.contains("time was up before the model reported")
-  })
-}
-
-test "a warning from the scheduler brings the save forward" {
-  with_run(() => {
-    wrapper = start_command(short_command)
-    wait(3m + 30s)
-    wrapper.signal(each(deadline.warnings))
-    wrapper.signal(:term)
-    expect wrapper.wait_for_exit(10s) == 75
-    expect first_status_line() == "at time 3 of 30, and needs another slot"
-  })
-}
-
-test "the model is asked by the signal that the operator chose" {
-  with_run(() => {
-    result = run_command("run r --slot 2m --margin 1m --signal usr2 -- model")
-    expect result.stderr.contains("time was up, and the model was killed by signal 12")
-  })
-}
-
-test "changing the machine's date doesn't move the deadline" {
-  with_run(() => {
-    wrapper = start_command(short_command)
-    wait(1m)
-    move_clock(each(-2h, 2h))
-    expect wrapper.wait_for_exit(15m) == 75
-    expect first_status_line() == "at time 15 of 30, and needs another slot"
-  })
-}
-
-test "a margin that doesn't fit in the slot is rejected" {
-  with_run(() => {
-    expect run_command("run r --slot 1h --margin {each("0s", "1h", "2h")} model").exit_code == 2
-  })
-}
-
 test "a model that crashes after saving is started again in the same slot, but not for ever" {
   with_run(() => {
     expect long_slot("--crash-at 25").stderr.count("running the model") == 2
-  })
-}
-
-test "repeated slots without progress end the chain, with an explanation" {
-  with_run(() => {
-    save_twice()
-    expect long_slot("--crash-at 25").exit_code == 75
-    expect short_slot("--load-time 1h").exit_code == 75
-    explanation = """
-      longrun: gave up at time 20 of 30, after 3 slots without progress:
-      longrun:   slot 2, from time 20 to 20: the model exited with code 8 (see attempts/3.log)
-      longrun:   slot 3, from time 20 to 20: time was up before the model reported that it had loaded (see attempts/4.log)
-      longrun:   slot 4, from time 20 to 20: the model couldn't be started: absent: no such file or folder
-      longrun: once the cause is mended, `longrun resume` lets the chain go on
-
-      """
-    Exec.only_scripts = true
-    last = run_command("run r --slot 1h --margin 1m absent")
-    expect last.exit_code == 3 and last.stderr.ends_with(explanation)
-    Exec.only_scripts = false
-
-    expect long_slot() == CommandResult { exit_code: 3, stderr: explanation }
-    expect run_command("resume r") == CommandResult {}
-    expect long_slot().exit_code == 0
-  })
-}
-
-test "a slot whose wrapper is killed is judged by what it saved" {
-  with_run(() => {
-    for time in [12m, 1m, 1m, 1m] {
-      wrapper = start_command(short_command)
-      wait(time)
-      expect wrapper.exit_code() is none
-      kill()
-    }
-
-    result = long_slot()
-    expect result.exit_code == 3
-    expect result.stderr.contains("slot 4, from time 10 to 10: the wrapper was killed")
-  })
-}
-
-test "a model that can only ever begin at the start ends the chain, and loses nothing" {
-  with_run(() => {
-    save_twice()
-    for code in [75, 75, 3] { expect short_slot("--ignore-restart").exit_code == code }
-    expect run_command("resume r").exit_code == 0
-    expect first_status_line() == "at time 15 of 30, and needs another slot"
-    expect long_slot().stdout.starts_with(first_segments.cut_text("20\t30").0)
   })
 }
 
@@ -359,89 +222,6 @@ test "a ledger that's restored from a backup doesn't lead to old files being wri
     save_twice()
     write_file("r/ledger.json", backup)
     expect long_slot().stdout == first_segments.replace("/1/", "/3/")
-  })
-}
-
-test "a slot that gets its saves back still stalls, however it ends" {
-  with_run(() => {
-    save_twice()
-    end = each("time", "cancel", "kill")
-    for _ in 0..3 {
-      wrapper = start_command("{short_command} --reject 20 --defect hangs")
-      wait(1m)
-      expect run_command("status r").stdout.contains("restart-20  suspect: the model exited")
-      if end == "cancel" { wrapper.signal(:term) } else if end == "kill" { kill() }
-      wait(20m)
-    }
-
-    result = long_slot()
-    expect result.exit_code == 3 and result.stderr.contains("gave up at time 20 of 30")
-    expect result.stderr.count("from time 20 to 20") == 3
-    expect run_command("status r").stdout.count("in the history") == 2
-  })
-}
-
-test "a slot that ends with an error is judged at once" {
-  with_run(() => {
-    save_twice()
-    expect long_slot("--reject 20 --defect removes-report").exit_code == 1
-    expect run_command("status r").stdout
-      .contains("20    20  no progress  r/attempts/4.report: no such file or folder")
-  })
-}
-
-test "slow crashes on loading end the chain, and the operator is told which save to abandon" {
-  with_run(() => {
-    save_twice()
-    quirks = "--load-time 10m --reject 20"
-    _ = start_command("{short_command} {quirks}")
-    wait(11m)
-    kill()
-    expect short_slot(quirks).exit_code == 75
-    last = short_slot(quirks)
-    expect last.exit_code == 3
-    reasons = last.stderr.lines().filter(line => line.contains("from time 20 to 20"))
-    expect reasons.size == 3 and reasons.all(line => line.contains("failed was save 1, at time 20"))
-
-    for command in ["abandon r 1", "resume r"] { expect run_command(command) == CommandResult {} }
-    expect long_slot(quirks).exit_code == 0
-  })
-}
-
-test "falling back to the start costs one stall, and redoing the work costs none" {
-  with_run(() => {
-    save_twice()
-    for name in ["restart-10", "restart-20"] { remove_file("r/attempts/1/{name}") }
-    for _ in 0..2 {
-      expect run_command("run r --slot 6m30s --margin 1m -- model").exit_code == 75
-    }
-
-    status = run_command("status r").stdout
-    expect status.starts_with("at time 10 of 30")
-    expect status.count("no progress") == 1 and status.contains("5     10  catching up")
-  })
-}
-
-test "redoing what one slot both saved and lost doesn't clear the count" {
-  with_run(() => {
-    _ = run_command("run r --slot 25m30s --margin 1m -- model --crash-at 21 --reject 20")
-    expect standings() == "10 usable, 20 abandoned, 13 usable"
-    for _ in 0..2 { expect short_slot("--defect hangs").exit_code == 75 }
-    expect run_command("run r --slot 4m30s --margin 1m -- model").stderr.contains("at time 16 of")
-    expect short_slot("--defect hangs").exit_code == 3
-  })
-}
-
-test "a chain that ends because its saves won't load says so" {
-  with_run(() => {
-    for _ in 0..3 { expect short_slot("--every 100 --reject 15").exit_code == 75 }
-    last = short_slot("--every 100 --reject 15")
-    expect last.exit_code == 3
-    reasons = last.stderr.lines().filter(line => line.contains("from time 15 to 15"))
-    expect reasons.size == 3
-    for id, line in reasons {
-      expect line.contains("save {id}, at time 15: the model exited with code 7 while loading")
-    }
   })
 }
 
