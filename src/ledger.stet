@@ -99,7 +99,7 @@ pub fn Ledger.end_slot(edit self, ending: Str) -> Text {
 pub fn Ledger.explain(self, ending: Str) -> Text {
   id = @saves.furthest_failure() else return ending
   save = @saves.all[id]
-  :failed(reason) | :failed_again(reason) = save.standing else panic("it has failed")
+  reason = save.suspicion() else panic("it has failed")
   "{ending}; the furthest save that failed was save {id}, at time {save.to}: {reason}"
 }
 

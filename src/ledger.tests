@@ -1,5 +1,5 @@
 import system { FakeDisk }
-import ./saves { Files, Standing }
+import ./saves { Files, Standing, demote_branch }
 import ./seals { Seal }
 
 with Fs, Disk, FileInfo, FileControl = FakeDisk.new()
@@ -15,7 +15,7 @@ test "a ledger reads back as it was written" (
   if from < to {
     file = Seal { name: "attempts/1/file", size: Int.max_value(), checksum: "0123" }
     id = written.saves.add(none, to, Files { restart: file, output: file })
-    written.saves.demote(id, standing)
+    demote_branch(edit written.saves, id, standing)
   }
 
   create("r", written)

@@ -322,7 +322,7 @@ fn abandon(home: Home, id: SaveId) {
 
   var run = ledger.open(home)
   if id >= run.ledger.saves.all.size { fail Refused { message: "there's no save {id}" } }
-  run.ledger.saves.demote(id, :abandoned("the operator abandoned save {id}"))
+  run.ledger.saves.abandon(id, "the operator abandoned save {id}")
   run.commit()
 
   left = run.ledger.saves

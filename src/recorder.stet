@@ -184,18 +184,14 @@ fn Recorder.judge_suspects(edit self, edit run: Run, loaded: SaveId) {
       and ledger.carries_on(old run.ledger, saved.ledger)
   }
 
-  if count_suspects(run.ledger.saves) == 0 { return }
+  if run.ledger.saves.count_suspects() == 0 { return }
   run.ledger.saves.acquit(loaded)
-  count = count_suspects(run.ledger.saves)
+  count = run.ledger.saves.count_suspects()
   run.ledger.saves.abandon_suspects()
   @backlog.try_commit(edit run)
   if count > 0 {
     @backlog.announce("abandoned {count.with_noun("save", "saves")} that couldn't be loaded")
   }
-}
-
-fn count_suspects(saves: Saves) -> Int {
-  saves.all.count(save => save.standing is :doubted(_) | :suspect(_))
 }
 
 // A save whose file has been written over has lost its restart state or its output. That may have
@@ -212,7 +208,7 @@ fn Recorder.abandon_overwritten(edit self, edit run: Run, files: [Text]) {
     save => names.has(save.files.restart.name) or names.has(save.files.output.name)
   )
   id = @first_save + (first else return)
-  run.ledger.saves.demote(id, :abandoned("the model wrote over a file of save {id}"))
+  run.ledger.saves.abandon(id, "the model wrote over a file of save {id}")
   @backlog.try_commit(edit run)
 }
 

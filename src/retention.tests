@@ -1,4 +1,4 @@
-import ./saves { Files, Standing }
+import ./saves { Files, Standing, demote_branch }
 import ./seals { Name, Seal }
 
 fn Saves.add_in(edit self, attempt: Int, parent: SaveId?, time: Time) -> SaveId {
@@ -58,7 +58,7 @@ type Growth =
   | restart(back: Small)
   | demote(back: Small, Standing)
 
-test "any family of saves is pruned as the ticket words it" (
+test "any family of saves is pruned as a plain version of the three rules says" (
   growth: List<(Small, Growth)>,
   start: i8,
   keep: Small,
@@ -79,7 +79,7 @@ test "any family of saves is pruned as the ticket words it" (
     }
 
     if event is :demote(back, standing) and back <= saves.all.size {
-      saves.demote(saves.all.size - back, standing)
+      demote_branch(edit saves, saves.all.size - back, standing)
     }
 
     attempt += 1

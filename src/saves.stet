@@ -1,5 +1,7 @@
 // The family tree of a run's saves: which descends from which, which to restart from, and which of
 // them make up the simulated history. It touches no file or process.
+part suspects
+
 import json { Json }
 import ./seals { Seal }
 
@@ -8,24 +10,6 @@ pub type Time = Int
 
 // A save's position in `Saves.all`.
 pub type SaveId = Size
-
-// Only a usable save is listed. The texts say what went wrong. Between slots, every save is usable,
-// suspect or abandoned.
-pub type Standing =
-  | usable
-  | failed(Text)        // It failed in the open slot, and the model hasn't loaded anything since.
-  | doubted(Text)       // It failed in the open slot, and the model then got going from the start.
-  | suspect(Text)       // It was still doubted when its slot ended.
-  | failed_again(Text)  // It's a suspect that failed its retry, and nothing has loaded since.
-  | abandoned(Text)
-
-table severity(standing: Standing) -> Int {
-  :usable                         => 0
-  :failed(_)                      => 1
-  :doubted(_)                     => 2
-  :suspect(_) or :failed_again(_) => 3
-  :abandoned(_)                   => 4
-}
 
 // A save holds the model's state at `to`, and its output since `from`. One with no parent descends
 // from the start of the simulation.
@@ -38,8 +22,6 @@ pub data Save {
   // This is set before the restart file is deleted, so after a kill, that may still be there.
   is_pruned: Bool = false,
 }
-
-pub fn Save.has_just_failed(self) -> Bool { @standing is :failed(_) | :failed_again(_) }
 
 pub data Files { restart: Seal, output: Seal }
 
@@ -63,15 +45,6 @@ pub spec fn carries_on(before: Saves, now: Saves) -> Bool {
   now.start == before.start and now.all.size >= before.all.size and every id, was in before.all {
     now.all[id] == Save { ..was, standing: now.all[id].standing, is_pruned: now.all[id].is_pruned }
       and if was.standing is :abandoned(_) { now.all[id].standing is :abandoned(_) }
-  }
-}
-
-// No suspect has become usable, or will when the slot ends.
-pub spec fn keeps_suspects(before: Saves, now: Saves) -> Bool {
-  now.all.size >= before.all.size and every id, was in before.all {
-    if was.standing is :suspect(_) | :failed_again(_) {
-      now.all[id].standing is :suspect(_) | :failed_again(_) | :abandoned(_)
-    }
   }
 }
 
@@ -126,13 +99,13 @@ proof fn descendants_are_further(saves: Saves, root: Int, id: Int) {
   if saves.all[id].parent is some(parent) { descendants_are_further(saves, root, parent) }
 }
 
-// Gives `standing` to a save and to all that descend from it, unless theirs is as bad already.
-pub fn Saves.demote(edit self, root: SaveId, standing: Standing) {
+// Abandons a save and all that descend from it. One that's abandoned already keeps its reason.
+pub fn Saves.abandon(edit self, root: SaveId, reason: Str) {
   require root < @all.size
   claim @all.size == old @all.size
   claim every id, was in old @all {
-    if is_in_branch(old @all, root, id) and severity(was.standing) < severity(standing) {
-      @all[id].standing == standing
+    if is_in_branch(old @all, root, id) and was.standing is not :abandoned(_) {
+      @all[id].standing == :abandoned(reason)
     } else {
       @all[id].standing == was.standing
     }
@@ -156,112 +129,7 @@ pub fn Saves.demote(edit self, root: SaveId, standing: Standing) {
 
     is_in = id == root or (@all[id].parent is some(parent) and in_branch[parent])
     in_branch.push(is_in)
-    if is_in and severity(@all[id].standing) < severity(standing) { @all[id].standing = standing }
-  }
-}
-
-// Notes that a save has failed its check, or that the model couldn't load it.
-pub fn Saves.note_failure(edit self, id: SaveId, reason: Str) {
-  require id < @all.size and @all[id].standing is :usable | :suspect(_)
-  proved require every save in @all {
-    if save.standing is :usable { save.to <= @all[id].to }
-  }
-
-  claim @all.size == old @all.size
-  claim every other, was in old @all {
-    if other != id { @all[other].standing == was.standing }
-  }
-
-  claim @all[id].standing
-    == if old @all[id].standing is :usable { :failed(reason) } else { :failed_again(reason) }
-
-  // No usable save is further on, so it has no descendant that this could change.
-  @all[id].standing = if @all[id].standing is :usable {
-    :failed(reason)
-  } else {
-    :failed_again(reason)
-  }
-}
-
-pub table upheld(standing: Standing) -> Standing {
-  :failed(why)       => :doubted(why)
-  :failed_again(why) => :suspect(why)
-  else               => standing
-}
-
-// The model has loaded, so the failures before that may have been the saves' own fault.
-pub fn Saves.uphold_failures(edit self) {
-  claim @all.size == old @all.size
-  claim every id, was in old @all { @all[id].standing == upheld(was.standing) }
-
-  for edit save in @all { save.standing = upheld(save.standing) }
-}
-
-pub table settled(standing: Standing, is_model_broken: Bool) -> Standing {
-  :failed(_)         | _     => :usable
-  :doubted(_)        | true  => :usable
-  :doubted(why)      | false => :suspect(why)
-  :failed_again(why) | _     => :suspect(why)
-  _                  | _     => standing
-}
-
-// Decides which of the slot's failures outlast it.
-pub fn Saves.settle(edit self, is_model_broken: Bool = false) {
-  claim @all.size == old @all.size
-  claim every id, was in old @all { @all[id].standing == settled(was.standing, is_model_broken) }
-
-  for edit save in @all { save.standing = settled(save.standing, is_model_broken) }
-}
-
-// The model has loaded this save, which makes it usable, with all that it descends from.
-pub fn Saves.acquit(edit self, loaded: SaveId) {
-  require loaded < @all.size and @all[loaded].standing is not :abandoned(_)
-  claim @all.size == old @all.size
-  claim every id, was in old @all {
-    @all[id].standing == if is_in_branch(old @all, id, loaded) { :usable } else { was.standing }
-  }
-
-  var next: SaveId? = loaded
-  for id in reverse 0..@all.size {
-    invariant if next is some(at) { at < id and old @all[at].standing is not :abandoned(_) }
-    invariant every root in 0..id {
-      is_in_branch(old @all, root, loaded)
-        == (next is some(at) and is_in_branch(old @all, root, at))
-    }
-
-    invariant every at, was in old @all {
-      is_done = at >= id and is_in_branch(old @all, at, loaded)
-      @all[at] == if is_done { Save { ..was, standing: :usable } } else { was }
-    }
-
-    invariant every at, was in old @all {
-      if at >= id and is_in_branch(old @all, at, loaded) and was.parent is some(parent) {
-        is_in_branch(old @all, parent, loaded)
-      }
-    }
-
-    if id == next {
-      @all[id].standing = :usable
-      next = @all[id].parent
-    }
-  }
-}
-
-pub fn Saves.abandon_suspects(edit self) {
-  claim @all.size == old @all.size
-  claim every id, was in old @all {
-    @all[id].standing
-      == if was.standing is :doubted(why) | :suspect(why) | :failed_again(why) {
-        :abandoned(why)
-      } else {
-        was.standing
-      }
-  }
-
-  for edit save in @all {
-    if save.standing is :doubted(why) | :suspect(why) | :failed_again(why) {
-      save.standing = :abandoned(why)
-    }
+    if is_in and @all[id].standing is not :abandoned(_) { @all[id].standing = :abandoned(reason) }
   }
 }
 
@@ -292,10 +160,6 @@ pub fn Saves.best(self) -> SaveId? {
   }
 
   best
-}
-
-pub fn Save.may_be_tried(self, retries_suspects: Bool) -> Bool {
-  @standing is :usable or (retries_suspects and @standing is :suspect(_))
 }
 
 // Whether this is the furthest save that may be tried, or the start if there's none. A suspect has

@@ -3,6 +3,17 @@ fn Saves.add_at(edit self, parent: SaveId?, time: Time) -> SaveId {
   @add(parent, time, Files { restart: file, output: file })
 }
 
+// Gives a standing to a save and to all that descend from it, unless theirs is as bad already. It
+// spares a test the slots that would lead there.
+pub fn demote_branch(edit saves: Saves, root: SaveId, standing: Standing) {
+  if standing is :abandoned(reason) { return saves.abandon(root, reason) }
+  var branch = Set.of([root])
+  for id, edit save in saves.all {
+    if save.parent is some(parent) and branch.has(parent) { _ = branch.add(id) }
+    if branch.has(id) and severity(save.standing) < severity(standing) { save.standing = standing }
+  }
+}
+
 test "a new run begins at the start, and has no history" {
   saves = Saves.new(-5)
   expect saves.best() is none and saves.position() == -5 and saves.history() == []
@@ -35,14 +46,14 @@ fn forked() -> Saves {
 
 test "abandoning a save abandons its descendants, and no others" {
   var saves = forked()
-  saves.demote(1, :abandoned("bad"))
+  saves.abandon(1, "bad")
   expect saves.all.map(save => save.standing is :usable) == [true, false, false, true]
   expect saves.history() == [0, 3]
 }
 
 test "a suspect is passed over until it or a descendant is loaded" {
   var saves = forked()
-  saves.demote(0, :suspect("crashed"))
+  demote_branch(edit saves, 0, :suspect("crashed"))
   expect saves.best() is none and saves.history() == []
   saves.acquit(1)
   expect saves.all.map(save => save.standing is :usable) == [true, true, false, false]
@@ -52,9 +63,9 @@ test "a suspect is passed over until it or a descendant is loaded" {
 
 test "blaming the model brings back nothing that was abandoned" {
   var saves = forked()
-  saves.demote(2, :suspect("crashed"))
+  demote_branch(edit saves, 2, :suspect("crashed"))
   saves.abandon_suspects()
-  saves.demote(0, :doubted("missing"))
+  demote_branch(edit saves, 0, :doubted("missing"))
   saves.settle(is_model_broken: true)
   expect saves.all[2].standing == :abandoned("crashed") and saves.history() == [0, 1]
 }

@@ -5,7 +5,7 @@ import time
 import unicode
 import ./ledger { Ledger }
 import ./pruner
-import ./saves { SaveId, Saves }
+import ./saves { Save, SaveId, Saves }
 import ./slots { Slots }
 
 // Writes one line to standard error.
@@ -93,16 +93,16 @@ fn save_rows(saves: Saves, dir: Path) -> List<List<Text>> {
   var rows: List<List<Text>> = [["SAVE", "PARENT", "FROM", "TO", "RESTART", "STANDING"]]
   for id, save in saves.all {
     parent = if save.parent is some(number) { "{number}" } else { "start" }
-    standing = match save.standing {
-      :usable => if history.has(id) { "in the history" } else { "on a side branch" }
-      :failed(reason) | :doubted(reason) | :suspect(reason) | :failed_again(reason) =>
-        "suspect: {reason}"
-      :abandoned(reason) => "abandoned: {reason}"
-    }
-
+    standing = describe_standing(save, history.has(id))
     restart: Text = if pruner.has_deleted(save, dir) { "pruned" } else { save.files.restart.name }
     rows.push(["{id}", parent, "{save.from}", "{save.to}", restart, standing])
   }
 
   rows
+}
+
+fn describe_standing(save: Save, is_in_history: Bool) -> Text {
+  if save.suspicion() is some(reason) { return "suspect: {reason}" }
+  if save.standing is :abandoned(reason) { return "abandoned: {reason}" }
+  if is_in_history { "in the history" } else { "on a side branch" }
 }
