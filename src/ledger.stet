@@ -3,7 +3,7 @@
 import io
 import json { Json }
 import ./home { Home }
-import ./saves { SaveId, Saves, Time }
+import ./saves { SaveId, Saves, SlotEnding, Time }
 import ./slots { MaxStalls, OpenSlot, Slots }
 
 pub data Ledger {
@@ -53,14 +53,16 @@ pub fn Ledger.begin_slot(edit self, now: Moment) {
 }
 
 // Every slot ends here, even one whose wrapper was killed. Returns the slot's explanation.
-pub fn Ledger.end_slot(edit self, ending: Str) -> Text {
+pub fn Ledger.end_slot(edit self, ending: SlotEnding) -> Text {
   claim slots.has_one_more_verdict(old @slots, @slots)
 
-  // A save that merely failed is given back, and one that's in doubt is left as a suspect.
+  // A save that merely failed is given back. One that's in doubt is left as a suspect, unless the
+  // model has proved to be broken.
   claim @saves.all.size == old @saves.all.size and carries_on(old self, self)
   claim every id, was in old @saves.all {
     @saves.all[id].standing == match was.standing {
       :failed(_) => :usable
+      :doubted(_) if ending is :broken_model(_) => :usable
       :doubted(why) | :failed_again(why) => :suspect(why)
       else => was.standing
     }
@@ -83,9 +85,7 @@ pub fn Ledger.end_slot(edit self, ending: Str) -> Text {
 
   slot = @slots.open else panic("a slot is open")
   var explanation = @explain(ending)
-
-  // With nothing loaded since a save failed, the model itself may be at fault.
-  @saves.settle()
+  @saves.settle(ending)
   if @saves.position() <= slot.from and @furthest_loss(slot) is some((id, reason)) {
     explanation += "; it backed up from save {id}, at time {@saves.all[id].to}: {reason}"
   }
@@ -96,11 +96,12 @@ pub fn Ledger.end_slot(edit self, ending: Str) -> Text {
 
 // Adds the furthest save that failed to a slot's ending. The failures are about to be forgotten, so
 // if that save really is bad, the operator may have to abandon it.
-pub fn Ledger.explain(self, ending: Str) -> Text {
-  id = @saves.furthest_failure() else return ending
+fn Ledger.explain(self, ending: SlotEnding) -> Text {
+  :stopped(what) | :broken_model(what) = ending
+  id = @saves.furthest_failure() else return what
   save = @saves.all[id]
   reason = save.suspicion() else panic("it has failed")
-  "{ending}; the furthest save that failed was save {id}, at time {save.to}: {reason}"
+  "{what}; the furthest save that failed was save {id}, at time {save.to}: {reason}"
 }
 
 // The furthest save that a slot began from or made, and then gave up, with the reason.
@@ -232,7 +233,7 @@ fn lock_and_load(home: Home) -> Run {
 // Returns whether there was one.
 fn Run.end_killed_slot(edit self) -> Bool {
   if @ledger.slots.open is none { return false }
-  _ = @ledger.end_slot("the wrapper was killed, or couldn't write to the run's folder")
+  _ = @ledger.end_slot(:stopped("the wrapper was killed, or couldn't write to the run's folder"))
   true
 }
 

@@ -8,7 +8,7 @@ test "a ledger reads back as it was written" (
   from: Time,
   to: Time,
   standing: Standing,
-  ending: Text,
+  ending: SlotEnding,
 ) {
   var written = Ledger.new(from, to, 2)
   written.begin_slot(Moment.epoch())

@@ -66,6 +66,6 @@ test "blaming the model brings back nothing that was abandoned" {
   demote_branch(edit saves, 2, :suspect("crashed"))
   saves.abandon_suspects()
   demote_branch(edit saves, 0, :doubted("missing"))
-  saves.settle(is_model_broken: true)
+  saves.settle(:broken_model("it crashed from the start"))
   expect saves.all[2].standing == :abandoned("crashed") and saves.history() == [0, 1]
 }

@@ -140,20 +140,26 @@ pub fn Saves.abandon_suspects(edit self) {
   }
 }
 
-table settled(standing: Standing, is_model_broken: Bool) -> Standing {
-  :failed(_)         | _     => :usable
-  :doubted(_)        | true  => :usable
-  :doubted(why)      | false => :suspect(why)
-  :failed_again(why) | _     => :suspect(why)
-  _                  | _     => standing
+// How a slot's work came to an end. The text explains it to the operator.
+pub type SlotEnding =
+  | stopped(Text)
+  | broken_model(Text)  // It failed even from the start, so the slot's failures prove nothing.
+
+// With nothing loaded since a save failed, the model itself may be at fault.
+table settled(standing: Standing, ending: SlotEnding) -> Standing {
+  :failed(_)         | _                => :usable
+  :doubted(_)        | :broken_model(_) => :usable
+  :doubted(why)      | :stopped(_)      => :suspect(why)
+  :failed_again(why) | _                => :suspect(why)
+  _                  | _                => standing
 }
 
 // Decides which of the slot's failures outlast it.
-pub fn Saves.settle(edit self, is_model_broken: Bool = false) {
+pub fn Saves.settle(edit self, ending: SlotEnding) {
   claim @all.size == old @all.size
-  claim every id, was in old @all { @all[id].standing == settled(was.standing, is_model_broken) }
+  claim every id, was in old @all { @all[id].standing == settled(was.standing, ending) }
 
-  for edit save in @all { save.standing = settled(save.standing, is_model_broken) }
+  for edit save in @all { save.standing = settled(save.standing, ending) }
 }
 
 // A suspect that has failed in the open slot has had its try.

@@ -11,7 +11,7 @@ import ./ledger { Ledger, Refused, Run }
 import ./model { Model }
 import ./pruner
 import ./recorder
-import ./saves { SaveId, Saves }
+import ./saves { SaveId, Saves, SlotEnding }
 import ./seals
 import ./slots
 import ./views
@@ -82,6 +82,7 @@ pub fn use_slot(edit run: Run, the_model: Model, edit limit: Deadline, edit keep
   }
 
   claim never uses Saves.abandon_suspects except [attempt.make]
+  claim never uses Saves.settle except [Ledger.end_slot]
 
   if run.ledger.phase() is not :unfinished { return }
 
@@ -91,7 +92,7 @@ pub fn use_slot(edit run: Run, the_model: Model, edit limit: Deadline, edit keep
   run.commit()
 
   ending = run_until_stopped(edit run, the_model, edit limit, edit keeper) catch io.Error(e) {
-    message = run.ledger.end_slot(e.unquoted())
+    message = run.ledger.end_slot(:stopped(e.unquoted()))
 
     // If this fails too, the slot is judged later, like a killed one. The first error says more.
     run.commit() catch _ {}
@@ -161,13 +162,13 @@ spec fn is_shown_to_be_bad(id: Int, restart: seals.Seal) -> Bool {
     })
 }
 
-// Returns the reason that the slot's work stopped.
+// Runs the model again and again, backing up as needed, until the slot can do no more.
 fn run_until_stopped(
   edit run: Run,
   the_model: Model,
   edit limit: Deadline,
   edit keeper: Housekeeper,
-) -> Text {
+) -> SlotEnding {
   // Every attempt begins from the restart that was just chosen and checked.
   claim before attempt.make(_, _, given, _, _) {
     last choose_restart returned chosen and chosen == given
@@ -202,32 +203,32 @@ fn run_until_stopped(
     }
 
     restart = choose_restart(edit run, retries_suspects, edit limit) catch TimeIsUp(_) {
-      return "time was up while a restart file was being checked"
+      return :stopped("time was up while a restart file was being checked")
     }
 
-    if limit.comes_within(0s) { return "time was up before the model could be started" }
+    if limit.comes_within(0s) {
+      return :stopped("time was up before the model could be started")
+    }
+
     save_count = run.ledger.saves.all.size
     outcome = attempt.make(edit run, the_model, restart, edit limit, edit keeper)
     prove ledger.carries_on(old run.ledger, run.ledger)
     if outcome.has_loaded { retries_suspects = false }
     explanation = outcome.explanation()
     verdict = judge(outcome, run.ledger.saves.all.size > save_count)
-    if verdict is :end_slot or run.ledger.phase() is :finished { return explanation }
+    if verdict is :end_slot or run.ledger.phase() is :finished { return :stopped(explanation) }
     if verdict is :failed_to_load and restart is some(id) {
       run.ledger.saves.note_failure(id, explanation)
       backlog.commit(edit run, edit limit)
     }
 
-    if limit.comes_within(settling_time) { return explanation }
+    if limit.comes_within(settling_time) { return :stopped(explanation) }
     if verdict is :try_again {
       views.say(explanation)
     } else if restart is some(id) {
       say_passed_over(id, explanation)
     } else {
-      // It can't even begin at the start, so this slot's failures say nothing about the saves.
-      ending = run.ledger.explain(explanation)
-      run.ledger.saves.settle(is_model_broken: true)
-      return ending
+      return :broken_model(explanation)
     }
   }
 }
