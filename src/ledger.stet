@@ -108,16 +108,13 @@ fn Ledger.explain(self, ending: SlotEnding) -> Text {
 fn Ledger.furthest_loss(self, slot: OpenSlot) -> (SaveId, Text)? {
   earlier = @saves.all.first_items(slot.save_count)
   has_lost_origin = not earlier.any(save => save.to == slot.from and save.standing is :usable)
-  var found: (SaveId, Text)? = none, time = slot.from
-  for id, save in @saves.all {
+  lost = try @saves.furthest_where((id, save) => {
     is_its_own = id >= slot.save_count or (has_lost_origin and save.to == slot.from)
-    if is_its_own and save.to >= time and save.standing is :suspect(why) | :abandoned(why) {
-      found = (id, why)
-      time = save.to
-    }
-  }
+    is_its_own and save.to >= slot.from and save.standing is :suspect(_) | :abandoned(_)
+  })
 
-  found
+  :suspect(why) | :abandoned(why) = @saves.all[lost].standing else panic("it was given up")
+  (lost, why)
 }
 
 // A command can't be carried out. The message is for the operator.

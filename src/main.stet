@@ -12,7 +12,7 @@ import ./ledger { Ledger, Refused }
 import ./model { Model, SaveSignal }
 import ./pruner { Pruner }
 import ./retention { Policy, Positive }
-import ./saves { SaveId, Time }
+import ./saves { SaveId, Saves, Time }
 import ./seals { Depth }
 import ./segments
 import ./slots { MaxStalls }
@@ -324,11 +324,17 @@ fn abandon(home: Home, id: SaveId) {
   if id >= run.ledger.saves.all.size { fail Refused { message: "there's no save {id}" } }
   run.ledger.saves.abandon(id, "the operator abandoned save {id}")
   run.commit()
+  warn_of_pruned_restart(home, run.ledger.saves)
+}
 
-  left = run.ledger.saves
-  if left.best() is some(furthest) and pruner.has_deleted(left.all[furthest], home.path) {
-    views.say("the next slot restarts from {views.origin(left, pruner.furthest_remaining(run))}")
-  }
+// If the furthest save has been pruned, this says where backing up will stop.
+fn warn_of_pruned_restart(home: Home, left: Saves) {
+  furthest = left.best() else return
+  if not pruner.has_deleted(left.all[furthest], home.path) { return }
+  restart = left.furthest_where(
+    (_, save) => save.standing is :usable and save.files.restart.flaw(home.path, :size) is none
+  )
+  views.say("the next slot restarts from {views.origin(left, restart)}")
 }
 
 fn resume(home: Home) {

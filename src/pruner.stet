@@ -199,19 +199,6 @@ pub fn has_deleted(save: Save, dir: Path) -> Bool {
   save.is_pruned and not (save.files.restart.is_there(dir) catch _ { false })
 }
 
-// Where backing up will stop: at the furthest usable save whose restart file is there, or the newer
-// of two. It's none for the start.
-pub fn furthest_remaining(run: Run) -> SaveId? {
-  saves = run.ledger.saves
-  var found: SaveId? = none
-  for id, save in saves.all {
-    is_better = save.standing is :usable and saves.time_at(found) <= save.to
-    if is_better and save.files.restart.flaw(run.home.path, :size) is none { found = id }
-  }
-
-  found
-}
-
 pub fn Failure.message(self) -> Text { "can't prune save {@id}: {@error.unquoted()}" }
 
 // As in "2 restart files, 4096 bytes".

@@ -143,6 +143,23 @@ pub fn Saves.set_pruned(edit self, id: SaveId, is_pruned: Bool) {
   @all[id].is_pruned = is_pruned
 }
 
+// The furthest save ranks highest. Of two at one time, it's the usable one, or else the newer.
+fn Saves.rank(self, id: SaveId) -> (Time, Bool, SaveId) {
+  (@all[id].to, @all[id].standing is :usable, id)
+}
+
+// The save that ranks highest of those that pass a test. The test may be slow, so it's only given
+// a save that would be the best so far.
+pub inline fn Saves.furthest_where(self, passes: fn(SaveId, Save) -> Bool) -> SaveId? {
+  var found: SaveId? = none
+  for id, save in @all {
+    if found is some(best) and @rank(id) < @rank(best) { continue }
+    if passes(id, save) { found = id }
+  }
+
+  found
+}
+
 // The usable save that's furthest in simulated time, if there is one.
 pub fn Saves.best(self) -> SaveId? {
   claim if result is some(id) { id < @all.size and @all[id].standing is :usable }
@@ -154,12 +171,7 @@ pub fn Saves.best(self) -> SaveId? {
     if save.standing is :usable and result is some(id) and save.to == @all[id].to { other <= id }
   }
 
-  var best: SaveId? = none
-  for id, save in @all {
-    if save.standing is :usable and (best is none or @time_at(best) <= save.to) { best = id }
-  }
-
-  best
+  @furthest_where((_, save) => save.standing is :usable)
 }
 
 // Whether this is the furthest save that may be tried, or the start if there's none. A suspect has
@@ -209,11 +221,6 @@ pub fn Saves.restart_order(self, retries_suspects: Bool) -> List<SaveId> {
   ids.reversed()
 }
 
-// The furthest save ranks highest. Of two at one time, it's the usable one, or else the newer.
-fn Saves.rank(self, id: SaveId) -> (Time, Bool, SaveId) {
-  (@all[id].to, @all[id].standing is :usable, id)
-}
-
 // The furthest save that has failed since the model last loaded.
 pub fn Saves.furthest_failure(self) -> SaveId? {
   claim if result is some(id) { id < @all.size and @all[id].has_just_failed() }
@@ -221,12 +228,7 @@ pub fn Saves.furthest_failure(self) -> SaveId? {
     if save.has_just_failed() { result is some(id) and save.to <= @all[id].to }
   }
 
-  var found: SaveId? = none
-  for id, save in @all {
-    if save.has_just_failed() and (found is none or @time_at(found) <= save.to) { found = id }
-  }
-
-  found
+  @furthest_where((_, save) => save.has_just_failed())
 }
 
 // How far the simulation has got.
