@@ -110,8 +110,8 @@ pub fn make(
     told.until == old run.ledger.until and match restart {
       some(id) => id < saves.all.size
         and told.from == saves.all[id].to
-        and any io.real_path(dir) returned top {
-          dir == old run.home.path and told.restart == "{top}/{saves.all[id].files.restart.name}"
+        and any io.real_path(root) returned top {
+          root == old run.home.root and told.restart == "{top}/{saves.all[id].files.restart.name}"
         }
       none => told.from == saves.start and told.restart == ""
     }
@@ -129,7 +129,7 @@ pub fn make(
   report: Path = "{attempts_folder(run)}/{number}.report"
   log_file: Path = "{attempts_folder(run)}/{number}.log"
 
-  top = io.real_path(run.home.path)
+  top = io.real_path(run.home.root)
   briefing = Briefing {
     restart: if restart is some(id) {
       "{top}/{run.ledger.saves.all[id].files.restart.name}"
@@ -168,7 +168,7 @@ pub fn make(
 
 // This may be a link to another disk.
 fn attempts_folder(run: Run) -> Path {
-  folder: Path = "{run.home.path}/attempts"
+  folder: Path = "{run.home.root}/attempts"
   folder.any_links()
 }
 

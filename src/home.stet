@@ -4,20 +4,30 @@ import io
 import system
 
 pub type Home {
-  pub readonly given: Path,
-  // This has no link in it, so it leads elsewhere only if a folder is moved.
-  pub readonly path: Path,
+  // DIR, as the operator wrote it. It's only for what they're shown.
+  pub readonly dir: Text,
+  // The path by which the run's files are reached. It has no link in it, so it leads elsewhere only
+  // if a folder is moved.
+  pub readonly root: Path,
   identity: io.Stat,
 }
 
 // Returns none if there's nothing there.
 pub fn find(dir: Str) -> Home? {
-  given = path_of(dir)
-  identity = try io.stat(given)
-  Home { given, path: if has_link(dir) { path_of(io.real_path(given)) } else { given }, identity }
+  claim if succeeds and result is some(home) { home.dir == dir }
+
+  path = path_of(dir)
+  identity = try io.stat(path)
+  Home { dir, root: if has_link(dir) { path_of(io.real_path(path)) } else { path }, identity }
 }
 
 pub fn path_of(dir: Str) -> Path { system.any_path(dir) }
+
+// DIR, for a message.
+pub fn display(dir: Str) -> Text { path_of(dir).display() }
+
+// The path to print for one of the run's files.
+pub fn Home.listed_path(self, name: Str) -> Text { "{@dir.trim_suffix("/")}/{name}" }
 
 // A path with no link is kept as it was spelled, since messages show it.
 fn has_link(dir: Str) -> Bool {
@@ -31,12 +41,12 @@ fn has_link(dir: Str) -> Bool {
   false
 }
 
-// Fails unless `path` still leads here. Call it after reading or opening something by that path,
+// Fails unless `root` still leads here. Call it after reading or opening something by that path,
 // and before relying on it.
-pub fn Home.confirm(self) { @confirm_at(@path) }
+pub fn Home.confirm(self) { @confirm_at(@root) }
 
 // The same for DIR itself, which printed paths begin with.
-pub fn Home.confirm_given(self) { @confirm_at(@given) }
+pub fn Home.confirm_given(self) { @confirm_at(path_of(@dir)) }
 
 fn Home.confirm_at(self, path: Path) {
   found = io.stat(path) else fail io.error(path, :missing)
@@ -45,7 +55,7 @@ fn Home.confirm_at(self, path: Path) {
 
 pub fn Home.displaced(self) -> io.Error {
   io.Error {
-    path: "{@given.display()} (it no longer holds the run that this command began with)",
+    path: "{display(@dir)} (it no longer holds the run that this command began with)",
     reason: :changed,
   }
 }

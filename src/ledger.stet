@@ -2,7 +2,7 @@
 // and is replaced whole, so a reader needs no lock and a kill can't tear it.
 import io
 import json { Json }
-import ./home { Home }
+import ./home { Home, display, path_of }
 import ./saves { SaveId, Saves, SlotEnding, Time }
 import ./slots { MaxStalls, OpenSlot, Slots }
 
@@ -122,30 +122,31 @@ pub data Refused { message: Text }
 
 const ledger_name: Literal = "ledger.json"
 
-fn ledger_file(dir: Path) -> Path { "{dir}/{ledger_name}" }
-fn lock_file(dir: Path) -> Path { "{dir}/lock" }
+fn ledger_file(root: Path) -> Path { "{root}/{ledger_name}" }
+fn lock_file(root: Path) -> Path { "{root}/lock" }
 
-pub fn create(dir: Path, ledger: Ledger) {
-  io.make_folders(dir)
-  io.save_new(ledger_file(dir), encode(ledger)) catch io.Error { reason: :exists, .. } {
-    fail Refused { message: "{dir.display()} already holds a run" }
+pub fn create(dir: Str, ledger: Ledger) {
+  root = path_of(dir)
+  io.make_folders(root)
+  io.save_new(ledger_file(root), encode(ledger)) catch io.Error { reason: :exists, .. } {
+    fail Refused { message: "{display(dir)} already holds a run" }
   }
 }
 
-pub fn locate(dir: Str) -> Home { home.find(dir) else fail no_run(home.path_of(dir)) }
+pub fn locate(dir: Str) -> Home { home.find(dir) else fail no_run(dir) }
 
-fn no_run(dir: Path) -> Refused {
-  Refused { message: "{dir.display()} holds no run: begin one with `longrun init`" }
+fn no_run(dir: Str) -> Refused {
+  Refused { message: "{display(dir)} holds no run: begin one with `longrun init`" }
 }
 
 pub fn load(home: Home) -> Ledger {
-  bytes = io.read(ledger_file(home.path)) catch io.Error { reason: :missing, .. } {
-    fail no_run(home.given)
+  bytes = io.read(ledger_file(home.root)) catch io.Error { reason: :missing, .. } {
+    fail no_run(home.dir)
   }
 
   home.confirm()
   json.decode_saved<Ledger>(bytes) catch e {
-    fail Refused { message: "{ledger_file(home.given).display()} is damaged: {e}" }
+    fail Refused { message: "{ledger_file(path_of(home.dir)).display()} is damaged: {e}" }
   }
 }
 
@@ -165,7 +166,7 @@ pub spec fn was_read_under_lock() -> Bool {
 
 pub fn open(home: Home) -> Run {
   // The run holds its folder's lock, and its ledger was read after that was taken.
-  claim before io.lock(path, _, is_shared) { path == lock_file(home.path) and not is_shared }
+  claim before io.lock(path, _, is_shared) { path == lock_file(home.root) and not is_shared }
   claim before load(from) { from == home }
   claim before Run.commit(_) { was_read_under_lock() }
   claim if succeeds { result.home == home and was_read_under_lock() }
@@ -214,12 +215,12 @@ pub fn preview(home: Home) -> Run {
 
 fn lock_and_load(home: Home) -> Run {
   _ = load(home)  // A mistyped folder shouldn't get a lock file.
-  folder = io.Folder.open_to_edit(home.path)
+  folder = io.Folder.open_to_edit(home.root)
 
   // This locks a file, since a lock on a folder may not reach other machines. The system releases
   // it however this process ends.
-  lock = io.lock(lock_file(home.path), 0s) catch io.Error { reason: :busy, .. } {
-    fail Refused { message: "another longrun is working on {home.given.display()}" }
+  lock = io.lock(lock_file(home.root), 0s) catch io.Error { reason: :busy, .. } {
+    fail Refused { message: "another longrun is working on {display(home.dir)}" }
   }
 
   last_seen = folder.stat(ledger_name)
@@ -244,7 +245,7 @@ pub fn Run.confirm(self) {
 // or damaged is no run's.
 fn Run.confirm_ledger(self) {
   if @folder.stat(ledger_name) == @last_seen { return }
-  found = json.decode_saved<Ledger>(io.read(ledger_file(@home.path))) catch _ { return }
+  found = json.decode_saved<Ledger>(io.read(ledger_file(@home.root))) catch _ { return }
   if found.slots.latest_start() is some(began) and began == @ledger.slots.latest_start() { return }
   fail @home.displaced()
 }
@@ -263,7 +264,7 @@ pub fn Run.commit(edit self) {
   }
 
   claim before io.save(path, saved, is_durable) {
-    path == ledger_file(old @home.path)
+    path == ledger_file(old @home.root)
       and is_durable
       and is_encoding_of(old @ledger, saved)
       and Run.confirm returned _
@@ -274,7 +275,7 @@ pub fn Run.commit(edit self) {
   text = encode(@ledger)
   if @folder.stat(ledger_name)?.kind == :link {
     @confirm()
-    io.save(ledger_file(@home.path), text)  // An open folder follows no link.
+    io.save(ledger_file(@home.root), text)  // An open folder follows no link.
   } else {
     @confirm_ledger()
     @folder.save(ledger_name, text)

@@ -140,7 +140,7 @@ fn conclude(ledger: Ledger) -> u8 {
 }
 
 // Whether all that has been printed is the list of this ledger's segments, and they're one history.
-spec fn has_printed_history(dir: Dir, ledger: Ledger) -> Bool {
+spec fn has_printed_history(dir: Str, ledger: Ledger) -> Bool {
   ids = ledger.saves.history()
   segments.is_one_history(ledger.saves, ids) and any segments.list returned lines {
     lines.bytes == segments.lines_for(ledger.saves, ids, dir)
@@ -148,10 +148,10 @@ spec fn has_printed_history(dir: Dir, ledger: Ledger) -> Bool {
   }
 }
 
-fn print_segments(dir: Dir, home: Home, ledger: Ledger, depth: Depth) {
-  claim if succeeds { has_printed_history(dir, ledger) }
+fn print_segments(home: Home, ledger: Ledger, depth: Depth) {
+  claim if succeeds { has_printed_history(home.dir, ledger) }
 
-  lines = segments.list(ledger.saves, home.path, dir, depth) catch lost {
+  lines = segments.list(ledger.saves, home, depth) catch lost {
     home.confirm_given()  // Otherwise, its advice would be to abandon a save of another run.
     fail lost
   }
@@ -161,7 +161,7 @@ fn print_segments(dir: Dir, home: Home, ledger: Ledger, depth: Depth) {
 }
 
 fn print_status(home: Home) {
-  text = views.status(ledger.load(home), home.path)
+  text = views.status(ledger.load(home), home.root)
   home.confirm_given()
   io.write_stdout(text)
 }
@@ -248,7 +248,7 @@ fn run_slot(dir: Dir, model: Model, options: SlotOptions) -> u8 {
     var run = open_for_slot(home, options.until)
     var keeper = Housekeeper.new(options.keep.map(keep => Policy { keep, every: options.every }))
     work.use_slot(edit run, model, edit limit, edit keeper)
-    if run.ledger.phase() is :finished { print_segments(dir, home, run.ledger, :size) }
+    if run.ledger.phase() is :finished { print_segments(home, run.ledger, :size) }
     conclude(run.ledger)
   })
 }
@@ -261,11 +261,11 @@ fn list_segments(dir: Dir, listing: Listing) -> u8 {
     }
   }
 
-  claim before segments.list(_, _, _, depth) { (depth is :contents) == listing.verify }
+  claim before segments.list(_, _, depth) { (depth is :contents) == listing.verify }
 
   home = ledger.locate(dir)
   saved = ledger.load(home)
-  print_segments(dir, home, saved, if listing.verify { :contents } else { :size })
+  print_segments(home, saved, if listing.verify { :contents } else { :size })
   conclude(saved)
 }
 
@@ -277,7 +277,7 @@ fn prune(dir: Dir, options: Pruning) -> u8 {
   var the_pruner = Pruner.new(Policy { keep: options.keep, every: options.every })
   if options.dry_run {
     run = ledger.preview(ledger.locate(dir))
-    return print_tally(dir, run, the_pruner.preview(run), "would prune")
+    return print_tally(run, the_pruner.preview(run), "would prune")
   }
 
   var run = ledger.open(ledger.locate(dir))
@@ -287,19 +287,19 @@ fn prune(dir: Dir, options: Pruning) -> u8 {
   // What went is listed even if this write fails.
   if the_pruner.has_unmarked {
     run.commit() catch error {
-      _ = print_tally(dir, run, tally, "pruned")
+      _ = print_tally(run, tally, "pruned")
       fail error
     }
   }
 
-  print_tally(dir, run, tally, "pruned")
+  print_tally(run, tally, "pruned")
 }
 
-fn print_tally(dir: Dir, run: ledger.Run, tally: pruner.Tally, verb: Str) -> u8 {
+fn print_tally(run: ledger.Run, tally: pruner.Tally, verb: Str) -> u8 {
   run.confirm()
   run.home.confirm_given()
   for failure in tally.failures { views.say(failure.message()) }
-  io.write_stdout(system.raw_name_bytes(tally.list(run.ledger.saves, dir)))
+  io.write_stdout(system.raw_name_bytes(tally.list(run.ledger.saves, run.home)))
   views.say("{verb} {tally.totals(run.ledger.saves)}")
   if tally.failures.is_empty() { 0 } else { 1 }
 }
@@ -330,9 +330,9 @@ fn abandon(home: Home, id: SaveId) {
 // If the furthest save has been pruned, this says where backing up will stop.
 fn warn_of_pruned_restart(home: Home, left: Saves) {
   furthest = left.best() else return
-  if not pruner.has_deleted(left.all[furthest], home.path) { return }
+  if not pruner.has_deleted(left.all[furthest], home.root) { return }
   restart = left.furthest_where(
-    (_, save) => save.standing is :usable and save.files.restart.flaw(home.path, :size) is none
+    (_, save) => save.standing is :usable and save.files.restart.flaw(home.root, :size) is none
   )
   views.say("the next slot restarts from {views.origin(left, restart)}")
 }
@@ -378,8 +378,7 @@ fn carry_out(command: Longrun) -> u8 {
   }
 
   match command {
-    :init(dir, plan) =>
-      ledger.create(home.path_of(dir), Ledger.new(plan.from, plan.until, plan.max_stalls))
+    :init(dir, plan) => ledger.create(dir, Ledger.new(plan.from, plan.until, plan.max_stalls))
     :run(dir, program, arguments, options) =>
       return run_slot(dir, Model { program, arguments, save_signal: options.signal }, options)
     :status(dir) => print_status(ledger.locate(dir))

@@ -3,6 +3,7 @@
 import cores
 import io
 import tasks
+import ./home { Home }
 import ./ledger { Ledger, Run }
 import ./retention { Policy }
 import ./saves { Save, SaveId, Saves }
@@ -28,11 +29,11 @@ pub fn Pruner.new(policy: Policy) -> Pruner { Pruner { policy } }
 // `failures` has the restart files that couldn't be looked at.
 data Survey { is_there: List<Bool> = [], failures: List<Failure> = [] }
 
-fn survey(saves: Saves, dir: Path, trusts_marks: Bool) -> Survey {
+fn survey(saves: Saves, root: Path, trusts_marks: Bool) -> Survey {
   var found = Survey {}
   for id, save in saves.all {
     is_known_gone = save.is_pruned and trusts_marks
-    is_there = (not is_known_gone and save.files.restart.is_there(dir)) catch error {
+    is_there = (not is_known_gone and save.files.restart.is_there(root)) catch error {
       if not save.is_pruned { found.failures.push(Failure { id, error }) }
       false
     }
@@ -58,7 +59,7 @@ fn Pruner.plan(self, saves: Saves, found: Survey) -> Tally {
 
 // What `prune` would do, if every deletion worked.
 pub fn Pruner.preview(self, run: Run) -> Tally {
-  @plan(run.ledger.saves, survey(run.ledger.saves, run.home.path, @has_checked_marks))
+  @plan(run.ledger.saves, survey(run.ledger.saves, run.home.root, @has_checked_marks))
 }
 
 pub spec fn changes_only_marks(before: Ledger, now: Ledger) -> Bool {
@@ -79,8 +80,8 @@ pub fn Pruner.prune(edit self, edit run: Run) -> Tally {
     policy == old @policy and judged == old run.ledger.saves
   }
 
-  claim before seals.Seal.delete(file, dir, _) {
-    dir == old run.home.path
+  claim before seals.Seal.delete(file, root, _) {
+    root == old run.home.root
       and last Run.commit(saved) returned _
       and last Policy.unwanted returned is_unwanted
       and any id, save in saved.ledger.saves.all {
@@ -89,7 +90,7 @@ pub fn Pruner.prune(edit self, edit run: Run) -> Tally {
   }
 
   found = cores.without_blocking(
-    () => survey(run.ledger.saves, run.home.path, @has_checked_marks)
+    () => survey(run.ledger.saves, run.home.root, @has_checked_marks)
   ) catch cores.Interrupted(_) {
     return Tally {}
   }
@@ -118,8 +119,8 @@ pub fn Pruner.prune(edit self, edit run: Run) -> Tally {
 }
 
 fn Pruner.delete_files(edit self, run: Run, plan: Tally) -> Tally {
-  claim before seals.Seal.delete(file, dir, _) {
-    dir == run.home.path
+  claim before seals.Seal.delete(file, root, _) {
+    root == run.home.root
       and any id in plan.pruned { run.ledger.saves.all.get(id)?.files.restart == file }
   }
 
@@ -149,7 +150,7 @@ fn Pruner.delete_files(edit self, run: Run, plan: Tally) -> Tally {
 fn delete(run: Run, file: seals.Seal, edit held: seals.OpenFolder?) -> Bool {
   if held?.name != file.folder() {
     held = cores.without_blocking(() => {
-      opened = file.open_folder(run.home.path)
+      opened = file.open_folder(run.home.root)
       run.confirm()
       some(opened)
     }) catch io.Error { reason: :missing | :not_folder, .. } {
@@ -158,7 +159,7 @@ fn delete(run: Run, file: seals.Seal, edit held: seals.OpenFolder?) -> Bool {
   }
 
   folder = held else return false
-  cores.without_blocking(() => file.delete(run.home.path, folder))
+  cores.without_blocking(() => file.delete(run.home.root, folder))
 }
 
 fn mark(edit run: Run, ids: [SaveId]) {
@@ -189,14 +190,14 @@ pub fn sync_deletions(run: Run) {
 
     // An old folder may be gone or closed by now. At worst, a file has to be pruned again.
     if save.is_pruned and folders.add(file.folder()) {
-      file.sync_folder(run.home.path) catch _ {}
+      file.sync_folder(run.home.root) catch _ {}
     }
   }
 }
 
 // The mark alone doesn't tell, since a kill may have spared the file, or the operator put it back.
-pub fn has_deleted(save: Save, dir: Path) -> Bool {
-  save.is_pruned and not (save.files.restart.is_there(dir) catch _ { false })
+pub fn has_deleted(save: Save, root: Path) -> Bool {
+  save.is_pruned and not (save.files.restart.is_there(root) catch _ { false })
 }
 
 pub fn Failure.message(self) -> Text { "can't prune save {@id}: {@error.unquoted()}" }
@@ -208,11 +209,11 @@ pub fn Tally.totals(self, saves: Saves) -> Text {
 }
 
 // Returns a line for each pruned file, with its save, its size and its path, between tabs.
-pub fn Tally.list(self, saves: Saves, dir_name: Str) -> Text {
+pub fn Tally.list(self, saves: Saves, home: Home) -> Text {
   var lines = ""
   for id in @pruned {
     file = saves.all[id].files.restart
-    lines.add("{id}\t{file.size}\t{dir_name.trim_suffix("/")}/{file.name}\n")
+    lines.add("{id}\t{file.size}\t{home.listed_path(file.name)}\n")
   }
 
   lines

@@ -238,7 +238,7 @@ fn Recorder.record(edit self, edit run: Run, save: Announced) {
 }
 
 fn Recorder.seal(edit self, run: Run, file: reports.FileName) -> Seal {
-  sealed = seals.seal(run.home.path, @name_of(file)) catch e {
+  sealed = seals.seal(run.home.root, @name_of(file)) catch e {
     @sealed_at = Clock.monotonic()
     if tasks.is_canceled() { fail DropCause.too_late }
     run.confirm() catch _ { fail DropCause.displaced }

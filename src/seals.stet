@@ -20,15 +20,15 @@ fn is_relative(name: Str) -> Bool {
 pub fn Seal.folder(self) -> Str { @name.cut_last('/').0 }
 
 // The operator may have moved any folder on the way to another disk, and left a link.
-fn folder_of(dir: Path, name: Name) -> Path {
-  (folder, some(_)) = name.cut_last('/') else return dir
-  dir.inside(folder)?.any_links() else panic("a Name is relative")
+fn folder_of(root: Path, name: Name) -> Path {
+  (folder, some(_)) = name.cut_last('/') else return root
+  root.inside(folder)?.any_links() else panic("a Name is relative")
 }
 
 fn file_of(name: Name) -> Str { name.cut_last('/').1 else name }
 
-fn path_of(dir: Path, name: Name) -> Path {
-  folder_of(dir, name).inside(file_of(name)) else panic("a Name is relative")
+fn path_of(root: Path, name: Name) -> Path {
+  folder_of(root, name).inside(file_of(name)) else panic("a Name is relative")
 }
 
 spec fn checksum_for(contents: [u8]) -> [u8] { xxh.xxh64_spec(contents, 0).hex(16).bytes }
@@ -40,25 +40,25 @@ spec fn was_seen_with_size(path: Path, size: Int) -> Bool {
 }
 
 // Makes a file that the model has finished with durable, and seals it.
-pub fn seal(dir: Path, name: Name) -> Seal {
+pub fn seal(root: Path, name: Name) -> Seal {
   claim if succeeds {
-    io.sync(path_of(dir, name)) returned _ and io.sync_parent(path_of(dir, name)) returned _
+    io.sync(path_of(root, name)) returned _ and io.sync_parent(path_of(root, name)) returned _
   }
 
   claim if succeeds {
-    result.name == name and checksum_of(path_of(dir, name)) returned _
+    result.name == name and checksum_of(path_of(root, name)) returned _
   }
 
   // The seal holds the file's size, and the checksum of every byte in it.
   claim never uses files except [files.read, io.sync, io.sync_parent]
-  claim if succeeds { was_seen_with_size(path_of(dir, name), result.size) }
+  claim if succeeds { was_seen_with_size(path_of(root, name), result.size) }
   claim every contents: List<u8> {
-    if succeeds and io.holds(path_of(dir, name).display(), contents) {
+    if succeeds and io.holds(path_of(root, name).display(), contents) {
       result.checksum.bytes == checksum_for(contents)
     }
   }
 
-  path = path_of(dir, name)
+  path = path_of(root, name)
   before = stat_file(path)
   io.sync(path)
   io.sync_parent(path)
@@ -71,28 +71,30 @@ pub fn seal(dir: Path, name: Name) -> Seal {
 pub type Depth = size | contents
 
 // Says what's wrong with the file, or returns none if it's as it was sealed.
-pub fn Seal.flaw(self, dir: Path, depth: Depth) -> Text? {
+pub fn Seal.flaw(self, root: Path, depth: Depth) -> Text? {
   claim never uses files except [files.read]
 
   // A file passes only if it has the sealed size, and when it's read, the sealed checksum.
-  claim if result is none { was_seen_with_size(path_of(dir, @name), @size) }
+  claim if result is none { was_seen_with_size(path_of(root, @name), @size) }
   claim every contents: List<u8> {
-    if result is none and depth is :contents and io.holds(path_of(dir, @name).display(), contents) {
+    if result is none
+        and depth is :contents
+        and io.holds(path_of(root, @name).display(), contents) {
       @checksum.bytes == checksum_for(contents)
     }
   }
 
   // One that has both, and can be read, always passes.
   claim every contents: List<u8> {
-    if was_seen_with_size(path_of(dir, @name), @size)
+    if was_seen_with_size(path_of(root, @name), @size)
         and checksum_of never failed _
-        and io.holds(path_of(dir, @name).display(), contents)
+        and io.holds(path_of(root, @name).display(), contents)
         and @checksum.bytes == checksum_for(contents) {
       result is none
     }
   }
 
-  path = path_of(dir, @name)
+  path = path_of(root, @name)
   is_intact = (stat_file(path).size == @size
       and (depth is :size or checksum_of(path) == @checksum)) catch e {
     return e.unquoted()
@@ -102,10 +104,10 @@ pub fn Seal.flaw(self, dir: Path, depth: Depth) -> Text? {
 }
 
 // Whether there's a plain file of the sealed size. This fails if it can't tell.
-pub fn Seal.is_there(self, dir: Path) -> Bool {
-  claim if succeeds { result == was_seen_with_size(path_of(dir, @name), @size) }
+pub fn Seal.is_there(self, root: Path) -> Bool {
+  claim if succeeds { result == was_seen_with_size(path_of(root, @name), @size) }
 
-  size = stat_file(path_of(dir, @name)).size catch error {
+  size = stat_file(path_of(root, @name)).size catch error {
     if error.reason is :missing | :link | :is_folder | :not_file | :not_folder { return false }
     fail error
   }
@@ -116,31 +118,31 @@ pub fn Seal.is_there(self, dir: Path) -> Bool {
 // The folder that some sealed files are in. It stays the same one, wherever its path comes to lead.
 pub type OpenFolder { pub readonly name: Text, handle: io.Folder }
 
-pub fn Seal.open_folder(self, dir: Path) -> OpenFolder {
-  claim before io.Folder.open_to_edit(path) { path == folder_of(dir, @name) }
+pub fn Seal.open_folder(self, root: Path) -> OpenFolder {
+  claim before io.Folder.open_to_edit(path) { path == folder_of(root, @name) }
   claim if succeeds { result.name == @folder() }
 
-  OpenFolder { name: @folder(), handle: io.Folder.open_to_edit(folder_of(dir, @name)) }
+  OpenFolder { name: @folder(), handle: io.Folder.open_to_edit(folder_of(root, @name)) }
 }
 
 // Deletes the file, or returns false if it's no longer there at its sealed size. Until its folder
 // is synced, a power cut may bring it back, as if a kill had come just before this.
-pub fn Seal.delete(self, dir: Path, folder: OpenFolder) -> Bool {
+pub fn Seal.delete(self, root: Path, folder: OpenFolder) -> Bool {
   require folder.name == @folder()
   claim never uses files except [files.read, io.Folder.remove]
   claim before io.Folder.remove(_, file, _) {
-    file == file_of(@name) and was_seen_with_size(path_of(dir, @name), @size)
+    file == file_of(@name) and was_seen_with_size(path_of(root, @name), @size)
   }
 
-  if not @is_there(dir) { return false }
+  if not @is_there(root) { return false }
   folder.handle.remove(file_of(@name), durable: false) catch error {
-    if @is_there(dir) { fail error }  // A removal can take effect and still report an error.
+    if @is_there(root) { fail error }  // A removal can take effect and still report an error.
   }
 
   true
 }
 
-pub fn Seal.sync_folder(self, dir: Path) { io.sync_parent(path_of(dir, @name)) }
+pub fn Seal.sync_folder(self, root: Path) { io.sync_parent(path_of(root, @name)) }
 
 // A link could come to lead to another file, and reading a pipe could wait for ever.
 fn stat_file(path: Path) -> io.Stat {

@@ -46,10 +46,10 @@ fn stalled_slots(slots: Slots) -> List<Text> {
   lines
 }
 
-pub fn status(ledger: Ledger, dir: Path) -> Text {
+pub fn status(ledger: Ledger, root: Path) -> Text {
   var text = ""
   for line in summary(ledger) { text.add("{printf.replace_control_chars(line)}\n") }
-  for rows in [slot_rows(ledger.slots), save_rows(ledger.saves, dir)] {
+  for rows in [slot_rows(ledger.slots), save_rows(ledger.saves, root)] {
     has_only_heading = rows.size == 1
     if not has_only_heading { text.add("\n{unicode.format_table(rows, [])}") }
   }
@@ -88,13 +88,13 @@ fn date(moment: Moment) -> Text {
   time.format(Moment.from_seconds(moment.seconds())).replace(".000Z", "Z")
 }
 
-fn save_rows(saves: Saves, dir: Path) -> List<List<Text>> {
+fn save_rows(saves: Saves, root: Path) -> List<List<Text>> {
   history = Set.of(saves.history())
   var rows: List<List<Text>> = [["SAVE", "PARENT", "FROM", "TO", "RESTART", "STANDING"]]
   for id, save in saves.all {
     parent = if save.parent is some(number) { "{number}" } else { "start" }
     standing = describe_standing(save, history.has(id))
-    restart: Text = if pruner.has_deleted(save, dir) { "pruned" } else { save.files.restart.name }
+    restart: Text = if pruner.has_deleted(save, root) { "pruned" } else { save.files.restart.name }
     rows.push(["{id}", parent, "{save.from}", "{save.to}", restart, standing])
   }
 

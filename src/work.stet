@@ -253,9 +253,9 @@ fn choose_restart(edit run: Run, retries_suspects: Bool, edit limit: Deadline) -
   }
 
   claim if succeeds and result is some(id) {
-    last seals.Seal.flaw(seal, dir, depth) returned none
+    last seals.Seal.flaw(seal, root, depth) returned none
       and seal == run.ledger.saves.all[id].files.restart
-      and dir == run.home.path
+      and root == run.home.root
       and depth is :contents
   }
 
@@ -273,12 +273,12 @@ fn choose_restart(edit run: Run, retries_suspects: Bool, edit limit: Deadline) -
     // Reading a huge file can take longer than the slot has left.
     (is_time_up, found) = tasks.race(
       () => limit.comes_within(forever),
-      () => run.ledger.saves.all[id].files.restart.flaw(run.home.path, :contents),
+      () => run.ledger.saves.all[id].files.restart.flaw(run.home.root, :contents),
     )
     if is_time_up { fail TimeIsUp {} }
     run.confirm()
     flaw = found else return id
-    is_pruned = pruner.has_deleted(run.ledger.saves.all[id], run.home.path)
+    is_pruned = pruner.has_deleted(run.ledger.saves.all[id], run.home.root)
     reason: Text = if is_pruned { "its restart file was pruned" } else { flaw }
     run.ledger.saves.note_failure(id, reason)
 
