@@ -8,5 +8,5 @@ limits src/main.stet
   may run anything
   only src/model may use exec.any_program
   only src/home may use system.any_path
-  only src/attempt, src/seals may use system.Path.any_links
+  only src/attempt_files, src/seals may use system.Path.any_links
   only src/recorder may use src/saves.Saves.add

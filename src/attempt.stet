@@ -4,13 +4,13 @@ import exec
 import io
 import serving
 import tasks
-import ./backlog
+import ./attempt_files { AttemptFiles }
 import ./deadline { Deadline }
-import ./home { Home }
 import ./housekeeper { Housekeeper }
 import ./ledger { Run }
 import ./model { Briefing, Model }
 import ./recorder { BadReport, Dropped, Recorder }
+import ./report_file { ReportFile }
 import ./reports
 import ./saves { SaveId }
 import ./seals
@@ -69,7 +69,7 @@ pub fn make(
   claim succeeds or Model.start never returned _ or Deadline.wait_to_retry returned false
 
   // It's asked to save by its own signal.
-  claim before keep_time(_, signal, _, _, _) { signal == the_model.save_signal }
+  claim before keep_time(_, signal, _, _) { signal == the_model.save_signal }
 
   // An attempt in which the model never loads changes no save.
   claim if succeeds { result.has_loaded == recorder.has_ever_loaded() }
@@ -117,38 +117,22 @@ pub fn make(
     }
   }
 
-  number = claim_number(edit run, edit limit)
-  folder = "attempts/{number}"
-  log = "{folder}.log"
+  files = attempt_files.create(edit run, edit limit)
+  log = files.name(:log)
 
   // Waiting for the ledger may have taken the rest of the time.
   if limit.comes_within(0s) {
     return Outcome { has_loaded: false, ending: :cannot_start("time was up"), log }
   }
 
-  report: Path = "{attempts_folder(run)}/{number}.report"
-  log_file: Path = "{attempts_folder(run)}/{number}.log"
-
-  top = io.real_path(run.home.root)
-  briefing = Briefing {
-    restart: if restart is some(id) {
-      "{top}/{run.ledger.saves.all[id].files.restart.name}"
-    } else {
-      ""
-    },
-    from: run.ledger.saves.time_at(restart),
-    until: run.ledger.until,
-    folder: "{top}/{folder}",
-    report: "{top}/{folder}.report",
-  }
-
+  briefing = brief(run, restart, files)
   views.say("running the model from {views.origin(run.ledger.saves, restart)}")
   run.confirm()
-  child = the_model.start(briefing, log_file) catch e {
+  child = the_model.start(briefing, files.path(run, :log)) catch e {
     return Outcome { has_loaded: false, ending: :cannot_start(e.reason), log }
   }
 
-  var record = Recorder.new(run, restart, report, folder)
+  var record = Recorder.new(run, restart, files)
 
   // A message that nobody reads would block every task, and this has it kept for later instead.
   // It comes after the model's start, since a server's child has fewer rights.
@@ -166,36 +150,16 @@ pub fn make(
   Outcome { has_loaded, ending, log, first_dropped }
 }
 
-// This may be a link to another disk.
-fn attempts_folder(run: Run) -> Path {
-  folder: Path = "{run.home.root}/attempts"
-  folder.any_links()
-}
-
-// Makes a new attempt's folder, report and log. A number may be taken by another run that shares
-// the attempts folder, or be ahead of a ledger that was restored from a backup.
-fn claim_number(edit run: Run, edit limit: Deadline) -> Size {
-  run.confirm()
-  io.make_folders(attempts_folder(run))
-  attempts = io.Folder.open_to_edit(attempts_folder(run))
-  run.confirm()
-  run.ledger.attempts += 1
-  while not try_to_claim(attempts, run.ledger.attempts) { run.ledger.attempts += 1 }
-  backlog.commit(edit run, edit limit)
-  run.ledger.attempts
-}
-
-// Of several slots that want one number, only one can create its report.
-fn try_to_claim(attempts: io.Folder, number: Size) -> Bool {
-  if ["", ".report", ".log"].any(suffix => attempts.exists("{number}{suffix}")) { return false }
-  _ = attempts.create_new("{number}.report", none) catch io.Error { reason: :exists, .. } {
-    return false
+fn brief(run: Run, restart: SaveId?, files: AttemptFiles) -> Briefing {
+  saves = run.ledger.saves
+  top = io.real_path(run.home.root)
+  Briefing {
+    restart: if restart is some(id) { "{top}/{saves.all[id].files.restart.name}" } else { "" },
+    from: saves.time_at(restart),
+    until: run.ledger.until,
+    folder: "{top}/{files.name(:folder)}",
+    report: "{top}/{files.name(:report)}",
   }
-
-  // If the child's start made the log, colleagues couldn't read it.
-  _ = attempts.create_new("{number}.log", none)
-  attempts.make_folders("{number}")
-  true
 }
 
 // Sees the model to its end, and its saves onto the disk. Returns what was wrong with its report,
@@ -213,7 +177,7 @@ fn watch(
   claim ledger.carries_on(old run.ledger, run.ledger)
   claim recorder.spares_saves(old run.ledger.saves, run.ledger.saves, old record.first_save)
 
-  (home, report) = (run.home, record.report)
+  report = record.report
 
   // Sealing a large save takes a while, so the clock is watched by a task of its own, which cancels
   // the sealing at the slot's end. A task can't edit `limit`, so it hands back a copy.
@@ -221,7 +185,7 @@ fn watch(
     () => follow(edit run, edit record, child, edit keeper),
     () => {
       var own = limit
-      how = tasks.uncanceled(forever, () => keep_time(child, signal, edit own, home, report))
+      how = tasks.uncanceled(forever, () => keep_time(child, signal, edit own, report))
       own.note_end_of_work(Clock.monotonic())
       (how, own.wait_for_cutoff())
     },
@@ -290,10 +254,10 @@ fn follow(
 
     if has_ended { return none }
     if keeper.is_due(run, record) {
-      (home, report, bytes_read) = (run.home, record.report, record.bytes_read)
+      (report, bytes_read) = (record.report, record.bytes_read)
       tasks.cancel_when(
         () => keeper.prune(edit run, edit record.backlog),
-        () => wait_for_news(child, home, report, bytes_read),
+        () => wait_for_news(child, report, bytes_read),
       )
       is_behind = true
     }
@@ -301,9 +265,9 @@ fn follow(
 }
 
 // Waits until the model has ended or added to its report, or the task is canceled.
-fn wait_for_news(child: exec.Child, home: Home, report: Path, bytes_read: Size) {
+fn wait_for_news(child: exec.Child, report: ReportFile, bytes_read: Size) {
   while not ends_within(child, poll_interval) and not tasks.is_canceled() {
-    if not is_silent(home, report, bytes_read) { return }
+    if not report.is_silent(bytes_read) { return }
   }
 }
 
@@ -312,8 +276,7 @@ fn keep_time(
   child: exec.Child,
   signal: model.SaveSignal,
   edit limit: Deadline,
-  home: Home,
-  report: Path,
+  report: ReportFile,
 ) -> Ending {
   claim has_model_ended()
 
@@ -321,7 +284,7 @@ fn keep_time(
   // it's then asked to save, and is killed only after another wait.
   claim before Exec.signal(_, _, _) { Deadline.comes_within returned _ }
   claim before kill(_) {
-    is_silent(home, report, 0) returned true
+    ReportFile.is_silent(report, 0) returned true
       or (Exec.signal(kind: signal.kind) called
         and any Deadline.time_to_save returned time { ends_within(time: time) returned false })
   }
@@ -334,7 +297,7 @@ fn keep_time(
   if has_ended and not is_time_up { return :ended(exec.wait_for_end(child)) }
 
   // A model that's still loading has nothing to save, and may not be ready for the signal.
-  if is_silent(home, report, 0) {
+  if report.is_silent(0) {
     kill(child)
     return :stopped(:still_loading)
   }
@@ -344,18 +307,6 @@ fn keep_time(
   if ends_within(child, limit.time_to_save()) { return :stopped(:obeyed(exec.wait_for_end(child))) }
   kill(child)
   :stopped(:too_slow)
-}
-
-// Whether the report has nothing from byte `at` on. This asks the file, since the task that
-// follows it may be far behind. If that can't be read, it's better to ask the model to save than to
-// kill it.
-fn is_silent(home: Home, report: Path, at: Size) -> Bool {
-  claim before io.open(path) { path == report }
-  claim if result { io.File.read_exact(_, at, 1) returned none }
-
-  is_empty = (io.open(report).read_exact(at, 1) is none) catch _ { return false }
-  home.confirm() catch _ { return false }
-  is_empty
 }
 
 // The signal fails only if the model has just ended. A cancel mustn't cut the wait short.

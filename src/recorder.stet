@@ -1,9 +1,11 @@
 // Follows the report of a running model, and enters each save in the ledger.
 import io
 import tasks
+import ./attempt_files { AttemptFiles }
 import ./backlog { Backlog }
 import ./deadline { Deadline }
 import ./ledger { Run }
+import ./report_file { ReportFile }
 import ./reports { Announced, Breach, Reader }
 import ./saves { Files, SaveId, Saves, Time }
 import ./seals { Name, Seal }
@@ -17,7 +19,7 @@ pub data Dropped { time: Time, cause: DropCause }
 pub type DropCause = too_late | displaced
 
 pub type Recorder {
-  pub readonly report: Path,
+  pub readonly report: ReportFile,
   folder: Text,  // where the model writes, below the run's folder
   reader: Reader,
   pub readonly bytes_read: Size = 0,
@@ -29,10 +31,10 @@ pub type Recorder {
   pub backlog: Backlog = Backlog.new(),
 }
 
-pub fn Recorder.new(run: Run, restart: SaveId?, report: Path, folder: Str) -> Recorder {
+pub fn Recorder.new(run: Run, restart: SaveId?, files: AttemptFiles) -> Recorder {
   Recorder {
-    report,
-    folder,
+    report: ReportFile.new(run.home, files.path(run, :report)),
+    folder: files.name(:folder),
     reader: Reader.new(run.ledger.saves.time_at(restart)),
     tip: restart,
     first_save: run.ledger.saves.all.size,
@@ -135,7 +137,7 @@ pub fn Recorder.catch_up(edit self, edit run: Run, added: [u8]) {
 pub fn Recorder.read_added(edit self, run: Run) -> List<u8> {
   // The file is opened afresh each time, which is what makes NFS show another machine's writes.
   added = tasks.uncanceled(forever, () => {
-    rest = io.open(@report).reader(at: @bytes_read).read_all() catch error {
+    rest = io.open(@report.path).reader(at: @bytes_read).read_all() catch error {
       run.confirm()  // If this fails, it's the better explanation.
       fail error
     }
