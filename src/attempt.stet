@@ -8,49 +8,18 @@ import ./attempt_files { AttemptFiles }
 import ./deadline { Deadline }
 import ./housekeeper { Housekeeper }
 import ./ledger { Run }
-import ./model { Briefing, Model }
-import ./recorder { BadReport, Dropped, Recorder }
+import ./model { Briefing, Model, ends_within, has_model_ended, kill }
+import ./outcome { Ending, Outcome }
+import ./recorder { BadReport, Recorder }
 import ./report_file { ReportFile }
 import ./reports
 import ./saves { SaveId }
 import ./seals
+import ./timekeeper { keep_time }
 import ./views
 
 // Polling works on a cluster's shared disks, where inotify doesn't.
 const poll_interval = 500ms
-
-pub type Ending =
-  | cannot_start(reason: Text)
-  | bad_report(explanation: Text)
-  | ended(exec.StopResult)  // It ended by itself, with time to spare.
-  | stopped(Stop)
-
-// What happened when time was up.
-pub type Stop = still_loading | obeyed(exec.StopResult) | too_slow
-
-pub data Outcome { has_loaded: Bool, ending: Ending, log: Text, first_dropped: Dropped? = none }
-
-pub fn Outcome.explanation(self) -> Text {
-  what = match @ending {
-    :cannot_start(reason) => return "the model couldn't be started: {reason}"
-    :bad_report(explanation) => explanation
-    :ended(exit) if @has_loaded => "the model {model.describe(exit)}"
-    :ended(exit) => "the model {model.describe(exit)} while loading"
-    :stopped(:still_loading) => "time was up before the model reported that it had loaded"
-    :stopped(:obeyed(exit)) => "time was up, and the model {model.describe(exit)}"
-    :stopped(:too_slow) => "the model was asked to save and exit, took too long, and was killed"
-  }
-
-  ending = "{what} (see {@log})"
-  dropped = @first_dropped else return ending
-  "{ending}; the save at time {dropped.time} couldn't be sealed " + match dropped.cause {
-    :too_late =>
-      "before the slot's end, so it was dropped, with any after it: try a larger --margin"
-    :displaced => "while the run was out of its place, so it was dropped, with any after it"
-  }
-}
-
-spec fn has_model_ended() -> Bool { Exec.has_ended returned true }
 
 // Runs the model from a save, or from the start, and records the saves that it makes.
 pub fn make(
@@ -269,53 +238,4 @@ fn wait_for_news(child: exec.Child, report: ReportFile, bytes_read: Size) {
   while not ends_within(child, poll_interval) and not tasks.is_canceled() {
     if not report.is_silent(bytes_read) { return }
   }
-}
-
-// Waits for the model to end, and sees to it that it does so in time.
-fn keep_time(
-  child: exec.Child,
-  signal: model.SaveSignal,
-  edit limit: Deadline,
-  report: ReportFile,
-) -> Ending {
-  claim has_model_ended()
-
-  // The model is left alone until the wait for the deadline is over. Unless its report is empty,
-  // it's then asked to save, and is killed only after another wait.
-  claim before Exec.signal(_, _, _) { Deadline.comes_within returned _ }
-  claim before kill(_) {
-    ReportFile.is_silent(report, 0) returned true
-      or (Exec.signal(kind: signal.kind) called
-        and any Deadline.time_to_save returned time { ends_within(time: time) returned false })
-  }
-
-  // An ending that the slot's end may have caused is never taken for the model's own.
-  claim if Deadline.comes_within returned true { result is :stopped(_) }
-
-  (is_time_up, has_ended) =
-    tasks.race(() => limit.comes_within(forever), () => ends_within(child, forever))
-  if has_ended and not is_time_up { return :ended(exec.wait_for_end(child)) }
-
-  // A model that's still loading has nothing to save, and may not be ready for the signal.
-  if report.is_silent(0) {
-    kill(child)
-    return :stopped(:still_loading)
-  }
-
-  // Only the command itself gets the signal. A launcher passes it on, as mpirun and srun do.
-  _ = Exec.signal(child, signal.kind, false)
-  if ends_within(child, limit.time_to_save()) { return :stopped(:obeyed(exec.wait_for_end(child))) }
-  kill(child)
-  :stopped(:too_slow)
-}
-
-// The signal fails only if the model has just ended. A cancel mustn't cut the wait short.
-fn kill(child: exec.Child) {
-  _ = Exec.signal(child, :kill, true)
-  tasks.uncanceled(forever, () => while not ends_within(child, forever) {})
-}
-
-fn ends_within(child: exec.Child, time: Duration) -> Bool {
-  _ = tasks.limit_waits(time, () => Exec.wait_without_reaping(child))
-  Exec.has_ended(child)
 }

@@ -1,5 +1,6 @@
-// Starts the model's process, and says how it ended.
+// Starts the model's process, waits for it or kills it, and says how it ended.
 import exec
+import tasks
 import unix
 import ./saves { Time }
 
@@ -54,6 +55,19 @@ pub fn Model.start(self, briefing: Briefing, log: Path) -> exec.Child {
     :not_runnable => fail CannotStart { reason: "{@program}: it isn't a program" }
     :failed(cause) => fail CannotStart { reason: "{@program}: {cause}" }
   }
+}
+
+pub spec fn has_model_ended() -> Bool { Exec.has_ended returned true }
+
+pub fn ends_within(child: exec.Child, time: Duration) -> Bool {
+  _ = tasks.limit_waits(time, () => Exec.wait_without_reaping(child))
+  Exec.has_ended(child)
+}
+
+// The signal fails only if the model has just ended. A cancel mustn't cut the wait short.
+pub fn kill(child: exec.Child) {
+  _ = Exec.signal(child, :kill, true)
+  tasks.uncanceled(forever, () => while not ends_within(child, forever) {})
 }
 
 // Completes a sentence that begins "the model".

@@ -3,12 +3,13 @@
 import exec
 import io
 import tasks
-import ./attempt { Outcome }
+import ./attempt
 import ./backlog
 import ./deadline { Deadline }
 import ./housekeeper { Housekeeper }
 import ./ledger { Ledger, Refused, Run }
 import ./model { Model }
+import ./outcome { Outcome }
 import ./pruner
 import ./recorder
 import ./saves { SaveId, Saves, SlotEnding }
