@@ -1,10 +1,13 @@
 // Prunes during a slot, if the operator asked for that. A file that won't go is only mentioned.
+import exec
 import tasks
 import ./backlog { Backlog }
 import ./deadline { Deadline }
 import ./ledger { Run }
+import ./model { ends_within }
 import ./pruner { Pruner }
 import ./recorder { Recorder }
+import ./report_file { ReportFile, poll_interval }
 import ./retention { Policy }
 import ./saves { SaveId }
 import ./views
@@ -29,8 +32,24 @@ pub fn Housekeeper.is_due(self, run: Run, record: Recorder) -> Bool {
     and run.ledger.saves.all.size > max(@save_count, record.first_save)
 }
 
+// Prunes while the model runs, and gives way as soon as that has anything new.
+pub fn Housekeeper.take_turn(edit self, edit run: Run, edit record: Recorder, child: exec.Child) {
+  (report, bytes_read) = (record.report, record.bytes_read)
+  tasks.cancel_when(
+    () => @prune(edit run, edit record.backlog),
+    () => wait_for_news(child, report, bytes_read),
+  )
+}
+
+// Waits until the model has ended or added to its report, or the task is canceled.
+fn wait_for_news(child: exec.Child, report: ReportFile, bytes_read: Size) {
+  while not ends_within(child, poll_interval) and not tasks.is_canceled() {
+    if not report.is_silent(bytes_read) { return }
+  }
+}
+
 // The marks that this takes off reach the disk with the slot's next write.
-pub fn Housekeeper.prune(edit self, edit run: Run, edit backlog: Backlog) {
+fn Housekeeper.prune(edit self, edit run: Run, edit backlog: Backlog) {
   claim succeeds
   claim pruner.changes_only_marks(old run.ledger, run.ledger)
 

@@ -2,6 +2,9 @@
 import io
 import ./home { Home }
 
+// Polling works on a cluster's shared disks, where inotify doesn't.
+pub const poll_interval = 500ms
+
 // It has its own copy of the home, so that one task can look at it while another changes the run.
 pub type ReportFile { home: Home, pub readonly path: Path }
 
