@@ -9,4 +9,5 @@ limits src/main.stet
   only src/model may use exec.any_program
   only src/home may use system.any_path
   only src/attempt_files, src/seals may use system.Path.any_links
+  only src/home, src/ledger may use src/home.Home.confirm
   only src/recorder may use src/saves.Saves.add

@@ -6,7 +6,7 @@ import ./attempt_files { AttemptFiles }
 import ./deadline { Deadline }
 import ./housekeeper { Housekeeper }
 import ./ledger { Run }
-import ./model { Briefing, Model, has_model_ended }
+import ./model { Briefing, CannotStart, Model, has_model_ended }
 import ./outcome { Outcome }
 import ./recorder { Recorder }
 import ./reports
@@ -90,8 +90,7 @@ pub fn make(
 
   briefing = brief(run, restart, files)
   views.say("running the model from {views.origin(run.ledger.saves, restart)}")
-  run.confirm()
-  child = the_model.start(briefing, files.path(run, :log)) catch e {
+  child = run.writing(() => the_model.start(briefing, files.path(run, :log))) catch CannotStart(e) {
     return Outcome { has_loaded: false, ending: :cannot_start(e.reason), log }
   }
 

@@ -31,10 +31,10 @@ fn attempts_folder(run: Run) -> Path {
 // Makes a new attempt's folder, report and log. A number may be taken by another run that shares
 // the attempts folder, or be ahead of a ledger that was restored from a backup.
 pub fn create(edit run: Run, edit limit: Deadline) -> AttemptFiles {
-  run.confirm()
-  io.make_folders(attempts_folder(run))
-  attempts = io.Folder.open_to_edit(attempts_folder(run))
-  run.confirm()
+  run.writing(() => io.make_folders(attempts_folder(run)))
+
+  // The run may have been swapped since that check. Once this folder is open, it can't be.
+  attempts = run.reading(() => io.Folder.open_to_edit(attempts_folder(run)))
   run.ledger.attempts += 1
   while not try_to_claim(attempts, run.ledger.attempts) { run.ledger.attempts += 1 }
   backlog.commit(edit run, edit limit)

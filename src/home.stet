@@ -1,5 +1,14 @@
 // The folder that DIR named when the command began. A link may be repointed at any time, or the
-// folder moved away, so that the same path leads to another run.
+// folder moved away, so that the same path leads to another run. So a command keeps to its own
+// run by putting each step inside one of these, which fail if another has taken its place:
+//
+// - `reading`, if the step reads or opens something by its path. The check comes afterward, and
+//   vouches for what the step returned. A failure isn't checked, so return one that you'll act on.
+// - `writing`, if it makes or changes something by its path. The check comes first.
+// - `showing`, if it makes the text of a list or a status, whose paths lead through DIR.
+//
+// Use those of `ledger.Run` if you hold one, since they also notice a ledger that was replaced. A
+// step through a folder that's already open needs none, and `Run.commit` checks for itself.
 import io
 import system
 
@@ -41,12 +50,25 @@ fn has_link(dir: Str) -> Bool {
   false
 }
 
-// Fails unless `root` still leads here. Call it after reading or opening something by that path,
-// and before relying on it.
-pub fn Home.confirm(self) { @confirm_at(@root) }
+pub fn Home.reading<T, E>(self, step: fn() -> T fails E) -> T {
+  found = step()
+  @confirm()
+  found
+}
 
-// The same for DIR itself, which printed paths begin with.
-pub fn Home.confirm_given(self) { @confirm_at(path_of(@dir)) }
+// A failure is checked too, since its message may advise a command on DIR.
+pub fn Home.showing<E>(self, step: fn() -> Text fails E) -> Text {
+  text = step() catch failure {
+    @confirm_at(path_of(@dir))
+    fail failure
+  }
+
+  @confirm_at(path_of(@dir))
+  text
+}
+
+// Fails unless `root` still leads here.
+pub fn Home.confirm(self) { @confirm_at(@root) }
 
 fn Home.confirm_at(self, path: Path) {
   found = io.stat(path) else fail io.error(path, :missing)

@@ -140,11 +140,12 @@ fn no_run(dir: Str) -> Refused {
 }
 
 pub fn load(home: Home) -> Ledger {
-  bytes = io.read(ledger_file(home.root)) catch io.Error { reason: :missing, .. } {
-    fail no_run(home.dir)
-  }
+  bytes = home.reading(() => {
+    io.read(ledger_file(home.root)) catch io.Error { reason: :missing, .. } {
+      fail no_run(home.dir)
+    }
+  })
 
-  home.confirm()
   json.decode_saved<Ledger>(bytes) catch e {
     fail Refused { message: "{ledger_file(path_of(home.dir)).display()} is damaged: {e}" }
   }
@@ -235,8 +236,25 @@ fn Run.end_killed_slot(edit self) -> Bool {
   true
 }
 
+// These three keep a step to this run. home.stet says which one to use.
+pub fn Run.reading<T, E>(self, step: fn() -> T fails E) -> T {
+  found = step()
+  @confirm()
+  found
+}
+
+pub fn Run.writing<T, E>(self, step: fn() -> T fails E) -> T {
+  @confirm()
+  step()
+}
+
+pub fn Run.showing(self, step: fn() -> Text) -> Text {
+  @confirm()
+  @home.showing(step)
+}
+
 // Fails if another run has taken this one's place, or has been put into its folder.
-pub fn Run.confirm(self) {
+fn Run.confirm(self) {
   @home.confirm()
   @confirm_ledger()
 }

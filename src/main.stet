@@ -151,19 +151,13 @@ spec fn has_printed_history(dir: Str, ledger: Ledger) -> Bool {
 fn print_segments(home: Home, ledger: Ledger, depth: Depth) {
   claim if succeeds { has_printed_history(home.dir, ledger) }
 
-  lines = segments.list(ledger.saves, home, depth) catch lost {
-    home.confirm_given()  // Otherwise, its advice would be to abandon a save of another run.
-    fail lost
-  }
-
-  home.confirm_given()
+  lines = home.showing(() => segments.list(ledger.saves, home, depth))
   io.write_stdout(system.raw_name_bytes(lines))
 }
 
 fn print_status(home: Home) {
-  text = views.status(ledger.load(home), home.root)
-  home.confirm_given()
-  io.write_stdout(text)
+  saved = ledger.load(home)
+  io.write_stdout(home.showing(() => views.status(saved, home.root)))
 }
 
 // Opens the run, and records its new end, if the operator gave one.
@@ -296,10 +290,9 @@ fn prune(dir: Dir, options: Pruning) -> u8 {
 }
 
 fn print_tally(run: ledger.Run, tally: pruner.Tally, verb: Str) -> u8 {
-  run.confirm()
-  run.home.confirm_given()
+  lines = run.showing(() => tally.list(run.ledger.saves, run.home))
   for failure in tally.failures { views.say(failure.message()) }
-  io.write_stdout(system.raw_name_bytes(tally.list(run.ledger.saves, run.home)))
+  io.write_stdout(system.raw_name_bytes(lines))
   views.say("{verb} {tally.totals(run.ledger.saves)}")
   if tally.failures.is_empty() { 0 } else { 1 }
 }

@@ -89,13 +89,13 @@ pub fn Pruner.prune(edit self, edit run: Run) -> Tally {
       }
   }
 
-  found = cores.without_blocking(
-    () => survey(run.ledger.saves, run.home.root, @has_checked_marks)
-  ) catch cores.Interrupted(_) {
+  // Nothing is pruned if the survey is cut short, or may have been of another run's files.
+  found = run.reading(
+    () => cores.without_blocking(() => survey(run.ledger.saves, run.home.root, @has_checked_marks))
+  ) catch _ {
     return Tally {}
   }
 
-  run.confirm() catch _ { return Tally {} }  // Those may have been another run's files.
   plan = @plan(run.ledger.saves, found)
 
   // A pruning that was killed may have left marks on files that are now to be kept.
@@ -149,11 +149,9 @@ fn Pruner.delete_files(edit self, run: Run, plan: Tally) -> Tally {
 // deletion, so it's held for the next file.
 fn delete(run: Run, file: seals.Seal, edit held: seals.OpenFolder?) -> Bool {
   if held?.name != file.folder() {
-    held = cores.without_blocking(() => {
-      opened = file.open_folder(run.home.root)
-      run.confirm()
-      some(opened)
-    }) catch io.Error { reason: :missing | :not_folder, .. } {
+    held = cores.without_blocking(
+      () => some(run.reading(() => file.open_folder(run.home.root)))
+    ) catch io.Error { reason: :missing | :not_folder, .. } {
       none
     }
   }

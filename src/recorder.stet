@@ -135,16 +135,7 @@ pub fn Recorder.catch_up(edit self, edit run: Run, added: [u8]) {
 
 // Returns the rest of the report, or nothing if it can't be read just now.
 pub fn Recorder.read_added(edit self, run: Run) -> List<u8> {
-  // The file is opened afresh each time, which is what makes NFS show another machine's writes.
-  added = tasks.uncanceled(forever, () => {
-    rest = io.open(@report.path).reader(at: @bytes_read).read_all() catch error {
-      run.confirm()  // If this fails, it's the better explanation.
-      fail error
-    }
-
-    run.confirm()
-    rest
-  }) catch error {
+  added = tasks.uncanceled(forever, () => @report.read_from(run, @bytes_read)) catch error {
     if @read_error is none {
       views.say("can't read the report, and will keep trying: {error.unquoted()}")
     }
@@ -239,17 +230,27 @@ fn Recorder.record(edit self, edit run: Run, save: Announced) {
   @backlog.announce("save {id} is at time {save.time}")
 }
 
+type Sealing = sealed(Seal) | refused(io.Error)
+
+// A file that can't be sealed is held against the model only if the run was in its place.
 fn Recorder.seal(edit self, run: Run, file: reports.FileName) -> Seal {
-  sealed = seals.seal(run.home.root, @name_of(file)) catch e {
-    @sealed_at = Clock.monotonic()
-    if tasks.is_canceled() { fail DropCause.too_late }
-    run.confirm() catch _ { fail DropCause.displaced }
-    fail BadReport { explanation: "the model reported a save that can't be kept: {e.unquoted()}" }
+  sealing = run.reading(() => @try_to_seal(run.home.root, file)) catch io.Error(_) {
+    fail DropCause.displaced
   }
 
+  match sealing {
+    :sealed(sealed) => sealed
+    :refused(e) => fail BadReport {
+      explanation: "the model reported a save that can't be kept: {e.unquoted()}",
+    }
+  }
+}
+
+fn Recorder.try_to_seal(edit self, root: Path, file: reports.FileName) -> Sealing {
+  sealing = Sealing.sealed(seals.seal(root, @name_of(file))) catch e { :refused(e) }
   @sealed_at = Clock.monotonic()
-  run.confirm() catch _ { fail DropCause.displaced }
-  sealed
+  if sealing is :refused(_) and tasks.is_canceled() { fail DropCause.too_late }
+  sealing
 }
 
 fn Recorder.name_of(self, file: Str) -> Name {

@@ -271,14 +271,7 @@ fn choose_restart(edit run: Run, retries_suspects: Bool, edit limit: Deadline) -
     invariant can_be_restored(old run.ledger.saves, run.ledger.saves)
     invariant loses_only_bad_saves(old run.ledger.saves, run.ledger.saves)
 
-    // Reading a huge file can take longer than the slot has left.
-    (is_time_up, found) = tasks.race(
-      () => limit.comes_within(forever),
-      () => run.ledger.saves.all[id].files.restart.flaw(run.home.root, :contents),
-    )
-    if is_time_up { fail TimeIsUp {} }
-    run.confirm()
-    flaw = found else return id
+    flaw = run.reading(() => check_restart(run, id, edit limit)) else return id
     is_pruned = pruner.has_deleted(run.ledger.saves.all[id], run.home.root)
     reason: Text = if is_pruned { "its restart file was pruned" } else { flaw }
     run.ledger.saves.note_failure(id, reason)
@@ -290,6 +283,16 @@ fn choose_restart(edit run: Run, retries_suspects: Bool, edit limit: Deadline) -
   }
 
   none
+}
+
+// Says what's wrong with a save's restart file. Reading a huge one can outlast the slot.
+fn check_restart(run: Run, id: SaveId, edit limit: Deadline) -> Text? {
+  (is_time_up, flaw) = tasks.race(
+    () => limit.comes_within(forever),
+    () => run.ledger.saves.all[id].files.restart.flaw(run.home.root, :contents),
+  )
+  if is_time_up { fail TimeIsUp {} }
+  flaw
 }
 
 fn say_passed_over(id: SaveId, reason: Str) { views.say("passing over save {id}: {reason}") }
