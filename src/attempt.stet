@@ -6,6 +6,7 @@ import ./attempt_files { AttemptFiles }
 import ./deadline { Deadline }
 import ./housekeeper { Housekeeper }
 import ./ledger { Run }
+import ./losses { loses_only_overwritten }
 import ./model { Briefing, CannotStart, Model, has_model_ended }
 import ./outcome { Outcome }
 import ./recorder { Recorder }
@@ -49,9 +50,13 @@ pub fn make(
   claim before Run.commit(saved) { ledger.carries_on(old run.ledger, saved.ledger) }
 
   // One in which it does load can spoil only the saves that it makes itself.
-  claim recorder.spares_saves(old run.ledger.saves, run.ledger.saves, old run.ledger.saves.all.size)
+  claim loses_only_overwritten(
+    old run.ledger.saves,
+    run.ledger.saves,
+    old run.ledger.saves.all.size,
+  )
   claim before Run.commit(saved) {
-    recorder.spares_saves(old run.ledger.saves, saved.ledger.saves, old run.ledger.saves.all.size)
+    loses_only_overwritten(old run.ledger.saves, saved.ledger.saves, old run.ledger.saves.all.size)
   }
 
   // Suspects are abandoned only once the model has shown that it can load a restart file.

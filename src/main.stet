@@ -220,12 +220,7 @@ fn run_slot(dir: Dir, model: Model, options: SlotOptions) -> u8 {
     }
   }
 
-  // Whatever the options, a slot begins with the chain's record as it was found.
-  claim before work.use_slot(run, _, _, _) {
-    any ledger.open returned found { run.ledger.slots == found.ledger.slots }
-  }
-
-  // Nothing else changes the run before its slot.
+  // Only `open_for_slot` changes the run before its slot, so the chain's record is as it was found.
   claim before work.use_slot(run, _, _, _) {
     any open_for_slot(_, new_end) returned opened {
       new_end == options.until and run.ledger == opened.ledger

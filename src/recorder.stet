@@ -5,6 +5,7 @@ import ./attempt_files { AttemptFiles }
 import ./backlog { Backlog }
 import ./deadline { Deadline }
 import ./ledger { Run }
+import ./losses { loses_nothing, loses_only_overwritten }
 import ./report_file { ReportFile }
 import ./reports { Announced, Breach, Reader }
 import ./saves { Files, SaveId, Saves, Time }
@@ -43,34 +44,14 @@ pub fn Recorder.new(run: Run, restart: SaveId?, files: AttemptFiles) -> Recorder
 
 pub fn Recorder.has_loaded(self) -> Bool { @reader.has_loaded }
 
-// Whether the saves that were usable still are, and so are the new ones.
-pub spec fn keeps_usable(before: Saves, now: Saves) -> Bool {
-  now.all.size >= before.all.size and every id, save in now.all {
-    if id >= before.all.size or before.all[id].standing is :usable { save.standing is :usable }
-  }
-}
-
-// The same, except for the saves from `first` on, if the model has used a file name twice.
-pub spec fn spares_saves(before: Saves, now: Saves, first: Int) -> Bool {
-  now.all.size >= before.all.size and every id, save in now.all {
-    if id >= before.all.size or before.all[id].standing is :usable {
-      save.standing is :usable or (id >= first and has_reused_a_name())
-    }
-  }
-}
-
 pub spec fn has_ever_loaded() -> Bool { Reader.read returned :loaded }
-
-pub spec fn has_reused_a_name() -> Bool {
-  any reports.Reader.read failed breach { breach is :reused_names(_) }
-}
 
 // Acts on the whole lines in what `read_added` has just returned, or in the start of that.
 pub fn Recorder.catch_up(edit self, edit run: Run, added: [u8]) {
   claim @has_loaded() == (old @has_loaded() or has_ever_loaded())
   claim @first_save == old @first_save
   claim ledger.carries_on(old run.ledger, run.ledger)
-  claim spares_saves(old run.ledger.saves, run.ledger.saves, @first_save)
+  claim loses_only_overwritten(old run.ledger.saves, run.ledger.saves, @first_save)
 
   // Until the model has loaded, nothing that it reports can touch a save.
   claim if not @has_loaded() {
@@ -79,7 +60,7 @@ pub fn Recorder.catch_up(edit self, edit run: Run, added: [u8]) {
 
   claim before Run.commit(saved) {
     (old @has_loaded() or has_ever_loaded())
-      and spares_saves(old run.ledger.saves, saved.ledger.saves, old @first_save)
+      and loses_only_overwritten(old run.ledger.saves, saved.ledger.saves, old @first_save)
   }
 
   // Suspects are abandoned only as the model reports that it has loaded a restart file.
@@ -104,7 +85,7 @@ pub fn Recorder.catch_up(edit self, edit run: Run, added: [u8]) {
   for line in whole.split('\n') {
     invariant ledger.carries_on(old run.ledger, run.ledger)
     invariant @has_loaded() == (old @has_loaded() or has_ever_loaded())
-    invariant keeps_usable(old run.ledger.saves, run.ledger.saves)
+    invariant loses_nothing(old run.ledger.saves, run.ledger.saves)
     invariant if not @has_loaded() { not old @has_loaded() and @tip == old @tip }
     invariant @first_save == old @first_save
     invariant if seals.seal failed _ { @first_dropped is not none }
@@ -160,7 +141,7 @@ pub fn Recorder.retry_read(edit self, run: Run, edit limit: Deadline) -> List<u8
 }
 
 fn Recorder.uphold_failures(edit self, edit run: Run) {
-  claim keeps_usable(old run.ledger.saves, run.ledger.saves)
+  claim loses_nothing(old run.ledger.saves, run.ledger.saves)
 
   if not run.ledger.saves.all.any(save => save.has_just_failed()) { return }
   run.ledger.saves.uphold_failures()
@@ -170,10 +151,10 @@ fn Recorder.uphold_failures(edit self, edit run: Run) {
 // The model has loaded a restart file. So that save's line is sound, and the other suspects were
 // themselves at fault.
 fn Recorder.judge_suspects(edit self, edit run: Run, loaded: SaveId) {
-  claim keeps_usable(old run.ledger.saves, run.ledger.saves)
+  claim loses_nothing(old run.ledger.saves, run.ledger.saves)
   claim ledger.carries_on(old run.ledger, run.ledger)
   claim before Run.commit(saved) {
-    keeps_usable(old run.ledger.saves, saved.ledger.saves)
+    loses_nothing(old run.ledger.saves, saved.ledger.saves)
       and ledger.carries_on(old run.ledger, saved.ledger)
   }
 
@@ -220,7 +201,7 @@ fn Recorder.record(edit self, edit run: Run, save: Announced) {
       and entered.output.name == "{old @folder}/{save.output}"
   }
 
-  claim keeps_usable(old run.ledger.saves, run.ledger.saves)
+  claim loses_nothing(old run.ledger.saves, run.ledger.saves)
   claim if succeeds { @tip == old run.ledger.saves.all.size }
 
   files = Files { restart: @seal(run, save.restart), output: @seal(run, save.output) }

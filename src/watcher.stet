@@ -4,6 +4,7 @@ import tasks
 import ./deadline { Deadline }
 import ./housekeeper { Housekeeper }
 import ./ledger { Run }
+import ./losses { loses_only_overwritten }
 import ./model { SaveSignal, ends_within, kill }
 import ./outcome { Ending }
 import ./recorder { BadReport, Recorder }
@@ -24,7 +25,7 @@ pub fn watch(
   claim record.has_loaded() == (old record.has_loaded() or recorder.has_ever_loaded())
   claim if not record.has_loaded() { run.ledger.saves == old run.ledger.saves }
   claim ledger.carries_on(old run.ledger, run.ledger)
-  claim recorder.spares_saves(old run.ledger.saves, run.ledger.saves, old record.first_save)
+  claim loses_only_overwritten(old run.ledger.saves, run.ledger.saves, old record.first_save)
 
   report = record.report
 
@@ -79,7 +80,7 @@ fn follow(
   claim record.has_loaded() == (old record.has_loaded() or recorder.has_ever_loaded())
   claim if not record.has_loaded() { run.ledger.saves == old run.ledger.saves }
   claim ledger.carries_on(old run.ledger, run.ledger)
-  claim recorder.spares_saves(old run.ledger.saves, run.ledger.saves, old record.first_save)
+  claim loses_only_overwritten(old run.ledger.saves, run.ledger.saves, old record.first_save)
 
   var is_behind = false  // whether more of the report may be waiting already
   loop {
@@ -87,7 +88,7 @@ fn follow(
     invariant run.ledger.slots == old run.ledger.slots
     invariant record.first_save == old record.first_save
     invariant ledger.carries_on(old run.ledger, run.ledger)
-    invariant recorder.spares_saves(old run.ledger.saves, run.ledger.saves, record.first_save)
+    invariant loses_only_overwritten(old run.ledger.saves, run.ledger.saves, record.first_save)
     invariant if not record.has_loaded() {
       run.ledger.saves == old run.ledger.saves and record.tip == old record.tip
     }

@@ -8,6 +8,7 @@ import ./backlog
 import ./deadline { Deadline }
 import ./housekeeper { Housekeeper }
 import ./ledger { Ledger, Refused, Run }
+import ./losses { loses_nothing, loses_only_failed_or_overwritten, loses_only_until_settled }
 import ./model { Model }
 import ./outcome { Outcome }
 import ./pruner
@@ -64,22 +65,20 @@ pub fn use_slot(edit run: Run, the_model: Model, edit limit: Deadline, edit keep
 
   // A slot in which the model never loads costs no save, even if it ends with an error. If it's
   // killed, its failures are in an open slot, and `ledger.open` forgets them.
-  claim if not recorder.has_ever_loaded() {
-    recorder.keeps_usable(old run.ledger.saves, run.ledger.saves)
-  }
+  claim if not recorder.has_ever_loaded() { loses_nothing(old run.ledger.saves, run.ledger.saves) }
 
   claim before Run.commit(saved) {
     if not recorder.has_ever_loaded() {
-      can_be_restored(old run.ledger.saves, saved.ledger.saves)
+      loses_only_until_settled(old run.ledger.saves, saved.ledger.saves)
         and (saved.ledger.slots.open is not none
-          or recorder.keeps_usable(old run.ledger.saves, saved.ledger.saves))
+          or loses_nothing(old run.ledger.saves, saved.ledger.saves))
     }
   }
 
   // Whatever the model does, and however the slot ends, it gives up no save without cause.
-  claim loses_only_bad_saves(old run.ledger.saves, run.ledger.saves)
+  claim loses_only_failed_or_overwritten(old run.ledger.saves, run.ledger.saves)
   claim before Run.commit(saved) {
-    loses_only_bad_saves(old run.ledger.saves, saved.ledger.saves)
+    loses_only_failed_or_overwritten(old run.ledger.saves, saved.ledger.saves)
   }
 
   claim never uses Saves.abandon_suspects except [attempt.make]
@@ -135,34 +134,6 @@ fn judge(outcome: Outcome, has_saved: Bool) -> Verdict {
   }
 }
 
-// Whether the end of the slot would give back every save that was usable before.
-spec fn can_be_restored(before: Saves, now: Saves) -> Bool {
-  now.all.size == before.all.size and every id, was in before.all {
-    if was.standing is :usable | :failed(_) { now.all[id].standing is :usable | :failed(_) }
-  }
-}
-
-// Whether each save that was usable, or is new, is usable now. The exceptions are a save that has
-// itself failed, and a new one if the model has used a file name twice.
-spec fn loses_only_bad_saves(before: Saves, now: Saves) -> Bool {
-  now.all.size >= before.all.size and every id, save in now.all {
-    is_new = id >= before.all.size
-    if is_new or before.all[id].standing is :usable {
-      save.standing is :usable
-        or is_shown_to_be_bad(id, save.files.restart)
-        or (is_new and recorder.has_reused_a_name())
-    }
-  }
-}
-
-// Whether this save's restart file has failed its check, or the model has failed to load it.
-spec fn is_shown_to_be_bad(id: Int, restart: seals.Seal) -> Bool {
-  (any seals.Seal.flaw(seal, _, _) returned some(_) { seal == restart })
-    or (any attempt.make(_, _, given, _, _) returned made {
-      given == id and not made.has_loaded and made.ending is :ended(_) | :bad_report(_)
-    })
-}
-
 // Runs the model again and again, backing up as needed, until the slot can do no more.
 fn run_until_stopped(
   edit run: Run,
@@ -177,19 +148,21 @@ fn run_until_stopped(
 
   claim run.ledger.slots == old run.ledger.slots
   claim ledger.carries_on(old run.ledger, run.ledger)
-  claim loses_only_bad_saves(old run.ledger.saves, run.ledger.saves)
+  claim loses_only_failed_or_overwritten(old run.ledger.saves, run.ledger.saves)
   claim if not recorder.has_ever_loaded() {
-    can_be_restored(old run.ledger.saves, run.ledger.saves)
+    loses_only_until_settled(old run.ledger.saves, run.ledger.saves)
   }
 
   claim before Run.commit(saved) { saved.ledger.slots == old run.ledger.slots }
   claim before Run.commit(saved) { ledger.carries_on(old run.ledger, saved.ledger) }
   claim before Run.commit(saved) {
-    loses_only_bad_saves(old run.ledger.saves, saved.ledger.saves)
+    loses_only_failed_or_overwritten(old run.ledger.saves, saved.ledger.saves)
   }
 
   claim before Run.commit(saved) {
-    if not recorder.has_ever_loaded() { can_be_restored(old run.ledger.saves, saved.ledger.saves) }
+    if not recorder.has_ever_loaded() {
+      loses_only_until_settled(old run.ledger.saves, saved.ledger.saves)
+    }
   }
 
   // A suspect may have failed by the model's fault or the machine's, which mustn't cost the whole
@@ -198,9 +171,9 @@ fn run_until_stopped(
   loop {
     invariant run.ledger.slots == old run.ledger.slots
     invariant ledger.carries_on(old run.ledger, run.ledger)
-    invariant loses_only_bad_saves(old run.ledger.saves, run.ledger.saves)
+    invariant loses_only_failed_or_overwritten(old run.ledger.saves, run.ledger.saves)
     invariant if not recorder.has_ever_loaded() {
-      can_be_restored(old run.ledger.saves, run.ledger.saves)
+      loses_only_until_settled(old run.ledger.saves, run.ledger.saves)
     }
 
     restart = choose_restart(edit run, retries_suspects, edit limit) catch TimeIsUp(_) {
@@ -236,7 +209,8 @@ fn run_until_stopped(
 
 type TimeIsUp {}
 
-// Returns the best save whose restart file is still as it was sealed, or none for the start.
+// Returns the furthest save whose restart file is still as it was sealed, or none for the start.
+// With `retries_suspects`, that may be a suspect, if it's further on than every usable save.
 fn choose_restart(edit run: Run, retries_suspects: Bool, edit limit: Deadline) -> SaveId? {
   // A check that the slot's end cut short is never held against its save, and ends the search.
   claim before Saves.note_failure(_, _, _) { Deadline.comes_within never returned true }
@@ -246,8 +220,8 @@ fn choose_restart(edit run: Run, retries_suspects: Bool, edit limit: Deadline) -
   claim backlog.commit.calls.size <= 1
   claim never uses Run.commit except [backlog.commit]
 
-  claim can_be_restored(old run.ledger.saves, run.ledger.saves)
-  claim loses_only_bad_saves(old run.ledger.saves, run.ledger.saves)
+  claim loses_only_until_settled(old run.ledger.saves, run.ledger.saves)
+  claim loses_only_failed_or_overwritten(old run.ledger.saves, run.ledger.saves)
   claim ledger.carries_on(old run.ledger, run.ledger)
   claim if succeeds {
     saves.is_next_restart(run.ledger.saves, retries_suspects, result)
@@ -268,8 +242,8 @@ fn choose_restart(edit run: Run, retries_suspects: Bool, edit limit: Deadline) -
     }
 
     invariant ledger.carries_on(old run.ledger, run.ledger)
-    invariant can_be_restored(old run.ledger.saves, run.ledger.saves)
-    invariant loses_only_bad_saves(old run.ledger.saves, run.ledger.saves)
+    invariant loses_only_until_settled(old run.ledger.saves, run.ledger.saves)
+    invariant loses_only_failed_or_overwritten(old run.ledger.saves, run.ledger.saves)
 
     flaw = run.reading(() => check_restart(run, id, edit limit)) else return id
     is_pruned = pruner.has_deleted(run.ledger.saves.all[id], run.home.root)
