@@ -227,6 +227,11 @@ fn run_slot(dir: Dir, model: Model, options: SlotOptions) -> u8 {
     }
   }
 
+  // It prunes only by the numbers that the operator gave.
+  claim before Pruner.prune(used, _) {
+    used.policy.keep == options.keep and used.policy.every == options.every
+  }
+
   // The slot's time is counted from before any file is touched.
   claim before ledger.locate(_) { Deadline.new(options.slot, options.margin, _) returned _ }
   claim Deadline.new.calls.size <= 1

@@ -3,7 +3,7 @@ import exec
 import tasks
 import ./deadline { Deadline }
 import ./housekeeper { Housekeeper }
-import ./ledger { Run }
+import ./ledger { Ledger, Run }
 import ./losses { loses_only_overwritten }
 import ./model { SaveSignal, ends_within, kill }
 import ./outcome { Ending }
@@ -12,6 +12,16 @@ import ./report_file { poll_interval }
 import ./reports
 import ./seals
 import ./timekeeper { keep_time }
+
+// What stays true from one read of the report to the next.
+spec fn has_only_followed(before: Ledger, began: Recorder, now: Ledger, record: Recorder) -> Bool {
+  record.has_loaded() == (began.has_loaded() or recorder.has_ever_loaded())
+    and record.first_save == began.first_save
+    and now.slots == before.slots
+    and ledger.carries_on(before, now)
+    and loses_only_overwritten(before.saves, now.saves, record.first_save)
+    and if not record.has_loaded() { now.saves == before.saves and record.tip == began.tip }
+}
 
 // Sees the model to its end, and its saves onto the disk.
 pub fn watch(
@@ -26,6 +36,9 @@ pub fn watch(
   claim if not record.has_loaded() { run.ledger.saves == old run.ledger.saves }
   claim ledger.carries_on(old run.ledger, run.ledger)
   claim loses_only_overwritten(old run.ledger.saves, run.ledger.saves, old record.first_save)
+  claim before Run.commit(saved) {
+    loses_only_overwritten(old run.ledger.saves, saved.ledger.saves, old record.first_save)
+  }
 
   report = record.report
 
@@ -46,6 +59,8 @@ pub fn watch(
   // Trouble that has outlasted the model and the sealing gets a little longer to clear. If it was
   // with the report, there may then be more to seal.
   loop {
+    invariant has_only_followed(old run.ledger, old record, run.ledger, record)
+
     if record.sealed_at is some(time) { limit.note_end_of_work(time) }
     added = record.retry_read(run, edit limit) else break
     (bad_report, limit) = tasks.race(
@@ -84,14 +99,7 @@ fn follow(
 
   var is_behind = false  // whether more of the report may be waiting already
   loop {
-    invariant record.has_loaded() == (old record.has_loaded() or recorder.has_ever_loaded())
-    invariant run.ledger.slots == old run.ledger.slots
-    invariant record.first_save == old record.first_save
-    invariant ledger.carries_on(old run.ledger, run.ledger)
-    invariant loses_only_overwritten(old run.ledger.saves, run.ledger.saves, record.first_save)
-    invariant if not record.has_loaded() {
-      run.ledger.saves == old run.ledger.saves and record.tip == old record.tip
-    }
+    invariant has_only_followed(old run.ledger, old record, run.ledger, record)
 
     // The report is read after this wait, so the last read has all that the model wrote.
     has_ended = ends_within(child, if is_behind { 0s } else { poll_interval })
