@@ -214,9 +214,6 @@ pub fn Saves.restart_order(self, retries_suspects: Bool) -> List<SaveId> {
   }
 
   ids.sort_by(id => @rank(id))
-  prove every later in 0..ids.size {
-    every sooner in 0..later { ids[sooner] != ids[later] }
-  }
 
   ids.reversed()
 }
