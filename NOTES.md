@@ -25,7 +25,7 @@
 
 ### Backing up
 - Of two usable saves at the same time, the newer is chosen.
-- A model that reports `loaded` at the wrong time has failed to load. One that's still loading when time is up is killed, and its save isn't blamed. Nor is a save that loads and then crashes the model. If that keeps happening the chain ends, and the operator can `abandon` the save.
+- A model that reports `loaded` at the wrong time has failed to load. One that's still loading when time is up is killed, and its save isn't blamed. Nor is a save whose check is cut short, or one that loads and then crashes the model. If that keeps happening the chain ends, and the operator can `abandon` the save.
 - A suspect is retried even if it's past the run's end, and loading it then finishes the run. A run that its usable saves have finished retries none.
 - Usable saves are left on a side branch when the model gets going from the start, saves, and then fails even from the start in that slot, since both branches are given back. An earlier release's ledger may have some too. Nothing records that they once failed, so they stay usable, and join the history if the other branch is abandoned.
 - When several saves in a row fail their checks, `status` shows the furthest as suspect at once, and the rest when the checking is over.
@@ -33,11 +33,12 @@
 
 ### Giving up
 - Redone work neither counts against the chain nor clears the count.
-- A slot that ends with an error, or whose wrapper was killed, counts like any other, by the saves that it recorded. One that retries the suspects is still judged from where the last one left the run.
-- After `resume`, progress is measured from where the run now is.
+- A slot that ends with an error, or whose wrapper was killed, counts like any other, by the saves that it recorded. A killed one is judged by the next command that changes the run. One that retries the suspects is still judged from where the last one left the run.
+- After `resume`, progress is measured from where the run now is. Otherwise the furthest time ever saved has to be passed, even if its branch was given up.
 
 ### Disk trouble and the slot's end
-- The report and the ledger each have their own spells of trouble. Nothing is said when one clears, and a save is announced only once it's on disk.
+- The report and the ledger each have their own spells of trouble, and each spell gets one message. Nothing is said when one clears, but the saves that were reported meanwhile are recorded. A save is announced only once it's on disk.
+- A slot that drops a save is judged by the earlier ones, and its explanation gives the time of the first that it dropped.
 - The 30 seconds for trouble to clear begin afresh for each attempt, and time spent pruning doesn't use them up. They cover every write of the ledger, including those between attempts and the one that judges the slot. The model isn't started again meanwhile, but saves go on being sealed, and the 30 seconds don't cut a seal short.
 - Sealing, and waiting for trouble to clear, stop a second before the slot's end, or a tenth of the margin if that's less, so that `run` has time to judge the slot and exit.
 - If the report can't be read when time is up, the model is asked to save, even though it may still be loading.
@@ -46,15 +47,22 @@
 ### Pruning, and files that are removed by hand
 - Old restart files may be deleted by hand, which only leaves fewer to back up to. Output may be moved away during a run. It's looked for only when the segments are listed, and its loss never makes the wrapper redo work unasked.
 - No other save stands in for one that `--every` keeps but that has lost its file. So pruning with one T and then another keeps only the saves that suit both.
+- A restart file that's missing, isn't a plain file or has changed size is left alone, and doesn't count among the N.
+- If `prune` can't delete a file, it says so, does the rest, and exits with 1.
 - A restart file that can't be looked at, as in a folder that's closed to this user, doesn't count among the N. If it's due to go, it counts as one that can't be deleted, even in a dry run.
-- A pruned file that's back at its right size is like any other: `status` names it, the model may be restarted from it, and it may be pruned again.
-- A slot that records no save prunes nothing. A file that it can't delete is tried again at each later save.
+- `status` shows `pruned` for a pruned restart file. One that's back at its right size is like any other: `status` names it, the model may be restarted from it, and it may be pruned again.
+- A slot that records no save prunes nothing. A file that it can't delete is mentioned once, and tried again at each later save. Its pruning gives way to new saves, and stops when a tenth of the margin is left.
 - After a killed slot, `--dry-run` prints the list that `prune` would, as if that slot had been judged.
-- `abandon` names the restart by the usable saves alone, even if the next slot will first retry a suspect, or the run is still finished.
+- If `abandon` leaves a pruned save as the furthest, it says where the next slot restarts. It goes by the usable saves alone, even if the next slot will first retry a suspect, or the run is still finished.
+
+### Moving the end
+- The new end is recorded before the model starts, and holds even if that slot is killed. If the history already reaches it, no model is started, the whole history is listed, even what lies past the end, and `run` exits with 0.
+- A chain that has given up records the new end, starts no model, and exits with 3, or with 0 if its history reaches that end.
+- An end that isn't past the start is refused with 1, even if a slot is running. That `run` doesn't judge a killed slot, or make the lock file.
 
 ### Other commands and other runs
 - While a slot is running, `status` and `segments` work, and `run`, `prune`, `abandon` and `resume` are refused.
-- A `run` whose `--until` is refused doesn't judge a killed slot, or make the lock file. It gives that reason even if a slot is running.
-- If another run takes DIR's place, the model is asked to save at the usual time, since its own run may yet be put back. A save whose sealing ends while the run is out of its place is dropped even so, with the attempt's later ones.
+- If a link to DIR is repointed, a command that has a list or a status to print exits with 1 instead. `segments` still works with the run's real folder.
+- If another run takes DIR's place, the slot says so, as in other disk trouble. The model is asked to save at the usual time, since its own run may yet be put back. A save whose sealing ends while the run is out of its place is dropped even so, with the attempt's later ones.
 - A ledger that's replaced during a slot counts as another run's, unless it has that very slot as its latest, or can't be read.
 - If DIR is reached through a link, a message about one of the run's files gives its real path.
